@@ -1,0 +1,132 @@
+// The text in which a client declares its version, such as
+//
+//     {id: int64, buyer was client: text, to: {city: text, floor: int8 = 0}}
+import scan { ParseError, Scanner }
+import ./event
+import ./number { NumberType }
+import ./version { Field, Type, Value, fits }
+
+// These bound the time that it takes to compare two versions, and the size of a converted event.
+const max_size = 64 << 10
+const max_names = 1000  // in the whole version, counting former names
+const max_name_size = 64
+const max_levels = 16
+
+const name_bytes = ascii_set_where(c => c is 'a'..='z' | 'A'..='Z' | '0'..='9' | '_' | '-')
+
+pub fn parse(text: Str) -> Type fails ParseError {
+  var input = scan.new(text)
+  declared = parse_version(edit input)
+  input.expect_end()
+  declared
+}
+
+fn parse_version(edit input: Scanner) -> Type fails ParseError {
+  _ = input.skip_to_token()
+  start = input.offset()
+  var name_count = 0
+  input.expect_token("\{")
+  declared = parse_record(edit input, edit name_count, 1)
+  if input.offset() - start > max_size {
+    fail input.error("a version has at most {max_size} bytes")
+  }
+
+  declared
+}
+
+// Reads what follows a record's opening brace.
+fn parse_record(edit input: Scanner, edit name_count: Int, level: Int) -> Type fails ParseError {
+  if level > max_levels {
+    fail input.error("a version has at most {max_levels} levels")
+  }
+
+  var fields = List<Field>(), used_names = Set<Text>()
+  if input.eat_token("}") { return :record(fields) }
+  loop {
+    name = parse_name(edit input, edit used_names, edit name_count)
+    var former_names = List<Text>()
+    while input.eat_keyword("was", name_bytes) {
+      former_names.push(parse_name(edit input, edit used_names, edit name_count))
+    }
+
+    input.expect_token(":")
+    field_type = if input.eat_token("\{") {
+      parse_record(edit input, edit name_count, level + 1)
+    } else {
+      parse_simple_type(edit input)
+    }
+
+    default = parse_default(edit input, name, field_type)
+    fields.push(Field.new(name, former_names, field_type, default))
+    if input.eat_token("}") { return :record(fields) }
+    if not input.eat_token(",") { fail input.error("expected ',' or '}'") }
+  }
+}
+
+// A former name can't be used again in its record, or an older client couldn't tell which field it
+// meant.
+fn parse_name(edit input: Scanner, edit used_names: Set<Text>, edit name_count: Int) -> Text
+    fails ParseError {
+  name = input.eat_word(name_bytes)
+  if name.is_empty() { fail input.error("expected a field's name") }
+  if name.size > max_name_size { fail input.error("a name has at most {max_name_size} bytes") }
+  if not used_names.add(name) { fail input.error("{name} is used twice in one record") }
+  name_count += 1
+  if name_count > max_names { fail input.error("a version has at most {max_names} names") }
+  name
+}
+
+fn parse_simple_type(edit input: Scanner) -> Type fails ParseError {
+  match input.eat_word(name_bytes) {
+    "bool" => :boolean
+    "text" => :text
+    word => :number(NumberType.from_name(word) else {
+      numbers = NumberType.all.map(number_type => number_type.name).join(", ")
+      fail input.error("expected a record, bool, text or one of {numbers}")
+    })
+  }
+}
+
+fn parse_default(edit input: Scanner, name: Str, field_type: Type) -> Value? fails ParseError {
+  claim if succeeds and result is some(value) { fits(value, field_type) }
+
+  if not input.eat_token("=") { return none }
+  source = eat_json(edit input)
+  event.read(source, field_type) catch misfit {
+    fail input.error("bad default for {name}: {misfit}")
+  }
+}
+
+// Takes all up to the comma or brace that ends a field. The caller finds out whether that's JSON.
+fn eat_json(edit input: Scanner) -> Str {
+  start = input.offset()
+  var open_braces = 0, is_in_string = false
+  while input.peek() is some(next) {
+    if not is_in_string and open_braces == 0 and next is ',' | '}' { break }
+    _ = input.next()
+    match next {
+      '"' => is_in_string = not is_in_string
+      '\\' if is_in_string => _ = input.next()
+      '{' if not is_in_string => open_braces += 1
+      '}' if not is_in_string => open_braces -= 1
+      else => {}
+    }
+  }
+
+  input.text_since(start)
+}
+
+// Returns a declaration of this type, on one line.
+pub fn written(declared: Type) -> Text {
+  :record(fields) = declared else return declared.kind()
+  var parts = List<Text>()
+  for field in fields {
+    var part = field.name
+    for name in field.former_names { part.add(" was {name}") }
+    part.add(": {written(field.type)}")
+    if field.default is some(value) { part.add(" = {event.written(value, field.type)}") }
+    parts.push(part)
+  }
+
+  "\{{parts.join(", ")}}"
+}
