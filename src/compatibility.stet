@@ -1,0 +1,43 @@
+// The rules for what a reader may be given, as definitions for claims. They call none of the code
+// that matches fields or plans conversions, since they're what that code is proved against.
+import ./number { Number }
+import ./version { Field, Type }
+
+// Either side may be the one that renamed a field, and both may have.
+pub spec fn share_a_name(a: Field, b: Field) -> Bool {
+  a.name == b.name
+    or a.former_names.has(b.name)
+    or b.former_names.has(a.name)
+    or any name in a.former_names { b.former_names.has(name) }
+}
+
+pub spec fn is_absent(offered: [Field], wanted: Field) -> Bool {
+  every field in offered { not share_a_name(field, wanted) }
+}
+
+// Whether the writer's field `offered[at]` is the reader's field `wanted`. It has to be the first
+// with the same current name, or else the only one that shares any name.
+pub spec fn is_source(offered: [Field], at: Int, wanted: Field) -> Bool {
+  if not (0 <= at < offered.size) { return false }
+  if offered[at].name == wanted.name {
+    return every i in 0..at { offered[i].name != wanted.name }
+  }
+
+  share_a_name(offered[at], wanted)
+    and every i in 0..offered.size { i == at or not share_a_name(offered[i], wanted) }
+}
+
+pub spec fn can_read(writer: Type, reader: Type) -> Bool {
+  match reader {
+    :boolean => writer is :boolean
+    :text => writer is :text
+    :number(wide) => writer is :number(narrow) and every number: Number {
+      if narrow.holds(number) { wide.holds(number) }
+    }
+    :record(fields) => writer is :record(offered) and every wanted in fields {
+      (is_absent(offered, wanted) and wanted.default is not none) or any at in 0..offered.size {
+        is_source(offered, at, wanted) and can_read(offered[at].type, wanted.type)
+      }
+    }
+  }
+}

@@ -1,0 +1,115 @@
+// Works out how to turn a writer's events into a reader's, or why that can't be done.
+import ./compatibility { can_read, is_absent, is_source, share_a_name }
+import ./mismatch { Mismatch, Problem }
+import ./version { Field, Type }
+
+// Widening leaves a number as it is, so only a record needs work. It has a step for each of the
+// reader's fields.
+type Plan = keep | rebuild(List<Step>)
+type Step = use_field(at: Size, plan: Plan) | use_default
+
+// Every field that's at fault, in the reader's order.
+pub data Incompatible { mismatches: List<Mismatch> } where mismatches.size > 0
+
+pub type Conversion {
+  pub readonly writer: Frozen<Type>,
+  pub readonly reader: Frozen<Type>,
+  plan: Plan,
+}
+
+pub fn between(writer: Frozen<Type>, reader: Frozen<Type>) -> Conversion fails Incompatible {
+  claim succeeds == can_read(writer.value, reader.value)
+  claim if succeeds { result.writer == writer and result.reader == reader }
+
+  Conversion { writer, reader, plan: plan_type(writer.value, reader.value) }
+}
+
+fn plan_type(writer: Type, reader: Type) -> Plan fails Incompatible {
+  claim succeeds == can_read(writer, reader)
+
+  match (writer, reader) {
+    (:boolean, :boolean) | (:text, :text) => :keep
+    (:number(narrow), :number(wide)) => {
+      if not narrow.widens_to(wide) { fail because(:narrowed(narrow.name, wide.name)) }
+      :keep
+    }
+    (:record(offered), :record(fields)) => :rebuild(plan_record(offered, fields))
+    else => fail because(:different_kinds(writer.kind(), reader.kind()))
+  }
+}
+
+fn because(take problem: Problem) -> Incompatible {
+  Incompatible { mismatches: [Mismatch { problem }] }
+}
+
+fn plan_record(offered: [Field], fields: [Field]) -> List<Step> fails Incompatible {
+  claim succeeds == every wanted in fields { can_fill(offered, wanted) }
+
+  var steps = List<Step>(), mismatches = List<Mismatch>()
+  for i, wanted in fields {
+    invariant mismatches.is_empty() == every j in 0..i { can_fill(offered, fields[j]) }
+
+    step = plan_field(offered, wanted) catch incompatible {
+      mismatches.extend(incompatible.mismatches)
+      continue
+    }
+
+    steps.push(step)
+  }
+
+  if not mismatches.is_empty() { fail Incompatible { mismatches } }
+  steps
+}
+
+fn plan_field(offered: [Field], wanted: Field) -> Step fails Incompatible {
+  claim succeeds == can_fill(offered, wanted)
+
+  match find_source(offered, wanted) {
+    :found(at) => {
+      plan = plan_type(offered[at].type, wanted.type) catch inner {
+        fail inner.within(offered[at].name, wanted.name)
+      }
+
+      :use_field(at, plan)
+    }
+    :absent => {
+      if wanted.default is none { fail because(:missing).within(wanted.name, wanted.name) }
+      :use_default
+    }
+    :several(first, second) => {
+      problem = Problem.ambiguous(offered[first].name, offered[second].name)
+      fail because(problem).within(wanted.name, wanted.name)
+    }
+  }
+}
+
+fn Incompatible.within(self, writer_name: Str, reader_name: Str) -> Incompatible {
+  Incompatible { mismatches: @mismatches.map(each => each.within(writer_name, reader_name)) }
+}
+
+type Source = found(Size) | absent | several(Size, Size)
+
+fn find_source(offered: [Field], wanted: Field) -> Source {
+  claim (result is :absent) == is_absent(offered, wanted)
+  claim if result is :found(at) { is_source(offered, at, wanted) }
+  claim every i in 0..offered.size {
+    if is_source(offered, i, wanted) { result == :found(i) }
+  }
+
+  if offered.find_where(field => field.name == wanted.name) is some(at) { return :found(at) }
+  first = offered.find_where(field => are_related(field, wanted)) else return :absent
+  last = offered.find_last_where(field => are_related(field, wanted)) else panic("one was found")
+  if first == last { :found(first) } else { :several(first, last) }
+}
+
+fn are_related(a: Field, b: Field) -> Bool {
+  claim result == share_a_name(a, b)
+
+  b.goes_by(a.name) or a.former_names.any(name => b.goes_by(name))
+}
+
+spec fn can_fill(offered: [Field], wanted: Field) -> Bool {
+  (is_absent(offered, wanted) and wanted.default is not none) or any at in 0..offered.size {
+    is_source(offered, at, wanted) and can_read(offered[at].type, wanted.type)
+  }
+}
