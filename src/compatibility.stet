@@ -1,7 +1,7 @@
 // The rules for what a reader may be given, as definitions for claims. They call none of the code
 // that matches fields or plans conversions, since they're what that code is proved against.
 import ./number { Number }
-import ./version { Field, Type }
+import ./version { Field, Type, Value }
 
 // Either side may be the one that renamed a field, and both may have.
 pub spec fn share_a_name(a: Field, b: Field) -> Bool {
@@ -39,5 +39,22 @@ pub spec fn can_read(writer: Type, reader: Type) -> Bool {
         is_source(offered, at, wanted) and can_read(offered[at].type, wanted.type)
       }
     }
+  }
+}
+
+// Whether `got` is what the reader should be handed for `sent`. Each value is the writer's own,
+// unchanged, or else the reader's default for a field that the writer doesn't have.
+pub spec fn is_faithful(sent: Value, writer: Type, got: Value, reader: Type) -> Bool {
+  :record(fields) = reader else return got == sent
+  :record(offered) = writer else return false
+  :record(sent_values) = sent else return false
+  :record(got_values) = got else return false
+  if sent_values.size != offered.size or got_values.size != fields.size { return false }
+  every i in 0..fields.size {
+    (is_absent(offered, fields[i]) and fields[i].default == some(got_values[i]))
+      or any at in 0..offered.size {
+        is_source(offered, at, fields[i])
+          and is_faithful(sent_values[at], offered[at].type, got_values[i], fields[i].type)
+      }
   }
 }

@@ -1,7 +1,7 @@
-// Works out how to turn a writer's events into a reader's, or why that can't be done.
-import ./compatibility { can_read, is_absent, is_source, share_a_name }
+// Turns a writer's events into a reader's, by a plan that's worked out once for the pair.
+import ./compatibility { can_read, is_absent, is_faithful, is_source, share_a_name }
 import ./mismatch { Mismatch, Problem }
-import ./version { Field, Type }
+import ./version { Field, Type, Value, fits }
 
 // Widening leaves a number as it is, so only a record needs work. It has a step for each of the
 // reader's fields.
@@ -16,6 +16,23 @@ pub type Conversion {
   pub readonly reader: Frozen<Type>,
   plan: Plan,
 }
+  claim is_plan_for(@plan, @writer.value, @reader.value)
+
+spec fn is_plan_for(plan: Plan, writer: Type, reader: Type) -> Bool {
+  :rebuild(steps) = plan else return reader is not :record(_) and can_read(writer, reader)
+  :record(offered) = writer else return false
+  :record(fields) = reader else return false
+  steps.size == fields.size
+    and every i in 0..steps.size { is_step_for(steps[i], offered, fields[i]) }
+}
+
+spec fn is_step_for(step: Step, offered: [Field], wanted: Field) -> Bool {
+  match step {
+    :use_field(at, plan) =>
+      is_source(offered, at, wanted) and is_plan_for(plan, offered[at].type, wanted.type)
+    :use_default => is_absent(offered, wanted) and wanted.default is not none
+  }
+}
 
 pub fn between(writer: Frozen<Type>, reader: Frozen<Type>) -> Conversion fails Incompatible {
   claim succeeds == can_read(writer.value, reader.value)
@@ -24,8 +41,36 @@ pub fn between(writer: Frozen<Type>, reader: Frozen<Type>) -> Conversion fails I
   Conversion { writer, reader, plan: plan_type(writer.value, reader.value) }
 }
 
+pub fn Conversion.convert(self, sent: Value) -> Value {
+  proved require fits(sent, @writer.value)
+  claim fits(result, @reader.value)
+  claim is_faithful(sent, @writer.value, result, @reader.value)
+
+  follow(@plan, sent, @writer.value, @reader.value)
+}
+
+fn follow(plan: Plan, sent: Value, writer: Type, reader: Type) -> Value {
+  proved require is_plan_for(plan, writer, reader) and fits(sent, writer)
+  claim fits(result, reader)
+  claim is_faithful(sent, writer, result, reader)
+
+  :rebuild(steps) = plan else return sent
+  (:record(sent_values), :record(offered), :record(fields)) =
+    (sent, writer, reader) else panic("only records are rebuilt")
+  var values = List<Value>()
+  for i, step in steps {
+    values.push(match step {
+      :use_field(at, inner) => follow(inner, sent_values[at], offered[at].type, fields[i].type)
+      :use_default => fields[i].default else panic("the plan found a default")
+    })
+  }
+
+  :record(values)
+}
+
 fn plan_type(writer: Type, reader: Type) -> Plan fails Incompatible {
   claim succeeds == can_read(writer, reader)
+  claim if succeeds { is_plan_for(result, writer, reader) }
 
   match (writer, reader) {
     (:boolean, :boolean) | (:text, :text) => :keep
@@ -44,6 +89,10 @@ fn because(take problem: Problem) -> Incompatible {
 
 fn plan_record(offered: [Field], fields: [Field]) -> List<Step> fails Incompatible {
   claim succeeds == every wanted in fields { can_fill(offered, wanted) }
+  claim if succeeds {
+    result.size == fields.size
+      and every i in 0..fields.size { is_step_for(result[i], offered, fields[i]) }
+  }
 
   var steps = List<Step>(), mismatches = List<Mismatch>()
   for i, wanted in fields {
@@ -63,6 +112,7 @@ fn plan_record(offered: [Field], fields: [Field]) -> List<Step> fails Incompatib
 
 fn plan_field(offered: [Field], wanted: Field) -> Step fails Incompatible {
   claim succeeds == can_fill(offered, wanted)
+  claim if succeeds { is_step_for(result, offered, wanted) }
 
   match find_source(offered, wanted) {
     :found(at) => {

@@ -1,4 +1,7 @@
 import ./declaration
+import ./event
+import ./model
+import ./samples { Sketch }
 
 fn conversion_of(writer: Str, reader: Str) -> Conversion {
   between(Frozen.of(declaration.parse(writer)), Frozen.of(declaration.parse(reader)))
@@ -53,4 +56,66 @@ test "every field at fault is named, by its path on each side" {
       "to.geo.lat (the publisher's address.geo.lat): the publisher's float64 would be narrowed to float32",
       "to.geo.lon (the publisher's address.geo.lon): {missing}",
     ]
+}
+
+fn converted(writer: Str, reader: Str, source: Str) -> Text {
+  conversion = conversion_of(writer, reader)
+  sent = event.read(source, conversion.writer.value)
+  event.written(conversion.convert(sent), conversion.reader.value)
+}
+
+test "fields are renamed, reordered, dropped, added and widened at any level" {
+  expect converted(
+    `{id: int32, client: text, secret: text, address: {zip: uint16, city: text}}`,
+    `{to was address: {town was city: text, zip: float32, floor: int8 = -1}, buyer was client: text, id: int64}`,
+    `{"id":-7,"client":"Ann","secret":"x","address":{"zip":65535,"city":"Oslo"}}`,
+  ) == `{"to":{"town":"Oslo","zip":65535,"floor":-1},"buyer":"Ann","id":-7}`
+}
+
+expect converted(`{x: float32}`, `{x: float64}`, `{"x":0.1}`) == `{"x":0.1}`
+
+test "a field that an event leaves out has the writer's default, and not the reader's" {
+  expect converted(`{tip: int8 = 1}`, `{tip: int8 = 2}`, `{}`) == `{"tip":1}`
+  expect converted(`{tip: int8 = 1}`, `{tip: int8}`, `{}`) == `{"tip":1}`
+}
+
+fn expect_same_as_model(writer: [Sketch], reader: [Sketch]) {
+  (writer_text, reader_text) = (samples.declared(writer), samples.declared(reader))
+  expected = model.delivery(writer, reader)
+  paths = faults(writer_text, reader_text).map(line => copy line.cut(':').0.cut(' ').0)
+  expect paths == expected.faulty_paths
+  if paths.is_empty() {
+    expect converted(writer_text, reader_text, model.event(writer)) == expected.event
+  }
+}
+
+test "any two versions behave as the model does" (writer: List<Sketch>, reader: List<Sketch>) {
+  expect_same_as_model(samples.tidied(writer), samples.tidied(reader))
+}
+
+// Two generated versions seldom agree on a nested record, so this tries all of a small world.
+test "every pair of small nested records behaves as the model does" {
+  var versions = List<List<Sketch>>()
+  for (name, was) in [
+    (samples.Name.a, List<samples.Name>()),
+    (:b, []),
+    (:b, [:a]),
+    (:c, [:a, :b]),
+  ] {
+    for simple in [samples.Simple.uint8, :float32, :text] {
+      for has_default in [false, true] {
+        field = Sketch { name, was, shape: :simple(simple), has_default }
+        inner = samples.tidied([
+          field,
+          Sketch { name: :a, was: [], shape: :simple(:uint8), has_default: true },
+        ])
+        versions.push([field])
+        versions.push([Sketch { ..field, shape: :record(inner) }])
+      }
+    }
+  }
+
+  for writer in versions {
+    for reader in versions { expect_same_as_model(writer, reader) }
+  }
 }
