@@ -16,6 +16,7 @@ pub type Conversion {
   pub readonly reader: Frozen<Type>,
   plan: Plan,
 }
+  claim can_read(@writer.value, @reader.value)
   claim is_plan_for(@plan, @writer.value, @reader.value)
 
 spec fn is_plan_for(plan: Plan, writer: Type, reader: Type) -> Bool {

@@ -1,0 +1,179 @@
+// The clients of one topic, grouped by version, and the rules for who may join them.
+import ./compatibility { can_read, is_faithful }
+import ./conversion { Conversion }
+import ./event { Misfit }
+import ./mismatch { Mismatch }
+import ./version { Type, Value, fits }
+
+// On each side of a topic. Every pair of versions has a plan, so the work grows as the square.
+pub const max_versions = 32
+
+pub type ClientId = distinct Int
+
+data Reader { version: Frozen<Type>, subscribers: List<ClientId> }
+
+// `conversions` has one for each of the topic's readers, in the same order.
+data Writer {
+  version: Frozen<Type>,
+  publishers: Set<ClientId>,
+  conversions: List<Frozen<Conversion>>,
+}
+
+pub type Topic { readers: List<Reader> = [], writers: List<Writer> = [] }
+  // No connected publisher can break a connected subscriber.
+  claim every writer in @writers {
+    every reader in @readers { can_read(writer.version.value, reader.version.value) }
+  }
+  claim every writer in @writers { has_conversions(writer, @readers) }
+
+  // Subscribers with the same version share a reader, and so share its conversions.
+  claim every i in 0..@readers.size {
+    every j in 0..i { @readers[i].version != @readers[j].version }
+  }
+
+  // A version that nobody uses any more keeps nobody out.
+  claim every reader in @readers { not reader.subscribers.is_empty() }
+  claim every writer in @writers { not writer.publishers.is_empty() }
+
+spec fn has_conversions(writer: Writer, readers: [Reader]) -> Bool {
+  writer.conversions.size == readers.size and every i in 0..readers.size {
+    writer.conversions[i].writer == writer.version
+      and writer.conversions[i].reader == readers[i].version
+  }
+}
+
+spec fn is_subscribed(readers: [Reader], id: ClientId, version: Type) -> Bool {
+  any reader in readers {
+    reader.version.value == version and reader.subscribers.has(id)
+  }
+}
+
+// A conflict is with the oldest of the other side's versions that's in the way.
+pub type Refusal = conflict(version: Frozen<Type>, mismatches: List<Mismatch>) | too_many_versions
+
+pub fn Topic.new() -> Topic { Topic {} }
+
+pub fn Topic.is_empty(self) -> Bool { @readers.is_empty() and @writers.is_empty() }
+
+pub fn Topic.add_publisher(edit self, id: ClientId, version: Frozen<Type>) fails Refusal {
+  claim (fails :conflict(_, _))
+    == any reader in @readers { not can_read(version.value, reader.version.value) }
+  claim if fails :too_many_versions { @writers.size >= max_versions }
+  claim if fails { identical(self, old self) }
+  claim if succeeds {
+    any writer in @writers { writer.version == version and writer.publishers.has(id) }
+  }
+
+  claim @readers == old @readers
+
+  if @writers.find_where(writer => writer.version == version) is some(at) {
+    @writers[at].publishers.add(id)
+    return
+  }
+
+  var conversions = List<Frozen<Conversion>>()
+  for reader in @readers {
+    planned = conversion.between(version, reader.version) catch incompatible {
+      fail :conflict(reader.version, incompatible.mismatches)
+    }
+
+    conversions.push(Frozen.of(planned))
+  }
+
+  if @writers.size >= max_versions { fail :too_many_versions }
+  @writers.push(Writer { version, publishers: Set.of([id]), conversions })
+}
+
+pub fn Topic.add_subscriber(edit self, id: ClientId, version: Frozen<Type>) fails Refusal {
+  claim (fails :conflict(_, _))
+    == any writer in old @writers { not can_read(writer.version.value, version.value) }
+  claim if fails :too_many_versions { @readers.size >= max_versions }
+  claim if fails { identical(self, old self) }
+  claim if succeeds { is_subscribed(@readers, id, version.value) }
+  claim every reader in old @readers {
+    every other in reader.subscribers { is_subscribed(@readers, other, reader.version.value) }
+  }
+
+  if @readers.find_where(reader => reader.version == version) is some(at) {
+    @readers[at].subscribers.push(id)
+    return
+  }
+
+  var conversions = List<Frozen<Conversion>>()
+  for writer in @writers {
+    planned = conversion.between(writer.version, version) catch incompatible {
+      fail :conflict(writer.version, incompatible.mismatches)
+    }
+
+    conversions.push(Frozen.of(planned))
+  }
+
+  if @readers.size >= max_versions { fail :too_many_versions }
+  for i in 0..@writers.size { @writers[i].conversions.push(conversions[i]) }
+  @readers.push(Reader { version, subscribers: [id] })
+}
+
+// Does nothing if the client isn't here.
+pub fn Topic.remove(edit self, id: ClientId) {
+  claim every reader in old @readers {
+    every other in reader.subscribers {
+      other == id or is_subscribed(@readers, other, reader.version.value)
+    }
+  }
+
+  @remove_publisher(id)
+  @remove_subscriber(id)
+}
+
+fn Topic.remove_publisher(edit self, id: ClientId) {
+  at = @writers.find_where(writer => writer.publishers.has(id)) else return
+  @writers[at].publishers.swap_remove(id)
+  if @writers[at].publishers.is_empty() { _ = @writers.remove(at) }
+}
+
+fn Topic.remove_subscriber(edit self, id: ClientId) {
+  at = @readers.find_where(reader => reader.subscribers.has(id)) else return
+  @readers[at].subscribers.retain(subscriber => subscriber != id)
+  if not @readers[at].subscribers.is_empty() { return }
+  _ = @readers.remove(at)
+  for i in 0..@writers.size { _ = @writers[i].conversions.remove(at) }
+}
+
+// An event in one reader's version, and who it's for.
+pub type Delivery { pub readonly subscribers: List<ClientId>, version: Frozen<Type>, value: Value }
+  claim fits(@value, @version.value)
+
+pub fn Delivery.json(self) -> Text { event.written(@value, @version.value) }
+
+// Reads an event from one of this topic's publishers, and converts it for each reader.
+pub fn Topic.deliveries(self, publisher: ClientId, source: Str) -> List<Delivery> fails Misfit {
+  claim if succeeds {
+    result.size == @readers.size and every i in 0..result.size {
+      result[i].subscribers == @readers[i].subscribers and result[i].version == @readers[i].version
+    }
+  }
+
+  claim if succeeds {
+    any writer in @writers {
+      writer.publishers.has(publisher)
+        and if event.read(source, writer.version.value) returns sent {
+          every delivery in result {
+            is_faithful(sent, writer.version.value, delivery.value, delivery.version.value)
+          }
+        }
+    }
+  }
+
+  claim Conversion.convert.calls.size <= @readers.size
+
+  writer = @writers.first_where(each => each.publishers.has(publisher))
+    else panic("a publisher is on its topic until its connection ends")
+  sent = event.read(source, writer.version.value)
+  var deliveries = List<Delivery>()
+  for i, reader in @readers {
+    value = writer.conversions[i].convert(sent)
+    deliveries.push(Delivery { subscribers: reader.subscribers, version: reader.version, value })
+  }
+
+  deliveries
+}
