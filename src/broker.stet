@@ -2,18 +2,21 @@
 // be sent. A change runs on a draft, so if it fails or panics, the state stays as it was.
 import shared_state { Queue, SharedState, Table, Tx, Visitor }
 import tasks
+import ./event { Misfit }
+import ./topic { ClientId, Refusal, Topic }
+import ./version { Type }
 
 const output_added = tasks.Notify.new()
 
 pub shared port Shared = SharedState<Broker>
 
-pub type ClientId = distinct Int
+pub type Role = publisher | subscriber
 
-// The events that are waiting for one subscriber. Subscribers share the text of an event.
+// The events that are waiting for one subscriber. Those with one version share an event's text.
 data Outbox { events: Queue<Frozen<Text>> = Queue() }
 
 pub type Broker {
-  topics: Table<Text, List<ClientId>> = Table(),
+  topics: Table<Text, Topic> = Table(),
   outboxes: Table<ClientId, Outbox> = Table(),
   clients_admitted: Int = 0,
 }
@@ -30,32 +33,49 @@ pub fn new() -> SharedState<Broker> { shared_state.new(Broker {}, Broker.visit_t
 // What a subscriber's task waits on.
 pub fn output_notice(subscriber: ClientId) -> tasks.Notify { output_added.derive(Int(subscriber)) }
 
-pub fn Broker.add_subscriber(edit self, topic_name: Str) -> ClientId {
+pub fn Broker.admit(edit self, role: Role, topic_name: Str, version: Frozen<Type>) -> ClientId
+    fails Refusal {
   @clients_admitted += 1
-  subscriber = ClientId(@clients_admitted)
-  @topics.get_or_insert(topic_name, []).push(subscriber)
-  @outboxes.put(subscriber, Outbox {})
-  subscriber
+  id = ClientId(@clients_admitted)
+  edit joined = @topics.get_or_insert(topic_name, Topic())
+  match role {
+    :publisher => joined.add_publisher(id, version)
+    :subscriber => {
+      joined.add_subscriber(id, version)
+      @outboxes.put(id, Outbox {})
+    }
+  }
+
+  id
 }
 
 // This is safe to repeat, as a cleanup has to be.
 pub fn Broker.remove_client(edit self, topic_name: Str, client: ClientId) {
   @outboxes.remove(client)
-  edit topic = @topics.get_to_edit(topic_name) else return
-  topic.retain(subscriber => subscriber != client)
-  if topic.is_empty() { @topics.remove(topic_name) }
+  edit left = @topics.get_to_edit(topic_name) else return
+  left.remove(client)
+  if left.is_empty() { @topics.remove(topic_name) }
 }
 
 // Queues an event for the topic's subscribers, and returns how many there are.
-pub fn Broker.publish(edit self, edit tx: Tx, topic_name: Str, event: Str) -> Int {
-  subscribers = @topics.get(topic_name) else return 0
-  shared_event = Frozen.of(copy event)
-  for subscriber in subscribers {
-    @outboxes.at_to_edit(subscriber).events.push_back(shared_event)
-    tx.wake_all(output_notice(subscriber))
+pub fn Broker.publish(
+  edit self,
+  edit tx: Tx,
+  topic_name: Str,
+  publisher: ClientId,
+  source: Str,
+) -> Int fails Misfit {
+  var count = 0
+  for delivery in @topics.at(topic_name).deliveries(publisher, source) {
+    converted = Frozen.of(delivery.json())
+    for subscriber in delivery.subscribers {
+      @outboxes.at_to_edit(subscriber).events.push_back(converted)
+      tx.wake_all(output_notice(subscriber))
+      count += 1
+    }
   }
 
-  subscribers.size
+  count
 }
 
 pub fn Broker.has_output(self, subscriber: ClientId) -> Bool {
@@ -65,6 +85,6 @@ pub fn Broker.has_output(self, subscriber: ClientId) -> Bool {
 pub fn Broker.take_output(edit self, subscriber: ClientId) -> List<Frozen<Text>> {
   edit outbox = @outboxes.at_to_edit(subscriber)
   var events = List<Frozen<Text>>()
-  while outbox.events.pop_front() is some(event) { events.push(event) }
+  while outbox.events.pop_front() is some(next) { events.push(next) }
   events
 }

@@ -51,6 +51,7 @@ fn parse_record(edit input: Scanner, edit name_count: Int, level: Int) -> Type f
 
     input.expect_token(":")
     field_type = if input.eat_token("\{") {
+      // allow(may-not-terminate): the level goes up with each call, and stops at max_levels.
       parse_record(edit input, edit name_count, level + 1)
     } else {
       parse_simple_type(edit input)

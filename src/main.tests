@@ -24,10 +24,10 @@ fn send_last(connection: Str, line: Str) -> Text {
 
 test "an event goes to the connected subscribers of its topic" with scenarios {
   with_server(() => {
-    expect send("a", "subscribe orders") == "ok\n"
-    expect send("b", "subscribe orders") == "ok\n"
-    expect send("other", "subscribe refunds") == "ok\n"
-    expect send("shop", "publish orders") == "ok\n"
+    expect send("a", `subscribe orders {id: int32}`) == "ok\n"
+    expect send("b", `subscribe orders {id: int32}`) == "ok\n"
+    expect send("other", `subscribe refunds {id: int32}`) == "ok\n"
+    expect send("shop", `publish orders {id: int32}`) == "ok\n"
     expect send("shop", `send {"id":1}`) == "ok 2\n"
     expect receive("a") == `event {"id":1}` + "\n"
     expect receive("b") == `event {"id":1}` + "\n"
@@ -40,14 +40,95 @@ test "an event goes to the connected subscribers of its topic" with scenarios {
   })
 }
 
+test "each subscriber gets its own version of older and newer publishers' events" with scenarios {
+  with_server(() => {
+    first = `{id: int32, client: text, to: {city: text}}`
+    second = `{id: int32, buyer was client: text, to: {city: text, floor: uint8}}`
+    third = `{id: int64, buyer was client: text, to: {city: text, floor: int16 = -1}}`
+    expect send("old-reader", "subscribe orders {first}") == "ok\n"
+    expect send("old-writer", "publish orders {first}") == "ok\n"
+    expect send("new-writer", "publish orders {second}") == "ok\n"
+    expect send("new-reader", "subscribe orders {third}") == "ok\n"
+
+    expect send("old-writer", `send {"id":1,"client":"Ann","to":{"city":"Oslo"}}`) == "ok 2\n"
+    expect send("new-writer", `send {"id":2,"buyer":"Bo","to":{"city":"Rome","floor":3}}`)
+      == "ok 2\n"
+    expect receive("old-reader").lines() == [
+      `event {"id":1,"client":"Ann","to":{"city":"Oslo"}}`,
+      `event {"id":2,"client":"Bo","to":{"city":"Rome"}}`,
+    ]
+    expect receive("new-reader").lines() == [
+      `event {"id":1,"buyer":"Ann","to":{"city":"Oslo","floor":-1}}`,
+      `event {"id":2,"buyer":"Bo","to":{"city":"Rome","floor":3}}`,
+    ]
+  })
+}
+
+test "a publisher that would break a subscriber is refused until that one leaves" with scenarios {
+  with_server(() => {
+    expect send("a", `subscribe orders {id: int32, note: text}`) == "ok\n"
+
+    // It doesn't wait for the answer, but its event is never read.
+    expect send_last("shop", `publish orders {id: int64}` + "\n" + `send {"id":1}`).lines() == [
+      "field id: the publisher's int64 would be narrowed to int32",
+      "field note: the subscriber requires it, and the publisher doesn't have it",
+      `refused incompatible a connected subscriber reads {id: int32, note: text}`,
+    ]
+    expect receive("a") == ""
+    expect send("elsewhere", `publish refunds {id: int64}`) == "ok\n"
+
+    close("a")
+    wait(1s)
+    expect send("shop", `publish orders {id: int64}`) == "ok\n"
+    expect send("shop", `send {"id":1}`) == "ok 0\n"
+  })
+}
+
+test "a subscriber that can't read a publisher is refused until that one leaves" with scenarios {
+  with_server(() => {
+    expect send("shop", `publish orders {id: int64}`) == "ok\n"
+    expect send_last("a", `subscribe orders {id: int32}`).lines() == [
+      "field id: the publisher's int64 would be narrowed to int32",
+      `refused incompatible a connected publisher sends {id: int64}`,
+    ]
+    expect send("shop", `send {"id":1}`) == "ok 0\n"
+
+    close("shop")
+    wait(1s)
+    expect send("a", `subscribe orders {id: int32}`) == "ok\n"
+  })
+}
+
+test "of two incompatible clients that arrive at once, just one gets in" with scenarios {
+  with_server(() => {
+    lines = [`publish orders {id: int64}`, `subscribe orders {id: int32}`]
+    replies = simulate(only: [], () => tasks.map_index(2, i => send("client-{i}", lines[i])))
+    expect replies.count(reply => reply == "ok\n") == 1
+    expect replies.count(reply => reply.contains("refused incompatible")) == 1
+  })
+}
+
+test "a bad event reaches nobody, and its publisher carries on" with scenarios {
+  with_server(() => {
+    expect send("a", `subscribe orders {id: int64}`) == "ok\n"
+    expect send("shop", `publish orders {id: int8}`) == "ok\n"
+    expect send("shop", `send {"id":128}`) == "refused bad-event id: doesn't fit int8\n"
+    expect send("shop", "send").starts_with("refused bad-event bad JSON: ")
+    expect send("shop", `send {"id":127}`) == "ok 1\n"
+    expect receive("a") == `event {"id":127}` + "\n"
+  })
+}
+
 test "a line that isn't a command closes the connection" with scenarios {
   with_server(() => {
     expect send_last("a", "send 1") == "refused bad-command expected publish or subscribe\n"
     expect send_last("a", "publish a/b").starts_with("refused bad-topic ")
+    expect send_last("a", `publish orders {id: int8, id: text}`)
+      == "refused bad-version column 14: id is used twice in one record\n"
     expect send_last("a", "subscribe").starts_with("refused bad-topic ")
-    expect send("a", "publish orders") == "ok\n"
-    expect send_last("a", "subscribe orders") == "refused bad-command expected send\n"
-    expect send("a", "subscribe orders") == "ok\n"
+    expect send("a", `publish orders {id: int32}`) == "ok\n"
+    expect send_last("a", `subscribe orders {id: int32}`) == "refused bad-command expected send\n"
+    expect send("a", `subscribe orders {id: int32}`) == "ok\n"
     expect send_last("a", "send 1") == "refused bad-command a subscriber only listens\n"
     expect write_bytes("a", [0xff, '\n'], 1s).bytes()
       == "refused bad-command the line isn't UTF-8\n"
@@ -56,8 +137,11 @@ test "a line that isn't a command closes the connection" with scenarios {
 
 test "subscribers agree on the order of events that are sent at once" with scenarios {
   with_server(() => {
-    for name in ["a", "b"] { expect send(name, "subscribe orders") == "ok\n" }
-    for i in 0..3 { expect send("shop-{i}", "publish orders") == "ok\n" }
+    for name in ["a", "b"] { expect send(name, `subscribe orders {id: int32}`) == "ok\n" }
+    for i in 0..3 {
+      expect send("shop-{i}", `publish orders {id: int32}`) == "ok\n"
+    }
+
     replies =
       simulate(only: [], () => tasks.map_index(3, i => send("shop-{i}", "send \{\"id\":{i}}")))
     expect replies == ["ok 2\n", "ok 2\n", "ok 2\n"]
@@ -70,8 +154,8 @@ test "subscribers agree on the order of events that are sent at once" with scena
 
 test "a shutdown doesn't wait for idle clients" with scenarios {
   with_server(() => {
-    expect send("a", "subscribe orders") == "ok\n"
-    expect send("shop", "publish orders") == "ok\n"
+    expect send("a", `subscribe orders {id: int32}`) == "ok\n"
+    expect send("shop", `publish orders {id: int32}`) == "ok\n"
     since = checkpoint()
     send_sigterm()
     expect since.exit_codes() == [0]

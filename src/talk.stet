@@ -1,9 +1,14 @@
 // Handles one connection. It declares itself as a publisher or a subscriber of one topic, and keeps
 // that role until it closes.
 import net
+import scan
 import shared_state
 import server/listener
-import ./broker { ClientId, Shared }
+import ./broker { Role, Shared }
+import ./declaration
+import ./mismatch { Mismatch }
+import ./topic { ClientId, max_versions }
+import ./version { Type }
 
 const max_line_size = 1 << 20
 const max_topic_size = 128
@@ -15,36 +20,37 @@ pub const options: listener.Options = listener.Options {
 }
 
 // However the connection ends, even in a panic, its Member is dropped, and that runs the cleanup.
-unique type Member { topic: Text, id: ClientId } cleanup leave(topic, id)
+unique type Member { topic_name: Text, id: ClientId } cleanup leave(topic_name, id)
 
-fn leave(topic: Str, id: ClientId) {
-  shared_state.change(Shared, (state, _) => state.remove_client(topic, id))
+fn leave(topic_name: Str, id: ClientId) {
+  shared_state.change(Shared, (state, _) => state.remove_client(topic_name, id))
 }
 
-// A reason to end a connection, which the client is told.
-data Refusal { code: Text, explanation: Text }
+// Failing with this tells the client why, and closes the connection.
+data Refused { code: Text, explanation: Text, mismatches: List<Mismatch> = [] }
 
-fn refusal_line(code: Str, explanation: Str) -> Text { "refused {code} {explanation}\n" }
+fn Refused.lines(self) -> Text {
+  @mismatches.map(mismatch => "field {mismatch}\n").join("") + "refused {@code} {@explanation}\n"
+}
 
 pub fn handle_connection(edit connection: listener.Connection) {
-  serve_client(edit connection) catch Refusal(refusal) {
-    connection.send(refusal_line(refusal.code, refusal.explanation))
-  }
+  serve_client(edit connection) catch Refused(refused) { connection.send(refused.lines()) }
 }
 
 fn serve_client(edit connection: listener.Connection) {
   connection.mark_idle()
   line = read_command(edit connection)
+  connection.idle_timeout = forever  // A topic may be quiet. TCP keepalive drops a dead client.
   match split_word(line) {
-    ("publish", rest) => serve_publisher(edit connection, topic_name(rest))
-    ("subscribe", rest) => serve_subscriber(edit connection, topic_name(rest))
-    else => fail Refusal { code: "bad-command", explanation: "expected publish or subscribe" }
+    ("publish", rest) => serve_publisher(edit connection, join(:publisher, rest))
+    ("subscribe", rest) => serve_subscriber(edit connection, join(:subscriber, rest))
+    else => fail Refused { code: "bad-command", explanation: "expected publish or subscribe" }
   }
 }
 
 fn read_command(edit connection: listener.Connection) -> Text {
   connection.read_line(max_line_size).into_text()
-    else fail Refusal { code: "bad-command", explanation: "the line isn't UTF-8" }
+    else fail Refused { code: "bad-command", explanation: "the line isn't UTF-8" }
 }
 
 // Returns the first word, and all that follows it.
@@ -53,32 +59,72 @@ fn split_word(text: Str) -> (Str, Str) {
   (word, rest else "")
 }
 
-fn topic_name(word: Str) -> Text {
-  is_plain = word.bytes.all(byte => byte.is_letter() or byte.is_digit() or byte is '_' | '-' | '.')
-  if is_plain and 1 <= word.size <= max_topic_size { return word }
-  fail Refusal {
+// `request` is a topic's name and a version.
+fn join(role: Role, request: Str) -> Member fails Refused {
+  (topic_name, declared) = split_word(request)
+  check_topic_name(topic_name)
+  version: Frozen<Type> = Frozen.of(declaration.parse(declared) catch e { fail bad_version(e) })
+  id = shared_state.change(
+    Shared,
+    (state, _) => state.admit(role, topic_name, version),
+  ) catch refusal {
+    fail explained(role, refusal)
+  }
+
+  Member { topic_name, id }
+}
+
+fn check_topic_name(name: Str) fails Refused {
+  is_plain = name.bytes.all(byte => byte.is_letter() or byte.is_digit() or byte is '_' | '-' | '.')
+  if is_plain and 1 <= name.size <= max_topic_size { return }
+  fail Refused {
     code: "bad-topic",
     explanation: "a topic's name is 1 to {max_topic_size} letters, digits, '_', '-' or '.'",
   }
 }
 
-fn serve_publisher(edit connection: listener.Connection, topic: Str) {
-  connection.idle_timeout = forever  // A topic may be quiet. TCP keepalive drops a dead client.
+fn bad_version(error: scan.ParseError) -> Refused {
+  Refused { code: "bad-version", explanation: "column {error.column}: {error.message}" }
+}
+
+fn explained(role: Role, refusal: topic.Refusal) -> Refused {
+  match refusal {
+    :conflict(version, mismatches) => {
+      other = if role == :publisher { "subscriber reads" } else { "publisher sends" }
+      explanation = "a connected {other} {declaration.written(version.value)}"
+      Refused { code: "incompatible", explanation, mismatches }
+    }
+    :too_many_versions => Refused {
+      code: "too-many-versions",
+      explanation: "the topic's {role.name}s already use {max_versions} versions",
+    }
+  }
+}
+
+fn serve_publisher(edit connection: listener.Connection, member: Member) {
   connection.send("ok\n")
   loop {
     connection.mark_idle()
     line = read_command(edit connection)
-    ("send", event) = split_word(line)
-      else fail Refusal { code: "bad-command", explanation: "expected send" }
-    count = shared_state.change(Shared, (state, tx) => state.publish(edit tx, topic, event))
-    connection.send("ok {count}\n")
+    ("send", source) = split_word(line)
+      else fail Refused { code: "bad-command", explanation: "expected send" }
+    connection.send(publish(member, source))
   }
 }
 
-fn serve_subscriber(edit connection: listener.Connection, topic: Str) {
-  id = shared_state.change(Shared, (state, _) => state.add_subscriber(topic))
-  member = Member { topic, id }
-  connection.idle_timeout = forever
+// Returns the reply. A bad event doesn't end its publisher's connection.
+fn publish(member: Member, source: Str) -> Text {
+  count = shared_state.change(
+    Shared,
+    (state, tx) => state.publish(edit tx, member.topic_name, member.id, source),
+  ) catch misfit {
+    return Refused { code: "bad-event", explanation: "{misfit}" }.lines()
+  }
+
+  "ok {count}\n"
+}
+
+fn serve_subscriber(edit connection: listener.Connection, member: Member) {
   connection.send("ok\n")
   loop {
     events = shared_state.change(Shared, (state, _) => state.take_output(member.id))
@@ -89,20 +135,23 @@ fn serve_subscriber(edit connection: listener.Connection, topic: Str) {
     connection.mark_idle()
     _ = connection.read_line_or(
       max_line_size,
-      broker.output_notice(id),
-      () => shared_state.read(Shared, state => state.has_output(id)),
+      broker.output_notice(member.id),
+      () => shared_state.read(Shared, state => state.has_output(member.id)),
     ) else continue
-    fail Refusal { code: "bad-command", explanation: "a subscriber only listens" }
+    fail Refused { code: "bad-command", explanation: "a subscriber only listens" }
   }
 }
 
 // The listener calls this whenever a connection ends, unless handle_connection returned normally.
 pub fn send_goodbye(socket: net.Conn, reason: listener.EndReason) {
-  line = match reason {
-    :full => refusal_line("full", "the broker has no room, so try again later")
-    :too_long => refusal_line("too-long", "a line has at most {max_line_size} bytes")
+  refused = match reason {
+    :full => Refused { code: "full", explanation: "the broker has no room, so try again later" }
+    :too_long => Refused {
+      code: "too-long",
+      explanation: "a line has at most {max_line_size} bytes",
+    }
     :draining | :idle | :stopped(_) | :closed | :aborted => return
   }
 
-  _ = Net.write(socket, line)
+  _ = Net.write(socket, refused.lines())
 }

@@ -18,10 +18,10 @@ fn main() {
   if Exec.stream(server, :output)?.next() is none { panic("the broker didn't start") }
 
   subscriber = net.connect("127.0.0.1", port)
-  subscriber.add("subscribe orders\n")
+  subscriber.add("subscribe orders \{}\n")
   expect_line(subscriber, "ok")
   publisher = net.connect("127.0.0.1", port)
-  publisher.add("publish orders\nsend \{}\n")
+  publisher.add("publish orders \{}\nsend \{}\n")
   expect_line(subscriber, "event \{}")
 
   if exec.stop(server, :term, 10s) is not :exited(0) { panic("the broker didn't stop cleanly") }
