@@ -21,6 +21,15 @@ pub fn parse(text: Str) -> Type fails ParseError {
   declared
 }
 
+// Reads two versions, one after the other.
+pub fn parse_pair(text: Str) -> (Type, Type) fails ParseError {
+  var input = scan.new(text)
+  first = parse_version(edit input)
+  second = parse_version(edit input)
+  input.expect_end()
+  (first, second)
+}
+
 fn parse_version(edit input: Scanner) -> Type fails ParseError {
   _ = input.skip_to_token()
   start = input.offset()

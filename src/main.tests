@@ -108,6 +108,18 @@ test "of two incompatible clients that arrive at once, just one gets in" with sc
   })
 }
 
+test "any two versions can be compared before joining a topic" with scenarios {
+  with_server(() => {
+    expect send("a", `compare {n: int32} {total was n: int64}`) == "ok\n"
+    expect send("a", `compare {total was n: int64} {n: int32}`).lines() == [
+      "field n (the publisher's total): the publisher's int64 would be narrowed to int32",
+      "refused incompatible the second version can't read the first",
+    ]
+    expect send("a", `publish orders {n: int32}`) == "ok\n"
+    expect send_last("b", `compare {n: int32}`).starts_with("refused bad-version column 11: ")
+  })
+}
+
 test "a bad event reaches nobody, and its publisher carries on" with scenarios {
   with_server(() => {
     expect send("a", `subscribe orders {id: int64}`) == "ok\n"
@@ -121,7 +133,8 @@ test "a bad event reaches nobody, and its publisher carries on" with scenarios {
 
 test "a line that isn't a command closes the connection" with scenarios {
   with_server(() => {
-    expect send_last("a", "send 1") == "refused bad-command expected publish or subscribe\n"
+    expect send_last("a", "send 1")
+      == "refused bad-command expected publish, subscribe or compare\n"
     expect send_last("a", "publish a/b").starts_with("refused bad-topic ")
     expect send_last("a", `publish orders {id: int8, id: text}`)
       == "refused bad-version column 14: id is used twice in one record\n"

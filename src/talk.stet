@@ -5,6 +5,7 @@ import scan
 import shared_state
 import server/listener
 import ./broker { Role, Shared }
+import ./conversion
 import ./declaration
 import ./mismatch { Mismatch }
 import ./topic { ClientId, max_versions }
@@ -38,14 +39,35 @@ pub fn handle_connection(edit connection: listener.Connection) {
 }
 
 fn serve_client(edit connection: listener.Connection) {
-  connection.mark_idle()
-  line = read_command(edit connection)
-  connection.idle_timeout = forever  // A topic may be quiet. TCP keepalive drops a dead client.
-  match split_word(line) {
-    ("publish", rest) => serve_publisher(edit connection, join(:publisher, rest))
-    ("subscribe", rest) => serve_subscriber(edit connection, join(:subscriber, rest))
-    else => fail Refused { code: "bad-command", explanation: "expected publish or subscribe" }
+  loop {
+    connection.mark_idle()
+    line = read_command(edit connection)
+    match split_word(line) {
+      ("publish", rest) => return serve_publisher(edit connection, join(:publisher, rest))
+      ("subscribe", rest) => return serve_subscriber(edit connection, join(:subscriber, rest))
+      ("compare", rest) => connection.send(compare(rest))
+      else => fail Refused {
+        code: "bad-command",
+        explanation: "expected publish, subscribe or compare",
+      }
+    }
   }
+}
+
+// Returns the reply. `request` is a publisher's version and a subscriber's, and no topic is
+// involved.
+fn compare(request: Str) -> Text fails Refused {
+  (writer, reader) = declaration.parse_pair(request) catch e { fail bad_version(e) }
+  _ = conversion.between(Frozen.of(writer), Frozen.of(reader)) catch incompatible {
+    explanation = "the second version can't read the first"
+    return Refused {
+      code: "incompatible",
+      explanation,
+      mismatches: incompatible.mismatches,
+    }.lines()
+  }
+
+  "ok\n"
 }
 
 fn read_command(edit connection: listener.Connection) -> Text {
@@ -101,8 +123,13 @@ fn explained(role: Role, refusal: topic.Refusal) -> Refused {
   }
 }
 
-fn serve_publisher(edit connection: listener.Connection, member: Member) {
+fn welcome(edit connection: listener.Connection) {
+  connection.idle_timeout = forever  // A topic may be quiet. TCP keepalive drops a dead client.
   connection.send("ok\n")
+}
+
+fn serve_publisher(edit connection: listener.Connection, member: Member) {
+  welcome(edit connection)
   loop {
     connection.mark_idle()
     line = read_command(edit connection)
@@ -125,7 +152,7 @@ fn publish(member: Member, source: Str) -> Text {
 }
 
 fn serve_subscriber(edit connection: listener.Connection, member: Member) {
-  connection.send("ok\n")
+  welcome(edit connection)
   loop {
     events = shared_state.change(Shared, (state, _) => state.take_output(member.id))
     var lines = ""
