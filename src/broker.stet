@@ -1,8 +1,9 @@
 // The state that all connections share: who is on each topic, and what each subscriber has yet to
 // be sent. A change runs on a draft, so if it fails or panics, the state stays as it was.
-import shared_state { Queue, SharedState, Table, Tx, Visitor }
+import shared_state { SharedState, Table, Tx, Visitor }
 import tasks
 import ./event { Misfit }
+import ./outbox { Batch, Outbox }
 import ./topic { ClientId, Refusal, Topic }
 import ./version { Type }
 
@@ -12,16 +13,11 @@ pub shared port Shared = SharedState<Broker>
 
 pub type Role = publisher | subscriber
 
-// The events that are waiting for one subscriber. Those with one version share an event's text.
-data Outbox { events: Queue<Frozen<Text>> = Queue() }
-
 pub type Broker {
   topics: Table<Text, Topic> = Table(),
   outboxes: Table<ClientId, Outbox> = Table(),
   clients_admitted: Int = 0,
 }
-
-fn Outbox.visit_tables(edit self, edit visitor: Visitor) { @events.visit(edit visitor) }
 
 fn Broker.visit_tables(edit self, edit visitor: Visitor) {
   @topics.visit(edit visitor)
@@ -42,7 +38,7 @@ pub fn Broker.admit(edit self, role: Role, topic_name: Str, version: Frozen<Type
     :publisher => joined.add_publisher(id, version)
     :subscriber => {
       joined.add_subscriber(id, version)
-      @outboxes.put(id, Outbox {})
+      @outboxes.put(id, Outbox())
     }
   }
 
@@ -57,7 +53,7 @@ pub fn Broker.remove_client(edit self, topic_name: Str, client: ClientId) {
   if left.is_empty() { @topics.remove(topic_name) }
 }
 
-// Queues an event for the topic's subscribers, and returns how many there are.
+// Queues an event for the topic's subscribers, and returns how many took it.
 pub fn Broker.publish(
   edit self,
   edit tx: Tx,
@@ -67,11 +63,10 @@ pub fn Broker.publish(
 ) -> Int fails Misfit {
   var count = 0
   for delivery in @topics.at(topic_name).deliveries(publisher, source) {
-    converted = Frozen.of(delivery.json())
+    line = Frozen.of("event {delivery.json()}\n")
     for subscriber in delivery.subscribers {
-      @outboxes.at_to_edit(subscriber).events.push_back(converted)
+      if @outboxes.at_to_edit(subscriber).add(line) { count += 1 }
       tx.wake_all(output_notice(subscriber))
-      count += 1
     }
   }
 
@@ -79,12 +74,9 @@ pub fn Broker.publish(
 }
 
 pub fn Broker.has_output(self, subscriber: ClientId) -> Bool {
-  not @outboxes.at(subscriber).events.is_empty()
+  @outboxes.at(subscriber).has_output()
 }
 
-pub fn Broker.take_output(edit self, subscriber: ClientId) -> List<Frozen<Text>> {
-  edit outbox = @outboxes.at_to_edit(subscriber)
-  var events = List<Frozen<Text>>()
-  while outbox.events.pop_front() is some(next) { events.push(next) }
-  events
+pub fn Broker.take_output(edit self, subscriber: ClientId) -> Batch {
+  @outboxes.at_to_edit(subscriber).take_batch()
 }

@@ -1,7 +1,7 @@
 // These tests run the real main on a simulated network and clock, so a wait takes no time and a
 // race can be repeated.
 import tasks
-import server/scenarios { checkpoint, close, send_sigterm, wait, write_bytes }
+import server/scenarios { checkpoint, close, send_sigterm, wait, write_bytes, write_bytes_until }
 
 fn with_server(scenario: fn()) {
   scenarios.run(main, settings: ["--listen", "127.0.0.1:8090"], scenario)
@@ -162,6 +162,39 @@ test "subscribers agree on the order of events that are sent at once" with scena
     events = receive("a")
     expect events.lines().sorted() == [`event {"id":0}`, `event {"id":1}`, `event {"id":2}`]
     expect receive("b") == events
+  })
+}
+
+test "a subscriber that stops reading is cut off with no gap, and delays nobody" with scenarios {
+  set_time_limit(120s)
+  with_server(() => {
+    // Its default makes each event 60 KB, so about 280 of them fill its outbox.
+    padding = "x".repeat(60_000)
+    expect send("slow", "subscribe orders \{id: int32, pad: text = \"{padding}\"}") == "ok\n"
+    expect send("fast", `subscribe orders {id: int32}`) == "ok\n"
+    expect send("shop", `publish orders {id: int32}`) == "ok\n"
+    replies = send("shop", List.filled_by(300, id => "send \{\"id\":{id}}").join("\n"))
+    taken = replies.count("ok 2\n")
+    expect 270 <= taken < 300
+    expect replies == "ok 2\n".repeat(taken) + "ok 1\n".repeat(300 - taken)
+    expect receive("fast") == List.filled_by(300, id => "event \{\"id\":{id}}\n").join("")
+
+    backlog = write_bytes_until("slow", "", 10s, reply => reply.is_closed())
+    expected = List.filled_by(taken, id => "event \{\"id\":{id},\"pad\":\"{padding}\"}\n").join("")
+    is_complete = backlog.bytes()
+      == expected + "refused too-slow you fell too far behind, and missed later events\n"
+    expect is_complete and backlog.is_closed()
+  })
+}
+
+test "a subscriber that never reads again soon stops holding publishers back" with scenarios {
+  with_server(() => {
+    expect send("stuck", `subscribe orders {note: text}`) == "ok\n"
+    expect send("shop", `publish orders {note: text}`) == "ok\n"
+    expect send("shop", `send {"note":"` + "x".repeat(200_000) + `"}`) == "ok 1\n"
+    expect send_last("next", `publish orders {}`).contains("refused incompatible")
+    wait(90s)
+    expect send("next", `publish orders {}`) == "ok\n"
   })
 }
 

@@ -154,11 +154,7 @@ fn publish(member: Member, source: Str) -> Text {
 fn serve_subscriber(edit connection: listener.Connection, member: Member) {
   welcome(edit connection)
   loop {
-    events = shared_state.change(Shared, (state, _) => state.take_output(member.id))
-    var lines = ""
-    for event in events { lines.add("event {event.value}\n") }
-    connection.send(lines)
-
+    _ = send_batch(edit connection, member)
     connection.mark_idle()
     _ = connection.read_line_or(
       max_line_size,
@@ -167,6 +163,25 @@ fn serve_subscriber(edit connection: listener.Connection, member: Member) {
     ) else continue
     fail Refused { code: "bad-command", explanation: "a subscriber only listens" }
   }
+}
+
+// Returns false if nothing was waiting.
+fn send_batch(edit connection: listener.Connection, member: Member) -> Bool {
+  match shared_state.change(Shared, (state, _) => state.take_output(member.id)) {
+    :lines([]) => return false
+    :lines([line]) => connection.send(line.value)  // It may be large, so it isn't copied.
+    :lines(lines) => {
+      var joined = ""
+      for line in lines { joined.add(line.value) }
+      connection.send(joined)
+    }
+    :cut_off => fail Refused {
+      code: "too-slow",
+      explanation: "you fell too far behind, and missed later events",
+    }
+  }
+
+  true
 }
 
 // The listener calls this whenever a connection ends, unless handle_connection returned normally.

@@ -1,0 +1,26 @@
+// Each line taken is shown by its size.
+fn take_sizes(edit outbox: Outbox) -> List<Int>? {
+  :lines(lines) = outbox.take_batch() else return none
+  lines.map(line => Int(line.value.size))
+}
+
+fn line_of(size: Size) -> Frozen<Text> { Frozen.of("x".repeat(size)) }
+
+test "small lines are batched in order, and a large one goes alone" {
+  var outbox = Outbox()
+  for size in [1, 2, 100_000, 3] { expect outbox.add(line_of(size)) }
+  expect take_sizes(edit outbox) == some([1, 2])
+  expect take_sizes(edit outbox) == some([100_000])
+  expect take_sizes(edit outbox) == some([3])
+  expect not outbox.has_output() and outbox.backlog == 0
+}
+
+test "making room doesn't undo a cut" {
+  var outbox = Outbox()
+  line = line_of(1 << 20)
+  for _ in 0..15 { expect outbox.add(line) }
+  expect not outbox.add(line)
+  for _ in 0..15 { expect take_sizes(edit outbox) == some([1 << 20]) }
+  expect not outbox.add(line_of(1))
+  expect outbox.has_output() and outbox.take_batch() is :cut_off
+}
