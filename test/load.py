@@ -1,0 +1,145 @@
+#!/usr/bin/env python3
+"""Runs the built broker on real sockets, with many clients and the largest inputs that it allows.
+
+PROGRAM is the broker's path, and PORT is a free port.
+"""
+import json
+import os
+import socket
+import subprocess
+import time
+from concurrent.futures import ThreadPoolExecutor
+from contextlib import ExitStack
+
+PORT = int(os.environ["PORT"])
+MAX_LINE = 1 << 20
+
+
+class Client:
+    def __init__(self, stack):
+        self.socket = stack.enter_context(socket.create_connection(("127.0.0.1", PORT), 120))
+        self.input = stack.enter_context(self.socket.makefile("r", encoding="utf-8"))
+
+    def send(self, line):
+        self.socket.sendall(line.encode() + b"\n")
+
+    def line(self):
+        return self.input.readline().removesuffix("\n")
+
+    def ask(self, line):
+        self.send(line)
+        return self.line()
+
+    def event(self):
+        word, text = self.line().split(" ", 1)
+        assert word == "event", text
+        return json.loads(text)
+
+
+def joined(stack, command):
+    client = Client(stack)
+    assert client.ask(command) == "ok"
+    return client
+
+
+def record(fields):
+    return "{" + ", ".join(fields) + "}"
+
+
+def bursts_arrive_whole_and_in_one_order(stack):
+    count = 20_000
+    old = joined(stack, "subscribe burst {shop: uint8, n: int32}")
+    new = joined(stack, "subscribe burst {shop: int64, serial was n: float64, tip: int8 = 5}")
+    shops = [joined(stack, "publish burst {shop: uint8, n: int32}") for _ in range(3)]
+    with ThreadPoolExecutor(8) as pool:
+        for i, shop in enumerate(shops):
+            pool.submit(shop.send, "\n".join(f'send {{"shop":{i},"n":{n}}}' for n in range(count)))
+        replies = pool.map(lambda shop: {shop.line() for _ in range(count)}, shops)
+        seen, seen_new = pool.map(lambda c: [c.event() for _ in range(3 * count)], [old, new])
+        assert list(replies) == [{"ok 2"}] * 3
+    for i in range(3):
+        assert [event["n"] for event in seen if event["shop"] == i] == list(range(count))
+    assert seen_new == [{"shop": e["shop"], "serial": e["n"], "tip": 5} for e in seen]
+
+
+def many_subscribers_share_a_few_versions(stack):
+    readers = [joined(stack, f"subscribe wide {{n: int64, v: int8 = {i % 32}}}") for i in range(500)]
+    shop = joined(stack, "publish wide {n: int32}")
+    for n in range(100):
+        assert shop.ask(f'send {{"n":{n}}}') == "ok 500"
+    for i, reader in enumerate(readers):
+        assert [reader.event() for _ in range(100)] == [{"n": n, "v": i % 32} for n in range(100)]
+
+
+def a_full_topic_of_the_largest_versions(stack):
+    # The names are long and alike, and each field is found by its former name, which is slowest.
+    def name(prefix, i):
+        return f"{'n' * 50}{prefix}{i:03}"
+
+    def version(prefix, number):
+        fields = [f"{name(prefix, i)} was {name('x', i)}: int8" for i in range(499)]
+        return record(fields + ["body: text", f"v: int8 = {number}"])
+
+    shops = [joined(stack, f"publish full {version('w', v)}") for v in range(32)]
+    readers = [joined(stack, f"subscribe full {version('r', v)}") for v in range(32)]
+    assert Client(stack).ask("subscribe full {}").startswith("refused too-many-versions ")
+
+    event = {name("w", i): i % 100 for i in range(499)} | {"body": ""}
+    event["body"] = "x" * (MAX_LINE - len(f"send {json.dumps(event)}"))
+    assert shops[7].ask(f"send {json.dumps(event)}") == "ok 32"
+    expected = {name("r", i): i % 100 for i in range(499)} | {"body": event["body"], "v": 7}
+    for reader in readers:
+        assert reader.event() == expected
+    assert shops[7].ask(f"send  {json.dumps(event)}").startswith("refused too-long ")
+
+
+def the_longest_explanation(stack):
+    def version(leaf):
+        text = record(f"f{i}: {leaf}" for i in range(985))
+        for _ in range(15):
+            text = record([f"{'n' * 64}: {text}"])
+        return text
+
+    client = Client(stack)
+    client.send(f"compare {version('int64')} {version('int32')}")
+    for i in range(985):
+        assert client.line().endswith(f".f{i}: the publisher's int64 would be narrowed to int32")
+    assert client.line().startswith("refused incompatible ")
+
+
+def the_longest_numbers(stack):
+    version = record(f"f{i}: float64" for i in range(1000))
+    reader = joined(stack, f"subscribe floats {version}")
+    shop = joined(stack, f"publish floats {version}")
+    smallest = f"{5 ** 1074}e-1074"  # exactly, in 751 digits
+    event = "{" + ",".join(f'"f{i}":{smallest}' for i in range(1000)) + "}"
+    assert shop.ask(f"send {event}") == "ok 1"
+    assert reader.line() == f"event {event}"
+    for number in ["9" * 1_000_000, "0." + "3" * 1_000_000, "1e" + "9" * 1_000_000]:
+        assert shop.ask(f'send {{"f0":{number}}}') == "refused bad-event f0: doesn't fit float64"
+
+
+def main():
+    command = [os.environ["PROGRAM"], "--listen", f"127.0.0.1:{PORT}"]
+    with subprocess.Popen(command, stdout=subprocess.PIPE) as broker:
+        try:
+            assert broker.stdout.readline().startswith(b"listening on ")
+            for check in [
+                # This is first because the listener lets clients in slowly after an overload.
+                many_subscribers_share_a_few_versions,
+                bursts_arrive_whole_and_in_one_order,
+                a_full_topic_of_the_largest_versions,
+                the_longest_explanation,
+                the_longest_numbers,
+            ]:
+                start = time.monotonic()
+                with ExitStack() as stack:
+                    check(stack)
+                print(f"{check.__name__}: {time.monotonic() - start:.2f} s")
+            broker.terminate()
+            assert broker.wait(10) == 0
+        finally:
+            broker.kill()
+
+
+main()
