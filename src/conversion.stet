@@ -1,5 +1,6 @@
 // Turns a writer's events into a reader's, by a plan that's worked out once for the pair.
-import ./compatibility { can_read, is_absent, is_faithful, is_source, share_a_name }
+import ./compatibility { can_read, is_absent, is_faithful, is_source }
+import ./matching { NameIndex, find_source, index_names, is_index_of }
 import ./mismatch { Mismatch, Problem }
 import ./version { Field, Type, Value, fits }
 
@@ -95,11 +96,12 @@ fn plan_record(offered: [Field], fields: [Field]) -> List<Step> fails Incompatib
       and every i in 0..fields.size { is_step_for(result[i], offered, fields[i]) }
   }
 
+  index = index_names(offered)
   var steps = List<Step>(), mismatches = List<Mismatch>()
   for i, wanted in fields {
     invariant mismatches.is_empty() == every j in 0..i { can_fill(offered, fields[j]) }
 
-    step = plan_field(offered, wanted) catch incompatible {
+    step = plan_field(offered, index, wanted) catch incompatible {
       mismatches.extend(incompatible.mismatches)
       continue
     }
@@ -111,11 +113,12 @@ fn plan_record(offered: [Field], fields: [Field]) -> List<Step> fails Incompatib
   steps
 }
 
-fn plan_field(offered: [Field], wanted: Field) -> Step fails Incompatible {
+fn plan_field(offered: [Field], index: NameIndex, wanted: Field) -> Step fails Incompatible {
+  proved require is_index_of(index, offered)
   claim succeeds == can_fill(offered, wanted)
   claim if succeeds { is_step_for(result, offered, wanted) }
 
-  match find_source(offered, wanted) {
+  match find_source(offered, index, wanted) {
     :found(at) => {
       plan = plan_type(offered[at].type, wanted.type) catch inner {
         fail inner.within(offered[at].name, wanted.name)
@@ -136,27 +139,6 @@ fn plan_field(offered: [Field], wanted: Field) -> Step fails Incompatible {
 
 fn Incompatible.within(self, writer_name: Str, reader_name: Str) -> Incompatible {
   Incompatible { mismatches: @mismatches.map(each => each.within(writer_name, reader_name)) }
-}
-
-type Source = found(Size) | absent | several(Size, Size)
-
-fn find_source(offered: [Field], wanted: Field) -> Source {
-  claim (result is :absent) == is_absent(offered, wanted)
-  claim if result is :found(at) { is_source(offered, at, wanted) }
-  claim every i in 0..offered.size {
-    if is_source(offered, i, wanted) { result == :found(i) }
-  }
-
-  if offered.find_where(field => field.name == wanted.name) is some(at) { return :found(at) }
-  first = offered.find_where(field => are_related(field, wanted)) else return :absent
-  last = offered.find_last_where(field => are_related(field, wanted)) else panic("one was found")
-  if first == last { :found(first) } else { :several(first, last) }
-}
-
-fn are_related(a: Field, b: Field) -> Bool {
-  claim result == share_a_name(a, b)
-
-  b.goes_by(a.name) or a.former_names.any(name => b.goes_by(name))
 }
 
 spec fn can_fill(offered: [Field], wanted: Field) -> Bool {

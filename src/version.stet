@@ -38,8 +38,6 @@ pub fn Field.new(
   Field { name, former_names, type, default }
 }
 
-pub fn Field.goes_by(self, name: Str) -> Bool { @name == name or @former_names.has(name) }
-
 // The word for this type in a message.
 pub fn Type.kind(self) -> Str {
   match self {
