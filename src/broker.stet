@@ -15,12 +15,14 @@ pub type Role = publisher | subscriber
 
 pub type Broker {
   topics: Table<Text, Topic> = Table(),
+  topic_names: Table<ClientId, Text> = Table(),
   outboxes: Table<ClientId, Outbox> = Table(),
   clients_admitted: Int = 0,
 }
 
 fn Broker.visit_tables(edit self, edit visitor: Visitor) {
   @topics.visit(edit visitor)
+  @topic_names.visit(edit visitor)
   @outboxes.visit_with_rows(edit visitor, Outbox.visit_tables)
 }
 
@@ -33,6 +35,7 @@ pub fn Broker.admit(edit self, role: Role, topic_name: Str, version: Frozen<Type
     fails Refusal {
   @clients_admitted += 1
   id = ClientId(@clients_admitted)
+  @topic_names.put(id, topic_name)
   edit joined = @topics.get_or_insert(topic_name, Topic())
   match role {
     :publisher => joined.add_publisher(id, version)
@@ -45,24 +48,22 @@ pub fn Broker.admit(edit self, role: Role, topic_name: Str, version: Frozen<Type
   id
 }
 
-// This is safe to repeat, as a cleanup has to be.
-pub fn Broker.remove_client(edit self, topic_name: Str, client: ClientId) {
+// This is safe to repeat, as a cleanup has to be. It also removes a row for every client, since
+// only such changes are allowed when memory is nearly full.
+pub fn Broker.remove_client(edit self, client: ClientId) {
+  topic_name: Text = @topic_names.get(client) else return
+  @topic_names.remove(client)
   @outboxes.remove(client)
-  edit left = @topics.get_to_edit(topic_name) else return
+  edit left = @topics.at_to_edit(topic_name)
   left.remove(client)
   if left.is_empty() { @topics.remove(topic_name) }
 }
 
 // Queues an event for the topic's subscribers, and returns how many took it.
-pub fn Broker.publish(
-  edit self,
-  edit tx: Tx,
-  topic_name: Str,
-  publisher: ClientId,
-  source: Str,
-) -> Int fails Misfit {
+pub fn Broker.publish(edit self, edit tx: Tx, publisher: ClientId, source: Str) -> Int
+    fails Misfit {
   var count = 0
-  for delivery in @topics.at(topic_name).deliveries(publisher, source) {
+  for delivery in @topics.at(@topic_names.at(publisher)).deliveries(publisher, source) {
     line = Frozen.of("event {delivery.json()}\n")
     for subscriber in delivery.subscribers {
       if @outboxes.at_to_edit(subscriber).add(line) { count += 1 }

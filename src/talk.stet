@@ -3,6 +3,7 @@
 import net
 import scan
 import shared_state
+import server/config
 import server/listener
 import ./broker { Role, Shared }
 import ./conversion
@@ -16,15 +17,16 @@ const max_topic_size = 128
 
 pub const options: listener.Options = listener.Options {
   files_per_connection: 0,
+  memory_per_connection: 128 << 10,  // a version, and a batch of events
   read_timeout: 60s,
   shutdown_timeout: 4s,
 }
 
 // However the connection ends, even in a panic, its Member is dropped, and that runs the cleanup.
-unique type Member { topic_name: Text, id: ClientId } cleanup leave(topic_name, id)
+unique type Member { id: ClientId } cleanup leave(id)
 
-fn leave(topic_name: Str, id: ClientId) {
-  shared_state.change(Shared, (state, _) => state.remove_client(topic_name, id))
+fn leave(id: ClientId) {
+  shared_state.change(Shared, (state, _) => state.remove_client(id))
 }
 
 // Failing with this tells the client why, and closes the connection.
@@ -33,6 +35,13 @@ data Refused { code: Text, explanation: Text, mismatches: List<Mismatch> = [] }
 fn Refused.lines(self) -> Text {
   @mismatches.map(mismatch => "field {mismatch}\n").join("") + "refused {@code} {@explanation}\n"
 }
+
+fn full() -> Refused {
+  Refused { code: "full", explanation: "the broker has no room, so try again later" }
+}
+
+// The most that one event can add to the outboxes is a converted line for each version.
+fn has_room() -> Bool { config.has_memory_for_growth(max_versions * max_line_size) }
 
 pub fn handle_connection(edit connection: listener.Connection) {
   serve_client(edit connection) catch Refused(refused) { connection.send(refused.lines()) }
@@ -86,6 +95,7 @@ fn join(role: Role, request: Str) -> Member fails Refused {
   (topic_name, declared) = split_word(request)
   check_topic_name(topic_name)
   version: Frozen<Type> = Frozen.of(declaration.parse(declared) catch e { fail bad_version(e) })
+  if not has_room() { fail full() }
   id = shared_state.change(
     Shared,
     (state, _) => state.admit(role, topic_name, version),
@@ -93,7 +103,7 @@ fn join(role: Role, request: Str) -> Member fails Refused {
     fail explained(role, refusal)
   }
 
-  Member { topic_name, id }
+  Member { id }
 }
 
 fn check_topic_name(name: Str) fails Refused {
@@ -139,11 +149,12 @@ fn serve_publisher(edit connection: listener.Connection, member: Member) {
   }
 }
 
-// Returns the reply. A bad event doesn't end its publisher's connection.
+// Returns the reply. A refused event doesn't end its publisher's connection.
 fn publish(member: Member, source: Str) -> Text {
+  if not has_room() { return full().lines() }
   count = shared_state.change(
     Shared,
-    (state, tx) => state.publish(edit tx, member.topic_name, member.id, source),
+    (state, tx) => state.publish(edit tx, member.id, source),
   ) catch misfit {
     return Refused { code: "bad-event", explanation: "{misfit}" }.lines()
   }
@@ -187,7 +198,7 @@ fn send_batch(edit connection: listener.Connection, member: Member) -> Bool {
 // The listener calls this whenever a connection ends, unless handle_connection returned normally.
 pub fn send_goodbye(socket: net.Conn, reason: listener.EndReason) {
   refused = match reason {
-    :full => Refused { code: "full", explanation: "the broker has no room, so try again later" }
+    :full => full()
     :too_long => Refused {
       code: "too-long",
       explanation: "a line has at most {max_line_size} bytes",

@@ -119,9 +119,25 @@ def the_longest_numbers(stack):
         assert shop.ask(f'send {{"f0":{number}}}') == "refused bad-event f0: doesn't fit float64"
 
 
+def stuck_subscribers_fill_memory_until_they_leave(stack):
+    shop = joined(stack, "publish heavy {body: text}")
+    line = f'send {{"body":"{"x" * 1_000_000}"}}'
+    with ExitStack() as stuck:
+        for v in range(32):
+            joined(stuck, f"subscribe heavy {{body: text, v: int8 = {v}}}")
+        while (reply := shop.ask(line)) == "ok 32":
+            pass
+        assert reply.startswith("refused full "), reply
+        assert Client(stack).ask("subscribe other {}").startswith("refused full ")
+    deadline = time.monotonic() + 30
+    while shop.ask(line) != "ok 0":
+        assert time.monotonic() < deadline
+
+
 def main():
     command = [os.environ["PROGRAM"], "--listen", f"127.0.0.1:{PORT}"]
-    with subprocess.Popen(command, stdout=subprocess.PIPE) as broker:
+    settings = os.environ | {"STET_MEMORY": str(400 << 20)}
+    with subprocess.Popen(command, stdout=subprocess.PIPE, env=settings) as broker:
         try:
             assert broker.stdout.readline().startswith(b"listening on ")
             for check in [
@@ -131,6 +147,7 @@ def main():
                 a_full_topic_of_the_largest_versions,
                 the_longest_explanation,
                 the_longest_numbers,
+                stuck_subscribers_fill_memory_until_they_leave,
             ]:
                 start = time.monotonic()
                 with ExitStack() as stack:
