@@ -208,3 +208,40 @@ test "a shutdown doesn't wait for idle clients" with scenarios {
     expect checkpoint().at - since.at < 1000
   })
 }
+
+test "a shutdown first delivers the events that were accepted" with scenarios {
+  with_server(() => {
+    expect send("a", `subscribe orders {note: text}`) == "ok\n"
+    expect send("shop", `publish orders {note: text}`) == "ok\n"
+    json = `{"note":"` + "x".repeat(50_000) + `"}`
+    for _ in 0..6 { expect send("shop", "send {json}") == "ok 1\n" }
+
+    (_, backlog) = simulate(
+      only: [],
+      () => tasks.all(
+        () => send_sigterm(),
+        () => {
+          wait(1s)
+          write_bytes_until("a", "", 10s, reply => reply.is_closed())
+        },
+      ),
+    )
+    expect backlog.bytes().utf8_lossy().count("event {json}\n") == 6
+  })
+}
+
+test "an event that races with a shutdown is delivered if it was counted" with scenarios {
+  with_server(() => {
+    expect send("a", `subscribe orders {}`) == "ok\n"
+    expect send("shop", `publish orders {}`) == "ok\n"
+    (replies, _, events) = simulate(
+      only: [],
+      () => tasks.all(
+        () => send("shop", List.filled(5, `send {}`).join("\n")),
+        () => send_sigterm(),
+        () => write_bytes_until("a", "", 10s, reply => reply.is_closed()).bytes().utf8_lossy(),
+      ),
+    )
+    expect events.count(`event {}`) >= replies.count("ok 1\n")
+  })
+}

@@ -19,7 +19,7 @@ pub const options: listener.Options = listener.Options {
   files_per_connection: 0,
   memory_per_connection: 128 << 10,  // a version, and a batch of events
   read_timeout: 60s,
-  shutdown_timeout: 4s,
+  shutdown_timeout: 8s,
 }
 
 // However the connection ends, even in a panic, its Member is dropped, and that runs the cleanup.
@@ -164,6 +164,13 @@ fn publish(member: Member, source: Str) -> Text {
 
 fn serve_subscriber(edit connection: listener.Connection, member: Member) {
   welcome(edit connection)
+  send_events(edit connection, member) catch listener.EndReason.draining {
+    // The broker is shutting down, but publishers were told that these were accepted.
+    while send_batch(edit connection, member) {}
+  }
+}
+
+fn send_events(edit connection: listener.Connection, member: Member) {
   loop {
     _ = send_batch(edit connection, member)
     connection.mark_idle()

@@ -134,6 +134,18 @@ def stuck_subscribers_fill_memory_until_they_leave(stack):
         assert time.monotonic() < deadline
 
 
+def a_shutdown_delivers_the_backlog(stack, broker):
+    reader = joined(stack, "subscribe last {body: text}")
+    shop = joined(stack, "publish last {body: text}")
+    event = {"body": "x" * 100_000}
+    for _ in range(100):
+        assert shop.ask(f"send {json.dumps(event)}") == "ok 1"
+    broker.terminate()
+    time.sleep(0.5)  # so that the shutdown has begun before the backlog is read
+    assert all(reader.event() == event for _ in range(100))
+    assert reader.line() == "" and shop.line() == ""
+
+
 def main():
     command = [os.environ["PROGRAM"], "--listen", f"127.0.0.1:{PORT}"]
     settings = os.environ | {"STET_MEMORY": str(400 << 20)}
@@ -153,7 +165,8 @@ def main():
                 with ExitStack() as stack:
                     check(stack)
                 print(f"{check.__name__}: {time.monotonic() - start:.2f} s")
-            broker.terminate()
+            with ExitStack() as stack:
+                a_shutdown_delivers_the_backlog(stack, broker)
             assert broker.wait(10) == 0
         finally:
             broker.kill()
