@@ -19,3 +19,27 @@
    told which fields are at fault. A pair that can work is never called incompatible.
 5. An event is converted once for each reader version, however many of us share that version.
 6. While I'm connected, I get each of my topic's events once and in order, with no gaps.
+
+## Other rules
+- Rule 6 has two ends. A subscriber that overflows its backlog gets what was queued, then `too-slow`,
+  and is closed. One that reads nothing for 60 s while output waits is reset. Publishers never wait.
+- `ok N` means queued, and not received. An event with no subscribers gets `ok 0` and is dropped.
+- All of a topic's subscribers see its events in the same order.
+- A refusal names one version that's in the way, the one that has been on the topic longest, and
+  every field at fault for that pair.
+- Two declarations are one version if they have the same fields in the same order, with the same
+  former names, types and defaults. A delivered event has every field, in that order.
+- An event may leave out a field that its publisher gave a default, and then has that default. An
+  undeclared or repeated field, a null or half a surrogate pair makes it a `bad-event`.
+- An integer field takes only plain integers, so `1.0` and `1e2` are refused.
+- A float is delivered with the digits that it was sent with. It's refused unless the nearest float of
+  its type is off by less than 1 in its last nonzero digit, so a `float32` takes 0.1 but not 16777217.
+- A default doesn't stand in for a field of the wrong type. A nested record that the publisher lacks
+  needs a default of its own, which may be `= {}` if all of its fields have one.
+- A name, current or former, appears once in its record. It's 1 to 64 letters, digits, `_` or `-`.
+  A topic's name is 1 to 128 of those or `.`, and case matters in both.
+- A connection with no role is closed after 60 s of silence, and so is any that stops that long in
+  the middle of a line. Otherwise a publisher or a subscriber may be silent forever.
+- A subscriber that sends a line, or closes its sending side, has left.
+- While memory is nearly full, new clients and events get `full`.
+- At SIGTERM, subscribers have about 7 s to read the events that were already accepted.
