@@ -72,7 +72,8 @@ These are about events once they've been read from JSON, and about one topic.
 - Once a subscriber's outbox has dropped an event, it takes no later one.
 
 ## What's only tested
-- Reading and writing versions and JSON, including whether a float has room for a number's digits.
+- Reading and writing versions and JSON.
+- Each number type's range, and whether a float has room for a number's digits.
 - That an explanation names the right fields, which is compared with a plain model.
 - That a client's version stops counting when it leaves.
 - The connections: that a refused client is closed before its events are read, and that events reach

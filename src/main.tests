@@ -198,6 +198,18 @@ test "a subscriber that never reads again soon stops holding publishers back" wi
   })
 }
 
+test "silence closes a connection that has no role, or is partway through a line" with scenarios {
+  with_server(() => {
+    expect send("undecided", `compare {} {}`) == "ok\n"
+    expect write_bytes("shop", `publish orders {}` + "\nsend", 1s).bytes() == "ok\n"
+    expect write_bytes("a", `subscribe orders {}` + "\nsub", 1s).bytes() == "ok\n"
+    wait(50s)
+    for name in ["undecided", "shop", "a"] { expect not write_bytes(name, "", 1s).is_closed() }
+    wait(10s)
+    for name in ["undecided", "shop", "a"] { expect write_bytes(name, "", 1s).is_closed() }
+  })
+}
+
 test "a shutdown doesn't wait for idle clients" with scenarios {
   with_server(() => {
     expect send("a", `subscribe orders {id: int32}`) == "ok\n"

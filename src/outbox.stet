@@ -23,6 +23,7 @@ pub fn Outbox.add(edit self, line: Frozen<Text>) -> Bool {
   // There's no gap: once a line has been dropped, so is every later one.
   claim result == not @is_cut_off
   claim if old @is_cut_off { @is_cut_off }
+  claim if not result { identical(@lines, old @lines) }
 
   if @backlog + weight(line.value) > max_backlog { @is_cut_off = true }
   if @is_cut_off { return false }
