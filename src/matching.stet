@@ -26,11 +26,7 @@ pub fn index_names(fields: [Field]) -> NameIndex {
   claim is_index_of(result, fields)
 
   var index = NameIndex()
-  for at, field in fields {
-    invariant is_index_of(index, fields[..at])
-
-    add_field(edit index, field, at)
-  }
+  for at, field in fields { add_field(edit index, field, at) }
 
   index
 }

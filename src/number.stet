@@ -34,6 +34,7 @@ pub fn NumberType.widens_to(self, wider: NumberType) -> Bool {
     if @holds(number) { wider.holds(number) }
   }
 
+  // A type that misses any of this one's numbers misses an end of its range, or a kind of float.
   prove @holds(:whole(@low)) and @holds(:whole(@high))
   prove @holds(:single("0")) == (@precision != :whole)
   prove @holds(:double("0")) == (@precision == :double)
