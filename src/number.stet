@@ -41,14 +41,33 @@ pub fn NumberType.widens_to(self, wider: NumberType) -> Bool {
   wider.low <= @low and @high <= wider.high and Int(@precision) <= Int(wider.precision)
 }
 
+// Whether this is the number that was written: the same integer, or a float with the same digits.
+pub spec fn Number.is_written_as(self, written: [u8]) -> Bool {
+  match self {
+    :whole(n) => parsed_int(written) is some(meant) and n == meant
+    :single(digits) | :double(digits) => digits.bytes == written
+  }
+}
+
 // Reads a JSON number. Returns none if this type would have to wrap it or drop some of its digits.
 pub fn NumberType.read(self, written: Str) -> Number? {
-  claim if result is some(number) { @holds(number) }
-  claim if result is some(:single(digits) | :double(digits)) { digits == written }
+  claim if result is some(number) { @holds(number) and number.is_written_as(written) }
+
+  // Every number that the type has room for is taken. JSON has no plus sign.
+  claim (result is not none) == match @precision {
+    :whole => not written.starts_with("+") and parsed_int(written) is some(n) and @low <= n <= @high
+    :single => float.fits_single(written)
+    :double => float.fits_double(written)
+  }
 
   match @precision {
     :whole => {
-      n = i128.parse(written) catch _ { return none }
+      n = if written.starts_with("-") {
+        i128(try written.to_int())
+      } else {
+        i128(try written.to_u64())
+      }
+
       if @low <= n <= @high { :whole(n) } else { none }
     }
     :single => if float.fits_single(written) { :single(written) } else { none }
@@ -56,7 +75,20 @@ pub fn NumberType.read(self, written: Str) -> Number? {
   }
 }
 
+pub spec fn Number.json(self) -> [u8] {
+  claim @is_written_as(result) by {
+    if self is :whole(n) { int_reads_back(n, 0) }
+  }
+
+  match self {
+    :whole(n) => signed_decimal(n)
+    :single(digits) | :double(digits) => digits.bytes
+  }
+}
+
 pub fn Number.write(self, edit out: Text) {
+  claim out.bytes == old out.bytes + @json()
+
   match self {
     :whole(n) => out.add("{n}")
     :single(written) | :double(written) => out.add(written)

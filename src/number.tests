@@ -36,6 +36,8 @@ test "an integer type reads its whole range and nothing past it" {
 expect NumberType.int64.read(each("1.5", "1.0", "1e2", "9999999999999999999999999999999999999999"))
   is none
 
+expect each(NumberType.int8, :uint8, :uint64).read("-0") == some(:whole(0))
+
 expect NumberType.float32.read("16777217") is none
 expect NumberType.float64.read("16777217") is not none
 
