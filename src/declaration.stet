@@ -4,17 +4,18 @@
 import scan { ParseError, Scanner }
 import ./event
 import ./number { NumberType }
-import ./version { Field, Type, Value, fits }
+import ./version { Field, Type, Value, fits, has_distinct_names, is_well_formed, max_levels }
 
 // These bound the time that it takes to compare two versions, and the size of a converted event.
 const max_size = 64 << 10
 const max_names = 1000  // in the whole version, counting former names
 const max_name_size = 64
-const max_levels = 16
 
 const name_bytes = ascii_set_where(c => c is 'a'..='z' | 'A'..='Z' | '0'..='9' | '_' | '-')
 
 pub fn parse(text: Str) -> Type fails ParseError {
+  claim if succeeds { is_well_formed(result, max_levels) }
+
   var input = scan.new(text)
   declared = parse_version(edit input)
   input.expect_end()
@@ -45,6 +46,8 @@ fn parse_version(edit input: Scanner) -> Type fails ParseError {
 
 // Reads what follows a record's opening brace.
 fn parse_record(edit input: Scanner, edit name_count: Int, level: Int) -> Type fails ParseError {
+  claim if succeeds { is_well_formed(result, max_levels - level + 1) }
+
   if level > max_levels {
     fail input.error("a version has at most {max_levels} levels")
   }
@@ -52,9 +55,16 @@ fn parse_record(edit input: Scanner, edit name_count: Int, level: Int) -> Type f
   var fields = List<Field>(), used_names = Set<Text>()
   if input.eat_token("}") { return :record(fields) }
   loop {
+    invariant has_distinct_names(fields)
+    invariant every field in fields {
+      used_names.has(field.name) and is_well_formed(field.type, max_levels - level)
+    }
+
     name = parse_name(edit input, edit used_names, edit name_count)
     var former_names = List<Text>()
     while input.eat_keyword("was", name_bytes) {
+      invariant used_names.has(name) and every field in fields { used_names.has(field.name) }
+
       former_names.push(parse_name(edit input, edit used_names, edit name_count))
     }
 
@@ -77,6 +87,9 @@ fn parse_record(edit input: Scanner, edit name_count: Int, level: Int) -> Type f
 // meant.
 fn parse_name(edit input: Scanner, edit used_names: Set<Text>, edit name_count: Int) -> Text
     fails ParseError {
+  claim if succeeds { used_names.has(result) and not (old used_names).has(result) }
+  claim used_names.has_all(old used_names)
+
   name = input.eat_word(name_bytes)
   if name.is_empty() { fail input.error("expected a field's name") }
   if name.size > max_name_size { fail input.error("a name has at most {max_name_size} bytes") }

@@ -22,6 +22,12 @@ test "an event is written in its declared order, with its defaults" {
     == `{"id":1,"paid":true,"to":{"city":"a\n\"é","floor":-3}}`
 }
 
+test "fields of one type are told apart by name, and none is taken to be zero" {
+  point = Type.record(["x", "y"].map(name => Field.new(name, [], :number(:int8), none)))
+  expect written(read(`{"y":2,"\u0078":1}`, point), point) == `{"x":1,"y":2}`
+  expect read(`{"x":1}`, point) fails Misfit { path: "y", problem: "is required" }
+}
+
 test "a misfit names its field" {
   expect read_back(`{"id":1,"to":{}}`) == "to.city: is required"
   expect read_back(`{"id":-1,"to":{"city":""}}`) == "id: doesn't fit uint64"

@@ -1,6 +1,8 @@
 // A version of a record, and the values that fit it.
 import ./number { Number, NumberType }
 
+pub const max_levels = 16
+
 // A client's version is a record type. Two clients have the same version if their types are equal.
 pub type Type = boolean | text | number(NumberType) | record(List<Field>)
 
@@ -51,4 +53,23 @@ pub fn Type.kind(self) -> Str {
 // Adds a field's name to the front of a path such as "address.zip", which may be empty.
 pub fn path_within(name: Str, path: Str) -> Text {
   if path == "" { name } else { "{name}.{path}" }
+}
+
+// Whether records are nested at most `levels` deep, and none has two fields of one name.
+pub spec fn is_well_formed(declared: Type, levels: Int) -> Bool {
+  :record(fields) = declared else return true
+  levels > 0
+    and has_distinct_names(fields)
+    and every field in fields { is_well_formed(field.type, levels - 1) }
+}
+
+pub spec fn has_distinct_names(fields: [Field]) -> Bool {
+  every j in 0..fields.size {
+    every i in 0..j { fields[i].name != fields[j].name }
+  }
+}
+
+pub proof fn allows_more_levels(declared: Type, levels: Int, more: Int) {
+  require levels <= more
+  claim if is_well_formed(declared, levels) { is_well_formed(declared, more) }
 }
