@@ -1,6 +1,6 @@
 // Reads and writes values as JSON, which is how events and defaults are written.
 import json
-import ./meaning { is_valid_at, last_named, says }
+import ./meaning { first_members, is_valid_at, json_of, last_named, says }
 import ./version {
   Field, Type, Value, fits, has_distinct_names, is_well_formed, max_levels, path_within,
 }
@@ -179,6 +179,7 @@ fn read_field(given: json.Node?, field: Field) -> Value fails Misfit {
 // Returns the value as one line of JSON, with every field in its declared order.
 pub fn written(value: Value, its_type: Type) -> Text {
   proved require fits(value, its_type)
+  claim result.bytes == json_of(value, its_type)
 
   var out = ""
   write(edit out, value, its_type)
@@ -187,6 +188,7 @@ pub fn written(value: Value, its_type: Type) -> Text {
 
 fn write(edit out: Text, value: Value, its_type: Type) {
   proved require fits(value, its_type)
+  claim out.bytes == old out.bytes + json_of(value, its_type)
 
   match value {
     :boolean(truth) => out.add(if truth { "true" } else { "false" })
@@ -196,6 +198,8 @@ fn write(edit out: Text, value: Value, its_type: Type) {
       :record(fields) = its_type else panic("only a record type fits a record")
       out.push('{')
       for i, field in fields {
+        invariant out.bytes == old out.bytes + ['{'] + first_members(values, fields, i)
+
         if i > 0 { out.push(',') }
         json.quote_into(edit out, field.name)
         out.push(':')

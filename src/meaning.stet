@@ -60,3 +60,23 @@ pub spec fn is_valid_at(text: [u8], at: Int, expected: Type) -> Bool {
 spec fn has_room(number_type: NumberType, written: [u8]) -> Bool {
   written.size <= Size.max_items() and is_utf8(written) and number_type.read(written) is not none
 }
+
+// The JSON that stands for a value, with each field under its own name and in its declared order.
+pub spec fn json_of(value: Value, its_type: Type) -> [u8] {
+  match value {
+    :boolean(truth) => if truth { "true".bytes } else { "false".bytes }
+    :text(text) => json.quoted(text)
+    :number(number) => number.json()
+    :record(values) => {
+      :record(fields) = its_type else return []
+      ['{'] + first_members(values, fields, values.size) + ['}']
+    }
+  }
+}
+
+pub spec fn first_members(values: [Value], fields: [Field], count: Int) -> [u8] {
+  if not (0 < count <= min(values.size, fields.size)) { return [] }
+  last =
+    json.quoted(fields[count - 1].name) + [':'] + json_of(values[count - 1], fields[count - 1].type)
+  if count == 1 { last } else { first_members(values, fields, count - 1) + [','] + last }
+}
