@@ -4,20 +4,28 @@ import shared_state { SharedState, Table, Tx, Visitor }
 import tasks
 import ./event { Misfit }
 import ./outbox { Batch, Outbox }
-import ./topic { ClientId, Refusal, Topic }
+import ./topic { ClientId, Membership, Refusal, Role, Topic }
 import ./version { Type }
 
 const output_added = tasks.Notify.new()
 
 pub shared port Shared = SharedState<Broker>
 
-pub type Role = publisher | subscriber
-
 pub type Broker {
   topics: Table<Text, Topic> = Table(),
   topic_names: Table<ClientId, Text> = Table(),
   outboxes: Table<ClientId, Outbox> = Table(),
   clients_admitted: Int = 0,
+}
+  // No id is given out twice.
+  claim every name: Text {
+    every member: Membership {
+      if is_on(@topics, name, member) { Int(member.id) <= @clients_admitted }
+    }
+  }
+
+spec fn is_on(topics: Table<Text, Topic>, name: Str, member: Membership) -> Bool {
+  topics.get(name) is some(topic) and topic.has(member)
 }
 
 fn Broker.visit_tables(edit self, edit visitor: Visitor) {

@@ -5,11 +5,11 @@ import scan
 import shared_state
 import server/config
 import server/listener
-import ./broker { Role, Shared }
+import ./broker { Shared }
 import ./conversion
 import ./declaration
 import ./mismatch { Mismatch }
-import ./topic { ClientId, max_versions }
+import ./topic { ClientId, Role, max_versions }
 import ./version { Type }
 
 const max_line_size = 1 << 20

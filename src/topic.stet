@@ -9,6 +9,7 @@ import ./version { Type, Value, fits }
 pub const max_versions = 32
 
 pub type ClientId = distinct Int
+pub type Role = publisher | subscriber
 
 data Reader { version: Frozen<Type>, subscribers: List<ClientId> }
 
@@ -35,6 +36,25 @@ pub type Topic { readers: List<Reader> = [], writers: List<Writer> = [] }
   claim every reader in @readers { not reader.subscribers.is_empty() }
   claim every writer in @writers { not writer.publishers.is_empty() }
 
+  // A client has one version, and a subscriber is listed once.
+  claim every i in 0..@writers.size {
+    every j in 0..i {
+      every id in @writers[i].publishers { not @writers[j].publishers.has(id) }
+    }
+  }
+  claim every i in 0..@readers.size {
+    every j in 0..i {
+      every id in @readers[i].subscribers { not @readers[j].subscribers.has(id) }
+    }
+  }
+  claim every reader in @readers { has_no_repeats(reader.subscribers) }
+
+pub spec fn has_no_repeats(ids: [ClientId]) -> Bool {
+  every i in 0..ids.size {
+    every j in 0..i { ids[i] != ids[j] }
+  }
+}
+
 spec fn has_conversions(writer: Writer, readers: [Reader]) -> Bool {
   writer.conversions.size == readers.size and every i in 0..readers.size {
     writer.conversions[i].writer == writer.version
@@ -42,10 +62,22 @@ spec fn has_conversions(writer: Writer, readers: [Reader]) -> Bool {
   }
 }
 
-spec fn is_subscribed(readers: [Reader], id: ClientId, version: Type) -> Bool {
-  any reader in readers {
-    reader.version.value == version and reader.subscribers.has(id)
+// One client's place on a topic, for claims about who is there.
+pub data Membership { id: ClientId, role: Role, version: Frozen<Type> }
+
+pub spec fn Topic.has(self, member: Membership) -> Bool {
+  match member.role {
+    :publisher => any writer in @writers {
+      writer.version == member.version and writer.publishers.has(member.id)
+    }
+    :subscriber => any reader in @readers {
+      reader.version == member.version and reader.subscribers.has(member.id)
+    }
   }
+}
+
+pub spec fn Topic.has_client(self, id: ClientId) -> Bool {
+  any member: Membership { member.id == id and @has(member) }
 }
 
 // A conflict is with the oldest of the other side's versions that's in the way.
@@ -53,18 +85,50 @@ pub type Refusal = conflict(version: Frozen<Type>, mismatches: List<Mismatch>) |
 
 pub fn Topic.new() -> Topic { Topic {} }
 
-pub fn Topic.is_empty(self) -> Bool { @readers.is_empty() and @writers.is_empty() }
+pub fn Topic.is_empty(self) -> Bool {
+  claim result == every member: Membership { not @has(member) }
+
+  prove if @readers.first() is some(reader) {
+    @has(Membership { id: reader.subscribers[0], role: :subscriber, version: reader.version })
+  }
+
+  prove if @writers.first() is some(writer) {
+    every id in writer.publishers {
+      @has(Membership { id, role: :publisher, version: writer.version })
+    }
+  }
+
+  @readers.is_empty() and @writers.is_empty()
+}
 
 pub fn Topic.add_publisher(edit self, id: ClientId, version: Frozen<Type>) fails Refusal {
+  proved require not @has_client(id)
   claim (fails :conflict(_, _))
     == any reader in @readers { not can_read(version.value, reader.version.value) }
-  claim if fails :too_many_versions { @writers.size >= max_versions }
+  claim if fails :conflict(named, _) {
+    @readers.first_where(reader => not can_read(version.value, reader.version.value))?.version
+      == some(named)
+  }
+
+  claim if fails :too_many_versions {
+    @writers.size >= max_versions and every writer in @writers { writer.version != version }
+  }
+
   claim if fails { identical(self, old self) }
+
+  // It joins with its own version, and nobody else comes, goes or changes.
   claim if succeeds {
-    any writer in @writers { writer.version == version and writer.publishers.has(id) }
+    every member: Membership {
+      @has(member)
+        == ((old self).has(member) or member == Membership { id, role: :publisher, version })
+    }
   }
 
   claim @readers == old @readers
+
+  prove every writer in @writers { not writer.publishers.has(id) } by {
+    prove not @has(Membership { id, role: :publisher, version: writer.version })
+  }
 
   if @writers.find_where(writer => writer.version == version) is some(at) {
     @writers[at].publishers.add(id)
@@ -85,13 +149,30 @@ pub fn Topic.add_publisher(edit self, id: ClientId, version: Frozen<Type>) fails
 }
 
 pub fn Topic.add_subscriber(edit self, id: ClientId, version: Frozen<Type>) fails Refusal {
+  proved require not @has_client(id)
   claim (fails :conflict(_, _))
     == any writer in old @writers { not can_read(writer.version.value, version.value) }
-  claim if fails :too_many_versions { @readers.size >= max_versions }
+  claim if fails :conflict(named, _) {
+    @writers.first_where(writer => not can_read(writer.version.value, version.value))?.version
+      == some(named)
+  }
+
+  claim if fails :too_many_versions {
+    @readers.size >= max_versions and every reader in @readers { reader.version != version }
+  }
+
   claim if fails { identical(self, old self) }
-  claim if succeeds { is_subscribed(@readers, id, version.value) }
-  claim every reader in old @readers {
-    every other in reader.subscribers { is_subscribed(@readers, other, reader.version.value) }
+
+  // It joins with its own version, and nobody else comes, goes or changes.
+  claim if succeeds {
+    every member: Membership {
+      @has(member)
+        == ((old self).has(member) or member == Membership { id, role: :subscriber, version })
+    }
+  }
+
+  prove every reader in @readers { not reader.subscribers.has(id) } by {
+    prove not @has(Membership { id, role: :subscriber, version: reader.version })
   }
 
   if @readers.find_where(reader => reader.version == version) is some(at) {
@@ -115,23 +196,29 @@ pub fn Topic.add_subscriber(edit self, id: ClientId, version: Frozen<Type>) fail
 
 // Does nothing if the client isn't here.
 pub fn Topic.remove(edit self, id: ClientId) {
-  claim every reader in old @readers {
-    every other in reader.subscribers {
-      other == id or is_subscribed(@readers, other, reader.version.value)
-    }
-  }
+  // It's gone, and everyone else is still here with the same version.
+  claim every member: Membership { @has(member) == ((old self).has(member) and member.id != id) }
 
   @remove_publisher(id)
   @remove_subscriber(id)
 }
 
 fn Topic.remove_publisher(edit self, id: ClientId) {
+  claim every member: Membership {
+    @has(member) == ((old self).has(member) and not (member.id == id and member.role == :publisher))
+  }
+
   at = @writers.find_where(writer => writer.publishers.has(id)) else return
   @writers[at].publishers.swap_remove(id)
   if @writers[at].publishers.is_empty() { _ = @writers.remove(at) }
 }
 
 fn Topic.remove_subscriber(edit self, id: ClientId) {
+  claim every member: Membership {
+    @has(member)
+      == ((old self).has(member) and not (member.id == id and member.role == :subscriber))
+  }
+
   at = @readers.find_where(reader => reader.subscribers.has(id)) else return
   @readers[at].subscribers.retain(subscriber => subscriber != id)
   if not @readers[at].subscribers.is_empty() { return }
