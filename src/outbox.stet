@@ -7,19 +7,59 @@ const max_batch = 64 << 10
 const overhead_per_line = 64  // roughly what the queue spends on each
 
 // Subscribers with the same version share each line.
-pub type Outbox { lines: Queue<Frozen<Text>> = Queue(), backlog: Int = 0, is_cut_off: Bool = false }
-  claim @backlog <= max_backlog
+pub type Line = Frozen<Text>
 
-pub type Batch = lines(List<Frozen<Text>>) | cut_off
+// `waiting` is the queue as a list, oldest first, for claims to read.
+pub type Outbox {
+  lines: Queue<Line> = Queue(),
+  backlog: Int = 0,
+  pub readonly is_cut_off: Bool = false,
+  pub readonly waiting: ProofOnly<List<Line>> = proof_only([]),
+}
+  claim @lines.size() == @waiting.size and every i: Int { agrees_at(@lines, @waiting, i) }
+  claim @backlog == total_weight(@waiting) and @backlog <= max_backlog
 
-pub fn Outbox.new() -> Outbox { Outbox {} }
+spec fn agrees_at(queue: Queue<Line>, list: [Line], i: Int) -> Bool {
+  opaque
+  not (Int.min_value() <= i <= Int.max_value()) or queue.get(i) == list.get(i)
+}
 
-pub fn Outbox.visit_tables(edit self, edit visitor: Visitor) { @lines.visit(edit visitor) }
+// The claims spell out the limit and the overhead, so that a slip in a constant can't change both.
+spec fn total_weight(lines: [Line]) -> Int { lines.sum(line => line.value.size + 64) }
+
+pub type Batch = lines(List<Line>) | cut_off
+
+pub fn Outbox.new() -> Outbox {
+  claim result.waiting == [] and not result.is_cut_off
+
+  Outbox {}
+}
+
+pub fn Outbox.visit_tables(edit self, edit visitor: Visitor) {
+  claim @waiting == old @waiting and @is_cut_off == old @is_cut_off
+
+  @lines.visit(edit visitor)
+  prove every i: Int { agrees_at(@lines, @waiting, i) } by {
+    prove agrees_at(old @lines, @waiting, i)
+  }
+}
 
 fn weight(line: Str) -> Int { line.size + overhead_per_line }
 
+// Whether `after` is what `before` should be once it has been offered this line. It's dropped only
+// if it would overflow the backlog, or an earlier one did, so there's never a gap.
+pub spec fn is_after_offer(after: Outbox, before: Outbox, line: Line) -> Bool {
+  if before.is_cut_off or total_weight(before.waiting + [line]) > 16 << 20 {
+    after.is_cut_off and after.waiting == before.waiting
+  } else {
+    not after.is_cut_off and after.waiting == before.waiting + [line]
+  }
+}
+
 // Returns whether the line was queued.
-pub fn Outbox.add(edit self, line: Frozen<Text>) -> Bool {
+pub fn Outbox.add(edit self, line: Line) -> Bool {
+  claim is_after_offer(self, old self, line)
+
   // There's no gap: once a line has been dropped, so is every later one.
   claim result == not @is_cut_off
   claim if old @is_cut_off { @is_cut_off }
@@ -27,26 +67,73 @@ pub fn Outbox.add(edit self, line: Frozen<Text>) -> Bool {
 
   if @backlog + weight(line.value) > max_backlog { @is_cut_off = true }
   if @is_cut_off { return false }
+  prove agrees_at(@lines, @waiting, @waiting.size)
   @lines.push_back(line)
   @backlog += weight(line.value)
+  @waiting = proof_only(@waiting + [line])
+  prove every i: Int { agrees_at(@lines, @waiting, i) } by {
+    prove agrees_at(old @lines, old @waiting, i)
+  }
+
   true
 }
 
-pub fn Outbox.has_output(self) -> Bool { @is_cut_off or not @lines.is_empty() }
+pub fn Outbox.has_output(self) -> Bool {
+  claim result == (@is_cut_off or @waiting != [])
+
+  @is_cut_off or not @lines.is_empty()
+}
+
+// Whether taking `batch` may turn `before` into `after`. Lines are handed out once and in order, at
+// least one if any is waiting, and a cut is only reported after the last of them.
+pub spec fn is_after_take(after: Outbox, before: Outbox, batch: Batch) -> Bool {
+  after.is_cut_off == before.is_cut_off and match batch {
+    :lines(lines) => lines + after.waiting == before.waiting
+      and lines.is_empty() == (before.waiting == [] and not before.is_cut_off)
+    :cut_off => before.is_cut_off and before.waiting == [] and after.waiting == []
+  }
+}
 
 // Takes the oldest line, and as many more as fit in one write.
 pub fn Outbox.take_batch(edit self) -> Batch {
-  claim @is_cut_off == old @is_cut_off
+  claim is_after_take(self, old self, result)
 
   if @is_cut_off and @lines.is_empty() { return :cut_off }
-  var batch = List<Frozen<Text>>(), size = 0
-  while @lines.first() is some(line) {
+  var batch = List<Line>(), size = 0
+  while @first() is some(line) {
+    invariant batch + @waiting == old @waiting and @is_cut_off == old @is_cut_off
+
     size += line.value.size
     if size > max_batch and not batch.is_empty() { break }
-    @backlog -= weight(line.value)
     batch.push(line)
-    @lines.pop_front()
+    @drop_first()
   }
 
   :lines(batch)
+}
+
+fn Outbox.first(self) -> read Line? {
+  claim result == @waiting.first()
+
+  prove agrees_at(@lines, @waiting, 0)
+  @lines.first()
+}
+
+fn Outbox.drop_first(edit self) {
+  proved require @waiting != []
+  claim @waiting == (old @waiting)[1..] and @is_cut_off == old @is_cut_off
+
+  prove agrees_at(@lines, @waiting, 0)
+  line = @lines.pop_front() else panic("a line is waiting")
+  @backlog -= weight(line.value)
+  @waiting = proof_only(@waiting[1..])
+
+  // The queue's positions wrap around.
+  prove every i: Int { agrees_at(@lines, @waiting, i) } by {
+    if i < Int.max_value() {
+      prove agrees_at(old @lines, old @waiting, i + 1)
+    } else {
+      prove agrees_at(old @lines, old @waiting, Int.min_value())
+    }
+  }
 }

@@ -24,3 +24,12 @@ test "making room doesn't undo a cut" {
   expect not outbox.add(line_of(1))
   expect outbox.has_output() and outbox.take_batch() is :cut_off
 }
+
+test "a backlog may reach 16 MiB exactly, and taking a line gives its room back" {
+  var outbox = Outbox()
+  line = line_of((1 << 20) - 64)
+  for _ in 0..16 { expect outbox.add(line) }
+  _ = outbox.take_batch()
+  expect outbox.add(line)
+  expect not outbox.add(line_of(0))
+}
