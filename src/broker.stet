@@ -3,8 +3,8 @@
 import shared_state { SharedState, Table, Tx, Visitor }
 import tasks
 import ./event { Misfit }
-import ./outbox { Batch, Outbox }
-import ./topic { ClientId, Membership, Refusal, Role, Topic }
+import ./outbox { Batch, Outbox, is_after_take }
+import ./topic { ClientId, Membership, Refusal, Role, Topic, would_clash }
 import ./version { Type }
 
 const output_added = tasks.Notify.new()
@@ -18,17 +18,66 @@ pub type Broker {
   clients_admitted: Int = 0,
 }
   // No id is given out twice.
+  claim every id: ClientId {
+    if @topic_names.has(id) { Int(id) <= @clients_admitted }
+  }
+
+  // Each client is on the one topic that `topic_names` has for it.
   claim every name: Text {
     every member: Membership {
-      if is_on(@topics, name, member) { Int(member.id) <= @clients_admitted }
+      if is_on(@topics, name, member) { @topic_names.get(member.id) == some(name) }
     }
+  }
+  claim every id: ClientId {
+    if @topic_names.get(id) is some(name) {
+      @topics.get(name) is some(topic) and topic.has_client(id)
+    }
+  }
+
+  // Every subscriber has an outbox, and nothing is left behind by those who have gone.
+  claim every name: Text {
+    every member: Membership {
+      if is_on(@topics, name, member) { @outboxes.has(member.id) == (member.role == :subscriber) }
+    }
+  }
+  claim every id: ClientId {
+    if @outboxes.has(id) { @topic_names.has(id) }
+  }
+  claim every name: Text {
+    if @topics.get(name) is some(topic) { not topic.is_empty() }
   }
 
 spec fn is_on(topics: Table<Text, Topic>, name: Str, member: Membership) -> Bool {
   topics.get(name) is some(topic) and topic.has(member)
 }
 
+pub spec fn Broker.has(self, topic_name: Str, member: Membership) -> Bool {
+  is_on(@topics, topic_name, member)
+}
+
+spec fn has_same_outboxes_except(after: Broker, before: Broker, client: ClientId) -> Bool {
+  every id: ClientId {
+    id == client or identical(after.outboxes.get(id), before.outboxes.get(id))
+  }
+}
+
+spec fn has_same_members(after: Broker, before: Broker) -> Bool {
+  every name: Text {
+    every member: Membership { after.has(name, member) == before.has(name, member) }
+  }
+}
+
 fn Broker.visit_tables(edit self, edit visitor: Visitor) {
+  // A commit changes nothing that a client could notice.
+  claim has_same_members(self, old self)
+  claim every id: ClientId {
+    if (old @outboxes).get(id) is some(before) {
+      @outboxes.get(id) is some(after)
+        and after.waiting == before.waiting
+        and after.is_cut_off == before.is_cut_off
+    }
+  }
+
   @topics.visit(edit visitor)
   @topic_names.visit(edit visitor)
   @outboxes.visit_with_rows(edit visitor, Outbox.visit_tables)
@@ -41,9 +90,37 @@ pub fn output_notice(subscriber: ClientId) -> tasks.Notify { output_added.derive
 
 pub fn Broker.admit(edit self, role: Role, topic_name: Str, version: Frozen<Type>) -> ClientId
     fails Refusal {
-  @clients_admitted += 1
-  id = ClientId(@clients_admitted)
-  @topic_names.put(id, topic_name)
+  // It's called incompatible exactly when it would clash with a client of the same topic.
+  claim (fails :conflict(_, _)) == any other: Membership {
+    (old self).has(topic_name, other) and would_clash(role, version.value, other)
+  }
+
+  claim if fails :too_many_versions {
+    (old @topics).get(topic_name) is some(topic) and topic.is_too_full(role, version)
+  }
+
+  claim if fails {
+    has_same_members(self, old self) and identical(@outboxes, old @outboxes)
+  }
+
+  // It joins that topic with a new id, and nobody else comes, goes or changes on any topic.
+  claim if succeeds { not (old @topic_names).has(result) }
+  claim if succeeds {
+    every name: Text {
+      every member: Membership {
+        @has(name, member)
+          == ((old self).has(name, member)
+            or (name == topic_name and member == Membership { id: result, role, version }))
+      }
+    }
+  }
+
+  claim if succeeds { has_same_outboxes_except(self, old self, result) }
+  claim if succeeds and role == :subscriber {
+    @outboxes.get(result) is some(outbox) and outbox.waiting == [] and not outbox.is_cut_off
+  }
+
+  id = ClientId(@clients_admitted + 1)
   edit joined = @topics.get_or_insert(topic_name, Topic())
   match role {
     :publisher => joined.add_publisher(id, version)
@@ -53,12 +130,24 @@ pub fn Broker.admit(edit self, role: Role, topic_name: Str, version: Frozen<Type
     }
   }
 
+  @topic_names.put(id, topic_name)
+  @clients_admitted += 1
+  prove is_on(@topics, topic_name, Membership { id, role, version })
   id
 }
 
 // This is safe to repeat, as a cleanup has to be. It also removes a row for every client, since
 // only such changes are allowed when memory is nearly full.
 pub fn Broker.remove_client(edit self, client: ClientId) {
+  // It's gone, and everyone else is still on the same topic with the same version and outbox.
+  claim every name: Text {
+    every member: Membership {
+      @has(name, member) == ((old self).has(name, member) and member.id != client)
+    }
+  }
+
+  claim has_same_outboxes_except(self, old self, client)
+
   topic_name: Text = @topic_names.get(client) else return
   @topic_names.remove(client)
   @outboxes.remove(client)
@@ -83,9 +172,17 @@ pub fn Broker.publish(edit self, edit tx: Tx, publisher: ClientId, source: Str) 
 }
 
 pub fn Broker.has_output(self, subscriber: ClientId) -> Bool {
+  claim @outboxes.get(subscriber) is some(outbox)
+    and result == (outbox.is_cut_off or outbox.waiting != [])
+
   @outboxes.at(subscriber).has_output()
 }
 
 pub fn Broker.take_output(edit self, subscriber: ClientId) -> Batch {
+  claim (old @outboxes).get(subscriber) is some(before)
+    and @outboxes.get(subscriber) is some(after)
+    and is_after_take(after, before, result)
+  claim has_same_members(self, old self) and has_same_outboxes_except(self, old self, subscriber)
+
   @outboxes.at_to_edit(subscriber).take_batch()
 }

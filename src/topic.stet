@@ -80,6 +80,24 @@ pub spec fn Topic.has_client(self, id: ClientId) -> Bool {
   any member: Membership { member.id == id and @has(member) }
 }
 
+// Whether the two would be a publisher and a subscriber that can't read it.
+pub spec fn would_clash(role: Role, version: Type, other: Membership) -> Bool {
+  other.role != role and match role {
+    :publisher => not can_read(version, other.version.value)
+    :subscriber => not can_read(other.version.value, version)
+  }
+}
+
+// Whether that side already has as many versions as it may, and this isn't one of them.
+pub spec fn Topic.is_too_full(self, role: Role, version: Frozen<Type>) -> Bool {
+  match role {
+    :publisher => @writers.size >= max_versions
+      and every writer in @writers { writer.version != version }
+    :subscriber => @readers.size >= max_versions
+      and every reader in @readers { reader.version != version }
+  }
+}
+
 // A conflict is with the oldest of the other side's versions that's in the way.
 pub type Refusal = conflict(version: Frozen<Type>, mismatches: List<Mismatch>) | too_many_versions
 
@@ -103,16 +121,16 @@ pub fn Topic.is_empty(self) -> Bool {
 
 pub fn Topic.add_publisher(edit self, id: ClientId, version: Frozen<Type>) fails Refusal {
   proved require not @has_client(id)
-  claim (fails :conflict(_, _))
-    == any reader in @readers { not can_read(version.value, reader.version.value) }
+  claim (fails :conflict(_, _)) == any other: Membership {
+    (old self).has(other) and would_clash(:publisher, version.value, other)
+  }
+
   claim if fails :conflict(named, _) {
     @readers.first_where(reader => not can_read(version.value, reader.version.value))?.version
       == some(named)
   }
 
-  claim if fails :too_many_versions {
-    @writers.size >= max_versions and every writer in @writers { writer.version != version }
-  }
+  claim if fails :too_many_versions { @is_too_full(:publisher, version) }
 
   claim if fails { identical(self, old self) }
 
@@ -138,6 +156,12 @@ pub fn Topic.add_publisher(edit self, id: ClientId, version: Frozen<Type>) fails
   var conversions = List<Frozen<Conversion>>()
   for reader in @readers {
     planned = conversion.between(version, reader.version) catch incompatible {
+      prove @has(Membership {
+        id: reader.subscribers[0],
+        role: :subscriber,
+        version: reader.version,
+      })
+
       fail :conflict(reader.version, incompatible.mismatches)
     }
 
@@ -150,16 +174,16 @@ pub fn Topic.add_publisher(edit self, id: ClientId, version: Frozen<Type>) fails
 
 pub fn Topic.add_subscriber(edit self, id: ClientId, version: Frozen<Type>) fails Refusal {
   proved require not @has_client(id)
-  claim (fails :conflict(_, _))
-    == any writer in old @writers { not can_read(writer.version.value, version.value) }
+  claim (fails :conflict(_, _)) == any other: Membership {
+    (old self).has(other) and would_clash(:subscriber, version.value, other)
+  }
+
   claim if fails :conflict(named, _) {
     @writers.first_where(writer => not can_read(writer.version.value, version.value))?.version
       == some(named)
   }
 
-  claim if fails :too_many_versions {
-    @readers.size >= max_versions and every reader in @readers { reader.version != version }
-  }
+  claim if fails :too_many_versions { @is_too_full(:subscriber, version) }
 
   claim if fails { identical(self, old self) }
 
@@ -183,6 +207,10 @@ pub fn Topic.add_subscriber(edit self, id: ClientId, version: Frozen<Type>) fail
   var conversions = List<Frozen<Conversion>>()
   for writer in @writers {
     planned = conversion.between(writer.version, version) catch incompatible {
+      prove every other in writer.publishers {
+        @has(Membership { id: other, role: :publisher, version: writer.version })
+      }
+
       fail :conflict(writer.version, incompatible.mismatches)
     }
 
