@@ -2,10 +2,13 @@
 // be sent. A change runs on a draft, so if it fails or panics, the state stays as it was.
 import shared_state { SharedState, Table, Tx, Visitor }
 import tasks
+import ./compatibility { is_faithful }
+import ./conversion { Conversion }
 import ./event { Misfit }
-import ./outbox { Batch, Outbox, is_after_take }
-import ./topic { ClientId, Membership, Refusal, Role, Topic, would_clash }
-import ./version { Type }
+import ./meaning { json_of }
+import ./outbox { Batch, Line, Outbox, is_after_offer, is_after_take }
+import ./topic { ClientId, Membership, Refusal, Role, Topic, has_no_repeats, would_clash }
+import ./version { Type, Value, fits }
 
 const output_added = tasks.Notify.new()
 
@@ -159,16 +162,128 @@ pub fn Broker.remove_client(edit self, client: ClientId) {
 // Queues an event for the topic's subscribers, and returns how many took it.
 pub fn Broker.publish(edit self, edit tx: Tx, publisher: ClientId, source: Str) -> Int
     fails Misfit {
-  var count = 0
-  for delivery in @topics.at(@topic_names.at(publisher)).deliveries(publisher, source) {
-    line = Frozen.of("event {delivery.json()}\n")
-    for subscriber in delivery.subscribers {
-      if @outboxes.at_to_edit(subscriber).add(line) { count += 1 }
-      tx.wake_all(output_notice(subscriber))
+  spec name = (old @topic_names).get(publisher) else ""
+  spec topic = (old @topics).get(name) else Topic()
+
+  // The event is read in its publisher's version. Each subscriber of that topic is then offered one
+  // line, which has the event in its own version.
+  claim every sender: Membership {
+    if topic.has(sender) and sender.id == publisher and sender.role == :publisher {
+      succeeds == (event.read(source, sender.version.value) succeeds)
+        and if event.read(source, sender.version.value) returns sent {
+          every reader: Membership {
+            if topic.has(reader) and reader.role == :subscriber {
+              any line: Line {
+                carries(line, sent, sender.version.value, reader.version.value)
+                  and was_offered(self, old self, reader.id, line)
+              }
+            }
+          }
+        }
     }
   }
 
+  // Nobody else gets anything, and a bad event reaches nobody.
+  claim every id: ClientId {
+    (succeeds and topic.subscribers().has(id))
+      or identical(@outboxes.get(id), (old @outboxes).get(id))
+  }
+
+  // It counts the subscribers that haven't been cut off, which are those that took the line.
+  claim if succeeds {
+    result == topic.subscribers().count(id => is_open(@outboxes, id))
+  }
+
+  claim has_same_members(self, old self)
+
+  // The only conversions are those of `deliveries`, which makes one for each reader version.
+  claim Topic.deliveries.calls.size <= 1
+  claim never uses Conversion.convert except [Topic.deliveries]
+
+  deliveries = @topics.at(@topic_names.at(publisher)).deliveries(publisher, source)
+  var count = 0
+  spec var lines = List<Line>()  // one for each delivery that's done
+  for done, delivery in deliveries {
+    spec served = deliveries[..done].flat_map(each => each.subscribers)
+
+    invariant identical(self, Broker { ..old self, outboxes: @outboxes })
+    invariant every id: ClientId {
+      served.has(id) or identical(@outboxes.get(id), (old @outboxes).get(id))
+    }
+
+    invariant lines.size == done and every i in 0..done {
+      is_line_of(lines[i], deliveries[i].value, deliveries[i].version.value)
+        and every id in deliveries[i].subscribers { was_offered(self, old self, id, lines[i]) }
+    }
+
+    invariant count == served.count(id => is_open(@outboxes, id))
+
+    line = Frozen.of("event {delivery.json()}\n")
+    prove is_line_of(line, delivery.value, delivery.version.value)
+    prove every id in delivery.subscribers { not served.has(id) }
+    spec before = @outboxes
+    count += @offer(edit tx, delivery.subscribers, line)
+    spec lines = lines + [line]
+    prove every id in served { identical(@outboxes.get(id), before.get(id)) }
+    prove served.count(id => is_open(@outboxes, id)) == served.count(id => is_open(before, id))
+    prove deliveries[..done + 1].flat_map(each => each.subscribers) == served + delivery.subscribers
+  }
+
   count
+}
+
+// Returns how many of them took the line.
+fn Broker.offer(edit self, edit tx: Tx, subscribers: [ClientId], line: Line) -> Int {
+  proved require has_no_repeats(subscribers)
+  claim every id: ClientId {
+    if subscribers.has(id) {
+      was_offered(self, old self, id, line)
+    } else {
+      identical(@outboxes.get(id), (old @outboxes).get(id))
+    }
+  }
+
+  claim result == subscribers.count(id => is_open(@outboxes, id))
+  claim identical(self, Broker { ..old self, outboxes: @outboxes })
+
+  var count = 0
+  for done, subscriber in subscribers {
+    invariant every id: ClientId {
+      if subscribers[..done].has(id) {
+        was_offered(self, old self, id, line)
+      } else {
+        identical(@outboxes.get(id), (old @outboxes).get(id))
+      }
+    }
+
+    invariant count == subscribers[..done].count(id => is_open(@outboxes, id))
+
+    if @outboxes.at_to_edit(subscriber).add(line) { count += 1 }
+    tx.wake_all(output_notice(subscriber))
+  }
+
+  count
+}
+
+// Whether this is the line that a reader should get for what a writer sent.
+spec fn carries(line: Line, sent: Value, writer: Type, reader: Type) -> Bool {
+  any got: Value {
+    fits(got, reader) and is_faithful(sent, writer, got, reader) and is_line_of(line, got, reader)
+  }
+}
+
+spec fn is_line_of(line: Line, value: Value, its_type: Type) -> Bool {
+  line.value.bytes == "event ".bytes + json_of(value, its_type) + ['\n']
+}
+
+spec fn was_offered(after: Broker, before: Broker, id: ClientId, line: Line) -> Bool {
+  after.outboxes.get(id) is some(now)
+    and before.outboxes.get(id) is some(was)
+    and is_after_offer(now, was, line)
+}
+
+spec fn is_open(outboxes: Table<ClientId, Outbox>, id: ClientId) -> Bool {
+  outboxes.get(id) is some(outbox) and not outbox.is_cut_off
 }
 
 pub fn Broker.has_output(self, subscriber: ClientId) -> Bool {

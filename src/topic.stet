@@ -255,10 +255,18 @@ fn Topic.remove_subscriber(edit self, id: ClientId) {
 }
 
 // An event in one reader's version, and who it's for.
-pub type Delivery { pub readonly subscribers: List<ClientId>, version: Frozen<Type>, value: Value }
+pub type Delivery {
+  pub readonly subscribers: List<ClientId>,
+  pub readonly version: Frozen<Type>,
+  pub readonly value: Value,
+}
   claim fits(@value, @version.value)
 
 pub fn Delivery.json(self) -> Text { event.written(@value, @version.value) }
+
+pub spec fn Topic.subscribers(self) -> [ClientId] {
+  @readers.flat_map(reader => reader.subscribers)
+}
 
 // Reads an event from one of this topic's publishers, and converts it for each reader.
 pub fn Topic.deliveries(self, publisher: ClientId, source: Str) -> List<Delivery> fails Misfit {
@@ -269,11 +277,15 @@ pub fn Topic.deliveries(self, publisher: ClientId, source: Str) -> List<Delivery
   }
 
   claim if succeeds {
-    any writer in @writers {
-      writer.publishers.has(publisher)
-        and if event.read(source, writer.version.value) returns sent {
+    result.flat_map(delivery => delivery.subscribers) == @subscribers()
+  }
+
+  claim every sender: Membership {
+    if @has(sender) and sender.id == publisher and sender.role == :publisher {
+      succeeds == (event.read(source, sender.version.value) succeeds)
+        and if succeeds and event.read(source, sender.version.value) returns sent {
           every delivery in result {
-            is_faithful(sent, writer.version.value, delivery.value, delivery.version.value)
+            is_faithful(sent, sender.version.value, delivery.value, delivery.version.value)
           }
         }
     }
@@ -291,4 +303,29 @@ pub fn Topic.deliveries(self, publisher: ClientId, source: Str) -> List<Delivery
   }
 
   deliveries
+}
+
+// `subscribers` lists each of the topic's subscribers once, and nobody else.
+pub proof fn Topic.lists_each_subscriber_once(self) {
+  claim has_no_repeats(@subscribers())
+  claim every id: ClientId {
+    @subscribers().has(id)
+      == any version: Frozen<Type> { @has(Membership { id, role: :subscriber, version }) }
+  }
+
+  first_readers_have_no_repeats(self, @readers.size)
+}
+
+proof fn first_readers_have_no_repeats(topic: Topic, count: Int) {
+  require 0 <= count <= topic.readers.size
+  claim has_no_repeats(topic.readers[..count].flat_map(reader => reader.subscribers))
+
+  if count > 0 {
+    first_readers_have_no_repeats(topic, count - 1)
+    spec earlier = topic.readers[..count - 1].flat_map(reader => reader.subscribers)
+    spec last = topic.readers[count - 1].subscribers
+    prove topic.readers[..count].flat_map(reader => reader.subscribers) == earlier + last
+    prove every id in last { not earlier.has(id) }
+    prove has_no_repeats(earlier + last)
+  }
 }
