@@ -5,12 +5,12 @@ import scan
 import shared_state
 import server/config
 import server/listener
-import ./broker { Shared }
+import ./broker { Broker, Shared }
 import ./conversion
 import ./declaration
 import ./mismatch { Mismatch }
 import ./topic { ClientId, Role, max_versions }
-import ./version { Type }
+import ./version { Type, is_well_formed, max_levels }
 
 const max_line_size = 1 << 20
 const max_topic_size = 128
@@ -44,6 +44,17 @@ fn full() -> Refused {
 fn has_room() -> Bool { config.has_memory_for_growth(max_versions * max_line_size) }
 
 pub fn handle_connection(edit connection: listener.Connection) {
+  // A connection acts only as the client that it was admitted as, so one that's refused sends no
+  // events and gets none.
+  claim before Broker.publish(_, _, id, _) { Broker.admit(_, :publisher, _, _) returned id }
+  claim before Broker.take_output(_, id) { Broker.admit(_, :subscriber, _, _) returned id }
+
+  // Nothing is taken from an outbox except to be sent.
+  claim never uses Broker.take_output except [send_batch]
+
+  // The claims on reading an event cover every version that's admitted.
+  claim before Broker.admit(_, _, _, declared) { is_well_formed(declared.value, max_levels) }
+
   serve_client(edit connection) catch Refused(refused) { connection.send(refused.lines()) }
 }
 
@@ -151,6 +162,16 @@ fn serve_publisher(edit connection: listener.Connection, member: Member) {
 
 // Returns the reply. A refused event doesn't end its publisher's connection.
 fn publish(member: Member, source: Str) -> Text {
+  // The event is published at most once, and the reply is `ok` with its count exactly if it was.
+  claim shared_state.change.calls.size <= 1
+  claim every shared_state.change<Broker, Int>(_, _) returned count { result == "ok {count}\n" }
+  claim if result.starts_with("ok") {
+    last Broker.publish(_, _, id, sent) returned count
+      and id == member.id
+      and sent == source
+      and result == "ok {count}\n"
+  }
+
   if not has_room() { return full().lines() }
   count = shared_state.change(
     Shared,
@@ -185,6 +206,22 @@ fn send_events(edit connection: listener.Connection, member: Member) {
 
 // Returns false if nothing was waiting.
 fn send_batch(edit connection: listener.Connection, member: Member) -> Bool {
+  // The lines that it takes from the outbox are sent once, as they are.
+  claim shared_state.change.calls.size <= 1
+  claim before listener.Connection.send(_, bytes) {
+    last Broker.take_output(_, id) returned batch
+      and id == member.id
+      and batch is :lines(lines)
+      and bytes == lines.flat_map(line => line.value.bytes)
+  }
+
+  claim if succeeds {
+    last Broker.take_output returned batch
+      and batch is :lines(lines)
+      and result == not lines.is_empty()
+      and listener.Connection.send.calls.size == Int(result)
+  }
+
   match shared_state.change(Shared, (state, _) => state.take_output(member.id)) {
     :lines([]) => return false
     :lines([line]) => connection.send(line.value)  // It may be large, so it isn't copied.
