@@ -7,6 +7,9 @@
   saved or replayed. A subscriber that is away misses events, and its version holds nobody back.
 - **Who gives way when a new subscriber can't read a connected publisher?** SPEC.md only says that
   publishers are refused. Here the newcomer is always the one that's refused.
+- **May one publisher's field feed several of a subscriber's?** SPEC.md doesn't say. Here it may, as
+  when `{b was a: text}` is read as `{a: text, b: text}`. An event that this would make too large is
+  refused for the whole topic, so that no subscriber has a gap.
 - **Are lists, nulls or enums needed?** SPEC.md names none, so a field is a boolean, a text, a number
   or a record.
 
@@ -31,6 +34,8 @@
   former names, types and defaults. A delivered event has every field, in that order.
 - An event may leave out a field that its publisher gave a default, and then has that default. An
   undeclared or repeated field, a null or half a surrogate pair makes it a `bad-event`.
+- It's also a `bad-event` if one subscriber would get over 2 MiB of its texts and floats, counting
+  each repeat. So no single event can overflow an empty backlog.
 - An integer field takes only plain integers, so `1.0` and `1e2` are refused.
 - A float is delivered with the digits that it was sent with. It's refused unless the nearest float of
   its type is off by less than 1 in its last nonzero digit, so a `float32` takes 0.1 but not 16777217.

@@ -169,8 +169,8 @@ pub fn Broker.publish(edit self, edit tx: Tx, publisher: ClientId, source: Str) 
   // line, which has the event in its own version.
   claim every sender: Membership {
     if topic.has(sender) and sender.id == publisher and sender.role == :publisher {
-      succeeds == (event.read(source, sender.version.value) succeeds)
-        and if event.read(source, sender.version.value) returns sent {
+      succeeds == topic.accepts(source, sender.version.value)
+        and if succeeds and event.read(source, sender.version.value) returns sent {
           every reader: Membership {
             if topic.has(reader) and reader.role == :subscriber {
               any line: Line {

@@ -1,5 +1,7 @@
 // Turns a writer's events into a reader's, by a plan that's worked out once for the pair.
-import ./compatibility { can_read, is_absent, is_faithful, is_source }
+import ./compatibility {
+  bytes_handed_on, bytes_in_first_fields, can_read, is_absent, is_faithful, is_source,
+}
 import ./matching { NameIndex, find_source, index_names, is_index_of }
 import ./mismatch { Mismatch, Problem }
 import ./version { Field, Type, Value, fits }
@@ -68,6 +70,37 @@ fn follow(plan: Plan, sent: Value, writer: Type, reader: Type) -> Value {
   }
 
   :record(values)
+}
+
+// How many bytes of the event's texts and floats `convert` would copy. That may be many times what
+// was sent, since one field can be the source of a reader's field under each of its names.
+pub fn Conversion.bytes_copied(self, sent: Value) -> Int {
+  proved require fits(sent, @writer.value)
+  claim result == bytes_handed_on(sent, @writer.value, @reader.value)
+
+  measure(@plan, sent, @writer.value, @reader.value)
+}
+
+fn measure(plan: Plan, sent: Value, writer: Type, reader: Type) -> Int {
+  proved require is_plan_for(plan, writer, reader) and fits(sent, writer)
+  claim result == bytes_handed_on(sent, writer, reader)
+
+  :rebuild(steps) = plan else {
+    return if sent is :text(text) | :number(:single(text) | :double(text)) { text.size } else { 0 }
+  }
+
+  (:record(sent_values), :record(offered), :record(fields)) =
+    (sent, writer, reader) else panic("only records are rebuilt")
+  var total = 0
+  for i, step in steps {
+    invariant total == bytes_in_first_fields(sent_values, offered, fields, i)
+
+    if step is :use_field(at, inner) {
+      total += measure(inner, sent_values[at], offered[at].type, fields[i].type)
+    }
+  }
+
+  total
 }
 
 fn plan_type(writer: Type, reader: Type) -> Plan fails Incompatible {

@@ -40,7 +40,7 @@ fn full() -> Refused {
   Refused { code: "full", explanation: "the broker has no room, so try again later" }
 }
 
-// The most that one event can add to the outboxes is a converted line for each version.
+// An event adds a converted line for each version, which is seldom much longer than what was sent.
 fn has_room() -> Bool { config.has_memory_for_growth(max_versions * max_line_size) }
 
 pub fn handle_connection(edit connection: listener.Connection) {

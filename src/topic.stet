@@ -1,5 +1,5 @@
 // The clients of one topic, grouped by version, and the rules for who may join them.
-import ./compatibility { can_read, is_faithful }
+import ./compatibility { bytes_handed_on, can_read, is_faithful }
 import ./conversion { Conversion }
 import ./event { Misfit }
 import ./mismatch { Mismatch }
@@ -7,6 +7,10 @@ import ./version { Type, Value, fits }
 
 // On each side of a topic. Every pair of versions has a plan, so the work grows as the square.
 pub const max_versions = 32
+
+// Of an event's texts and floats, for one reader. It lets the longest line's be repeated once, and
+// even if JSON takes 6 bytes to escape each, the result fits in an empty outbox.
+const max_bytes_copied = 2 << 20
 
 pub type ClientId = distinct Int
 pub type Role = publisher | subscriber
@@ -268,6 +272,16 @@ pub spec fn Topic.subscribers(self) -> [ClientId] {
   @readers.flat_map(reader => reader.subscribers)
 }
 
+// Whether this is a valid event that no subscriber's version would make too large.
+pub spec fn Topic.accepts(self, source: Str, writer: Type) -> Bool {
+  (event.read(source, writer) succeeds)
+    and if event.read(source, writer) returns sent {
+      every reader in @readers {
+        bytes_handed_on(sent, writer, reader.version.value) <= 2 << 20
+      }
+    }
+}
+
 // Reads an event from one of this topic's publishers, and converts it for each reader.
 pub fn Topic.deliveries(self, publisher: ClientId, source: Str) -> List<Delivery> fails Misfit {
   claim if succeeds {
@@ -282,7 +296,7 @@ pub fn Topic.deliveries(self, publisher: ClientId, source: Str) -> List<Delivery
 
   claim every sender: Membership {
     if @has(sender) and sender.id == publisher and sender.role == :publisher {
-      succeeds == (event.read(source, sender.version.value) succeeds)
+      succeeds == @accepts(source, sender.version.value)
         and if succeeds and event.read(source, sender.version.value) returns sent {
           every delivery in result {
             is_faithful(sent, sender.version.value, delivery.value, delivery.version.value)
@@ -298,6 +312,12 @@ pub fn Topic.deliveries(self, publisher: ClientId, source: Str) -> List<Delivery
   sent = event.read(source, writer.version.value)
   var deliveries = List<Delivery>()
   for i, reader in @readers {
+    if writer.conversions[i].bytes_copied(sent) > max_bytes_copied {
+      fail Misfit {
+        problem: "a subscriber's version would repeat its fields past {max_bytes_copied} bytes",
+      }
+    }
+
     value = writer.conversions[i].convert(sent)
     deliveries.push(Delivery { subscribers: reader.subscribers, version: reader.version, value })
   }

@@ -119,6 +119,18 @@ def the_longest_numbers(stack):
         assert shop.ask(f'send {{"f0":{number}}}') == "refused bad-event f0: doesn't fit float64"
 
 
+def one_field_that_feeds_many(stack):
+    names = [f"f{i}" for i in range(999)]
+    reader = joined(stack, "subscribe fan " + record(f"{name}: text" for name in names))
+    shop = joined(stack, "publish fan " + record([" was ".join(names) + ": text"]))
+    assert shop.ask(f'send {{"f0":"{"x" * 1_000_000}"}}').startswith("refused bad-event ")
+
+    # This is as much as may be repeated, in the characters that are longest to write.
+    text = "\x01" * ((2 << 20) // len(names))
+    assert shop.ask(f"send {json.dumps({'f0': text})}") == "ok 1"
+    assert reader.event() == dict.fromkeys(names, text)
+
+
 def stuck_subscribers_fill_memory_until_they_leave(stack):
     shop = joined(stack, "publish heavy {body: text}")
     line = f'send {{"body":"{"x" * 1_000_000}"}}'
@@ -159,6 +171,7 @@ def main():
                 a_full_topic_of_the_largest_versions,
                 the_longest_explanation,
                 the_longest_numbers,
+                one_field_that_feeds_many,
                 stuck_subscribers_fill_memory_until_they_leave,
             ]:
                 start = time.monotonic()
