@@ -329,3 +329,102 @@ test "the broker behaves as a plain list of clients does" (actions: Actions) wit
     }
   })
 }
+
+test "a subscriber that joins amid events and departures misses none after its first"
+    with scenarios {
+  with_server(() => {
+    expect send("shop", `publish orders {n: int16}`) == "ok\n"
+    for name in ["early", "leaver"] { expect send(name, `subscribe orders {n: int16}`) == "ok\n" }
+    (_, _, greeting) = simulate(
+      only: [],
+      () => tasks.all(
+        () => for n in 0..3 {
+          expect send("shop", "send {numbered(:first, n)}").starts_with("ok ")
+        },
+        () => close("leaver"),
+        () => send("late", `subscribe orders {n: int16}`),
+      ),
+    )
+    expect send("shop", "send {numbered(:first, 3)}") == "ok 2\n"
+
+    all = List.filled_by(4, n => "event {numbered(:first, n)}\n")
+    expect receive("early") == all.join("")
+    heard = greeting + receive("late")
+    expect heard.count("event ") >= 1
+    expect heard == "ok\n" + all.last_items(heard.count("event ")).join("")
+  })
+}
+
+test "a client's version stops counting however its connection ends" with scenarios {
+  (wide, narrow) = (`publish orders {n: int64}`, `subscribe orders {n: int8}`)
+  (first, second) = each((wide, narrow), (narrow, wide))
+  (last_bytes, pause) = each(("nonsense\n", 1s), ("half a li", 61s))
+  with_server(() => {
+    expect send("first", first) == "ok\n"
+    _ = write_bytes("first", last_bytes, 1s)
+    wait(pause)
+    expect send("second", second) == "ok\n"
+  })
+}
+
+test "a topic's name has 1 to 128 plain characters, and case matters" with scenarios {
+  with_server(() => {
+    longest = "aZ9_-." + "t".repeat(122)
+    expect send("a", "subscribe {longest} \{}") == "ok\n"
+    expect send("shop", "publish {longest.lower_ascii()} \{}") == "ok\n"
+    expect send("shop", `send {}`) == "ok 0\n"
+    for name in [longest + "t", "é"] {
+      expect send_last("b", "subscribe {name} \{}").starts_with("refused bad-topic ")
+    }
+  })
+}
+
+test "a refusal names the oldest version that's in the way, and all of its faults" with scenarios {
+  with_server(() => {
+    expect send("a", `subscribe orders {}`) == "ok\n"
+    expect send("b", `subscribe orders {x: bool, y: bool}`) == "ok\n"
+    expect send("c", `subscribe orders {z: bool}`) == "ok\n"
+    expect send_last("shop", `publish orders {}`).lines().map(line => copy line.cut(':').0)
+      == ["field x", "field y", `refused incompatible a connected subscriber reads {x`]
+
+    close("b")
+    wait(1s)
+    expect send("b", `subscribe orders {x: bool, y: bool}`) == "ok\n"
+    expect send_last("shop", `publish orders {}`).ends_with(` reads {z: bool}` + "\n")
+  })
+}
+
+test "a subscriber may pause for most of a minute, and is reset after one" with scenarios {
+  json = `{"note":"` + "x".repeat(200_000) + `"}`
+  with_server(() => {
+    for name in ["slow", "stuck"] { expect send(name, `subscribe orders {note: text}`) == "ok\n" }
+    expect send("shop", `publish orders {note: text}`) == "ok\n"
+    expect send("shop", "send {json}") == "ok 2\n"
+    wait(55s)
+    is_whole = receive("slow") == "event {json}\n"
+    expect is_whole
+    wait(10s)
+    expect send("shop", `send {"note":""}`) == "ok 1\n"
+    expect receive("slow") == `event {"note":""}` + "\n"
+  })
+}
+
+test "a shutdown gives a subscriber about 7 s, and doesn't wait longer for one" with scenarios {
+  json = `{"note":"` + "x".repeat(200_000) + `"}`
+  with_server(() => {
+    for name in ["slow", "stuck"] { expect send(name, `subscribe orders {note: text}`) == "ok\n" }
+    expect send("shop", `publish orders {note: text}`) == "ok\n"
+    for _ in 0..2 { expect send("shop", "send {json}") == "ok 2\n" }
+
+    since = checkpoint()
+    (_, backlog) = tasks.all(
+      () => send_sigterm(),
+      () => {
+        wait(6s)
+        write_bytes_until("slow", "", 1s, reply => reply.is_closed())
+      },
+    )
+    expect backlog.bytes().utf8_lossy().count("event {json}\n") == 2
+    expect checkpoint().at - since.at < 9000
+  })
+}

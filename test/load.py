@@ -83,6 +83,8 @@ def a_full_topic_of_the_largest_versions(stack):
     shops = [joined(stack, f"publish full {version('w', v)}") for v in range(32)]
     readers = [joined(stack, f"subscribe full {version('r', v)}") for v in range(32)]
     assert Client(stack).ask("subscribe full {}").startswith("refused too-many-versions ")
+    one_more = f"publish full {version('w', 32)}"
+    assert Client(stack).ask(one_more).startswith("refused too-many-versions ")
 
     event = {name("w", i): i % 100 for i in range(499)} | {"body": ""}
     event["body"] = "x" * (MAX_LINE - len(f"send {json.dumps(event)}"))
@@ -131,6 +133,13 @@ def one_field_that_feeds_many(stack):
     assert reader.event() == dict.fromkeys(names, text)
 
 
+def a_subscriber_that_closes_its_sending_side_has_left(stack):
+    reader = joined(stack, "subscribe half {n: int8}")
+    reader.socket.shutdown(socket.SHUT_WR)
+    assert reader.line() == ""
+    joined(stack, "publish half {n: int64}")
+
+
 def stuck_subscribers_fill_memory_until_they_leave(stack):
     shop = joined(stack, "publish heavy {body: text}")
     line = f'send {{"body":"{"x" * 1_000_000}"}}'
@@ -172,6 +181,7 @@ def main():
                 the_longest_explanation,
                 the_longest_numbers,
                 one_field_that_feeds_many,
+                a_subscriber_that_closes_its_sending_side_has_left,
                 stuck_subscribers_fill_memory_until_they_leave,
             ]:
                 start = time.monotonic()
