@@ -140,6 +140,23 @@ def a_subscriber_that_closes_its_sending_side_has_left(stack):
     joined(stack, "publish half {n: int64}")
 
 
+def a_long_backlog_of_small_events_delays_nobody(stack):
+    reader = joined(stack, "subscribe deep {n: int32}")
+    shop = joined(stack, "publish deep {n: int32}")
+
+    # This takes a few seconds, or many minutes if each event costs as much as the backlog is long.
+    deadline = time.monotonic() + 90
+    replies = []
+    while "ok 0" not in replies[-1:]:
+        assert time.monotonic() < deadline
+        shop.send("\n".join(f'send {{"n":{len(replies) + i}}}' for i in range(1000)))
+        replies += [shop.line() for _ in range(1000)]
+    taken = replies.index("ok 0")
+    assert taken > 190_000 and replies == ["ok 1"] * taken + ["ok 0"] * (len(replies) - taken)
+    assert all(reader.line() == f'event {{"n":{n}}}' for n in range(taken))
+    assert reader.line().startswith("refused too-slow ")
+
+
 def stuck_subscribers_fill_memory_until_they_leave(stack):
     shop = joined(stack, "publish heavy {body: text}")
     line = f'send {{"body":"{"x" * 1_000_000}"}}'
@@ -182,6 +199,7 @@ def main():
                 the_longest_numbers,
                 one_field_that_feeds_many,
                 a_subscriber_that_closes_its_sending_side_has_left,
+                a_long_backlog_of_small_events_delays_nobody,
                 stuck_subscribers_fill_memory_until_they_leave,
             ]:
                 start = time.monotonic()
