@@ -229,6 +229,15 @@ pub fn Broker.publish(edit self, edit tx: Tx, publisher: ClientId, source: Str) 
     prove deliveries[..done + 1].flat_map(each => each.subscribers) == served + delivery.subscribers
   }
 
+  // Each subscriber was in the delivery for its own version.
+  prove every reader: Membership {
+    if topic.has(reader) and reader.role == :subscriber {
+      any i in 0..lines.size {
+        deliveries[i].version == reader.version and was_offered(self, old self, reader.id, lines[i])
+      }
+    }
+  }
+
   count
 }
 

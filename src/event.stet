@@ -139,8 +139,6 @@ fn read_record(take given: Map<Text, json.Node>, fields: [Field]) -> Value fails
       }
     }
 
-    prove if is_readable { identical(given.get(field.name), all.get(field.name)) }
-
     value = read_field(given.swap_remove(field.name), field) catch misfit {
       fail Misfit { ..misfit, path: path_within(field.name, misfit.path) }
     }
@@ -198,8 +196,6 @@ fn write(edit out: Text, value: Value, its_type: Type) {
       :record(fields) = its_type else panic("only a record type fits a record")
       out.push('{')
       for i, field in fields {
-        invariant out.bytes == old out.bytes + ['{'] + first_members(values, fields, i)
-
         if i > 0 { out.push(',') }
         json.quote_into(edit out, field.name)
         out.push(':')

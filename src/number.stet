@@ -36,8 +36,8 @@ pub fn NumberType.widens_to(self, wider: NumberType) -> Bool {
 
   // A type that misses any of this one's numbers misses an end of its range, or a kind of float.
   prove @holds(:whole(@low)) and @holds(:whole(@high))
-  prove @holds(:single("0")) == (@precision != :whole)
-  prove @holds(:double("0")) == (@precision == :double)
+  prove @holds(:single("0")) == (@precision != :whole)   // Either float type holds this kind.
+  prove @holds(:double("0")) == (@precision == :double)  // Only the wider one holds this kind.
   wider.low <= @low and @high <= wider.high and Int(@precision) <= Int(wider.precision)
 }
 

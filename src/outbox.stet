@@ -39,9 +39,6 @@ pub fn Outbox.visit_tables(edit self, edit visitor: Visitor) {
   claim @waiting == old @waiting and @is_cut_off == old @is_cut_off
 
   @lines.visit(edit visitor)
-  prove every i: Int { agrees_at(@lines, @waiting, i) } by {
-    prove agrees_at(old @lines, @waiting, i)
-  }
 }
 
 fn weight(line: Str) -> Int { line.size + overhead_per_line }
@@ -71,10 +68,6 @@ pub fn Outbox.add(edit self, line: Line) -> Bool {
   @lines.push_back(line)
   @backlog += weight(line.value)
   @waiting = proof_only(@waiting + [line])
-  prove every i: Int { agrees_at(@lines, @waiting, i) } by {
-    prove agrees_at(old @lines, old @waiting, i)
-  }
-
   true
 }
 
@@ -101,8 +94,6 @@ pub fn Outbox.take_batch(edit self) -> Batch {
   if @is_cut_off and @lines.is_empty() { return :cut_off }
   var batch = List<Line>(), size = 0
   while @first() is some(line) {
-    invariant batch + @waiting == old @waiting and @is_cut_off == old @is_cut_off
-
     size += line.value.size
     if size > max_batch and not batch.is_empty() { break }
     batch.push(line)
@@ -115,7 +106,6 @@ pub fn Outbox.take_batch(edit self) -> Batch {
 fn Outbox.first(self) -> read Line? {
   claim result == @waiting.first()
 
-  prove agrees_at(@lines, @waiting, 0)
   @lines.first()
 }
 
@@ -123,7 +113,6 @@ fn Outbox.drop_first(edit self) {
   proved require @waiting != []
   claim @waiting == (old @waiting)[1..] and @is_cut_off == old @is_cut_off
 
-  prove agrees_at(@lines, @waiting, 0)
   line = @lines.pop_front() else panic("a line is waiting")
   @backlog -= weight(line.value)
   @waiting = proof_only(@waiting[1..])

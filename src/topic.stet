@@ -340,12 +340,5 @@ proof fn first_readers_have_no_repeats(topic: Topic, count: Int) {
   require 0 <= count <= topic.readers.size
   claim has_no_repeats(topic.readers[..count].flat_map(reader => reader.subscribers))
 
-  if count > 0 {
-    first_readers_have_no_repeats(topic, count - 1)
-    spec earlier = topic.readers[..count - 1].flat_map(reader => reader.subscribers)
-    spec last = topic.readers[count - 1].subscribers
-    prove topic.readers[..count].flat_map(reader => reader.subscribers) == earlier + last
-    prove every id in last { not earlier.has(id) }
-    prove has_no_repeats(earlier + last)
-  }
+  if count > 0 { first_readers_have_no_repeats(topic, count - 1) }
 }
