@@ -58,24 +58,56 @@ A version is `{FIELD, …}`, and a field is `NAME [was FORMER_NAME]… : TYPE [=
   `int64` and `float64`, but not to `uint64` or `float32`.
 
 The limits are 1 MiB for a line, 32 versions on each side of a topic, and 16 MiB of backlog for a
-subscriber. A version has up to 64 KiB, 1,000 names and 16 levels. NOTES.md has the smaller rules.
+subscriber. A version has up to 64 KiB, 1,000 names and 16 levels. One event may bring a subscriber up
+to 2 MiB of its texts and floats, which only matters if a field is repeated under several names.
+NOTES.md has the smaller rules.
 
 ## What's proved
-These are about events once they've been read from JSON, and about one topic.
-- Each converted event fits the version of the subscribers that it's for.
-- Each value in it is the publisher's value for that field, unchanged, or else the subscriber's
-  default for a field that the publisher doesn't have.
-- One number type widens to another exactly when that holds all of its values.
-- Every publisher on a topic can be read by every subscriber on it. A newcomer is called
-  incompatible exactly when it would break that, and a refusal leaves the topic as it was.
-- An event is converted once for each distinct reader version.
-- Once a subscriber's outbox has dropped an event, it takes no later one.
+**Reading an event** (src/meaning.stet has the definitions)
+- Each field gets the value that's written under its name, or else the publisher's default. An integer
+  is the one that was written, and a float keeps its digits.
+- An event can be read exactly when it's valid JSON with whole characters, every required field, no
+  undeclared one, the right kinds of value, and numbers that their types have room for. Whether a
+  float has room is only tested.
+
+**Converting it** (src/compatibility.stet)
+- It fits the subscriber's version. Each value is the publisher's for that field, unchanged, or else
+  the subscriber's default for a field that the publisher doesn't have.
+- One number type widens to another exactly when that holds all of its values. The table of their
+  ranges is only tested.
+- It's converted at most once for each distinct reader version.
+
+**Who is on a topic**
+- Every publisher on a topic can be read by every subscriber on it. A newcomer is called incompatible
+  exactly when it would break that with a client that's there.
+- A join adds just that client, a leave removes just that client, and a refusal changes neither who is
+  there nor any outbox. Once a client has been removed, its version keeps nobody out.
+- A connection publishes or takes events only as the client that it was admitted as, so one that's
+  refused sends nothing.
+
+**Delivering it**
+- An event is refused only if it can't be read, or is over the 2 MiB limit, or memory is nearly full.
+  It then reaches nobody.
+- Otherwise one line, in the subscriber's own version, is queued for each subscriber of the topic that
+  hasn't been cut off, and for nobody else. `ok N` counts those subscribers.
+- A subscriber is cut off exactly when a line would take its backlog past 16 MiB, counting 64 bytes
+  extra for each line. No later line is queued for it.
+- Queued lines are taken once and in order, and a cut is reported only after the last. Those that are
+  taken are passed to the connection as they are.
+
+The proofs are about calls that return, and don't rule out a panic. They rely on the claims of Stet's
+libraries, such as its JSON parser's. They cover each change to the shared state, and leave it to the
+library to commit those one at a time.
 
 ## What's only tested
-- Reading and writing versions and JSON.
-- Each number type's range, and whether a float has room for a number's digits.
+- Splitting a command into its topic, version and event, and that a version's text means the fields and
+  defaults that it should. Only its depth, its distinct field names and that its defaults fit are proved.
+- Whether a float has room for a number's digits. Which text is written for an event is proved, but
+  not that it's one line of JSON that others can read. Both are compared with Python (test/values.py).
 - That an explanation names the right fields, which is compared with a plain model.
-- That a client's version stops counting when it leaves.
-- The connections: that a refused client is closed before its events are read, and that events reach
-  the right sockets once and in order, with clients racing, stalling or being shut down.
-- The largest inputs, 500 subscribers and running short of memory, on the built program (test/load.py).
+- That a client is removed when its connection ends, and that a subscriber is woken for new lines.
+- That events reach the sockets, compared with a plain list of clients, and with clients racing,
+  stalling or being shut down. The same goes for the timeouts.
+- That no single event can overflow an empty backlog.
+- The limits on names, versions and lines. The largest inputs, 500 subscribers, a full backlog and
+  running short of memory are run on the built program (test/load.py).
