@@ -67,8 +67,8 @@ NOTES.md has the smaller rules.
 - Each field gets the value that's written under its name, or else the publisher's default. An integer
   is the one that was written, and a float keeps its digits.
 - An event can be read exactly when it's valid JSON with whole characters, every required field, no
-  undeclared one, the right kinds of value, and numbers that their types have room for. Whether a
-  float has room is only tested.
+  undeclared or repeated one, the right kinds of value, and numbers that their types have room for.
+  Whether a float has room is only tested.
 
 **Converting it** (src/compatibility.stet)
 - It fits the subscriber's version. Each value is the publisher's for that field, unchanged, or else
@@ -81,13 +81,13 @@ NOTES.md has the smaller rules.
 - Every publisher on a topic can be read by every subscriber on it. A newcomer is called incompatible
   exactly when it would break that with a client that's there.
 - A join adds just that client, a leave removes just that client, and a refusal changes neither who is
-  there nor any outbox. Once a client has been removed, its version keeps nobody out.
+  there nor any outbox. A client that has been removed keeps nobody out.
 - A connection publishes or takes events only as the client that it was admitted as, so one that's
   refused sends nothing.
 
 **Delivering it**
-- An event is refused only if it can't be read, or is over the 2 MiB limit, or memory is nearly full.
-  It then reaches nobody.
+- Once its `send` line has arrived, an event is refused only if it can't be read, is over the 2 MiB
+  limit, or memory is nearly full. It then reaches nobody.
 - Otherwise one line, in the subscriber's own version, is queued for each subscriber of the topic that
   hasn't been cut off, and for nobody else. `ok N` counts those subscribers.
 - A subscriber is cut off exactly when a line would take its backlog past 16 MiB, counting 64 bytes
@@ -100,11 +100,11 @@ libraries, such as its JSON parser's. They cover each change to the shared state
 library to commit those one at a time.
 
 ## What's only tested
-- Splitting a command into its topic, version and event, and that a version's text means the fields and
-  defaults that it should. Only its depth, its distinct field names and that its defaults fit are proved.
+- Splitting a command into its topic, version and event, and parsing a version. All that's proved of a
+  parsed version is that it has at most 16 levels, its fields' names differ and its defaults fit.
 - Whether a float has room for a number's digits. Which text is written for an event is proved, but
   not that it's one line of JSON that others can read. Both are compared with Python (test/values.py).
-- That an explanation names the right fields, which is compared with a plain model.
+- That a refusal has the right code, and names the right fields, which are compared with a plain model.
 - That a client is removed when its connection ends, and that a subscriber is woken for new lines.
 - That events reach the sockets, compared with a plain list of clients, and with clients racing,
   stalling or being shut down. The same goes for the timeouts.

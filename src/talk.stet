@@ -172,6 +172,10 @@ fn publish(member: Member, source: Str) -> Text {
       and result == "ok {count}\n"
   }
 
+  // Only a lack of memory keeps it from the broker.
+  claim Broker.publish(_, _, member.id, source) called
+    or config.has_memory_for_growth returned false
+
   if not has_room() { return full().lines() }
   count = shared_state.change(
     Shared,
