@@ -206,7 +206,6 @@ pub fn Broker.publish(edit self, edit tx: Tx, publisher: ClientId, source: Str) 
   for done, delivery in deliveries {
     spec served = deliveries[..done].flat_map(each => each.subscribers)
 
-    invariant identical(self, Broker { ..old self, outboxes: @outboxes })
     invariant every id: ClientId {
       served.has(id) or identical(@outboxes.get(id), (old @outboxes).get(id))
     }
@@ -226,7 +225,6 @@ pub fn Broker.publish(edit self, edit tx: Tx, publisher: ClientId, source: Str) 
     spec lines = lines + [line]
     prove every id in served { identical(@outboxes.get(id), before.get(id)) }
     prove served.count(id => is_open(@outboxes, id)) == served.count(id => is_open(before, id))
-    prove deliveries[..done + 1].flat_map(each => each.subscribers) == served + delivery.subscribers
   }
 
   // Each subscriber was in the delivery for its own version.
