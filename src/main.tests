@@ -258,6 +258,21 @@ test "an event that races with a shutdown is delivered if it was counted" with s
   })
 }
 
+test "a publisher that sends on through a shutdown isn't told ok for a lost event" with scenarios {
+  with_server(() => {
+    expect send("a", `subscribe orders {}`) == "ok\n"
+    expect write_bytes("shop", `publish orders {}` + "\nsend ", 1s).bytes() == "ok\n"
+    (_, replies) = tasks.all(
+      () => send_sigterm(),
+      () => {
+        wait(1s)
+        List.filled_by(3, _ => write_bytes("shop", `{}` + "\nsend ", 1s).bytes().utf8_lossy())
+      },
+    )
+    expect replies.join("") == "ok 1\n".repeat(receive("a").count("event "))
+  })
+}
+
 // Any of these can read any other, except that the last is too wide for the first two.
 table Generation | declared: Str {
   first          | `{n: int16}`
