@@ -254,7 +254,7 @@ test "an event that races with a shutdown is delivered if it was counted" with s
         () => write_bytes_until("a", "", 10s, reply => reply.is_closed()).bytes().utf8_lossy(),
       ),
     )
-    expect events.count(`event {}`) >= replies.count("ok 1\n")
+    expect replies == "ok 1\n".repeat(events.count(`event {}`))
   })
 }
 
@@ -271,6 +271,56 @@ test "a publisher that sends on through a shutdown isn't told ok for a lost even
     )
     expect replies.join("") == "ok 1\n".repeat(receive("a").count("event "))
   })
+}
+
+type Seconds = Int where 0 <= it <= 3
+
+// The publisher's stream is cut in three at any two places, and a piece arrives each second.
+test "whenever a shutdown comes, each subscriber gets exactly the events that were answered" (
+  cuts: [u8; 2],
+  is_large: Bool,
+  stop_after: Seconds,
+  read_after: [Seconds; 2],
+) with scenarios {
+  note = "x".repeat(if is_large { 70_000 } else { 0 })
+  events = List.filled_by(4, n => "\{\"n\":{n},\"note\":\"{note}\"}\n")
+  stream = events.map(json => "send {json}").join("")
+  ends = [0] + cuts.sorted().map(cut => stream.size * Int(cut) / 255) + [stream.size]
+  with_server(() => {
+    for i in 0..2 {
+      expect send("{i}", `subscribe orders {n: int8, note: text}`) == "ok\n"
+    }
+
+    expect send("shop", `publish orders {n: int8, note: text}`) == "ok\n"
+    (replies, _, heard) = tasks.all(
+      () => send_slowly("shop", List.filled_by(3, i => copy stream[ends[i]..ends[i + 1]])),
+      () => {
+        wait(1s * stop_after)
+        send_sigterm()
+      },
+      () => tasks.map_index(2, i => {
+        wait(1s * read_after[i])
+        write_bytes_until("{i}", "", 20s, reply => reply.is_closed()).bytes().utf8_lossy()
+      }),
+    )
+    answered = replies.count("\n")
+    expect replies == "ok 2\n".repeat(answered)
+    due = events[..answered].map(json => "event {json}").join("")
+    is_whole = heard.map(text => text == due)
+    expect is_whole == [true, true]
+  })
+}
+
+// Returns all the replies that come before the connection is closed.
+fn send_slowly(connection: Str, pieces: [Text]) -> Text {
+  var replies = ""
+  for piece in pieces {
+    reply = write_bytes_until(connection, piece, 1s, so_far => so_far.is_closed())
+    replies.add(reply.bytes().utf8_lossy())
+    if reply.is_closed() { break }
+  }
+
+  replies
 }
 
 // Any of these can read any other, except that the last is too wide for the first two.
