@@ -47,4 +47,5 @@
   the middle of a line. Otherwise a publisher or a subscriber may be silent forever.
 - A subscriber that sends a line, or closes its sending side, has left.
 - While memory is nearly full, new clients and events get `full`.
-- At SIGTERM, subscribers have about 7 s to read the events that were already accepted.
+- At SIGTERM, subscribers have about 7 s to read the events that were already accepted. No more are
+  taken: a publisher's next `send` gets no reply, and its connection is closed.

@@ -156,6 +156,9 @@ fn serve_publisher(edit connection: listener.Connection, member: Member) {
     line = read_command(edit connection)
     ("send", source) = split_word(line)
       else fail Refused { code: "bad-command", explanation: "expected send" }
+
+    // A shutdown lets each subscriber go once it has caught up, so a later event would miss it.
+    if listener.is_draining() { return }
     connection.send(publish(member, source))
   }
 }
