@@ -1,0 +1,55 @@
+#!/usr/bin/env python3
+"""Checks that the built broker keeps up with a subscriber that reads all it's sent. A scenario test
+can't, since there a whole burst is published before any time passes for a socket to be read in.
+
+PROGRAM is the broker's path, and PORT is a free port.
+"""
+import os
+import signal
+import socket
+import subprocess
+from contextlib import ExitStack
+
+PORT = int(os.environ["PORT"])
+BACKLOG = 16 << 20
+
+
+def joined(stack, command):
+    connection = stack.enter_context(socket.create_connection(("127.0.0.1", PORT), 120))
+    connection.sendall(command.encode() + b"\n")
+    assert connection.recv(3) == b"ok\n"
+    return connection
+
+
+def a_burst_arrives(stack, broker, publishers, size):
+    # A default makes each event long, so that little input fills the backlog twice over.
+    topic, padding = f"{publishers}-{size}", "x" * size
+    line = f'event {{"pad":"{padding}"}}\n'.encode()
+    count = 2 * BACKLOG // (publishers * len(line)) + 1
+    reader = joined(stack, f'subscribe {topic} {{pad: text = "{padding}"}}')
+    shops = [joined(stack, f"publish {topic} {{}}") for _ in range(publishers)]
+    expected = line * publishers * count
+
+    broker.send_signal(signal.SIGSTOP)  # so that it finds all the events waiting at once
+    for shop in shops:
+        shop.sendall(b"send {}\n" * count)
+    broker.send_signal(signal.SIGCONT)
+    heard = stack.enter_context(reader.makefile("rb")).read(len(expected))
+    assert heard == expected, (publishers, size, heard[-70:])
+
+
+def main():
+    # The reader shares a core with the broker and outranks it, so a busy machine slows them both.
+    if hasattr(os, "sched_setaffinity"):
+        os.sched_setaffinity(0, {max(os.sched_getaffinity(0))})
+    command = ["nice", os.environ["PROGRAM"], "--listen", f"127.0.0.1:{PORT}"]
+    with subprocess.Popen(command, stdout=subprocess.PIPE) as broker:
+        try:
+            assert broker.stdout.readline().startswith(b"listening on ")
+            with ExitStack() as stack:
+                a_burst_arrives(stack, broker, 64, 1000)
+        finally:
+            broker.kill()
+
+
+main()
