@@ -4,6 +4,7 @@ can't, since there a whole burst is published before any time passes for a socke
 
 PROGRAM is the broker's path, and PORT is a free port.
 """
+import itertools
 import os
 import signal
 import socket
@@ -28,14 +29,15 @@ def a_burst_arrives(stack, broker, publishers, size):
     count = 2 * BACKLOG // (publishers * len(line)) + 1
     reader = joined(stack, f'subscribe {topic} {{pad: text = "{padding}"}}')
     shops = [joined(stack, f"publish {topic} {{}}") for _ in range(publishers)]
-    expected = line * publishers * count
 
     broker.send_signal(signal.SIGSTOP)  # so that it finds all the events waiting at once
     for shop in shops:
         shop.sendall(b"send {}\n" * count)
     broker.send_signal(signal.SIGCONT)
-    heard = stack.enter_context(reader.makefile("rb")).read(len(expected))
-    assert heard == expected, (publishers, size, heard[-70:])
+    buffer, due = bytearray(1 << 20), len(line) * publishers * count
+    while due > 0 and (received := reader.recv_into(buffer)):
+        due -= received
+    assert due == 0, f"{publishers} publishers of {size} bytes: {due} bytes never came"
 
 
 def main():
@@ -46,8 +48,11 @@ def main():
     with subprocess.Popen(command, stdout=subprocess.PIPE) as broker:
         try:
             assert broker.stdout.readline().startswith(b"listening on ")
-            with ExitStack() as stack:
-                a_burst_arrives(stack, broker, 64, 1000)
+
+            # With much longer defaults the broker makes gigabytes a second, and the reader is slow.
+            for publishers, size in itertools.product([4, 16, 64, 200], [300, 1000]):
+                with ExitStack() as stack:
+                    a_burst_arrives(stack, broker, publishers, size)
         finally:
             broker.kill()
 
