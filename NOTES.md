@@ -25,7 +25,8 @@
 
 ## Other rules
 - Rule 6 has two ends. A subscriber that overflows its backlog gets what was queued, then `too-slow`,
-  and is closed. One that reads nothing for 60 s while output waits is reset. Publishers never wait.
+  and is closed. One that reads nothing for 60 s while output waits is reset. Publishers never wait
+  for a subscriber to read, but after each 64 KiB of events they let the broker write to subscribers.
 - `ok N` means queued, and not received. An event with no subscribers gets `ok 0` and is dropped.
 - All of a topic's subscribers see its events in the same order.
 - A refusal names one version that's in the way, the one that has been on the topic longest, and

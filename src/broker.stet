@@ -6,7 +6,7 @@ import ./compatibility { is_faithful }
 import ./conversion { Conversion }
 import ./event { Misfit }
 import ./meaning { json_of }
-import ./outbox { Batch, Line, Outbox, is_after_offer, is_after_take }
+import ./outbox { Batch, Line, Outbox, is_after_offer, is_after_take, max_batch, weight }
 import ./topic { ClientId, Membership, Refusal, Role, Topic, has_no_repeats, would_clash }
 import ./version { Type, Value, fits }
 
@@ -19,6 +19,7 @@ pub type Broker {
   topic_names: Table<ClientId, Text> = Table(),
   outboxes: Table<ClientId, Outbox> = Table(),
   clients_admitted: Int = 0,
+  burst: Int = 0,  // the weight of the lines made since publishers last gave way to subscribers
 }
   // No id is given out twice.
   claim every id: ClientId {
@@ -222,6 +223,7 @@ pub fn Broker.publish(edit self, edit tx: Tx, publisher: ClientId, source: Str) 
     prove every id in delivery.subscribers { not served.has(id) }
     spec before = @outboxes
     count += @offer(edit tx, delivery.subscribers, line)
+    @burst += weight(line.value)
     spec lines = lines + [line]
     prove every id in served { identical(@outboxes.get(id), before.get(id)) }
     prove served.count(id => is_open(@outboxes, id)) == served.count(id => is_open(before, id))
@@ -291,6 +293,15 @@ spec fn was_offered(after: Broker, before: Broker, id: ClientId, line: Line) -> 
 
 spec fn is_open(outboxes: Table<ClientId, Outbox>, id: ClientId) -> Bool {
   outboxes.get(id) is some(outbox) and not outbox.is_cut_off
+}
+
+// Whether a subscriber may have been given as much as it sends in one write.
+pub fn Broker.is_burst_full(self) -> Bool { @burst >= max_batch }
+
+pub fn Broker.end_burst(edit self) {
+  claim identical(self, Broker { ..old self, burst: 0 })
+
+  @burst = 0
 }
 
 pub fn Broker.has_output(self, subscriber: ClientId) -> Bool {

@@ -5,6 +5,7 @@
 
 import cli
 import net
+import semaphore
 import tasks
 import server/listener
 import ./broker { Shared }
@@ -17,7 +18,7 @@ data Options is cli.Cli {
 // The exit code is 2 for a bad option, and 1 for any other failure.
 fn main() {
   Options { listen: address } = cli.read<Options>("broker")
-  with Shared = broker.new() {
+  with Shared = broker.new(), talk.Turn = semaphore.Semaphore.new(1) {
     has_listened = listener.serve(
       address.host,
       address.port,

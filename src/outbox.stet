@@ -3,7 +3,7 @@
 import shared_state { Queue, Visitor }
 
 const max_backlog = 16 << 20
-const max_batch = 64 << 10
+pub const max_batch = 64 << 10
 const overhead_per_line = 64  // roughly what the queue spends on each
 
 // Subscribers with the same version share each line.
@@ -41,7 +41,7 @@ pub fn Outbox.visit_tables(edit self, edit visitor: Visitor) {
   @lines.visit(edit visitor)
 }
 
-fn weight(line: Str) -> Int { line.size + overhead_per_line }
+pub fn weight(line: Str) -> Int { line.size + overhead_per_line }
 
 // Whether `after` is what `before` should be once it has been offered this line. It's dropped only
 // if it would overflow the backlog, or an earlier one did, so there's never a gap.

@@ -2,7 +2,9 @@
 // that role until it closes.
 import net
 import scan
+import semaphore
 import shared_state
+import tasks
 import server/config
 import server/listener
 import ./broker { Broker, Shared }
@@ -21,6 +23,9 @@ pub const options: listener.Options = listener.Options {
   read_timeout: 60s,
   shutdown_timeout: 8s,
 }
+
+// Publishers line up here after a burst.
+pub shared port Turn = semaphore.Semaphore
 
 // However the connection ends, even in a panic, its Member is dropped, and that runs the cleanup.
 unique type Member { id: ClientId } cleanup leave(id)
@@ -156,11 +161,25 @@ fn serve_publisher(edit connection: listener.Connection, member: Member) {
     line = read_command(edit connection)
     ("send", source) = split_word(line)
       else fail Refused { code: "bad-command", explanation: "expected send" }
+    if shared_state.read(Shared, state => state.is_burst_full()) {
+      connection.flush()
+      give_way_to_subscribers() catch tasks.CancelReason(_) { return }
+    }
 
     // A shutdown lets each subscriber go once it has caught up, so a later event would miss it.
     if listener.is_draining() { return }
     connection.send(publish(member, source))
   }
+}
+
+// Every connection runs on one core, so busy publishers could fill the backlog of a subscriber that
+// has had no chance to write. They resume one at a time, each after the other tasks have run. This
+// doesn't wait for a subscriber's socket, so a slow one holds nobody up.
+fn give_way_to_subscribers() fails tasks.CancelReason {
+  semaphore.with_permit(Turn, () => {
+    _ = tasks.sleep(0s)
+    shared_state.change(Shared, (state, _) => state.end_burst())
+  })
 }
 
 // Returns the reply. A refused event doesn't end its publisher's connection.
