@@ -4,6 +4,7 @@ be told `full`, and nobody may lose their connection.
 
 PROGRAM is the broker's path, and PORT is a free port.
 """
+import itertools
 import json
 import os
 import socket
@@ -11,6 +12,7 @@ import subprocess
 from contextlib import ExitStack
 
 PORT = int(os.environ["PORT"])
+VERSIONS = 32
 
 
 def start_broker(stack, megabytes):
@@ -34,18 +36,18 @@ def ask(client, line):
     return client.readline().decode().removesuffix("\n")
 
 
-def fill(megabytes, versions, repeats, text):
+def fill(megabytes, repeats, text):
     """Returns how many events were taken. Each subscriber gets the text `repeats` times in each."""
     names = [f"f{i}" for i in range(repeats)]
     fields = ", ".join(f"{name}: text" for name in names)
     with ExitStack() as stack:
         start_broker(stack, megabytes)
         readers = [
-            joined(stack, f"subscribe t {{{fields}, v: int8 = {v}}}") for v in range(versions)
+            joined(stack, f"subscribe t {{{fields}, v: int8 = {v}}}") for v in range(VERSIONS)
         ]
         shop = joined(stack, f"publish t {{{' was '.join(names)}: text}}")
         taken = 0
-        while (reply := ask(shop, f"send {json.dumps({'f0': text})}")) == f"ok {versions}":
+        while (reply := ask(shop, f"send {json.dumps({'f0': text})}")) == f"ok {VERSIONS}":
             taken += 1
         assert reply.startswith("refused full "), reply
 
@@ -56,4 +58,21 @@ def fill(megabytes, versions, repeats, text):
         return taken
 
 
-fill(400, 32, 999, "\x01" * 2000)
+def main():
+    # An event grows by being repeated, and a control character takes 6 bytes to write.
+    events = [
+        (1, "x" * 20_000),
+        (1, "x" * 1_040_000),
+        (2, "x" * 1_040_000),
+        (12, "\x01" * 174_000),
+        (999, "\x01" * 2000),
+    ]
+    for megabytes, (repeats, text) in itertools.product([64, 100, 150, 250, 400], events):
+        taken = fill(megabytes, repeats, text)
+
+        # It isn't refused early. Lasting data may fill 70% of memory, less some room to work in.
+        size = VERSIONS * repeats * len(json.dumps(text))
+        assert (taken + 1) * size > (megabytes // 2 - 32) << 20, (megabytes, repeats, taken)
+
+
+main()
