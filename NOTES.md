@@ -47,6 +47,7 @@
 - A connection with no role is closed after 60 s of silence, and so is any that stops that long in
   the middle of a line. Otherwise a publisher or a subscriber may be silent forever.
 - A subscriber that sends a line, or closes its sending side, has left.
-- While memory is nearly full, new clients and events get `full`.
+- While memory is nearly full, new clients and events get `full`. So does an event whose lines, one for
+  each reader version, don't all fit in what's left. In a small broker, a large event may never fit.
 - At SIGTERM, subscribers have about 7 s to read the events that were already accepted. No more are
   taken: a publisher's next `send` gets no reply, and its connection is closed.

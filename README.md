@@ -86,8 +86,9 @@ NOTES.md has the smaller rules.
   refused sends nothing.
 
 **Delivering it**
-- Once its `send` line has arrived, an event is refused only if it can't be read, is over the 2 MiB
-  limit, or memory is nearly full. It then reaches nobody.
+- Until a shutdown begins, an event whose `send` line has been read is refused only if it can't be
+  read, is over the 2 MiB limit, or has no room in the memory that was found to be spare. It then
+  reaches nobody. Finding how much is spare is only tested.
 - Otherwise one line, in the subscriber's own version, is queued for each subscriber of the topic that
   hasn't been cut off, and for nobody else. `ok N` counts those subscribers.
 - A subscriber is cut off exactly when a line would take its backlog past 16 MiB, counting 64 bytes
@@ -110,4 +111,5 @@ library to commit those one at a time.
   stalling or being shut down. The same goes for the timeouts.
 - That no single event can overflow an empty backlog.
 - The limits on names, versions and lines. The largest inputs, 500 subscribers, a full backlog and
-  running short of memory are run on the built program (test/load.py).
+  running short of memory are run on the built program (test/load.py and test/memory.py).
+- That a burst of events doesn't cut off a subscriber that keeps up (test/burst.py).

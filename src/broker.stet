@@ -2,13 +2,13 @@
 // be sent. A change runs on a draft, so if it fails or panics, the state stays as it was.
 import shared_state { SharedState, Table, Tx, Visitor }
 import tasks
-import ./compatibility { is_faithful }
 import ./conversion { Conversion }
 import ./event { Misfit }
-import ./meaning { json_of }
 import ./outbox { Batch, Line, Outbox, is_after_offer, is_after_take, max_batch, weight }
-import ./topic { ClientId, Membership, Refusal, Role, Topic, has_no_repeats, would_clash }
-import ./version { Type, Value, fits }
+import ./topic {
+  ClientId, Membership, NoRoom, Refusal, Role, Topic, carries, has_no_repeats, would_clash,
+}
+import ./version { Type }
 
 const output_added = tasks.Notify.new()
 
@@ -160,9 +160,10 @@ pub fn Broker.remove_client(edit self, client: ClientId) {
   if left.is_empty() { @topics.remove(topic_name) }
 }
 
-// Queues an event for the topic's subscribers, and returns how many took it.
-pub fn Broker.publish(edit self, edit tx: Tx, publisher: ClientId, source: Str) -> Int
-    fails Misfit {
+// Queues an event for the topic's subscribers, and returns how many took it. Its lines may take up
+// to `room` bytes in all.
+pub fn Broker.publish(edit self, edit tx: Tx, publisher: ClientId, source: Str, room: Size) -> Int
+    fails Misfit | NoRoom {
   spec name = (old @topic_names).get(publisher) else ""
   spec topic = (old @topics).get(name) else Topic()
 
@@ -170,7 +171,10 @@ pub fn Broker.publish(edit self, edit tx: Tx, publisher: ClientId, source: Str) 
   // line, which has the event in its own version.
   claim every sender: Membership {
     if topic.has(sender) and sender.id == publisher and sender.role == :publisher {
-      succeeds == topic.accepts(source, sender.version.value)
+      (fails Misfit) == not topic.accepts(source, sender.version.value)
+        and (if fails NoRoom and event.read(source, sender.version.value) returns sent {
+          topic.outgrows(room, sent, sender.version.value)
+        })
         and if succeeds and event.read(source, sender.version.value) returns sent {
           every reader: Membership {
             if topic.has(reader) and reader.role == :subscriber {
@@ -184,7 +188,7 @@ pub fn Broker.publish(edit self, edit tx: Tx, publisher: ClientId, source: Str) 
     }
   }
 
-  // Nobody else gets anything, and a bad event reaches nobody.
+  // Nobody else gets anything, and a refused event reaches nobody.
   claim every id: ClientId {
     (succeeds and topic.subscribers().has(id))
       or identical(@outboxes.get(id), (old @outboxes).get(id))
@@ -201,9 +205,8 @@ pub fn Broker.publish(edit self, edit tx: Tx, publisher: ClientId, source: Str) 
   claim Topic.deliveries.calls.size <= 1
   claim never uses Conversion.convert except [Topic.deliveries]
 
-  deliveries = @topics.at(@topic_names.at(publisher)).deliveries(publisher, source)
+  deliveries = @topics.at(@topic_names.at(publisher)).deliveries(publisher, source, room)
   var count = 0
-  spec var lines = List<Line>()  // one for each delivery that's done
   for done, delivery in deliveries {
     spec served = deliveries[..done].flat_map(each => each.subscribers)
 
@@ -211,31 +214,18 @@ pub fn Broker.publish(edit self, edit tx: Tx, publisher: ClientId, source: Str) 
       served.has(id) or identical(@outboxes.get(id), (old @outboxes).get(id))
     }
 
-    invariant lines.size == done and every i in 0..done {
-      is_line_of(lines[i], deliveries[i].value, deliveries[i].version.value)
-        and every id in deliveries[i].subscribers { was_offered(self, old self, id, lines[i]) }
+    invariant every i in 0..done {
+      every id in deliveries[i].subscribers { was_offered(self, old self, id, deliveries[i].line) }
     }
 
     invariant count == served.count(id => is_open(@outboxes, id))
 
-    line = Frozen.of("event {delivery.json()}\n")
-    prove is_line_of(line, delivery.value, delivery.version.value)
     prove every id in delivery.subscribers { not served.has(id) }
     spec before = @outboxes
-    count += @offer(edit tx, delivery.subscribers, line)
-    @burst += weight(line.value)
-    spec lines = lines + [line]
+    count += @offer(edit tx, delivery.subscribers, delivery.line)
+    @burst += weight(delivery.line.value)
     prove every id in served { identical(@outboxes.get(id), before.get(id)) }
     prove served.count(id => is_open(@outboxes, id)) == served.count(id => is_open(before, id))
-  }
-
-  // Each subscriber was in the delivery for its own version.
-  prove every reader: Membership {
-    if topic.has(reader) and reader.role == :subscriber {
-      any i in 0..lines.size {
-        deliveries[i].version == reader.version and was_offered(self, old self, reader.id, lines[i])
-      }
-    }
   }
 
   count
@@ -272,17 +262,6 @@ fn Broker.offer(edit self, edit tx: Tx, subscribers: [ClientId], line: Line) -> 
   }
 
   count
-}
-
-// Whether this is the line that a reader should get for what a writer sent.
-spec fn carries(line: Line, sent: Value, writer: Type, reader: Type) -> Bool {
-  any got: Value {
-    fits(got, reader) and is_faithful(sent, writer, got, reader) and is_line_of(line, got, reader)
-  }
-}
-
-spec fn is_line_of(line: Line, value: Value, its_type: Type) -> Bool {
-  line.value.bytes == "event ".bytes + json_of(value, its_type) + ['\n']
 }
 
 spec fn was_offered(after: Broker, before: Broker, id: ClientId, line: Line) -> Bool {

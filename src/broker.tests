@@ -23,8 +23,9 @@ test "an event is queued once for each subscriber of its topic, in that one's ve
   second = state.admit(:subscriber, "orders", version_of(`{id: int64}`))
   elsewhere = state.admit(:subscriber, "Orders", version_of(`{id: int64}`))
   shop = state.admit(:publisher, "orders", version_of(`{id: int32}`))
-  expect state.publish(edit tx, shop, `{"id":7}`) == 3
-  expect state.publish(edit tx, shop, `{}`) fails Misfit { path: "id", .. }
+  expect state.publish(edit tx, shop, `{"id":7}`, room: 100) == 3
+  expect state.publish(edit tx, shop, `{}`, room: 100) fails Misfit { path: "id", .. }
+  expect state.publish(edit tx, shop, `{"id":8}`, room: 20) fails NoRoom {}
   for id in [first, second] { expect taken(edit state, id) == `event {"id":7}` + "\n" }
   expect taken(edit state, renamed) == `event {"key":7}` + "\n"
   for id in [first, second, renamed, elsewhere] { expect not state.has_output(id) }

@@ -2,7 +2,7 @@
 // one that falls too far behind is cut off. It gets all that came before then, and nothing after.
 import shared_state { Queue, Visitor }
 
-const max_backlog = 16 << 20
+pub const max_backlog = 16 << 20
 pub const max_batch = 64 << 10
 const overhead_per_line = 64  // roughly what the queue spends on each
 

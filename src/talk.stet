@@ -10,12 +10,16 @@ import server/listener
 import ./broker { Broker, Shared }
 import ./conversion
 import ./declaration
+import ./event { Misfit }
 import ./mismatch { Mismatch }
-import ./topic { ClientId, Role, max_versions }
+import ./outbox { max_backlog }
+import ./topic { ClientId, NoRoom, Role, max_versions }
 import ./version { Type, is_well_formed, max_levels }
 
-const max_line_size = 1 << 20
+const mib = 1 << 20
+const max_line_size = mib
 const max_topic_size = 128
+const working_memory = 32 * mib  // for reading an event, and making the longest of its lines
 
 pub const options: listener.Options = listener.Options {
   files_per_connection: 0,
@@ -45,13 +49,20 @@ fn full() -> Refused {
   Refused { code: "full", explanation: "the broker has no room, so try again later" }
 }
 
-// An event adds a converted line for each version, which is seldom much longer than what was sent.
-fn has_room() -> Bool { config.has_memory_for_growth(max_versions * max_line_size) }
+// Returns how many more bytes the shared state may keep, in whole MiB. It stops counting at what
+// any event's lines would fit in.
+fn spare_memory() -> Size {
+  most = max_versions * max_backlog
+  if config.has_memory_for_growth(working_memory + most) { return most }
+  mib * (most / mib).partition_point(
+    n => config.has_memory_for_growth(working_memory + (n + 1) * mib)
+  )
+}
 
 pub fn handle_connection(edit connection: listener.Connection) {
   // A connection acts only as the client that it was admitted as, so one that's refused sends no
   // events and gets none.
-  claim before Broker.publish(_, _, id, _) { Broker.admit(_, :publisher, _, _) returned id }
+  claim before Broker.publish(_, _, id, _, _) { Broker.admit(_, :publisher, _, _) returned id }
   claim before Broker.take_output(_, id) { Broker.admit(_, :subscriber, _, _) returned id }
 
   // Nothing is taken from an outbox except to be sent.
@@ -111,7 +122,7 @@ fn join(role: Role, request: Str) -> Member fails Refused {
   (topic_name, declared) = split_word(request)
   check_topic_name(topic_name)
   version: Frozen<Type> = Frozen.of(declaration.parse(declared) catch e { fail bad_version(e) })
-  if not has_room() { fail full() }
+  if spare_memory() == 0 { fail full() }
   id = shared_state.change(
     Shared,
     (state, _) => state.admit(role, topic_name, version),
@@ -188,22 +199,26 @@ fn publish(member: Member, source: Str) -> Text {
   claim shared_state.change.calls.size <= 1
   claim every shared_state.change<Broker, Int>(_, _) returned count { result == "ok {count}\n" }
   claim if result.starts_with("ok") {
-    last Broker.publish(_, _, id, sent) returned count
+    last Broker.publish(_, _, id, sent, _) returned count
       and id == member.id
       and sent == source
       and result == "ok {count}\n"
   }
 
   // Only a lack of memory keeps it from the broker.
-  claim Broker.publish(_, _, member.id, source) called
+  claim Broker.publish(_, _, member.id, source, _) called
     or config.has_memory_for_growth returned false
 
-  if not has_room() { return full().lines() }
+  room = spare_memory()
+  if room == 0 { return full().lines() }
   count = shared_state.change(
     Shared,
-    (state, tx) => state.publish(edit tx, member.id, source),
-  ) catch misfit {
-    return Refused { code: "bad-event", explanation: "{misfit}" }.lines()
+    (state, tx) => state.publish(edit tx, member.id, source, room),
+  ) catch failure {
+    return match failure {
+      Misfit(misfit) => Refused { code: "bad-event", explanation: "{misfit}" }.lines()
+      NoRoom(_) => full().lines()
+    }
   }
 
   "ok {count}\n"

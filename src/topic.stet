@@ -2,7 +2,9 @@
 import ./compatibility { bytes_handed_on, can_read, is_faithful }
 import ./conversion { Conversion }
 import ./event { Misfit }
+import ./meaning { json_of }
 import ./mismatch { Mismatch }
+import ./outbox { Line }
 import ./version { Type, Value, fits }
 
 // On each side of a topic. Every pair of versions has a plan, so the work grows as the square.
@@ -259,14 +261,48 @@ fn Topic.remove_subscriber(edit self, id: ClientId) {
 }
 
 // An event in one reader's version, and who it's for.
-pub type Delivery {
-  pub readonly subscribers: List<ClientId>,
-  pub readonly version: Frozen<Type>,
-  pub readonly value: Value,
-}
-  claim fits(@value, @version.value)
+pub data Delivery { subscribers: List<ClientId>, line: Line }
 
-pub fn Delivery.json(self) -> Text { event.written(@value, @version.value) }
+// An event's lines would take more memory than the broker can spare.
+pub data NoRoom {}
+
+// Whether this is the line that a reader should get for what a writer sent.
+pub spec fn carries(line: Line, sent: Value, writer: Type, reader: Type) -> Bool {
+  any got: Value {
+    fits(got, reader) and is_faithful(sent, writer, got, reader) and is_line_of(line, got, reader)
+  }
+}
+
+spec fn is_line_of(line: Line, value: Value, its_type: Type) -> Bool {
+  line.value.bytes == "event ".bytes + json_of(value, its_type) + ['\n']
+}
+
+fn line_for(planned: Conversion, sent: Value) -> Line {
+  proved require fits(sent, planned.writer.value)
+  claim carries(result, sent, planned.writer.value, planned.reader.value)
+
+  value = planned.convert(sent)
+  line = Frozen.of("event {event.written(value, planned.reader.value)}\n")
+  prove is_line_of(line, value, planned.reader.value)
+  line
+}
+
+spec fn total_size(deliveries: [Delivery]) -> Int {
+  deliveries.sum(delivery => delivery.line.value.size)
+}
+
+// Whether these are right for the topic's first readers, however many they are.
+spec fn Topic.is_due(self, deliveries: [Delivery], sent: Value, writer: Type) -> Bool {
+  deliveries.size <= @readers.size and every i in 0..deliveries.size {
+    deliveries[i].subscribers == @readers[i].subscribers
+      and carries(deliveries[i].line, sent, writer, @readers[i].version.value)
+  }
+}
+
+// Whether the lines for this event come to more than `room` bytes.
+pub spec fn Topic.outgrows(self, room: Int, sent: Value, writer: Type) -> Bool {
+  any first: List<Delivery> { @is_due(first, sent, writer) and total_size(first) > room }
+}
 
 pub spec fn Topic.subscribers(self) -> [ClientId] {
   @readers.flat_map(reader => reader.subscribers)
@@ -282,12 +318,13 @@ pub spec fn Topic.accepts(self, source: Str, writer: Type) -> Bool {
     }
 }
 
-// Reads an event from one of this topic's publishers, and converts it for each reader.
-pub fn Topic.deliveries(self, publisher: ClientId, source: Str) -> List<Delivery> fails Misfit {
+// Reads an event from one of this topic's publishers, and converts it for each reader. The lines
+// may take up to `room` bytes in all.
+pub fn Topic.deliveries(self, publisher: ClientId, source: Str, room: Size) -> List<Delivery>
+    fails Misfit | NoRoom {
+  claim if succeeds { result.size == @readers.size and total_size(result) <= room }
   claim if succeeds {
-    result.size == @readers.size and every i in 0..result.size {
-      result[i].subscribers == @readers[i].subscribers and result[i].version == @readers[i].version
-    }
+    every i in 0..result.size { result[i].subscribers == @readers[i].subscribers }
   }
 
   claim if succeeds {
@@ -296,11 +333,10 @@ pub fn Topic.deliveries(self, publisher: ClientId, source: Str) -> List<Delivery
 
   claim every sender: Membership {
     if @has(sender) and sender.id == publisher and sender.role == :publisher {
-      succeeds == @accepts(source, sender.version.value)
-        and if succeeds and event.read(source, sender.version.value) returns sent {
-          every delivery in result {
-            is_faithful(sent, sender.version.value, delivery.value, delivery.version.value)
-          }
+      (fails Misfit) == not @accepts(source, sender.version.value)
+        and if event.read(source, sender.version.value) returns sent {
+          (if succeeds { @is_due(result, sent, sender.version.value) })
+            and (if fails NoRoom { @outgrows(room, sent, sender.version.value) })
         }
     }
   }
@@ -310,16 +346,24 @@ pub fn Topic.deliveries(self, publisher: ClientId, source: Str) -> List<Delivery
   writer = @writers.first_where(each => each.publishers.has(publisher))
     else panic("a publisher is on its topic until its connection ends")
   sent = event.read(source, writer.version.value)
-  var deliveries = List<Delivery>()
-  for i, reader in @readers {
-    if writer.conversions[i].bytes_copied(sent) > max_bytes_copied {
+  for planned in writer.conversions {
+    if planned.bytes_copied(sent) > max_bytes_copied {
       fail Misfit {
         problem: "a subscriber's version would repeat its fields past {max_bytes_copied} bytes",
       }
     }
+  }
 
-    value = writer.conversions[i].convert(sent)
-    deliveries.push(Delivery { subscribers: reader.subscribers, version: reader.version, value })
+  var deliveries = List<Delivery>(), size = 0
+  for i, reader in @readers {
+    invariant deliveries.size == i and @is_due(deliveries, sent, writer.version.value)
+    invariant size == total_size(deliveries) and size <= room
+
+    line = line_for(writer.conversions[i].value, sent)
+    size += line.value.size
+    deliveries.push(Delivery { subscribers: reader.subscribers, line })
+    prove @is_due(deliveries, sent, writer.version.value)
+    if size > room { fail NoRoom {} }
   }
 
   deliveries

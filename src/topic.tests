@@ -4,13 +4,18 @@ import ./samples { Sketch }
 
 fn version_of(text: Str) -> Frozen<Type> { Frozen.of(declaration.parse(text)) }
 
+const plenty = 1 << 30
+
+fn Delivery.json(self) -> Text { @line.value.trim_prefix("event ").trim_suffix("\n") }
+
 test "an event is converted once for each version, however it was spelled" {
   var topic = Topic()
   topic.add_subscriber(ClientId(1), version_of(`{id: int64}`))
   topic.add_publisher(ClientId(2), version_of(`{id: int32}`))
   topic.add_subscriber(ClientId(3), version_of(`{key was id: int32}`))
   topic.add_subscriber(ClientId(4), version_of(`{ id : int64 }`))
-  expect topic.deliveries(ClientId(2), `{"id":7}`).map(each => (each.subscribers, each.json()))
+  expect topic.deliveries(ClientId(2), `{"id":7}`, plenty)
+      .map(each => (each.subscribers, each.json()))
     == [([ClientId(1), ClientId(4)], `{"id":7}`), ([ClientId(3)], `{"key":7}`)]
 }
 
@@ -87,7 +92,7 @@ test "a topic behaves as a plain list of clients does" (steps: List<Step>) {
 
     expect topic.is_empty() == clients.is_empty()
     for publisher in clients.filter(client => client.is_publisher) {
-      got = topic.deliveries(publisher.id, model.event(publisher.fields))
+      got = topic.deliveries(publisher.id, model.event(publisher.fields), plenty)
         .flat_map(delivery => delivery.subscribers.map(id => (Int(id), delivery.json())))
       expect got.sorted() == clients
         .filter(client => not client.is_publisher)
@@ -101,6 +106,19 @@ test "an event's text may be repeated up to 2 MiB, counting nested records" {
   topic.add_publisher(ClientId(1), version_of(`{a was b: {x was y: text}}`))
   topic.add_subscriber(ClientId(2), version_of(`{a: {x: text, y: text}, b: {x: text, y: text}}`))
   text = "x".repeat(512 << 10)
-  expect topic.deliveries(ClientId(1), `{"a":{"x":"` + text + `"}}`).size == 1
-  expect topic.deliveries(ClientId(1), `{"a":{"x":"` + text + `x"}}`) fails Misfit { .. }
+  expect topic.deliveries(ClientId(1), `{"a":{"x":"` + text + `"}}`, plenty).size == 1
+  expect topic.deliveries(ClientId(1), `{"a":{"x":"` + text + `x"}}`, plenty) fails Misfit { .. }
+}
+
+test "an event needs room for one line of each version" {
+  var topic = Topic()
+  topic.add_publisher(ClientId(0), version_of(`{a: bool}`))
+  for i, declared in [`{a: bool}`, `{}`, `{}`] {
+    topic.add_subscriber(ClientId(i + 1), version_of(declared))
+  }
+
+  needed = `event {"a":true}`.size + `event {}`.size + 2
+  expect topic.deliveries(ClientId(0), `{"a":true}`, needed).size == 2
+  expect topic.deliveries(ClientId(0), `{"a":true}`, needed - 1) fails NoRoom {}
+  expect topic.deliveries(ClientId(0), `{}`, 0) fails Misfit { .. }
 }

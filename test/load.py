@@ -163,9 +163,10 @@ def stuck_subscribers_fill_memory_until_they_leave(stack):
     with ExitStack() as stuck:
         for v in range(32):
             joined(stuck, f"subscribe heavy {{body: text, v: int8 = {v}}}")
-        while (reply := shop.ask(line)) == "ok 32":
-            pass
-        assert reply.startswith("refused full "), reply
+        for filler in [line, f'send {{"body":"{"x" * 30_000}"}}']:  # Small ones fit for longer.
+            while (reply := shop.ask(filler)) == "ok 32":
+                pass
+            assert reply.startswith("refused full "), reply
         assert Client(stack).ask("subscribe other {}").startswith("refused full ")
     deadline = time.monotonic() + 30
     while shop.ask(line) != "ok 0":
