@@ -95,6 +95,32 @@ def a_full_topic_of_the_largest_versions(stack):
     assert shops[7].ask(f"send  {json.dumps(event)}").startswith("refused too-long ")
 
 
+def time_to_join(stack, topic, writer_fields, reader_fields):
+    """The broker serves nobody else for this long. It's the best of five, to leave out noise."""
+    for v in range(32):
+        joined(stack, f"publish {topic} " + record(writer_fields + [f"v: int8 = {v}"]))
+    times = []
+    for v in range(5):
+        reader = joined(stack, "compare {} {}")
+        command = f"subscribe {topic} " + record(reader_fields + [f"v: int8 = {v}"])
+        start = time.monotonic()
+        assert reader.ask(command) == "ok"
+        times.append(time.monotonic() - start)
+    return min(times)
+
+
+def a_record_that_feeds_many_is_quick_to_plan(stack):
+    def leaves(count):
+        return [f"{'n' * 50}{i}: bool" for i in range(count)]
+
+    flat = time_to_join(stack, "flat", leaves(999), leaves(999))
+    names = [f"f{i}" for i in range(499)]
+    writer = [f"{' was '.join(names)}: {record(leaves(499))}"]
+    reader = [f"{name}: {{}}" for name in names]
+    taken = time_to_join(stack, "plan", writer, reader)
+    assert taken < 10 * flat, f"{taken / flat:.0f} times as long as the largest flat version"
+
+
 def the_longest_explanation(stack):
     def version(leaf):
         text = record(f"f{i}: {leaf}" for i in range(985))
@@ -196,6 +222,7 @@ def main():
                 many_subscribers_share_a_few_versions,
                 bursts_arrive_whole_and_in_one_order,
                 a_full_topic_of_the_largest_versions,
+                a_record_that_feeds_many_is_quick_to_plan,
                 the_longest_explanation,
                 the_longest_numbers,
                 one_field_that_feeds_many,
