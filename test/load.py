@@ -109,16 +109,22 @@ def time_to_join(stack, topic, writer_fields, reader_fields):
     return min(times)
 
 
-def a_record_that_feeds_many_is_quick_to_plan(stack):
+def no_shape_of_version_is_slow_to_plan(stack):
     def leaves(count):
         return [f"{'n' * 50}{i}: bool" for i in range(count)]
 
     flat = time_to_join(stack, "flat", leaves(999), leaves(999))
-    names = [f"f{i}" for i in range(499)]
-    writer = [f"{' was '.join(names)}: {record(leaves(499))}"]
-    reader = [f"{name}: {{}}" for name in names]
-    taken = time_to_join(stack, "plan", writer, reader)
-    assert taken < 10 * flat, f"{taken / flat:.0f} times as long as the largest flat version"
+
+    # At each level, from the inside out, the publisher's record feeds this many of the reader's.
+    for shape in [[1] * 15, [100], [499], [900], [1, 1, 330], [30, 30], [5] * 4, [2] * 8]:
+        writer, reader = leaves(999 - sum(shape)), []
+        for count in shape:
+            names = [f"f{i}" for i in range(count)]
+            writer = [f"{' was '.join(names)}: {record(writer)}"]
+            reader = [f"{name}: {record(reader)}" for name in names]
+        with ExitStack() as clients:
+            taken = time_to_join(clients, "-".join(map(str, shape)), writer, reader)
+        assert taken < 10 * flat, f"{shape} takes {taken / flat:.0f} times as long as a flat version"
 
 
 def the_longest_explanation(stack):
@@ -222,7 +228,7 @@ def main():
                 many_subscribers_share_a_few_versions,
                 bursts_arrive_whole_and_in_one_order,
                 a_full_topic_of_the_largest_versions,
-                a_record_that_feeds_many_is_quick_to_plan,
+                no_shape_of_version_is_slow_to_plan,
                 the_longest_explanation,
                 the_longest_numbers,
                 one_field_that_feeds_many,
