@@ -2,7 +2,7 @@
 import ./compatibility {
   bytes_handed_on, bytes_in_first_fields, can_read, is_absent, is_faithful, is_source,
 }
-import ./matching { NameIndex, find_source, index_names, is_index_of }
+import ./matching { TypeIndex, covers, covers_fields, find_source, index_type }
 import ./mismatch { Mismatch, Problem }
 import ./version { Field, Type, Value, fits }
 
@@ -42,7 +42,11 @@ pub fn between(writer: Frozen<Type>, reader: Frozen<Type>) -> Conversion fails I
   claim succeeds == can_read(writer.value, reader.value)
   claim if succeeds { result.writer == writer and result.reader == reader }
 
-  Conversion { writer, reader, plan: plan_type(writer.value, reader.value) }
+  Conversion {
+    writer,
+    reader,
+    plan: plan_type(writer.value, index_type(writer.value), reader.value),
+  }
 }
 
 pub fn Conversion.convert(self, sent: Value) -> Value {
@@ -103,7 +107,8 @@ fn measure(plan: Plan, sent: Value, writer: Type, reader: Type) -> Int {
   total
 }
 
-fn plan_type(writer: Type, reader: Type) -> Plan fails Incompatible {
+fn plan_type(writer: Type, index: TypeIndex, reader: Type) -> Plan fails Incompatible {
+  proved require covers(index, writer)
   claim succeeds == can_read(writer, reader)
   claim if succeeds { is_plan_for(result, writer, reader) }
 
@@ -113,7 +118,7 @@ fn plan_type(writer: Type, reader: Type) -> Plan fails Incompatible {
       if not narrow.widens_to(wide) { fail because(:narrowed(narrow.name, wide.name)) }
       :keep
     }
-    (:record(offered), :record(fields)) => :rebuild(plan_record(offered, fields))
+    (:record(offered), :record(fields)) => :rebuild(plan_record(offered, index, fields))
     else => fail because(:different_kinds(writer.kind(), reader.kind()))
   }
 }
@@ -122,14 +127,15 @@ fn because(take problem: Problem) -> Incompatible {
   Incompatible { mismatches: [Mismatch { problem }] }
 }
 
-fn plan_record(offered: [Field], fields: [Field]) -> List<Step> fails Incompatible {
+fn plan_record(offered: [Field], index: TypeIndex, fields: [Field]) -> List<Step>
+    fails Incompatible {
+  proved require covers_fields(index, offered)
   claim succeeds == every wanted in fields { can_fill(offered, wanted) }
   claim if succeeds {
     result.size == fields.size
       and every i in 0..fields.size { is_step_for(result[i], offered, fields[i]) }
   }
 
-  index = index_names(offered)
   var steps = List<Step>(), mismatches = List<Mismatch>()
   for i, wanted in fields {
     invariant mismatches.is_empty() == every j in 0..i { can_fill(offered, fields[j]) }
@@ -146,14 +152,14 @@ fn plan_record(offered: [Field], fields: [Field]) -> List<Step> fails Incompatib
   steps
 }
 
-fn plan_field(offered: [Field], index: NameIndex, wanted: Field) -> Step fails Incompatible {
-  proved require is_index_of(index, offered)
+fn plan_field(offered: [Field], index: TypeIndex, wanted: Field) -> Step fails Incompatible {
+  proved require covers_fields(index, offered)
   claim succeeds == can_fill(offered, wanted)
   claim if succeeds { is_step_for(result, offered, wanted) }
 
-  match find_source(offered, index, wanted) {
+  match find_source(offered, index.names, wanted) {
     :found(at) => {
-      plan = plan_type(offered[at].type, wanted.type) catch inner {
+      plan = plan_type(offered[at].type, index.inner[at], wanted.type) catch inner {
         fail inner.within(offered[at].name, wanted.name)
       }
 

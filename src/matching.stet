@@ -1,7 +1,7 @@
 // Finds which of a writer's fields is a reader's. It goes through an index of names, because the
 // broker serves nobody else while it plans a new version's conversions.
 import ./compatibility { is_absent, is_source, share_a_name }
-import ./version { Field }
+import ./version { Field, Type }
 
 // For each current or former name, the positions of the fields that go by it.
 pub type NameIndex = Map<Text, List<Size>>
@@ -22,7 +22,32 @@ pub spec fn goes_by(field: Field, name: Str) -> Bool {
   field.name == name or field.former_names.has(name)
 }
 
-pub fn index_names(fields: [Field]) -> NameIndex {
+// The names of a record, and of the type of each of its fields. A writer's record may be the source
+// of many of a reader's, so it's indexed beforehand, and not for each of them.
+pub data TypeIndex { names: NameIndex, inner: List<TypeIndex> }
+
+pub spec fn covers(index: TypeIndex, indexed: Type) -> Bool {
+  :record(fields) = indexed else return true
+  covers_fields(index, fields)
+}
+
+pub spec fn covers_fields(index: TypeIndex, fields: [Field]) -> Bool {
+  is_index_of(index.names, fields)
+    and index.inner.size == fields.size
+    and every i in 0..fields.size { covers(index.inner[i], fields[i].type) }
+}
+
+pub fn index_type(indexed: Type) -> TypeIndex {
+  claim covers(result, indexed)
+
+  :record(fields) = indexed else return TypeIndex { names: NameIndex(), inner: [] }
+  var inner = List<TypeIndex>()
+  for field in fields { inner.push(index_type(field.type)) }
+
+  TypeIndex { names: index_names(fields), inner }
+}
+
+fn index_names(fields: [Field]) -> NameIndex {
   claim is_index_of(result, fields)
 
   var index = NameIndex()
