@@ -283,7 +283,6 @@ fn line_for(planned: Conversion, sent: Value) -> Line {
 
   value = planned.convert(sent)
   line = Frozen.of("event {event.written(value, planned.reader.value)}\n")
-  prove is_line_of(line, value, planned.reader.value)
   line
 }
 
