@@ -2,14 +2,20 @@
 
 ## Open questions
 - **Who may connect?** SPEC.md has no accounts, so anyone who can reach the port may use any topic.
-  That includes subscribing with a version that keeps a topic's new publishers out.
+  That includes subscribing with a version that keeps a topic's new publishers out, and filling the
+  memory that all topics share, with backlogs or large versions. The alternative is accounts and quotas.
 - **Should events outlive a connection?** SPEC.md speaks only of connected clients, so nothing is
   saved or replayed. A subscriber that is away misses events, and its version holds nobody back.
+- **Should a publisher wait for a slow subscriber?** SPEC.md doesn't say. Here it never does, so a
+  subscriber that reads steadily is still cut off if events come faster for long enough. The
+  alternative loses nothing, but lets the slowest subscriber set the topic's pace.
 - **Who gives way when a new subscriber can't read a connected publisher?** SPEC.md only says that
   publishers are refused. Here the newcomer is always the one that's refused.
 - **May one publisher's field feed several of a subscriber's?** SPEC.md doesn't say. Here it may, as
   when `{b was a: text}` is read as `{a: text, b: text}`. An event that this would make too large is
-  refused for the whole topic, so that no subscriber has a gap.
+  refused for the whole topic, so that no subscriber has a gap. So one subscriber's version can keep
+  an event from the others, and at worst a 12 KB event makes 400 MB of lines, which holds up every
+  topic for about a second. The alternative is to call such a pair incompatible.
 - **Are lists, nulls or enums needed?** SPEC.md names none, so a field is a boolean, a text, a number
   or a record.
 
@@ -46,7 +52,10 @@
   A topic's name is 1 to 128 of those or `.`, and case matters in both.
 - A connection with no role is closed after 60 s of silence, and so is any that stops that long in
   the middle of a line. Otherwise a publisher or a subscriber may be silent forever.
-- A subscriber that sends a line, or closes its sending side, has left.
+- A subscriber that sends a line, or closes its sending side, has left. If a write to it is stuck, it
+  still counts until that write ends or times out.
+- A publisher has to read its replies. Once they fill its socket, no more of its events are read, and
+  60 s later it's reset.
 - While memory is nearly full, new clients and events get `full`. So does an event whose lines, one for
   each reader version, don't all fit in what's left. In a small broker, a large event may never fit.
 - At SIGTERM, subscribers have about 7 s to read the events that were already accepted. No more are

@@ -57,10 +57,10 @@ A version is `{FIELD, …}`, and a field is `NAME [was FORMER_NAME]… : TYPE [=
 - **Numbers.** A type widens to any that holds all of its values exactly. So `int32` widens to
   `int64` and `float64`, but not to `uint64` or `float32`.
 
-The limits are 1 MiB for a line, 32 versions on each side of a topic, and 16 MiB of backlog for a
-subscriber. A version has up to 64 KiB, 1,000 names and 16 levels. One event may bring a subscriber up
-to 2 MiB of its texts and floats, which only matters if a field is repeated under several names.
-NOTES.md has the smaller rules.
+The limits are 1 MiB for a client's line, 32 versions on each side of a topic, and 16 MiB of backlog
+for a subscriber. A version has up to 64 KiB, 1,000 names and 16 levels. One event may bring a
+subscriber up to 2 MiB of its texts and floats, which only matters if a field is repeated under several
+names. With JSON's escapes, an `event` line can then reach about 13 MB. NOTES.md has the smaller rules.
 
 ## What's proved
 **Reading an event** (src/meaning.stet has the definitions)
@@ -86,9 +86,9 @@ NOTES.md has the smaller rules.
   refused sends nothing.
 
 **Delivering it**
-- Until a shutdown begins, an event whose `send` line has been read is refused only if it can't be
-  read, is over the 2 MiB limit, or has no room in the memory that was found to be spare. It then
-  reaches nobody. Finding how much is spare is only tested.
+- An event that's handed on from a `send` line is refused only if it can't be read, is over the 2 MiB
+  limit, or has no room in the memory that was found to be spare. It then reaches nobody. Handing on
+  every line until a shutdown begins, and finding how much memory is spare, are only tested.
 - Otherwise one line, in the subscriber's own version, is queued for each subscriber of the topic that
   hasn't been cut off, and for nobody else. `ok N` counts those subscribers.
 - A subscriber is cut off exactly when a line would take its backlog past 16 MiB, counting 64 bytes
@@ -109,7 +109,7 @@ library to commit those one at a time.
 - That a client is removed when its connection ends, and that a subscriber is woken for new lines.
 - That events reach the sockets, compared with a plain list of clients, and with clients racing,
   stalling or being shut down. The same goes for the timeouts.
-- That no single event can overflow an empty backlog.
+- That no single event can overflow an empty backlog, and how long a join holds up other clients.
 - The limits on names, versions and lines. The largest inputs, 500 subscribers, a full backlog and
   running short of memory are run on the built program (test/load.py and test/memory.py).
 - That a burst of events doesn't cut off a subscriber that keeps up (test/burst.py).
