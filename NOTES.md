@@ -1,23 +1,11 @@
 # Notes
 
 ## Open questions
-- **Who may connect?** SPEC.md has no accounts, so anyone who can reach the port may use any topic.
-  That includes subscribing with a version that keeps a topic's new publishers out, and filling the
-  memory that all topics share, with backlogs or large versions. The alternative is accounts and quotas.
-- **Should events outlive a connection?** SPEC.md speaks only of connected clients, so nothing is
-  saved or replayed. A subscriber that is away misses events, and its version holds nobody back.
-- **Should a publisher wait for a slow subscriber?** SPEC.md doesn't say. Here it never does, so a
-  subscriber that reads steadily is still cut off if events come faster for long enough. The
-  alternative loses nothing, but lets the slowest subscriber set the topic's pace.
-- **Who gives way when a new subscriber can't read a connected publisher?** SPEC.md only says that
-  publishers are refused. Here the newcomer is always the one that's refused.
 - **May one publisher's field feed several of a subscriber's?** SPEC.md doesn't say. Here it may, as
   when `{b was a: text}` is read as `{a: text, b: text}`. An event that this would make too large is
   refused for the whole topic, so that no subscriber has a gap. So one subscriber's version can keep
   an event from the others, and at worst a 12 KB event makes 400 MB of lines, which holds up every
   topic for about a second. The alternative is to call such a pair incompatible.
-- **Are lists, nulls or enums needed?** SPEC.md names none, so a field is a boolean, a text, a number
-  or a record.
 
 ## Rules that must always hold
 1. Every event that I'm handed fits the version that I declared.
@@ -30,9 +18,15 @@
 6. While I'm connected, I get each of my topic's events once and in order, with no gaps.
 
 ## Other rules
+- There are no accounts or quotas. The broker is for a network whose clients are trusted, since any of
+  them may use any topic, keep its newcomers out, or fill the memory that all topics share.
+- Nothing is saved or replayed, and a subscriber that has left holds nobody back.
+- A publisher never waits for a slow subscriber, so one that reads steadily is still cut off if events
+  come faster for long enough. But after each 64 KiB of events, publishers let the broker write.
+- When two clients clash, the newcomer is refused, whichever its role.
+- A field is a boolean, a text, a number or a record. There are no lists, nulls or enums.
 - Rule 6 has two ends. A subscriber that overflows its backlog gets what was queued, then `too-slow`,
-  and is closed. One that reads nothing for 60 s while output waits is reset. Publishers never wait
-  for a subscriber to read, but after each 64 KiB of events they let the broker write to subscribers.
+  and is closed. One that reads nothing for 60 s while output waits is reset.
 - `ok N` means queued, and not received. An event with no subscribers gets `ok 0` and is dropped.
 - All of a topic's subscribers see its events in the same order.
 - A refusal names one version that's in the way, the one that has been on the topic longest, and
