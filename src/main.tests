@@ -493,3 +493,53 @@ test "a shutdown gives a subscriber about 7 s, and doesn't wait longer for one" 
     expect checkpoint().at - since.at < 9000
   })
 }
+
+const fills_another = "one of the publisher's fields would fill this and another"
+
+test "a publisher whose one field would fill two of a subscriber's is refused" with scenarios {
+  with_server(() => {
+    expect send("a", `subscribe m {total: int64, net: int64}`) == "ok\n"
+    expect send_last("b", `publish m {net was total: int64}`).lines() == [
+      "field total (the publisher's net): {fills_another}",
+      "field net: {fills_another}",
+      `refused incompatible a connected subscriber reads {total: int64, net: int64}`,
+    ]
+    expect send("c", `publish m {total: int64, net: int64}`) == "ok\n"
+    expect send("c", `send {"total":150,"net":120}`) == "ok 1\n"
+    expect receive("a") == `event {"total":150,"net":120}` + "\n"
+  })
+}
+
+test "a subscriber can't keep a large event from the others by repeating a field" with scenarios {
+  with_server(() => {
+    expect send("d", `publish t {c was b was a: text}`) == "ok\n"
+    expect send("e", `subscribe t {c: text}`) == "ok\n"
+    expect send_last("f", `subscribe t {a: text, b: text, c: text}`).lines() == [
+      "field a (the publisher's c): {fills_another}",
+      "field b (the publisher's c): {fills_another}",
+      "field c: {fills_another}",
+      `refused incompatible a connected publisher sends {c was b was a: text}`,
+    ]
+    expect send("g", `subscribe t {a: text}`) == "ok\n"
+
+    letters = "x".repeat(1_000_000)
+    expect send("d", "send \{\"c\":\"{letters}\"}") == "ok 2\n"
+    for (connection, name) in [("e", "c"), ("g", "a")] {
+      is_whole = receive(connection) == "event \{\"{name}\":\"{letters}\"}\n"
+      expect is_whole
+    }
+  })
+}
+
+test "a subscriber can't have a small event copied under each of 999 names" with scenarios {
+  names = List.filled_by(999, i => "n{i}")
+  writer = "\{{names.join(" was ")}: text}"
+  reader = "\{{names.map(name => "{name}: text").join(", ")}}"
+  with_server(() => {
+    expect send("k", "publish f {writer}") == "ok\n"
+    expect send_last("l", "subscribe f {reader}")
+      == "field n0: {fills_another}\n"
+        + names[1..].map(name => "field {name} (the publisher's n0): {fills_another}\n").join("")
+        + "refused incompatible a connected publisher sends {writer}\n"
+  })
+}
