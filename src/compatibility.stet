@@ -59,6 +59,25 @@ pub spec fn is_faithful(sent: Value, writer: Type, got: Value, reader: Type) -> 
   }
 }
 
+// How many fields, at any level, hold this boolean, text or number.
+pub spec fn copies(simple: Value, value: Value) -> Int {
+  claim result >= 0
+
+  :record(values) = value else return Int(value == simple)
+  values.sum(inner => copies(simple, inner))
+}
+
+// How many times it's in the defaults that a version declares.
+pub spec fn copies_in_defaults(simple: Value, declared: Type) -> Int {
+  claim result >= 0
+
+  :record(fields) = declared else return 0
+  fields.sum(field => {
+    copies_in_defaults(simple, field.type)
+      + if field.default is some(value) { copies(simple, value) } else { 0 }
+  })
+}
+
 // How many bytes of the writer's texts and floats the reader would be handed. A value counts again
 // for each of the reader's fields that it's the source of.
 pub spec fn bytes_handed_on(sent: Value, writer: Type, reader: Type) -> Int {

@@ -1,6 +1,7 @@
 // Turns a writer's events into a reader's, by a plan that's worked out once for the pair.
 import ./compatibility {
-  bytes_handed_on, bytes_in_first_fields, can_read, is_absent, is_faithful, is_source,
+  bytes_handed_on, bytes_in_first_fields, can_read, copies, copies_in_defaults, is_absent,
+  is_faithful, is_source,
 }
 import ./matching { TypeIndex, covers, covers_fields, find_source, index_type }
 import ./mismatch { Mismatch, Problem }
@@ -53,6 +54,11 @@ pub fn Conversion.convert(self, sent: Value) -> Value {
   proved require fits(sent, @writer.value)
   claim fits(result, @reader.value)
   claim is_faithful(sent, @writer.value, result, @reader.value)
+
+  // However fields are matched, a value that was sent once doesn't arrive twice.
+  claim every simple: Value {
+    copies(simple, result) <= copies(simple, sent) + copies_in_defaults(simple, @reader.value)
+  }
 
   follow(@plan, sent, @writer.value, @reader.value)
 }

@@ -119,3 +119,51 @@ test "every pair of small nested records behaves as the model does" {
     for reader in versions { expect_same_as_model(writer, reader) }
   }
 }
+
+// Every way to share out three names among a record's fields, which all have this shape.
+fn namings(shape: samples.Shape) -> List<List<Sketch>> {
+  names = samples.Name.all
+  var fields = List<Sketch>()
+  for name in names {
+    others = names.filter(other => other != name)
+    for was in [List<samples.Name>(), [others[0]], [others[1]], others] {
+      fields.push(Sketch { name, was, shape, has_default: true })
+    }
+  }
+
+  var versions = List<List<Sketch>>()
+  for first in fields {
+    for second in fields {
+      versions.push_unique(samples.tidied([first, second]))
+      for third in fields { versions.push_unique(samples.tidied([first, second, third])) }
+    }
+  }
+
+  versions
+}
+
+// Those names are given to texts, to the texts inside a nested record, and to nested records.
+fn naming_worlds() -> List<List<List<Sketch>>> {
+  flat = namings(:simple(:text))
+  nested = flat.map(inner => List.filled(1, Sketch {
+    name: :a,
+    was: [],
+    shape: :record(inner),
+    has_default: false,
+  }))
+
+  [flat, nested, namings(:record(flat[0]))]
+}
+
+test "however fields are named, no text that was sent arrives twice" {
+  world = naming_worlds()[each(0..3)]
+  for writer in world {
+    for reader in world {
+      (writer_text, reader_text) = (samples.declared(writer), samples.declared(reader))
+      if faults(writer_text, reader_text) != [] { continue }
+      got = converted(writer_text, reader_text, model.event(writer))
+      sent_texts = got.split('"').filter(text => text.starts_with("from "))
+      expect sent_texts.all(text => got.count("\"{text}\"") == 1)
+    }
+  }
+}
