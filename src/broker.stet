@@ -167,11 +167,11 @@ pub fn Broker.publish(edit self, edit tx: Tx, publisher: ClientId, source: Str, 
   spec name = (old @topic_names).get(publisher) else ""
   spec topic = (old @topics).get(name) else Topic()
 
-  // The event is read in its publisher's version. Each subscriber of that topic is then offered one
-  // line, which has the event in its own version.
+  // Only the event and its publisher's version decide whether it's a misfit. Each subscriber of
+  // that topic is then offered one line, which has the event in its own version.
   claim every sender: Membership {
     if topic.has(sender) and sender.id == publisher and sender.role == :publisher {
-      (fails Misfit) == not topic.accepts(source, sender.version.value)
+      (fails Misfit) == not (event.read(source, sender.version.value) succeeds)
         and (if fails NoRoom and event.read(source, sender.version.value) returns sent {
           topic.outgrows(room, sent, sender.version.value)
         })

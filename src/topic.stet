@@ -1,5 +1,5 @@
 // The clients of one topic, grouped by version, and the rules for who may join them.
-import ./compatibility { bytes_handed_on, can_read, is_faithful }
+import ./compatibility { can_read, is_faithful }
 import ./conversion { Conversion }
 import ./event { Misfit }
 import ./meaning { json_of }
@@ -307,16 +307,6 @@ pub spec fn Topic.subscribers(self) -> [ClientId] {
   @readers.flat_map(reader => reader.subscribers)
 }
 
-// Whether this is a valid event that no subscriber's version would make too large.
-pub spec fn Topic.accepts(self, source: Str, writer: Type) -> Bool {
-  (event.read(source, writer) succeeds)
-    and if event.read(source, writer) returns sent {
-      every reader in @readers {
-        bytes_handed_on(sent, writer, reader.version.value) <= 2 << 20
-      }
-    }
-}
-
 // Reads an event from one of this topic's publishers, and converts it for each reader. The lines
 // may take up to `room` bytes in all.
 pub fn Topic.deliveries(self, publisher: ClientId, source: Str, room: Size) -> List<Delivery>
@@ -332,7 +322,7 @@ pub fn Topic.deliveries(self, publisher: ClientId, source: Str, room: Size) -> L
 
   claim every sender: Membership {
     if @has(sender) and sender.id == publisher and sender.role == :publisher {
-      (fails Misfit) == not @accepts(source, sender.version.value)
+      (fails Misfit) == not (event.read(source, sender.version.value) succeeds)
         and if event.read(source, sender.version.value) returns sent {
           (if succeeds { @is_due(result, sent, sender.version.value) })
             and (if fails NoRoom { @outgrows(room, sent, sender.version.value) })
