@@ -167,3 +167,36 @@ test "however fields are named, no text that was sent arrives twice" {
     }
   }
 }
+
+// This bounds the work that an event makes for each reader version, and its share of a backlog.
+fn expect_no_longer_than_its_parts(writer: [Sketch], reader: [Sketch], source: Str) {
+  (writer_text, reader_text) = (samples.declared(writer), samples.declared(reader))
+  if faults(writer_text, reader_text) != [] { return }
+  expect converted(writer_text, reader_text, source).size
+    <= source.size + writer_text.size + reader_text.size
+}
+
+// Its texts are far longer than any of the versions.
+fn long_event(writer: [Sketch]) -> Text {
+  model.event(writer).replace("from", `\u0000`.repeat(200))
+}
+
+test "no pair of versions makes an event longer than itself and those versions" (
+  writer: List<Sketch>,
+  reader: List<Sketch>,
+) {
+  (writer_fields, reader_fields) = (samples.tidied(writer), samples.tidied(reader))
+  expect_no_longer_than_its_parts(writer_fields, reader_fields, long_event(writer_fields))
+  if writer_fields.all(field => field.has_default) {
+    expect_no_longer_than_its_parts(writer_fields, reader_fields, `{}`)
+  }
+}
+
+test "no naming of fields makes an event longer than itself and the two versions" {
+  world = naming_worlds()[each(0..3)]
+  for writer in world {
+    for reader in world {
+      expect_no_longer_than_its_parts(writer, reader, long_event(writer))
+    }
+  }
+}

@@ -60,3 +60,13 @@ test "any text is written on one line, and reads back" (text: Text) {
   expect not line.has('\n') and not line.has('\r')
   expect read(line, :text) == :text(text)
 }
+
+test "no character is written at greater length than it can be sent" {
+  for code in 0..0x11_0000 {
+    character = Char.of(u32(code)) else continue
+    for source in ["\"{character}\"", "\"\\{character}\"", "\"\\u{code.hex(4)}\""] {
+      value = read(source, :text) catch _ { continue }
+      expect written(value, :text).size <= source.size
+    }
+  }
+}
