@@ -1,11 +1,7 @@
 # Notes
 
 ## Open questions
-- **May one publisher's field feed several of a subscriber's?** SPEC.md doesn't say. Here it may, as
-  when `{b was a: text}` is read as `{a: text, b: text}`. An event that this would make too large is
-  refused for the whole topic, so that no subscriber has a gap. So one subscriber's version can keep
-  an event from the others, and at worst a 12 KB event makes 400 MB of lines, which holds up every
-  topic for about a second. The alternative is to call such a pair incompatible.
+None.
 
 ## Rules that must always hold
 1. Every event that I'm handed fits the version that I declared.
@@ -16,6 +12,7 @@
    told which fields are at fault. A pair that can work is never called incompatible.
 5. An event is converted once for each reader version, however many of us share that version.
 6. While I'm connected, I get each of my topic's events once and in order, with no gaps.
+7. No value that a publisher sent reaches me in more than one field.
 
 ## Other rules
 - There are no accounts or quotas. The broker is for a network whose clients are trusted, since any of
@@ -42,6 +39,9 @@
   its type is off by less than 1 in its last nonzero digit, so a `float32` takes 0.1 but not 16777217.
 - A default doesn't stand in for a field of the wrong type. A nested record that the publisher lacks
   needs a default of its own, which may be `= {}` if all of its fields have one.
+- Fields that are matched to the same publisher's field each get one `field` line, which says nothing
+  of their types or the fields inside them. A field that `could be` either of two is matched to
+  neither, so it puts no other at fault.
 - A name, current or former, appears once in its record. It's 1 to 64 letters, digits, `_` or `-`.
   A topic's name is 1 to 128 of those or `.`, and case matters in both.
 - A connection with no role is closed after 60 s of silence, and so is any that stops that long in

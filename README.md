@@ -52,6 +52,9 @@ A version is `{FIELD, …}`, and a field is `NAME [was FORMER_NAME]… : TYPE [=
 
 - **Renames.** A subscriber's field comes from the publisher's field of the same name, or else from
   the only one with which it shares a current or former name. Either side may have the `was`.
+- **No field fills two.** If two or more fields of a subscriber's record would come from the same
+  publisher's field, the pair is incompatible and each of them is at fault, even one that has a default
+  or the same current name. So `{total: int64, net: int64}` can't read `{net was total: int64}`.
 - **Defaults.** If the publisher has no such field, the subscriber needs a default. Fields that the
   subscriber doesn't declare are left out.
 - **Numbers.** A type widens to any that holds all of its values exactly. So `int32` widens to

@@ -27,6 +27,16 @@ pub spec fn is_source(offered: [Field], at: Int, wanted: Field) -> Bool {
     and every i in 0..offered.size { i == at or not share_a_name(offered[i], wanted) }
 }
 
+// Whether `offered[at]` is the source of two or more of the reader's fields. The declarations can't
+// then say which of them was meant.
+pub spec fn fills_several(offered: [Field], at: Int, fields: [Field]) -> Bool {
+  any j in 0..fields.size {
+    any i in 0..j {
+      is_source(offered, at, fields[i]) and is_source(offered, at, fields[j])
+    }
+  }
+}
+
 pub spec fn can_read(writer: Type, reader: Type) -> Bool {
   match reader {
     :boolean => writer is :boolean
@@ -36,7 +46,9 @@ pub spec fn can_read(writer: Type, reader: Type) -> Bool {
     }
     :record(fields) => writer is :record(offered) and every wanted in fields {
       (is_absent(offered, wanted) and wanted.default is not none) or any at in 0..offered.size {
-        is_source(offered, at, wanted) and can_read(offered[at].type, wanted.type)
+        is_source(offered, at, wanted)
+          and not fills_several(offered, at, fields)
+          and can_read(offered[at].type, wanted.type)
       }
     }
   }

@@ -1,9 +1,9 @@
 // Turns a writer's events into a reader's, by a plan that's worked out once for the pair.
 import ./compatibility {
-  bytes_handed_on, bytes_in_first_fields, can_read, copies, copies_in_defaults, is_absent,
-  is_faithful, is_source,
+  bytes_handed_on, bytes_in_first_fields, can_read, copies, copies_in_defaults, fills_several,
+  is_absent, is_faithful, is_source,
 }
-import ./matching { TypeIndex, covers, covers_fields, find_source, index_type }
+import ./matching { Source, TypeIndex, covers, covers_fields, find_sources, index_type, is_match }
 import ./mismatch { Mismatch, Problem }
 import ./version { Field, Type, Value, fits }
 
@@ -28,13 +28,14 @@ spec fn is_plan_for(plan: Plan, writer: Type, reader: Type) -> Bool {
   :record(offered) = writer else return false
   :record(fields) = reader else return false
   steps.size == fields.size
-    and every i in 0..steps.size { is_step_for(steps[i], offered, fields[i]) }
+    and every i in 0..steps.size { is_step_for(steps[i], offered, fields, fields[i]) }
 }
 
-spec fn is_step_for(step: Step, offered: [Field], wanted: Field) -> Bool {
+spec fn is_step_for(step: Step, offered: [Field], fields: [Field], wanted: Field) -> Bool {
   match step {
-    :use_field(at, plan) =>
-      is_source(offered, at, wanted) and is_plan_for(plan, offered[at].type, wanted.type)
+    :use_field(at, plan) => is_source(offered, at, wanted)
+      and not fills_several(offered, at, fields)
+      and is_plan_for(plan, offered[at].type, wanted.type)
     :use_default => is_absent(offered, wanted) and wanted.default is not none
   }
 }
@@ -136,17 +137,18 @@ fn because(take problem: Problem) -> Incompatible {
 fn plan_record(offered: [Field], index: TypeIndex, fields: [Field]) -> List<Step>
     fails Incompatible {
   proved require covers_fields(index, offered)
-  claim succeeds == every wanted in fields { can_fill(offered, wanted) }
+  claim succeeds == every wanted in fields { can_fill(offered, fields, wanted) }
   claim if succeeds {
     result.size == fields.size
-      and every i in 0..fields.size { is_step_for(result[i], offered, fields[i]) }
+      and every i in 0..fields.size { is_step_for(result[i], offered, fields, fields[i]) }
   }
 
+  sources = find_sources(offered, index.names, fields)
   var steps = List<Step>(), mismatches = List<Mismatch>()
   for i, wanted in fields {
-    invariant mismatches.is_empty() == every j in 0..i { can_fill(offered, fields[j]) }
+    invariant mismatches.is_empty() == every j in 0..i { can_fill(offered, fields, fields[j]) }
 
-    step = plan_field(offered, index, wanted) catch incompatible {
+    step = plan_field(offered, index, sources[i], wanted, proof_only(fields)) catch incompatible {
       mismatches.extend(incompatible.mismatches)
       continue
     }
@@ -158,12 +160,18 @@ fn plan_record(offered: [Field], index: TypeIndex, fields: [Field]) -> List<Step
   steps
 }
 
-fn plan_field(offered: [Field], index: TypeIndex, wanted: Field) -> Step fails Incompatible {
-  proved require covers_fields(index, offered)
-  claim succeeds == can_fill(offered, wanted)
-  claim if succeeds { is_step_for(result, offered, wanted) }
+fn plan_field(
+  offered: [Field],
+  index: TypeIndex,
+  source: Source,
+  wanted: Field,
+  fields: ProofOnly<[Field]>,
+) -> Step fails Incompatible {
+  proved require covers_fields(index, offered) and is_match(source, offered, fields, wanted)
+  claim succeeds == can_fill(offered, fields, wanted)
+  claim if succeeds { is_step_for(result, offered, fields, wanted) }
 
-  match find_source(offered, index.names, wanted) {
+  match source {
     :found(at) => {
       plan = plan_type(offered[at].type, index.inner[at], wanted.type) catch inner {
         fail inner.within(offered[at].name, wanted.name)
@@ -171,6 +179,7 @@ fn plan_field(offered: [Field], index: TypeIndex, wanted: Field) -> Step fails I
 
       :use_field(at, plan)
     }
+    :shared(at) => fail because(:shared_source).within(offered[at].name, wanted.name)
     :absent => {
       if wanted.default is none { fail because(:missing).within(wanted.name, wanted.name) }
       :use_default
@@ -186,8 +195,10 @@ fn Incompatible.within(self, writer_name: Str, reader_name: Str) -> Incompatible
   Incompatible { mismatches: @mismatches.map(each => each.within(writer_name, reader_name)) }
 }
 
-spec fn can_fill(offered: [Field], wanted: Field) -> Bool {
+spec fn can_fill(offered: [Field], fields: [Field], wanted: Field) -> Bool {
   (is_absent(offered, wanted) and wanted.default is not none) or any at in 0..offered.size {
-    is_source(offered, at, wanted) and can_read(offered[at].type, wanted.type)
+    is_source(offered, at, wanted)
+      and not fills_several(offered, at, fields)
+      and can_read(offered[at].type, wanted.type)
   }
 }

@@ -45,6 +45,33 @@ test "two fields that could be the reader's are refused, unless one has its curr
   expect faults(`{a: bool, c: text}`, `{c was a: text}`) == []
 }
 
+const fills_another = "one of the publisher's fields would fill this and another"
+
+test "fields with one source are each at fault, whatever their types and defaults" {
+  expect faults(`{x was y: int64}`, `{p was x: int8 = 0, id: bool, q was y: int64 = 0}`) == [
+    "p (the publisher's x): {fills_another}",
+    "id: {missing}",
+    "q (the publisher's x): {fills_another}",
+  ]
+}
+
+test "fields with one source are found in a nested record" {
+  expect faults(`{to was dest: {city was town: text}}`, `{dest: {town: text, city: text}}`) == [
+    "dest.town (the publisher's to.city): {fills_another}",
+    "dest.city (the publisher's to.city): {fills_another}",
+  ]
+}
+
+test "nothing is said of the fields inside records that have one source" {
+  expect faults(`{to was dest: {city: text}}`, `{to: {city: text}, dest: {zip: text}}`)
+    == ["to: {fills_another}", "dest (the publisher's to): {fills_another}"]
+}
+
+test "a field that could be either of two puts no other at fault" {
+  expect faults(`{a was z: text, b: text}`, `{c was a was b: text, z: text}`)
+    == ["c: it could be the publisher's a or b"]
+}
+
 test "every field at fault is named, by its path on each side" {
   expect faults(
     `{id: int64, ok: bool, address: {zip: int32, geo: {lat: float64}}}`,
@@ -153,6 +180,13 @@ fn naming_worlds() -> List<List<List<Sketch>>> {
   }))
 
   [flat, nested, namings(:record(flat[0]))]
+}
+
+test "every pair of namings behaves as the model does" {
+  world = naming_worlds()[each(0..3)]
+  for writer in world {
+    for reader in world { expect_same_as_model(writer, reader) }
+  }
 }
 
 test "however fields are named, no text that was sent arrives twice" {

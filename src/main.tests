@@ -543,3 +543,24 @@ test "a subscriber can't have a small event copied under each of 999 names" with
         + "refused incompatible a connected publisher sends {writer}\n"
   })
 }
+
+test "fields that share a former name get in if each has its own match" with scenarios {
+  with_server(() => {
+    expect send("h", `subscribe k {b: text, c was a: text}`) == "ok\n"
+    expect send("j", `publish k {b was a: text, c: text}`) == "ok\n"
+    expect send("j", `send {"b":"one","c":"two"}`) == "ok 1\n"
+    expect receive("h") == `event {"b":"one","c":"two"}` + "\n"
+  })
+}
+
+test "compare calls a pair incompatible if one field would fill two" with scenarios {
+  with_server(() => {
+    expect send("a", `compare {to was dest: {city: text}} {to: {city: text}, dest: {zip: text}}`)
+        .lines()
+      == [
+        "field to: {fills_another}",
+        "field dest (the publisher's to): {fills_another}",
+        "refused incompatible the second version can't read the first",
+      ]
+  })
+}

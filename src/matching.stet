@@ -1,6 +1,6 @@
 // Finds which of a writer's fields is a reader's. It goes through an index of names, because the
 // broker serves nobody else while it plans a new version's conversions.
-import ./compatibility { is_absent, is_source, share_a_name }
+import ./compatibility { fills_several, is_absent, is_source, share_a_name }
 import ./version { Field, Type }
 
 // For each current or former name, the positions of the fields that go by it.
@@ -78,9 +78,39 @@ fn add_field(edit index: NameIndex, field: Field, at: Size) {
   }
 }
 
-pub type Source = found(Size) | absent | several(Size, Size)
+// `shared` is a source that another of the reader's fields has too.
+pub type Source = found(Size) | shared(Size) | absent | several(Size, Size)
 
-pub fn find_source(offered: [Field], index: NameIndex, wanted: Field) -> Source {
+// Whether this is the right answer for `wanted`, which is one of the reader's `fields`.
+pub spec fn is_match(source: Source, offered: [Field], fields: [Field], wanted: Field) -> Bool {
+  (source is :absent) == is_absent(offered, wanted)
+    and (if source is :found(at) {
+      is_source(offered, at, wanted) and not fills_several(offered, at, fields)
+    })
+    and every at in 0..offered.size {
+      if is_source(offered, at, wanted) and not fills_several(offered, at, fields) {
+        source == :found(at)
+      }
+    }
+}
+
+// Returns the source of each of the reader's fields.
+pub fn find_sources(offered: [Field], index: NameIndex, fields: [Field]) -> List<Source> {
+  proved require is_index_of(index, offered)
+  claim result.size == fields.size
+  claim every i in 0..fields.size { is_match(result[i], offered, fields, fields[i]) }
+
+  var sources = List<Source>(), uses = List.filled(offered.size, 0)
+  for wanted in fields {
+    source = find_source(offered, index, wanted)
+    if source is :found(at) { uses[at] += 1 }
+    sources.push(source)
+  }
+
+  sources.map(source => if source is :found(at) and uses[at] > 1 { :shared(at) } else { source })
+}
+
+fn find_source(offered: [Field], index: NameIndex, wanted: Field) -> Source {
   proved require is_index_of(index, offered)
   claim (result is :absent) == is_absent(offered, wanted)
   claim if result is :found(at) { is_source(offered, at, wanted) }

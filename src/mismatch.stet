@@ -4,6 +4,7 @@ import ./version { path_within }
 pub type Problem =
   | missing  // The reader requires a field that the writer doesn't have.
   | ambiguous(first: Text, second: Text)
+  | shared_source  // The writer's field is also the source of another of the reader's.
   | narrowed(sent: Text, wanted: Text)
   | different_kinds(sent: Text, wanted: Text)
 
@@ -27,6 +28,7 @@ pub Mismatch is Shown {
     reason: Text = match @problem {
       :missing => "the subscriber requires it, and the publisher doesn't have it"
       :ambiguous(first, second) => "it could be the publisher's {first} or {second}"
+      :shared_source => "one of the publisher's fields would fill this and another"
       :narrowed(sent, wanted) => "the publisher's {sent} would be narrowed to {wanted}"
       :different_kinds(sent, wanted) =>
         "the publisher sends {sent}, and the subscriber reads {wanted}"

@@ -30,23 +30,31 @@ table is_widening(sent: Simple, wanted: Simple) -> Bool {
   _        | _                                        => false
 }
 
+// The writer's fields that the reader's could be. It's only matched if there's just one.
+fn candidates(writer: [Sketch], wanted: Sketch) -> List<Sketch> {
+  same_name = writer.filter(field => field.name == wanted.name)
+  if not same_name.is_empty() { return same_name }
+  names = [wanted.name] + wanted.was
+  writer.filter(field => ([field.name] + field.was).any(name => names.has(name)))
+}
+
 // What this reader gets for `event(writer)`.
 pub fn delivery(writer: [Sketch], reader: [Sketch], from: Str = "", to: Str = "") -> Delivery {
   var members = List<(samples.Name, Text)>(), faulty_paths = List<Text>()
   for wanted in reader {
     path = "{to}{wanted.name.name}"
-    names = [wanted.name] + wanted.was
-    var sources = writer.filter(field => field.name == wanted.name)
-    if sources.is_empty() {
-      sources = writer.filter(field => ([field.name] + field.was).any(name => names.has(name)))
-    }
-
+    sources = candidates(writer, wanted)
     if sources.is_empty() and wanted.has_default {
       members.push((wanted.name, default_json(wanted.shape)))
       continue
     }
 
     [source] = sources else {
+      faulty_paths.push(path)
+      continue
+    }
+
+    if reader.count(field => candidates(writer, field) == sources) > 1 {
       faulty_paths.push(path)
       continue
     }

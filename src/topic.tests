@@ -101,15 +101,6 @@ test "a topic behaves as a plain list of clients does" (steps: List<Step>) {
   }
 }
 
-test "an event's text may be repeated up to 2 MiB, counting nested records" {
-  var topic = Topic()
-  topic.add_publisher(ClientId(1), version_of(`{a was b: {x was y: text}}`))
-  topic.add_subscriber(ClientId(2), version_of(`{a: {x: text, y: text}, b: {x: text, y: text}}`))
-  text = "x".repeat(512 << 10)
-  expect topic.deliveries(ClientId(1), `{"a":{"x":"` + text + `"}}`, plenty).size == 1
-  expect topic.deliveries(ClientId(1), `{"a":{"x":"` + text + `x"}}`, plenty) fails Misfit { .. }
-}
-
 test "an event needs room for one line of each version" {
   var topic = Topic()
   topic.add_publisher(ClientId(0), version_of(`{a: bool}`))

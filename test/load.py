@@ -3,6 +3,7 @@
 
 PROGRAM is the broker's path, and PORT is a free port.
 """
+import itertools
 import json
 import os
 import socket
@@ -13,6 +14,7 @@ from contextlib import ExitStack
 
 PORT = int(os.environ["PORT"])
 MAX_LINE = 1 << 20
+FILLS_ANOTHER = "one of the publisher's fields would fill this and another"
 
 
 class Client:
@@ -95,7 +97,7 @@ def a_full_topic_of_the_largest_versions(stack):
     assert shops[7].ask(f"send  {json.dumps(event)}").startswith("refused too-long ")
 
 
-def time_to_join(stack, topic, writer_fields, reader_fields):
+def time_to_join(stack, topic, writer_fields, reader_fields, reply="ok"):
     """The broker serves nobody else for this long. It's the best of five, to leave out noise."""
     for v in range(32):
         joined(stack, f"publish {topic} " + record(writer_fields + [f"v: int8 = {v}"]))
@@ -104,7 +106,7 @@ def time_to_join(stack, topic, writer_fields, reader_fields):
         reader = joined(stack, "compare {} {}")
         command = f"subscribe {topic} " + record(reader_fields + [f"v: int8 = {v}"])
         start = time.monotonic()
-        assert reader.ask(command) == "ok"
+        assert reader.ask(command) == reply
         times.append(time.monotonic() - start)
     return min(times)
 
@@ -115,16 +117,20 @@ def no_shape_of_version_is_slow_to_plan(stack):
 
     flat = time_to_join(stack, "flat", leaves(999), leaves(999))
 
-    # At each level, from the inside out, the publisher's record feeds this many of the reader's.
-    for shape in [[1] * 15, [100], [499], [900], [1, 1, 330], [30, 30], [5] * 4, [2] * 8]:
+    # At each level, from the inside out, the publisher's record has this many names. The reader has
+    # a field for just one of them, or is refused for having a field for each.
+    shapes = [[1] * 15, [100], [499], [900], [1, 1, 330], [30, 30], [5] * 4, [2] * 8]
+    for shape, has_each in itertools.product(shapes, [False, True]):
         writer, reader = leaves(999 - sum(shape)), []
         for count in shape:
             names = [f"f{i}" for i in range(count)]
             writer = [f"{' was '.join(names)}: {record(writer)}"]
-            reader = [f"{name}: {record(reader)}" for name in names]
+            reader = [f"{name}: {record(reader)}" for name in (names if has_each else names[-1:])]
+        reply = f"field f0: {FILLS_ANOTHER}" if has_each and shape[-1] > 1 else "ok"
+        topic = "-".join(map(str, shape + [has_each]))
         with ExitStack() as clients:
-            taken = time_to_join(clients, "-".join(map(str, shape)), writer, reader)
-        assert taken < 10 * flat, f"{shape} takes {taken / flat:.0f} times as long as a flat version"
+            taken = time_to_join(clients, topic, writer, reader, reply)
+        assert taken < 10 * flat, f"{topic} takes {taken / flat:.0f} times as long as a flat version"
 
 
 def the_longest_explanation(stack):
@@ -153,16 +159,18 @@ def the_longest_numbers(stack):
         assert shop.ask(f'send {{"f0":{number}}}') == "refused bad-event f0: doesn't fit float64"
 
 
-def one_field_that_feeds_many(stack):
+def a_field_with_many_names_fills_only_one(stack):
     names = [f"f{i}" for i in range(999)]
-    reader = joined(stack, "subscribe fan " + record(f"{name}: text" for name in names))
-    shop = joined(stack, "publish fan " + record([" was ".join(names) + ": text"]))
-    assert shop.ask(f'send {{"f0":"{"x" * 1_000_000}"}}').startswith("refused bad-event ")
+    version = record([" was ".join(names) + ": text"])
+    shop = joined(stack, f"publish fan {version}")
+    greedy = Client(stack)
+    greedy.send("subscribe fan " + record(f"{name}: text" for name in names))
+    assert all(greedy.line().endswith(f": {FILLS_ANOTHER}") for _ in names)
+    assert greedy.line() == f"refused incompatible a connected publisher sends {version}"
 
-    # This is as much as may be repeated, in the characters that are longest to write.
-    text = "\x01" * ((2 << 20) // len(names))
-    assert shop.ask(f"send {json.dumps({'f0': text})}") == "ok 1"
-    assert reader.event() == dict.fromkeys(names, text)
+    reader = joined(stack, "subscribe fan {f998: text}")
+    assert shop.ask(f'send {{"f0":"{"x" * 1_000_000}"}}') == "ok 1"
+    assert reader.event() == {"f998": "x" * 1_000_000}
 
 
 def a_subscriber_that_closes_its_sending_side_has_left(stack):
@@ -231,7 +239,7 @@ def main():
                 no_shape_of_version_is_slow_to_plan,
                 the_longest_explanation,
                 the_longest_numbers,
-                one_field_that_feeds_many,
+                a_field_with_many_names_fills_only_one,
                 a_subscriber_that_closes_its_sending_side_has_left,
                 a_long_backlog_of_small_events_delays_nobody,
                 stuck_subscribers_fill_memory_until_they_leave,

@@ -36,43 +36,45 @@ def ask(client, line):
     return client.readline().decode().removesuffix("\n")
 
 
-def fill(megabytes, repeats, text):
-    """Returns how many events were taken. Each subscriber gets the text `repeats` times in each."""
-    names = [f"f{i}" for i in range(repeats)]
-    fields = ", ".join(f"{name}: text" for name in names)
+def fill(megabytes, event, padding):
+    """Returns how many events were taken, and the size of each one's lines. The publisher and the
+    subscribers each have a field whose default is `padding`."""
+    fields = ", ".join(f"{name}: text" for name in event)
+    theirs, ours = (f'{name}: text = "{padding}"' for name in ["theirs", "ours"])
     with ExitStack() as stack:
         start_broker(stack, megabytes)
         readers = [
-            joined(stack, f"subscribe t {{{fields}, v: int8 = {v}}}") for v in range(VERSIONS)
+            joined(stack, f"subscribe t {{{fields}, theirs: text, {ours}, v: int8 = {v}}}")
+            for v in range(VERSIONS)
         ]
-        shop = joined(stack, f"publish t {{{' was '.join(names)}: text}}")
+        shop = joined(stack, f"publish t {{{fields}, {theirs}}}")
         taken = 0
-        while (reply := ask(shop, f"send {json.dumps({'f0': text})}")) == f"ok {VERSIONS}":
+        while (reply := ask(shop, f"send {json.dumps(event)}")) == f"ok {VERSIONS}":
             taken += 1
         assert reply.startswith("refused full "), reply
 
-        expected = dict.fromkeys(names, text) | {"v": 0}
+        expected = event | {"theirs": padding, "ours": padding, "v": 0}
         for _ in range(taken):
             assert json.loads(readers[0].readline().removeprefix(b"event ")) == expected
         assert ask(shop, "send {}").startswith("refused ")  # It's still connected.
-        return taken
+        return taken, VERSIONS * len(json.dumps(expected))
 
 
 def main():
-    # An event grows by being repeated, and a control character takes 6 bytes to write.
+    # An event grows by its defaults, and a control character takes 6 bytes to write.
     events = [
-        (1, "x" * 20_000),
-        (1, "x" * 1_040_000),
-        (2, "x" * 1_040_000),
-        (12, "\x01" * 174_000),
-        (999, "\x01" * 2000),
+        (1, "x" * 20_000, ""),
+        (1, "x" * 1_040_000, ""),
+        (1, "", "x" * 65_000),
+        (1, "x" * 1_040_000, "x" * 65_000),
+        (12, "\x01" * 14_500, ""),
+        (997, "\x01" * 170, ""),
     ]
-    for megabytes, (repeats, text) in itertools.product([64, 100, 150, 250, 400], events):
-        taken = fill(megabytes, repeats, text)
+    for megabytes, (count, text, padding) in itertools.product([64, 100, 150, 250, 400], events):
+        taken, size = fill(megabytes, {f"f{i}": text for i in range(count)}, padding)
 
         # It isn't refused early. Lasting data may fill 70% of memory, less some room to work in.
-        size = VERSIONS * repeats * len(json.dumps(text))
-        assert (taken + 1) * size > (megabytes // 2 - 32) << 20, (megabytes, repeats, taken)
+        assert (taken + 1) * size > (megabytes // 2 - 32) << 20, (megabytes, count, taken)
 
 
 main()
