@@ -13,6 +13,9 @@ None.
 5. An event is converted once for each reader version, however many of us share that version.
 6. While I'm connected, I get each of my topic's events once and in order, with no gaps.
 7. No value that a publisher sent reaches me in more than one field.
+8. A valid event is published unless memory is short or a shutdown has begun, whatever versions the
+   subscribers declared. Only the event and its publisher's version decide whether it's a `bad-event`.
+9. No single event can overflow an empty backlog.
 
 ## Other rules
 - There are no accounts or quotas. The broker is for a network whose clients are trusted, since any of
@@ -32,8 +35,6 @@ None.
   former names, types and defaults. A delivered event has every field, in that order.
 - An event may leave out a field that its publisher gave a default, and then has that default. An
   undeclared or repeated field, a null or half a surrogate pair makes it a `bad-event`.
-- It's also a `bad-event` if one subscriber would get over 2 MiB of its texts and floats, counting
-  each repeat. So no single event can overflow an empty backlog.
 - An integer field takes only plain integers, so `1.0` and `1e2` are refused.
 - A float is delivered with the digits that it was sent with. It's refused unless the nearest float of
   its type is off by less than 1 in its last nonzero digit, so a `float32` takes 0.1 but not 16777217.

@@ -61,9 +61,9 @@ A version is `{FIELD, …}`, and a field is `NAME [was FORMER_NAME]… : TYPE [=
   `int64` and `float64`, but not to `uint64` or `float32`.
 
 The limits are 1 MiB for a client's line, 32 versions on each side of a topic, and 16 MiB of backlog
-for a subscriber. A version has up to 64 KiB, 1,000 names and 16 levels. One event may bring a
-subscriber up to 2 MiB of its texts and floats, which only matters if a field is repeated under several
-names. With JSON's escapes, an `event` line can then reach about 13 MB. NOTES.md has the smaller rules.
+for a subscriber. A version has up to 64 KiB, 1,000 names and 16 levels. An `event` line has at most
+1,179,648 bytes (1 MiB + 128 KiB), which is a client's longest line plus the names and defaults of two
+versions. NOTES.md has the smaller rules.
 
 ## What's proved
 **Reading an event** (src/meaning.stet has the definitions)
@@ -89,8 +89,8 @@ names. With JSON's escapes, an `event` line can then reach about 13 MB. NOTES.md
   refused sends nothing.
 
 **Delivering it**
-- An event that's handed on from a `send` line is refused only if it can't be read, is over the 2 MiB
-  limit, or has no room in the memory that was found to be spare. It then reaches nobody. Handing on
+- An event that's handed on from a `send` line is refused only if it can't be read in its publisher's
+  version, or has no room in the memory that was found to be spare. It then reaches nobody. Handing on
   every line until a shutdown begins, and finding how much memory is spare, are only tested.
 - Otherwise one line, in the subscriber's own version, is queued for each subscriber of the topic that
   hasn't been cut off, and for nobody else. `ok N` counts those subscribers.
@@ -112,7 +112,8 @@ library to commit those one at a time.
 - That a client is removed when its connection ends, and that a subscriber is woken for new lines.
 - That events reach the sockets, compared with a plain list of clients, and with clients racing,
   stalling or being shut down. The same goes for the timeouts.
-- That no single event can overflow an empty backlog, and how long a join holds up other clients.
+- How long an `event` line can be, and so that no single event can overflow an empty backlog.
+- How long a join holds up other clients.
 - The limits on names, versions and lines. The largest inputs, 500 subscribers, a full backlog and
   running short of memory are run on the built program (test/load.py and test/memory.py).
 - That a burst of events doesn't cut off a subscriber that keeps up (test/burst.py).

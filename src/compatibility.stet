@@ -89,35 +89,3 @@ pub spec fn copies_in_defaults(simple: Value, declared: Type) -> Int {
       + if field.default is some(value) { copies(simple, value) } else { 0 }
   })
 }
-
-// How many bytes of the writer's texts and floats the reader would be handed. A value counts again
-// for each of the reader's fields that it's the source of.
-pub spec fn bytes_handed_on(sent: Value, writer: Type, reader: Type) -> Int {
-  :record(fields) = reader else return match sent {
-    :text(text) | :number(:single(text) | :double(text)) => text.size
-    else => 0
-  }
-
-  :record(offered) = writer else return 0
-  :record(values) = sent else return 0
-  bytes_in_first_fields(values, offered, fields, fields.size)
-}
-
-pub spec fn bytes_in_first_fields(
-  values: [Value],
-  offered: [Field],
-  fields: [Field],
-  count: Int,
-) -> Int {
-  if not (0 < count <= fields.size) { return 0 }
-  earlier = bytes_in_first_fields(values, offered, fields, count - 1)
-  at = source_of(offered, fields[count - 1]) else return earlier
-  if not (0 <= at < min(values.size, offered.size)) { return earlier }
-  earlier + bytes_handed_on(values[at], offered[at].type, fields[count - 1].type)
-}
-
-spec fn source_of(offered: [Field], wanted: Field) -> Int? {
-  claim every at in 0..offered.size { is_source(offered, at, wanted) == (result == some(at)) }
-
-  range_list(0, offered.size).first_where(at => is_source(offered, at, wanted))
-}

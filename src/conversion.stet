@@ -1,7 +1,6 @@
 // Turns a writer's events into a reader's, by a plan that's worked out once for the pair.
 import ./compatibility {
-  bytes_handed_on, bytes_in_first_fields, can_read, copies, copies_in_defaults, fills_several,
-  is_absent, is_faithful, is_source,
+  can_read, copies, copies_in_defaults, fills_several, is_absent, is_faithful, is_source,
 }
 import ./matching { Source, TypeIndex, covers, covers_fields, find_sources, index_type, is_match }
 import ./mismatch { Mismatch, Problem }
@@ -81,37 +80,6 @@ fn follow(plan: Plan, sent: Value, writer: Type, reader: Type) -> Value {
   }
 
   :record(values)
-}
-
-// How many bytes of the event's texts and floats `convert` would copy. That may be many times what
-// was sent, since one field can be the source of a reader's field under each of its names.
-pub fn Conversion.bytes_copied(self, sent: Value) -> Int {
-  proved require fits(sent, @writer.value)
-  claim result == bytes_handed_on(sent, @writer.value, @reader.value)
-
-  measure(@plan, sent, @writer.value, @reader.value)
-}
-
-fn measure(plan: Plan, sent: Value, writer: Type, reader: Type) -> Int {
-  proved require is_plan_for(plan, writer, reader) and fits(sent, writer)
-  claim result == bytes_handed_on(sent, writer, reader)
-
-  :rebuild(steps) = plan else {
-    return if sent is :text(text) | :number(:single(text) | :double(text)) { text.size } else { 0 }
-  }
-
-  (:record(sent_values), :record(offered), :record(fields)) =
-    (sent, writer, reader) else panic("only records are rebuilt")
-  var total = 0
-  for i, step in steps {
-    invariant total == bytes_in_first_fields(sent_values, offered, fields, i)
-
-    if step is :use_field(at, inner) {
-      total += measure(inner, sent_values[at], offered[at].type, fields[i].type)
-    }
-  }
-
-  total
 }
 
 fn plan_type(writer: Type, index: TypeIndex, reader: Type) -> Plan fails Incompatible {

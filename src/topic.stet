@@ -10,10 +10,6 @@ import ./version { Type, Value, fits }
 // On each side of a topic. Every pair of versions has a plan, so the work grows as the square.
 pub const max_versions = 32
 
-// Of an event's texts and floats, for one reader. It lets the longest line's be repeated once, and
-// even if JSON takes 6 bytes to escape each, the result fits in an empty outbox.
-const max_bytes_copied = 2 << 20
-
 pub type ClientId = distinct Int
 pub type Role = publisher | subscriber
 
@@ -335,14 +331,6 @@ pub fn Topic.deliveries(self, publisher: ClientId, source: Str, room: Size) -> L
   writer = @writers.first_where(each => each.publishers.has(publisher))
     else panic("a publisher is on its topic until its connection ends")
   sent = event.read(source, writer.version.value)
-  for planned in writer.conversions {
-    if planned.bytes_copied(sent) > max_bytes_copied {
-      fail Misfit {
-        problem: "a subscriber's version would repeat its fields past {max_bytes_copied} bytes",
-      }
-    }
-  }
-
   var deliveries = List<Delivery>(), size = 0
   for i, reader in @readers {
     invariant deliveries.size == i and @is_due(deliveries, sent, writer.version.value)

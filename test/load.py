@@ -14,6 +14,7 @@ from contextlib import ExitStack
 
 PORT = int(os.environ["PORT"])
 MAX_LINE = 1 << 20
+MAX_VERSION = 64 << 10
 FILLS_ANOTHER = "one of the publisher's fields would fill this and another"
 
 
@@ -173,6 +174,21 @@ def a_field_with_many_names_fills_only_one(stack):
     assert reader.event() == {"f998": "x" * 1_000_000}
 
 
+def the_longest_event_line(stack):
+    def filled(start, end, size):
+        """Pads a text with the character that's longest to write."""
+        escapes, letters = divmod(size - len(start + end), 6)
+        return start + "\\u0000" * escapes + "x" * letters + end
+
+    theirs = filled('{a:text,b:text="', '"}', MAX_VERSION)
+    ours = filled('{a:text,b:text,c:text="', '"}', MAX_VERSION)
+    reader = joined(stack, f"subscribe longest {ours}")
+    shop = joined(stack, f"publish longest {theirs}")
+    assert shop.ask(filled('send {"a":"', '"}', MAX_LINE)) == "ok 1"
+    most = MAX_LINE + 2 * MAX_VERSION
+    assert most - 64 < len(reader.line()) < most
+
+
 def a_subscriber_that_closes_its_sending_side_has_left(stack):
     reader = joined(stack, "subscribe half {n: int8}")
     reader.socket.shutdown(socket.SHUT_WR)
@@ -240,6 +256,7 @@ def main():
                 the_longest_explanation,
                 the_longest_numbers,
                 a_field_with_many_names_fills_only_one,
+                the_longest_event_line,
                 a_subscriber_that_closes_its_sending_side_has_left,
                 a_long_backlog_of_small_events_delays_nobody,
                 stuck_subscribers_fill_memory_until_they_leave,
