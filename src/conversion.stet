@@ -2,7 +2,7 @@
 import ./compatibility {
   can_read, copies, copies_in_defaults, fills_several, is_absent, is_faithful, is_source,
 }
-import ./matching { Source, TypeIndex, covers, covers_fields, find_sources, index_type, is_match }
+import ./matching { Source, find_sources, is_match }
 import ./mismatch { Mismatch, Problem }
 import ./version { Field, Type, Value, fits }
 
@@ -43,11 +43,7 @@ pub fn between(writer: Frozen<Type>, reader: Frozen<Type>) -> Conversion fails I
   claim succeeds == can_read(writer.value, reader.value)
   claim if succeeds { result.writer == writer and result.reader == reader }
 
-  Conversion {
-    writer,
-    reader,
-    plan: plan_type(writer.value, index_type(writer.value), reader.value),
-  }
+  Conversion { writer, reader, plan: plan_type(writer.value, reader.value) }
 }
 
 pub fn Conversion.convert(self, sent: Value) -> Value {
@@ -82,8 +78,7 @@ fn follow(plan: Plan, sent: Value, writer: Type, reader: Type) -> Value {
   :record(values)
 }
 
-fn plan_type(writer: Type, index: TypeIndex, reader: Type) -> Plan fails Incompatible {
-  proved require covers(index, writer)
+fn plan_type(writer: Type, reader: Type) -> Plan fails Incompatible {
   claim succeeds == can_read(writer, reader)
   claim if succeeds { is_plan_for(result, writer, reader) }
 
@@ -93,7 +88,7 @@ fn plan_type(writer: Type, index: TypeIndex, reader: Type) -> Plan fails Incompa
       if not narrow.widens_to(wide) { fail because(:narrowed(narrow.name, wide.name)) }
       :keep
     }
-    (:record(offered), :record(fields)) => :rebuild(plan_record(offered, index, fields))
+    (:record(offered), :record(fields)) => :rebuild(plan_record(offered, fields))
     else => fail because(:different_kinds(writer.kind(), reader.kind()))
   }
 }
@@ -102,21 +97,19 @@ fn because(take problem: Problem) -> Incompatible {
   Incompatible { mismatches: [Mismatch { problem }] }
 }
 
-fn plan_record(offered: [Field], index: TypeIndex, fields: [Field]) -> List<Step>
-    fails Incompatible {
-  proved require covers_fields(index, offered)
+fn plan_record(offered: [Field], fields: [Field]) -> List<Step> fails Incompatible {
   claim succeeds == every wanted in fields { can_fill(offered, fields, wanted) }
   claim if succeeds {
     result.size == fields.size
       and every i in 0..fields.size { is_step_for(result[i], offered, fields, fields[i]) }
   }
 
-  sources = find_sources(offered, index.names, fields)
+  sources = find_sources(offered, fields)
   var steps = List<Step>(), mismatches = List<Mismatch>()
   for i, wanted in fields {
     invariant mismatches.is_empty() == every j in 0..i { can_fill(offered, fields, fields[j]) }
 
-    step = plan_field(offered, index, sources[i], wanted, proof_only(fields)) catch incompatible {
+    step = plan_field(offered, sources[i], wanted, proof_only(fields)) catch incompatible {
       mismatches.extend(incompatible.mismatches)
       continue
     }
@@ -128,20 +121,15 @@ fn plan_record(offered: [Field], index: TypeIndex, fields: [Field]) -> List<Step
   steps
 }
 
-fn plan_field(
-  offered: [Field],
-  index: TypeIndex,
-  source: Source,
-  wanted: Field,
-  fields: ProofOnly<[Field]>,
-) -> Step fails Incompatible {
-  proved require covers_fields(index, offered) and is_match(source, offered, fields, wanted)
+fn plan_field(offered: [Field], source: Source, wanted: Field, fields: ProofOnly<[Field]>) -> Step
+    fails Incompatible {
+  proved require is_match(source, offered, fields, wanted)
   claim succeeds == can_fill(offered, fields, wanted)
   claim if succeeds { is_step_for(result, offered, fields, wanted) }
 
   match source {
     :found(at) => {
-      plan = plan_type(offered[at].type, index.inner[at], wanted.type) catch inner {
+      plan = plan_type(offered[at].type, wanted.type) catch inner {
         fail inner.within(offered[at].name, wanted.name)
       }
 

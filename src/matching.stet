@@ -1,12 +1,12 @@
 // Finds which of a writer's fields is a reader's. It goes through an index of names, because the
 // broker serves nobody else while it plans a new version's conversions.
 import ./compatibility { fills_several, is_absent, is_source, share_a_name }
-import ./version { Field, Type }
+import ./version { Field }
 
 // For each current or former name, the positions of the fields that go by it.
-pub type NameIndex = Map<Text, List<Size>>
+type NameIndex = Map<Text, List<Size>>
 
-pub spec fn is_index_of(index: NameIndex, fields: [Field]) -> Bool {
+spec fn is_index_of(index: NameIndex, fields: [Field]) -> Bool {
   every name: Text {
     every at: Size {
       is_listed(index, name, at) == (at < fields.size and goes_by(fields[at], name))
@@ -14,37 +14,12 @@ pub spec fn is_index_of(index: NameIndex, fields: [Field]) -> Bool {
   }
 }
 
-pub spec fn is_listed(index: NameIndex, name: Str, at: Int) -> Bool {
+spec fn is_listed(index: NameIndex, name: Str, at: Int) -> Bool {
   index.get(name) is some(positions) and positions.has(at)
 }
 
-pub spec fn goes_by(field: Field, name: Str) -> Bool {
+spec fn goes_by(field: Field, name: Str) -> Bool {
   field.name == name or field.former_names.has(name)
-}
-
-// The names of a record, and of the type of each of its fields. A writer's record may be the source
-// of many of a reader's, so it's indexed beforehand, and not for each of them.
-pub data TypeIndex { names: NameIndex, inner: List<TypeIndex> }
-
-pub spec fn covers(index: TypeIndex, indexed: Type) -> Bool {
-  :record(fields) = indexed else return true
-  covers_fields(index, fields)
-}
-
-pub spec fn covers_fields(index: TypeIndex, fields: [Field]) -> Bool {
-  is_index_of(index.names, fields)
-    and index.inner.size == fields.size
-    and every i in 0..fields.size { covers(index.inner[i], fields[i].type) }
-}
-
-pub fn index_type(indexed: Type) -> TypeIndex {
-  claim covers(result, indexed)
-
-  :record(fields) = indexed else return TypeIndex { names: NameIndex(), inner: [] }
-  var inner = List<TypeIndex>()
-  for field in fields { inner.push(index_type(field.type)) }
-
-  TypeIndex { names: index_names(fields), inner }
 }
 
 fn index_names(fields: [Field]) -> NameIndex {
@@ -95,11 +70,11 @@ pub spec fn is_match(source: Source, offered: [Field], fields: [Field], wanted: 
 }
 
 // Returns the source of each of the reader's fields.
-pub fn find_sources(offered: [Field], index: NameIndex, fields: [Field]) -> List<Source> {
-  proved require is_index_of(index, offered)
+pub fn find_sources(offered: [Field], fields: [Field]) -> List<Source> {
   claim result.size == fields.size
   claim every i in 0..fields.size { is_match(result[i], offered, fields, fields[i]) }
 
+  index = index_names(offered)
   var sources = List<Source>(), uses = List.filled(offered.size, 0)
   for wanted in fields {
     source = find_source(offered, index, wanted)
