@@ -76,7 +76,20 @@ pub fn find_sources(offered: [Field], fields: [Field]) -> List<Source> {
 
   index = index_names(offered)
   var sources = List<Source>(), uses = List.filled(offered.size, 0)
-  for wanted in fields {
+  for done, wanted in fields {
+    invariant sources.size == done and uses.size == offered.size
+    invariant every i in 0..done {
+      (sources[i] is :absent) == is_absent(offered, fields[i]) and every at: Size {
+        (sources[i] == :found(at)) == is_source(offered, at, fields[i])
+      }
+    }
+
+    invariant every at in 0..offered.size {
+      uses[at] >= 0
+        and (uses[at] > 0) == (any i in 0..done { is_source(offered, at, fields[i]) })
+        and (uses[at] > 1) == fills_several(offered, at, fields[..done])
+    }
+
     source = find_source(offered, index, wanted)
     if source is :found(at) { uses[at] += 1 }
     sources.push(source)
