@@ -84,8 +84,12 @@ pub spec fn copies_in_defaults(simple: Value, declared: Type) -> Int {
   claim result >= 0
 
   :record(fields) = declared else return 0
-  fields.sum(field => {
-    copies_in_defaults(simple, field.type)
-      + if field.default is some(value) { copies(simple, value) } else { 0 }
-  })
+  fields.sum(field => copies_in_default(simple, field))
+}
+
+pub spec fn copies_in_default(simple: Value, field: Field) -> Int {
+  claim result >= 0
+
+  copies_in_defaults(simple, field.type)
+    + if field.default is some(value) { copies(simple, value) } else { 0 }
 }

@@ -1,6 +1,7 @@
 // Turns a writer's events into a reader's, by a plan that's worked out once for the pair.
 import ./compatibility {
-  can_read, copies, copies_in_defaults, fills_several, is_absent, is_faithful, is_source,
+  can_read, copies, copies_in_default, copies_in_defaults, fills_several, is_absent, is_faithful,
+  is_source,
 }
 import ./matching { Source, find_sources, is_match }
 import ./mismatch { Mismatch, Problem }
@@ -63,12 +64,33 @@ fn follow(plan: Plan, sent: Value, writer: Type, reader: Type) -> Value {
   proved require is_plan_for(plan, writer, reader) and fits(sent, writer)
   claim fits(result, reader)
   claim is_faithful(sent, writer, result, reader)
+  claim every simple: Value {
+    copies(simple, result) <= copies(simple, sent) + copies_in_defaults(simple, reader)
+  }
 
   :rebuild(steps) = plan else return sent
   (:record(sent_values), :record(offered), :record(fields)) =
     (sent, writer, reader) else panic("only records are rebuilt")
   var values = List<Value>()
+
+  // Each value is struck off as it's handed on, and no later step needs it.
+  spec var left = sent_values
   for i, step in steps {
+    invariant values.size == i and left.size == sent_values.size
+    invariant every j in 0..i { fits(values[j], fields[j].type) }
+    invariant every j in i..steps.size {
+      if steps[j] is :use_field(at, _) { left[at] == sent_values[at] }
+    }
+
+    invariant every simple: Value {
+      values.sum(value => copies(simple, value)) + left.sum(value => copies(simple, value))
+        <= copies(simple, sent) + fields[..i].sum(field => copies_in_default(simple, field))
+    }
+
+    if step is :use_field(at, _) {
+      spec left = left.with_item_at(at, :record([]))
+    }
+
     values.push(match step {
       :use_field(at, inner) => follow(inner, sent_values[at], offered[at].type, fields[i].type)
       :use_default => fields[i].default else panic("the plan found a default")
