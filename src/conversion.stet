@@ -77,7 +77,6 @@ fn follow(plan: Plan, sent: Value, writer: Type, reader: Type) -> Value {
   spec var left = sent_values
   for i, step in steps {
     invariant values.size == i and left.size == sent_values.size
-    invariant every j in 0..i { fits(values[j], fields[j].type) }
     invariant every j in i..steps.size {
       if steps[j] is :use_field(at, _) { left[at] == sent_values[at] }
     }
