@@ -9,7 +9,8 @@ None.
 3. No value is invented. Each one that I get is the publisher's value for that field, or my own
    default for a field that the publisher doesn't have.
 4. A publisher that would break me while I'm connected is refused before it sends anything, and is
-   told which fields are at fault. A pair that can work is never called incompatible.
+   told which fields are at fault. A pair that can work is never called incompatible. One whose
+   declarations can't say which field was meant can't work.
 5. An event is converted once for each reader version, however many of us share that version.
 6. While I'm connected, I get each of my topic's events once and in order, with no gaps.
 7. No value that a publisher sent reaches me in more than one field.
