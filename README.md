@@ -77,7 +77,7 @@ versions. NOTES.md has the smaller rules.
 - It fits the subscriber's version. Each value is the publisher's for that field, unchanged, or else
   the subscriber's default for a field that the publisher doesn't have.
 - No value reaches a subscriber in more than one field. A boolean, text or number is in the converted
-  event no more often than in the publisher's event and the subscriber's own defaults together.
+  event no more often than in the event that was read and the subscriber's own defaults together.
 - One number type widens to another exactly when that holds all of its values. The table of their
   ranges is only tested.
 - It's converted at most once for each distinct reader version.
