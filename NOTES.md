@@ -11,23 +11,32 @@ None.
 4. A publisher that would break me while I'm connected is refused before it sends anything, and is
    told which fields are at fault. A pair that can work is never called incompatible. One whose
    declarations can't say which field was meant can't work.
-5. An event is converted once for each reader version, however many of us share that version.
+5. An event is converted once for each reader version, however many of us share that version, named or
+   plain. It's converted again only for a subscription that has changed version since it was published.
 6. While I'm connected, I get each of my topic's events once and in order, with no gaps.
 7. No value that a publisher sent reaches me in more than one field.
 8. A valid event is published unless memory is short or a shutdown has begun, whatever versions the
    subscribers declared. Only the event and its publisher's version decide whether it's a `bad-event`.
 9. No single event can overflow an empty backlog.
 
+For a named subscription:
+
+10. However often I disconnect or upgrade, I get every event that I haven't acknowledged, in order, and
+    none that I have. If the broker stops keeping them, I'm told.
+11. An event that waited reaches me just as it would have if I'd been connected in my present version.
+12. Until I'm forgotten, the version that I left with is never refused as incompatible.
+
 ## Other rules
 - There are no accounts or quotas. The broker is for a network whose clients are trusted, since any of
-  them may use any topic, keep its newcomers out, or fill the memory that all topics share.
-- Nothing is saved or replayed, and a subscriber that has left holds nobody back.
+  them may use any topic, keep its newcomers out, resume or forget any absent subscription, or fill
+  the memory that all topics share.
+- Nothing outlasts the broker. A plain subscriber gets no replay, and holds nobody back once it has left.
 - A publisher never waits for a slow subscriber, so one that reads steadily is still cut off if events
   come faster for long enough. But after each 64 KiB of events, publishers let the broker write.
 - When two clients clash, the newcomer is refused, whichever its role.
 - A field is a boolean, a text, a number or a record. There are no lists, nulls or enums.
-- Rule 6 has two ends. A subscriber that overflows its backlog gets what was queued, then `too-slow`,
-  and is closed. One that reads nothing for 60 s while output waits is reset.
+- Rule 6 has two ends. A plain subscriber that overflows its backlog gets what was queued, then
+  `too-slow`, and is closed. Any subscriber that reads nothing for 60 s while output waits is reset.
 - `ok N` means queued, and not received. An event with no subscribers gets `ok 0` and is dropped.
 - All of a topic's subscribers see its events in the same order.
 - A refusal names one version that's in the way, the one that has been on the topic longest, and
@@ -48,11 +57,20 @@ None.
   A topic's name is 1 to 128 of those or `.`, and case matters in both.
 - A connection with no role is closed after 60 s of silence, and so is any that stops that long in
   the middle of a line. Otherwise a publisher or a subscriber may be silent forever.
-- A subscriber that sends a line, or closes its sending side, has left. If a write to it is stuck, it
-  still counts until that write ends or times out.
+- A plain subscriber that sends a line, or closes its sending side, has left. If a write to it is
+  stuck, it still counts until that write ends or times out.
+- A named subscriber that closes its sending side is absent at once. It gets the rest of the write that
+  was under way, and its other events wait for its return.
+- An event counts as delivered once the broker begins the write that it's in, on any connection. An
+  `ack` counts as soon as it arrives, even while a write is stuck, and a replay skips what it covers.
+- `ack` is followed by one space and digits, which may begin with zeros. A line with no end is ignored.
+- A `resume` gets the first of these that applies: `bad-topic`, `bad-name`, `bad-version`, `in-use`,
+  `full`, `incompatible` and `too-many-versions`.
+- A subscription that has been cut off still keeps publishers out, and may still change its version.
 - A publisher has to read its replies. Once they fill its socket, no more of its events are read, and
   60 s later it's reset.
-- While memory is nearly full, new clients and events get `full`. So does an event whose lines, one for
-  each reader version, don't all fit in what's left. In a small broker, a large event may never fit.
-- At SIGTERM, subscribers have about 7 s to read the events that were already accepted. No more are
-  taken: a publisher's next `send` gets no reply, and its connection is closed.
+- While memory is nearly full, new clients, changes of version and events get `full`. So does an event
+  whose lines, one for each reader version, don't all fit in what's left. In a small broker, a large
+  event may never fit.
+- At SIGTERM, connected subscribers have about 7 s to read the events that were already accepted. No
+  more are taken: a publisher's next `send` gets no reply, and its connection is closed.
