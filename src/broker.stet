@@ -100,7 +100,7 @@ pub fn Broker.admit(edit self, role: Role, topic_name: Str, version: Frozen<Type
   }
 
   claim if fails :too_many_versions {
-    (old @topics).get(topic_name) is some(topic) and topic.is_too_full(role, version)
+    (old @topics).get(topic_name) is some(topic) and topic.is_too_full(role, version, [])
   }
 
   claim if fails {

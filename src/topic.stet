@@ -15,8 +15,13 @@ pub type Role = publisher | subscriber
 
 data Reader { version: Frozen<Type>, subscribers: List<ClientId> }
 
+// A version that events are sent in. Comparing versions can be slow, so each is also known by a
+// tag, which is the id of the publisher that brought it to the topic.
+pub data Origin { tag: ClientId, version: Frozen<Type> }
+
 // `conversions` has one for each of the topic's readers, in the same order.
 data Writer {
+  tag: ClientId,
   version: Frozen<Type>,
   publishers: Set<ClientId>,
   conversions: List<Frozen<Conversion>>,
@@ -91,10 +96,11 @@ pub spec fn would_clash(role: Role, version: Type, other: Membership) -> Bool {
 }
 
 // Whether that side already has as many versions as it may, and this isn't one of them.
-pub spec fn Topic.is_too_full(self, role: Role, version: Frozen<Type>) -> Bool {
+pub spec fn Topic.is_too_full(self, role: Role, version: Frozen<Type>, held: [Origin]) -> Bool {
   match role {
-    :publisher => @writers.size >= max_versions
-      and every writer in @writers { writer.version != version }
+    :publisher => @writers.size + held.count(origin => not @has_writer(origin.tag)) >= max_versions
+      and (every writer in @writers { writer.version != version })
+      and every origin in held { origin.version != version }
     :subscriber => @readers.size >= max_versions
       and every reader in @readers { reader.version != version }
   }
@@ -121,7 +127,12 @@ pub fn Topic.is_empty(self) -> Bool {
   @readers.is_empty() and @writers.is_empty()
 }
 
-pub fn Topic.add_publisher(edit self, id: ClientId, version: Frozen<Type>) fails Refusal {
+fn Topic.has_writer(self, tag: ClientId) -> Bool { @writers.any(writer => writer.tag == tag) }
+
+// `held` has each version in which a waiting event was sent. Those count toward the limit, but
+// subscribers may have joined since, so they're compared like any other.
+pub fn Topic.add_publisher(edit self, id: ClientId, version: Frozen<Type>, held: [Origin] = [])
+    fails Refusal {
   proved require not @has_client(id)
   claim (fails :conflict(_, _)) == any other: Membership {
     (old self).has(other) and would_clash(:publisher, version.value, other)
@@ -132,7 +143,7 @@ pub fn Topic.add_publisher(edit self, id: ClientId, version: Frozen<Type>) fails
       == some(named)
   }
 
-  claim if fails :too_many_versions { @is_too_full(:publisher, version) }
+  claim if fails :too_many_versions { @is_too_full(:publisher, version, held) }
 
   claim if fails { identical(self, old self) }
 
@@ -170,8 +181,11 @@ pub fn Topic.add_publisher(edit self, id: ClientId, version: Frozen<Type>) fails
     conversions.push(Frozen.of(planned))
   }
 
-  if @writers.size >= max_versions { fail :too_many_versions }
-  @writers.push(Writer { version, publishers: Set.of([id]), conversions })
+  known = held.first_where(origin => origin.version == version)
+  count = @writers.size + held.count(origin => not @has_writer(origin.tag))
+  if known is none and count >= max_versions { fail :too_many_versions }
+  tag = known?.tag else id
+  @writers.push(Writer { tag, version, publishers: Set.of([id]), conversions })
 }
 
 pub fn Topic.add_subscriber(edit self, id: ClientId, version: Frozen<Type>) fails Refusal {
@@ -185,7 +199,7 @@ pub fn Topic.add_subscriber(edit self, id: ClientId, version: Frozen<Type>) fail
       == some(named)
   }
 
-  claim if fails :too_many_versions { @is_too_full(:subscriber, version) }
+  claim if fails :too_many_versions { @is_too_full(:subscriber, version, []) }
 
   claim if fails { identical(self, old self) }
 

@@ -34,6 +34,20 @@ test "a full topic takes more clients of the versions that it has" {
   topic.add_subscriber(ClientId(204), version_of(`{}`))
 }
 
+test "versions that only waiting events have count toward the publishers' limit" {
+  held =
+    List.filled_by(31, i => Origin { tag: ClientId(i), version: version_of("\{a: int8 = {i}}") })
+  var topic = Topic()
+  topic.add_publisher(ClientId(100), version_of(`{a: int8 = 0}`), held)
+  topic.add_publisher(ClientId(101), version_of(`{a: int8 = 31}`), held)
+  expect topic.add_publisher(ClientId(102), version_of(`{}`), held) fails :too_many_versions
+  topic.add_publisher(ClientId(103), version_of(`{a: int8 = 1}`), held)
+
+  for id in [100, 101, 103] { topic.remove(ClientId(id)) }
+  topic.add_subscriber(ClientId(104), version_of(`{a: bool}`))
+  expect topic.add_publisher(ClientId(105), held[0].version, held) fails :conflict(_, _)
+}
+
 // Versions of one record, some of which can read each other.
 fn lineage() -> List<List<Sketch>> {
   first = Sketch { name: :a, was: [], shape: :simple(:uint8), has_default: false }
