@@ -1,11 +1,19 @@
 // A named subscription, which outlasts its connections. It numbers its events from 1, and keeps
 // each until it's acknowledged.
 import shared_state { Table, Visitor }
+import ./conversion { Conversion }
+import ./mismatch { Mismatch }
 import ./outbox { Line, max_backlog, max_batch }
+import ./topic { ClientId, Origin, line_for }
 import ./version { Type }
+import ./event
+
+// What converting an event again adds to a run's work, beyond its bytes. Even `{}` may have 1,000
+// defaults to fill in.
+const work_per_conversion = 1 << 10
 
 // An event as its publisher sent it. All of a topic's subscriptions share it.
-pub data Sent { source: Text }
+pub data Sent { origin: Origin, source: Text }
 
 // `line` is in the version that the subscription had when the event was published.
 pub data Kept { sent: Frozen<Sent>, line: Line }
@@ -25,6 +33,11 @@ pub type Subscription {
   pub readonly position: Int = 0,   // delivered on this connection, or else acknowledged
   pub readonly delivered: Int = 0,  // on any connection
   pub readonly newest: Int = 0,
+
+  // Events up to this number were published before the last change of version. They're converted as
+  // they're taken, and those lines aren't kept, since they could be far larger than the backlog.
+  last_outdated: Int = 0,
+  conversions: Frozen<Map<ClientId, Conversion>> = Frozen.of(Map()),  // by their origins' tags
 }
 
 pub fn Subscription.new(name: Str, version: Frozen<Type>) -> Subscription {
@@ -42,6 +55,24 @@ pub fn Subscription.connect(edit self) {
 }
 
 pub fn Subscription.disconnect(edit self) { @is_connected = false }
+
+// The oldest waiting event that a version can't read.
+pub data Unreadable { number: Int, sent_as: Frozen<Type>, mismatches: List<Mismatch> }
+
+pub fn Subscription.change_version(edit self, version: Frozen<Type>) fails Unreadable {
+  var conversions = Map<ClientId, Conversion>()
+  for number in @acknowledged + 1..@newest + 1 {
+    origin = @waiting.at(number).sent.origin
+    if conversions.has(origin.tag) { continue }
+    conversions[origin.tag] = conversion.between(origin.version, version) catch incompatible {
+      fail Unreadable { number, sent_as: origin.version, mismatches: incompatible.mismatches }
+    }
+  }
+
+  @version = version
+  @last_outdated = @newest
+  @conversions = Frozen.of(conversions)
+}
 
 // Returns whether the event was kept.
 pub fn Subscription.add(edit self, kept: Kept) -> Bool {
@@ -66,6 +97,7 @@ fn Subscription.drop_oldest(edit self) {
   @position = max(@position, @acknowledged)
   @backlog -= @waiting.at(@acknowledged).weight()
   @waiting.remove(@acknowledged)
+  if @acknowledged == @last_outdated { @conversions = Frozen.of(Map()) }
 }
 
 // Whether it was cut off, and has acknowledged all that came before the cut.
@@ -76,17 +108,35 @@ pub fn Subscription.has_output(self) -> Bool { @position < @newest or @has_ended
 // The lines of consecutive events, and the number of the first.
 pub data Run { first: Int, lines: List<Line> }
 
-// Takes the next events for this connection, until there are enough for one write.
+// Takes the next events for this connection, until there are enough for one write, or it's time
+// to let other clients be served.
 pub fn Subscription.take_run(edit self) -> Run {
   first = @position + 1
   var lines = List<Line>(), work = 0
   while first + lines.size <= @newest and work < max_batch {
-    line = @waiting.at(first + lines.size).line
+    number = first + lines.size
+    line = @line_at(number)
     work += line.value.size
+    if number <= @last_outdated {
+      work += @waiting.at(number).sent.source.size + work_per_conversion
+    }
+
     lines.push(line)
   }
 
   @position += lines.size
   @delivered = max(@delivered, @position)
   Run { first, lines }
+}
+
+fn Subscription.line_at(self, number: Int) -> Line {
+  kept = @waiting.at(number)
+  if number > @last_outdated { return kept.line }
+  planned = @conversions.value.get(kept.sent.origin.tag)
+    else panic("a change of version plans for every waiting event")
+  value = event.read(kept.sent.source, planned.writer.value) catch _ {
+    panic("it was read when it was published")
+  }
+
+  line_for(planned, value)
 }

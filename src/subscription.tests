@@ -1,9 +1,11 @@
 import ./declaration
+import ./event
 
 fn version_of(text: Str) -> Frozen<Type> { Frozen.of(declaration.parse(text)) }
 
 fn kept_of(line_size: Size, source_size: Size = 0) -> Kept {
-  sent = Sent { source: " ".repeat(source_size) }
+  origin = Origin { tag: ClientId(1), version: version_of(`{}`) }
+  sent = Sent { origin, source: " ".repeat(source_size) }
   Kept { sent: Frozen.of(sent), line: Frozen.of("x".repeat(line_size)) }
 }
 
@@ -55,4 +57,45 @@ test "a backlog may reach 16 MiB exactly, and only an ack gives room back" {
   expect take_sizes(edit named) == [(17, 100_000)] and not named.has_ended()
   named.acknowledge(17)
   expect named.has_ended() and named.backlog == 0 and named.waiting.is_empty()
+}
+
+fn add_event(edit named: Subscription, tag: Int, declared: Str, source: Str) {
+  origin = Origin { tag: ClientId(tag), version: version_of(declared) }
+  planned = conversion.between(origin.version, named.version)
+  line = line_for(planned, event.read(source, origin.version.value))
+  expect named.add(Kept { sent: Frozen.of(Sent { origin, source }), line })
+}
+
+fn replayed(edit named: Subscription) -> List<Text> {
+  named.connect()
+  named.take_run().lines.map(line => copy line.value.trim_prefix("event ").trim_end())
+}
+
+test "a new version gets each event from what was sent, whatever the versions in between" {
+  var named = with_lines([])
+  add_event(edit named, 1, `{a: int8, b: int8 = 5}`, `{"a":1}`)
+  named.change_version(version_of(`{c: int8 = 7}`))
+  add_event(edit named, 2, `{a: int16}`, `{"a":2}`)
+  expect replayed(edit named) == [`{"c":7}`, `{"c":7}`]
+  named.change_version(version_of(`{z was a: int64, b: int8 = 0, c: int8 = 8}`))
+  expect replayed(edit named) == [`{"z":1,"b":5,"c":8}`, `{"z":2,"b":0,"c":8}`]
+  named.acknowledge(2)
+  expect named.conversions.value.is_empty()
+}
+
+test "a version is refused for the oldest waiting event that it can't read" {
+  var named = with_lines([])
+  for bits in [64, 8, 32, 64] { add_event(edit named, bits, "\{a: int{bits}}", `{"a":1}`) }
+  _ = named.take_run()
+  named.acknowledge(1)
+  expect named.change_version(version_of(`{a: int8}`)) fails Unreadable { number: 3, .. }
+  expect replayed(edit named) == [`{}`, `{}`, `{}`]
+}
+
+test "a run converts only a few events again, however short their lines are" {
+  (size, most) = each((0, 64), (70_000, 1))
+  var named = with_lines([])
+  for _ in 0..=most { add_event(edit named, 1, `{}`, `{}` + " ".repeat(size)) }
+  named.change_version(version_of(`{a: int8 = 0}`))
+  expect 1 <= replayed(edit named).size <= most
 }

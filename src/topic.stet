@@ -287,7 +287,7 @@ spec fn is_line_of(line: Line, value: Value, its_type: Type) -> Bool {
   line.value.bytes == "event ".bytes + json_of(value, its_type) + ['\n']
 }
 
-fn line_for(planned: Conversion, sent: Value) -> Line {
+pub fn line_for(planned: Conversion, sent: Value) -> Line {
   proved require fits(sent, planned.writer.value)
   claim carries(result, sent, planned.writer.value, planned.reader.value)
 
