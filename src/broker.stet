@@ -1,10 +1,13 @@
 // The state that all connections share: who is on each topic, and what each subscriber has yet to
 // be sent. A change runs on a draft, so if it fails or panics, the state stays as it was.
+part broker_named
+
 import shared_state { SharedState, Table, Tx, Visitor }
 import tasks
 import ./conversion { Conversion }
 import ./event { Misfit }
 import ./outbox { Batch, Line, Outbox, is_after_offer, is_after_take, max_batch, weight }
+import ./subscription { Kept, NotDelivered, Run, Sent, Subscription, Unreadable }
 import ./topic {
   ClientId, Membership, NoRoom, Refusal, Role, Topic, carries, has_no_repeats, would_clash,
 }
@@ -17,7 +20,9 @@ pub shared port Shared = SharedState<Broker>
 pub type Broker {
   topics: Table<Text, Topic> = Table(),
   topic_names: Table<ClientId, Text> = Table(),
-  outboxes: Table<ClientId, Outbox> = Table(),
+  outboxes: Table<ClientId, Outbox> = Table(),             // for plain subscribers
+  subscriptions: Table<ClientId, Subscription> = Table(),  // for named ones
+  named: Table<(Text, Text), ClientId> = Table(),          // by topic and name
   clients_admitted: Int = 0,
   burst: Int = 0,  // the weight of the lines made since publishers last gave way to subscribers
 }
@@ -85,6 +90,8 @@ fn Broker.visit_tables(edit self, edit visitor: Visitor) {
   @topics.visit(edit visitor)
   @topic_names.visit(edit visitor)
   @outboxes.visit_with_rows(edit visitor, Outbox.visit_tables)
+  @subscriptions.visit_with_rows(edit visitor, Subscription.visit_tables)
+  @named.visit(edit visitor)
 }
 
 pub fn new() -> SharedState<Broker> { shared_state.new(Broker {}, Broker.visit_tables) }
@@ -155,6 +162,8 @@ pub fn Broker.remove_client(edit self, client: ClientId) {
   topic_name: Text = @topic_names.get(client) else return
   @topic_names.remove(client)
   @outboxes.remove(client)
+  if @subscriptions.get(client) is some(removed) { @named.remove((topic_name, removed.name)) }
+  @subscriptions.remove(client)
   edit left = @topics.at_to_edit(topic_name)
   left.remove(client)
   if left.is_empty() { @topics.remove(topic_name) }
@@ -205,7 +214,9 @@ pub fn Broker.publish(edit self, edit tx: Tx, publisher: ClientId, source: Str, 
   claim Topic.deliveries.calls.size <= 1
   claim never uses Conversion.convert except [Topic.deliveries]
 
-  deliveries = @topics.at(@topic_names.at(publisher)).deliveries(publisher, source, room)
+  its_topic = @topics.at(@topic_names.at(publisher))
+  deliveries = its_topic.deliveries(publisher, source, room)
+  original = Frozen.of(Sent { origin: its_topic.origin_of(publisher), source })
   var count = 0
   for done, delivery in deliveries {
     spec served = deliveries[..done].flat_map(each => each.subscribers)
@@ -222,7 +233,7 @@ pub fn Broker.publish(edit self, edit tx: Tx, publisher: ClientId, source: Str, 
 
     prove every id in delivery.subscribers { not served.has(id) }
     spec before = @outboxes
-    count += @offer(edit tx, delivery.subscribers, delivery.line)
+    count += @offer(edit tx, delivery.subscribers, delivery.line, original)
     @burst += weight(delivery.line.value)
     prove every id in served { identical(@outboxes.get(id), before.get(id)) }
     prove served.count(id => is_open(@outboxes, id)) == served.count(id => is_open(before, id))
@@ -232,7 +243,13 @@ pub fn Broker.publish(edit self, edit tx: Tx, publisher: ClientId, source: Str, 
 }
 
 // Returns how many of them took the line.
-fn Broker.offer(edit self, edit tx: Tx, subscribers: [ClientId], line: Line) -> Int {
+fn Broker.offer(
+  edit self,
+  edit tx: Tx,
+  subscribers: [ClientId],
+  line: Line,
+  sent: Frozen<Sent>,
+) -> Int {
   proved require has_no_repeats(subscribers)
   claim every id: ClientId {
     if subscribers.has(id) {
@@ -257,7 +274,13 @@ fn Broker.offer(edit self, edit tx: Tx, subscribers: [ClientId], line: Line) -> 
 
     invariant count == subscribers[..done].count(id => is_open(@outboxes, id))
 
-    if @outboxes.at_to_edit(subscriber).add(line) { count += 1 }
+    is_taken = if @subscriptions.has(subscriber) {
+      @subscriptions.at_to_edit(subscriber).add(Kept { sent, line })
+    } else {
+      @outboxes.at_to_edit(subscriber).add(line)
+    }
+
+    if is_taken { count += 1 }
     tx.wake_all(output_notice(subscriber))
   }
 

@@ -30,3 +30,30 @@ test "an event is queued once for each subscriber of its topic, in that one's ve
   expect taken(edit state, renamed) == `event {"key":7}` + "\n"
   for id in [first, second, renamed, elsewhere] { expect not state.has_output(id) }
 }
+
+test "a named subscription keeps events while it's absent, and nothing once it's forgotten" {
+  var state = Broker {}, tx = Tx.for_test()
+  id = state.resume("orders", "billing", version_of(`{id: int32}`), room: 1 << 20).id
+  expect state.resume("orders", "billing", version_of(`{}`), room: 0) fails InUse {}
+  expect state.forget("orders", "billing") fails InUse {}
+  state.disconnect(id)
+  expect state.admit(:publisher, "orders", version_of(`{id: int64}`)) fails :conflict(_, _)
+  shop = state.admit(:publisher, "orders", version_of(`{id: int32}`))
+  expect state.publish(edit tx, shop, `{"id":7}`, room: 100) == 1
+  state.remove_client(shop)
+
+  expect state.forget("refunds", "billing") fails Unknown {}
+  expect state.forget("orders", "billing") == 1
+  expect state.topics.is_empty() and state.topic_names.is_empty() and state.outboxes.is_empty()
+  expect state.subscriptions.is_empty() and state.named.is_empty()
+}
+
+test "with no room, a subscription can only return in the version that it left with" {
+  var state = Broker {}
+  (first, second) = (version_of(`{id: int32}`), version_of(`{id: int64}`))
+  expect state.resume("orders", "billing", first, room: 0) fails NoRoom {}
+  id = state.resume("orders", "billing", first, room: 1 << 20).id
+  state.disconnect(id)
+  expect state.resume("orders", "billing", second, room: 0) fails NoRoom {}
+  expect state.resume("orders", "billing", first, room: 0) == Resumed { id, waiting: 0 }
+}

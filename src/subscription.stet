@@ -59,7 +59,8 @@ pub fn Subscription.disconnect(edit self) { @is_connected = false }
 // The oldest waiting event that a version can't read.
 pub data Unreadable { number: Int, sent_as: Frozen<Type>, mismatches: List<Mismatch> }
 
-pub fn Subscription.change_version(edit self, version: Frozen<Type>) fails Unreadable {
+pub fn Subscription.conversions_to(self, version: Frozen<Type>) -> Map<ClientId, Conversion>
+    fails Unreadable {
   var conversions = Map<ClientId, Conversion>()
   for number in @acknowledged + 1..@newest + 1 {
     origin = @waiting.at(number).sent.origin
@@ -69,9 +70,13 @@ pub fn Subscription.change_version(edit self, version: Frozen<Type>) fails Unrea
     }
   }
 
+  conversions
+}
+
+pub fn Subscription.change_version(edit self, version: Frozen<Type>) fails Unreadable {
+  @conversions = Frozen.of(@conversions_to(version))
   @version = version
   @last_outdated = @newest
-  @conversions = Frozen.of(conversions)
 }
 
 // Returns whether the event was kept.

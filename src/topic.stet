@@ -317,6 +317,24 @@ pub spec fn Topic.subscribers(self) -> [ClientId] {
   @readers.flat_map(reader => reader.subscribers)
 }
 
+pub fn Topic.subscriber_ids(self) -> List<ClientId> {
+  @readers.flat_map(reader => reader.subscribers)
+}
+
+pub fn Topic.subscribers_of(self, version: Frozen<Type>) -> List<ClientId> {
+  @readers.first_where(reader => reader.version == version)?.subscribers else []
+}
+
+fn Topic.writer_of(self, publisher: ClientId) -> read Writer {
+  @writers.first_where(each => each.publishers.has(publisher))
+    else panic("a publisher is on its topic until its connection ends")
+}
+
+pub fn Topic.origin_of(self, publisher: ClientId) -> Origin {
+  writer = @writer_of(publisher)
+  Origin { tag: writer.tag, version: writer.version }
+}
+
 // Reads an event from one of this topic's publishers, and converts it for each reader. The lines
 // may take up to `room` bytes in all.
 pub fn Topic.deliveries(self, publisher: ClientId, source: Str, room: Size) -> List<Delivery>
@@ -342,8 +360,7 @@ pub fn Topic.deliveries(self, publisher: ClientId, source: Str, room: Size) -> L
 
   claim Conversion.convert.calls.size <= @readers.size
 
-  writer = @writers.first_where(each => each.publishers.has(publisher))
-    else panic("a publisher is on its topic until its connection ends")
+  writer = @writer_of(publisher)
   sent = event.read(source, writer.version.value)
   var deliveries = List<Delivery>(), size = 0
   for i, reader in @readers {
