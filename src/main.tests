@@ -134,7 +134,7 @@ test "a bad event reaches nobody, and its publisher carries on" with scenarios {
 test "a line that isn't a command closes the connection" with scenarios {
   with_server(() => {
     expect send_last("a", "send 1")
-      == "refused bad-command expected publish, subscribe or compare\n"
+      == "refused bad-command expected publish, subscribe, resume, forget or compare\n"
     expect send_last("a", "publish a/b").starts_with("refused bad-topic ")
     expect send_last("a", `publish orders {id: int8, id: text}`)
       == "refused bad-version column 14: id is used twice in one record\n"
@@ -562,5 +562,159 @@ test "compare calls a pair incompatible if one field would fill two" with scenar
         "field dest (the publisher's to): {fills_another}",
         "refused incompatible the second version can't read the first",
       ]
+  })
+}
+
+fn leave(connection: Str) {
+  close(connection)
+  wait(1s)
+}
+
+fn visit(line: Str) -> Text {
+  reply = send("visitor", line)
+  leave("visitor")
+  reply
+}
+
+const in_use = "refused in-use that subscription is connected\n"
+const unknown = "refused unknown there's no such subscription\n"
+const bad_ack = "refused bad-ack expected the number of an event that was delivered\n"
+const too_slow = "refused too-slow you fell too far behind, and missed later events\n"
+
+test "a named subscription keeps its place through restarts and upgrades" with scenarios {
+  with_server(() => {
+    expect send("a", `resume orders billing {id: int32, client: text}`) == "ok new\n"
+    expect send("p", `publish orders {id: int32, client: text, cents: int32 = 5}`) == "ok\n"
+    expect send("s", `subscribe orders {id: int64}`) == "ok\n"
+    expect send("p", `send {"id":1,"client":"Ann","cents":100}`) == "ok 2\n"
+    expect send("p", `send {"id":2,"client":"Bo","cents":250}`) == "ok 2\n"
+    expect receive("s").lines() == [`event {"id":1}`, `event {"id":2}`]
+    leave("s")
+    expect receive("a").lines()
+      == [`event 1 {"id":1,"client":"Ann"}`, `event 2 {"id":2,"client":"Bo"}`]
+    expect send("a", "ack 1") == ""
+    leave("a")
+    expect send("p", `send {"id":3,"client":"Cy"}`) == "ok 1\n"
+    leave("p")
+
+    expect send_last("x", `resume orders billing {id: int64, region: text}`).lines() == [
+      "field region: the subscriber requires it, and the publisher doesn't have it",
+      `refused incompatible waiting event 2 was sent as {id: int32, client: text, cents: int32 = 5}`,
+    ]
+    expect visit(`subscribe orders {id: int64, region: text}`) == "ok\n"
+
+    upgraded = `{id: int64, buyer was client: text, cents: int64 = 0}`
+    expect send("b", "resume orders billing {upgraded}").lines() == [
+      "ok 2",
+      `event 2 {"id":2,"buyer":"Bo","cents":250}`,
+      `event 3 {"id":3,"buyer":"Cy","cents":5}`,
+    ]
+    expect send("q", `publish orders {id: int64, client: text}`) == "ok\n"
+    expect send("q", `send {"id":5000000000,"client":"Di"}`) == "ok 1\n"
+    leave("q")
+    expect receive("b").lines() == [`event 4 {"id":5000000000,"buyer":"Di","cents":0}`]
+    expect send_last("b", "ack 2\nack 1\nack 5") == bad_ack
+
+    expect send_last("x", `resume orders billing {id: int32, client: text}`).lines() == [
+      "field id: the publisher's int64 would be narrowed to int32",
+      `refused incompatible waiting event 4 was sent as {id: int64, client: text}`,
+    ]
+    expect send("c", `resume orders billing {id: int64}`).lines()
+      == ["ok 2", `event 3 {"id":3}`, `event 4 {"id":5000000000}`]
+    expect send_last("x", `resume orders billing {id: bool}`) == in_use
+    expect send("d", "forget orders billing") == in_use
+    leave("c")
+    expect send("d", "forget orders billing") == "ok 2\n"
+    expect send("d", "forget orders billing") == unknown
+    expect send("d", `resume orders billing {id: bool}`) == "ok new\n"
+    expect visit(`resume refunds billing {}`) == "ok new\n"
+    expect send_last("x", `resume orders a/b {}`).starts_with("refused bad-name ")
+  })
+}
+
+test "a subscription that was cut off is told so until it's forgotten" with scenarios {
+  set_time_limit(120s)
+  (resume, json) = (`resume big slow {s: text}`, `{"s":"` + "x".repeat(1_000_000) + `"}`)
+  with_server(() => {
+    expect visit(resume) == "ok new\n"
+    expect send("f", `publish big {s: text}`) == "ok\n"
+    for i in 0..10 { expect send("f", "send {json}") == "ok {Int(i < 8)}\n" }
+    is_whole =
+      send("e", resume) == "ok 8\n" + List.filled_by(8, i => "event {i + 1} {json}\n").join("")
+    expect is_whole
+    expect send("e", "ack 7") == ""
+    expect send("f", `send {"s":""}`) == "ok 0\n"
+    expect send_last("e", "ack 8") == too_slow
+    expect send_last("e", resume) == "ok 0\n" + too_slow
+    expect send_last("e", `resume big slow {}`) == "ok 0\n" + too_slow
+    expect send("e", "forget big slow\n{resume}") == "ok 0\nok new\n"
+    expect send("f", `send {"s":""}`) == "ok 1\n"
+    expect receive("e").lines() == [`event 1 {"s":""}`]
+  })
+}
+
+test "absent subscriptions count among the 32, but not against themselves" with scenarios {
+  with_server(() => {
+    for v in 1..=32 {
+      expect visit("resume crowd s{v} \{v: int8 = {v}}") == "ok new\n"
+    }
+
+    expect send_last("x", `resume crowd s33 {v: int8 = 33}`)
+      .starts_with("refused too-many-versions ")
+    expect visit("forget crowd s33") == unknown
+    expect visit(`resume crowd s1 {v: int8 = 33}`) == "ok 0\n"
+
+    // Another subscriber has its old version.
+    expect send("plain", `subscribe crowd {v: int8 = 2}`) == "ok\n"
+    expect visit(`publish crowd {}` + "\n" + `send {}`) == "ok\nok 33\n"
+    expect send_last("x", `resume crowd s2 {}`).starts_with("refused too-many-versions ")
+    expect send_last("x", `resume crowd s2 {v: int8}`).contains("refused incompatible waiting ")
+    expect visit(`resume crowd s2 {v: int8 = 2}`).lines() == ["ok 1", `event 1 {"v":2}`]
+  })
+}
+
+test "a named subscriber may only acknowledge what was delivered" with scenarios {
+  with_server(() => {
+    expect send("shop", `publish t {}`) == "ok\n"
+    expect visit(`resume t a {}`) == "ok new\n"
+    expect send("shop", `send {}`) == "ok 1\n"
+    for line in [
+      "ack",
+      "ack 2",
+      "ack +1",
+      "ack -0",
+      "ack 1.0",
+      "ack 1 1",
+      "ack " + "9".repeat(19),
+      "ack " + "9".repeat(30),
+    ] {
+      expect send("a", `resume t a {}`).lines() == ["ok 1", `event 1 {}`]
+      expect send_last("a", line) == bad_ack
+    }
+
+    for line in ["", "ack1", "forget t a"] {
+      expect send("a", `resume t a {}`).lines() == ["ok 1", `event 1 {}`]
+      expect send_last("a", "ack 0\n{line}\nack 1") == "refused bad-command expected ack\n"
+    }
+
+    expect send("a", `resume t a {}`).lines() == ["ok 1", `event 1 {}`]
+    wait(2h)
+    expect send("a", "ack {"0".repeat(30)}1\r") == ""
+    leave("a")
+    expect visit("forget t a") == "ok 0\n"
+  })
+}
+
+test "a subscription's name is spelled like a topic's" with scenarios {
+  with_server(() => {
+    longest = "aZ9_-." + "t".repeat(122)
+    expect visit("resume t {longest} \{}") == "ok new\n"
+    expect visit("forget t {longest.lower_ascii()}") == unknown
+    for line in ["resume t {longest}t \{}", `resume t {}`, "forget t", "forget t a b"] {
+      expect send_last("a", line).starts_with("refused bad-name ")
+    }
+
+    expect send_last("a", "forget a/b c").starts_with("refused bad-topic ")
+    expect send_last("a", "resume t a").starts_with("refused bad-version ")
   })
 }

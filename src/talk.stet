@@ -1,5 +1,7 @@
 // Handles one connection. It declares itself as a publisher or a subscriber of one topic, and keeps
 // that role until it closes.
+part talk_named
+
 import net
 import scan
 import semaphore
@@ -7,18 +9,19 @@ import shared_state
 import tasks
 import server/config
 import server/listener
-import ./broker { Broker, Shared }
+import ./broker { Broker, InUse, Shared, Unknown }
 import ./conversion
 import ./declaration
 import ./event { Misfit }
 import ./mismatch { Mismatch }
 import ./outbox { max_backlog }
+import ./subscription { Unreadable }
 import ./topic { ClientId, NoRoom, Role, max_versions }
 import ./version { Type, is_well_formed, max_levels }
 
 const mib = 1 << 20
 const max_line_size = mib
-const max_topic_size = 128
+const max_name_size = 128        // of a topic or a subscription
 const working_memory = 32 * mib  // for reading an event, and making the longest of its lines
 
 pub const options: listener.Options = listener.Options {
@@ -47,6 +50,10 @@ fn Refused.lines(self) -> Text {
 
 fn full() -> Refused {
   Refused { code: "full", explanation: "the broker has no room, so try again later" }
+}
+
+fn too_slow() -> Refused {
+  Refused { code: "too-slow", explanation: "you fell too far behind, and missed later events" }
 }
 
 // Returns how many more bytes the shared state may keep, in whole MiB. It stops counting at what
@@ -81,10 +88,12 @@ fn serve_client(edit connection: listener.Connection) {
     match split_word(line) {
       ("publish", rest) => return serve_publisher(edit connection, join(:publisher, rest))
       ("subscribe", rest) => return serve_subscriber(edit connection, join(:subscriber, rest))
+      ("resume", rest) => return serve_named(edit connection, resume(rest))
+      ("forget", rest) => connection.send(forget(rest))
       ("compare", rest) => connection.send(compare(rest))
       else => fail Refused {
         code: "bad-command",
-        explanation: "expected publish, subscribe or compare",
+        explanation: "expected publish, subscribe, resume, forget or compare",
       }
     }
   }
@@ -107,8 +116,11 @@ fn compare(request: Str) -> Text fails Refused {
 }
 
 fn read_command(edit connection: listener.Connection) -> Text {
-  connection.read_line(max_line_size).into_text()
-    else fail Refused { code: "bad-command", explanation: "the line isn't UTF-8" }
+  as_command(connection.read_line(max_line_size))
+}
+
+fn as_command(take line: List<u8>) -> Text fails Refused {
+  line.into_text() else fail Refused { code: "bad-command", explanation: "the line isn't UTF-8" }
 }
 
 // Returns the first word, and all that follows it.
@@ -121,7 +133,7 @@ fn split_word(text: Str) -> (Str, Str) {
 fn join(role: Role, request: Str) -> Member fails Refused {
   (topic_name, declared) = split_word(request)
   check_topic_name(topic_name)
-  version: Frozen<Type> = Frozen.of(declaration.parse(declared) catch e { fail bad_version(e) })
+  version = parse_version(declared)
   if spare_memory() == 0 { fail full() }
   id = shared_state.change(
     Shared,
@@ -133,12 +145,18 @@ fn join(role: Role, request: Str) -> Member fails Refused {
   Member { id }
 }
 
-fn check_topic_name(name: Str) fails Refused {
+fn parse_version(declared: Str) -> Frozen<Type> fails Refused {
+  Frozen.of(declaration.parse(declared) catch e { fail bad_version(e) })
+}
+
+fn check_topic_name(name: Str) fails Refused { check_name(name, "topic", code: "bad-topic") }
+
+fn check_name(name: Str, owner: Str, code: Str) fails Refused {
   is_plain = name.bytes.all(byte => byte.is_letter() or byte.is_digit() or byte is '_' | '-' | '.')
-  if is_plain and 1 <= name.size <= max_topic_size { return }
+  if is_plain and 1 <= name.size <= max_name_size { return }
   fail Refused {
-    code: "bad-topic",
-    explanation: "a topic's name is 1 to {max_topic_size} letters, digits, '_', '-' or '.'",
+    code,
+    explanation: "a {owner}'s name is 1 to {max_name_size} letters, digits, '_', '-' or '.'",
   }
 }
 
@@ -271,10 +289,7 @@ fn send_batch(edit connection: listener.Connection, member: Member) -> Bool {
       for line in lines { joined.add(line.value) }
       connection.send(joined)
     }
-    :cut_off => fail Refused {
-      code: "too-slow",
-      explanation: "you fell too far behind, and missed later events",
-    }
+    :cut_off => fail too_slow()
   }
 
   true

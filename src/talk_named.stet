@@ -1,0 +1,122 @@
+// The commands for named subscriptions: resume, ack and forget.
+part of talk
+
+// However the connection ends, its subscription becomes absent.
+unique type Presence { id: ClientId, greeting: Text } cleanup disconnect(id)
+
+fn disconnect(id: ClientId) {
+  shared_state.change(Shared, (state, _) => state.disconnect(id))
+}
+
+fn check_names(topic_name: Str, name: Str) fails Refused {
+  check_topic_name(topic_name)
+  check_name(name, "subscription", code: "bad-name")
+}
+
+fn in_use() -> Refused {
+  Refused { code: "in-use", explanation: "that subscription is connected" }
+}
+
+// `request` is a topic's name, a subscription's and a version.
+fn resume(request: Str) -> Presence fails Refused {
+  (topic_name, rest) = split_word(request)
+  (name, declared) = split_word(rest)
+  check_names(topic_name, name)
+  version = parse_version(declared)
+  room = spare_memory()
+  resumed = shared_state.change(
+    Shared,
+    (state, _) => state.resume(topic_name, name, version, room),
+  ) catch failure {
+    fail match failure {
+      InUse(_) => in_use()
+      NoRoom(_) => full()
+      topic.Refusal(refusal) => explained(:subscriber, refusal)
+      Unreadable(oldest) => unreadable(oldest)
+    }
+  }
+
+  greeting: Text = if resumed.waiting is some(count) { "ok {count}\n" } else { "ok new\n" }
+  Presence { id: resumed.id, greeting }
+}
+
+fn unreadable(oldest: Unreadable) -> Refused {
+  sent_as = declaration.written(oldest.sent_as.value)
+  explanation = "waiting event {oldest.number} was sent as {sent_as}"
+  Refused { code: "incompatible", explanation, mismatches: oldest.mismatches }
+}
+
+// Returns the reply. `request` is a topic's name and a subscription's.
+fn forget(request: Str) -> Text fails Refused {
+  (topic_name, rest) = split_word(request)
+  name = rest.trim()
+  check_names(topic_name, name)
+  count = shared_state.change(Shared, (state, _) => state.forget(topic_name, name)) catch failure {
+    return match failure {
+      InUse(_) => in_use().lines()
+      Unknown(_) => Refused { code: "unknown", explanation: "there's no such subscription" }.lines()
+    }
+  }
+
+  "ok {count}\n"
+}
+
+fn serve_named(edit connection: listener.Connection, presence: Presence) {
+  connection.idle_timeout = forever
+  connection.send(presence.greeting)
+  loop {
+    connection.send(take_events(presence.id))
+    wait_for_work(edit connection, presence.id)
+  }
+}
+
+// Returns the lines to write next, which may be none.
+fn take_events(id: ClientId) -> Text fails Refused {
+  check_not_ended(id)
+  run = shared_state.change(Shared, (state, _) => state.take_run(id))
+  var joined = ""
+  for i, line in run.lines {
+    joined.add("event {run.first + i} {line.value.trim_prefix("event ")}")
+  }
+
+  joined
+}
+
+fn check_not_ended(id: ClientId) fails Refused {
+  if shared_state.read(Shared, state => state.subscription(id).has_ended()) { fail too_slow() }
+}
+
+fn has_output(id: ClientId) -> Bool {
+  shared_state.read(Shared, state => state.subscription(id).has_output())
+}
+
+// Waits until there's something to send, or an ack has been taken.
+fn wait_for_work(edit connection: listener.Connection, id: ClientId) {
+  connection.mark_idle()
+  line = connection.read_line_or(
+    max_line_size,
+    broker.output_notice(id),
+    () => has_output(id),
+  ) catch listener.EndReason.draining {
+    // The broker is shutting down, but publishers were told that these were accepted.
+    if has_output(id) { return }
+    fail listener.EndReason.draining
+  }
+
+  if line is some(bytes) { acknowledge(id, as_command(bytes)) }
+}
+
+fn acknowledge(id: ClientId, line: Str) fails Refused {
+  ("ack", digits) = split_word(line)
+    else fail Refused { code: "bad-command", explanation: "expected ack" }
+  number = Int.of(digits.to_u64() else fail bad_ack()) else fail bad_ack()
+  shared_state.change(Shared, (state, _) => state.acknowledge(id, number)) catch _ {
+    fail bad_ack()
+  }
+
+  check_not_ended(id)
+}
+
+fn bad_ack() -> Refused {
+  Refused { code: "bad-ack", explanation: "expected the number of an event that was delivered" }
+}
