@@ -9,7 +9,7 @@ import ./event { Misfit }
 import ./outbox { Batch, Line, Outbox, is_after_offer, is_after_take, max_batch, weight }
 import ./subscription { Kept, NotDelivered, Run, Sent, Subscription, Unreadable }
 import ./topic {
-  ClientId, Membership, NoRoom, Refusal, Role, Topic, carries, has_no_repeats, would_clash,
+  ClientId, Membership, NoRoom, Origin, Refusal, Role, Topic, carries, has_no_repeats, would_clash,
 }
 import ./version { Type }
 
@@ -107,7 +107,8 @@ pub fn Broker.admit(edit self, role: Role, topic_name: Str, version: Frozen<Type
   }
 
   claim if fails :too_many_versions {
-    (old @topics).get(topic_name) is some(topic) and topic.is_too_full(role, version, [])
+    (old @topics).get(topic_name) is some(topic)
+      and topic.is_too_full(role, version, (old self).held_versions(topic_name))
   }
 
   claim if fails {
@@ -132,11 +133,13 @@ pub fn Broker.admit(edit self, role: Role, topic_name: Str, version: Frozen<Type
   }
 
   id = ClientId(@clients_admitted + 1)
-  edit joined = @topics.get_or_insert(topic_name, Topic())
   match role {
-    :publisher => joined.add_publisher(id, version)
+    :publisher => {
+      held = @held_versions(topic_name)
+      @topics.get_or_insert(topic_name, Topic()).add_publisher(id, version, held)
+    }
     :subscriber => {
-      joined.add_subscriber(id, version)
+      @topics.get_or_insert(topic_name, Topic()).add_subscriber(id, version)
       @outboxes.put(id, Outbox())
     }
   }

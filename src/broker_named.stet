@@ -78,3 +78,29 @@ pub fn Broker.take_run(edit self, id: ClientId) -> Run { @subscriptions.at_to_ed
 pub fn Broker.acknowledge(edit self, id: ClientId, number: Int) fails NotDelivered {
   @subscriptions.at_to_edit(id).acknowledge(number)
 }
+
+// Each version in which an event that's waiting on this topic was sent.
+fn Broker.held_versions(self, topic_name: Str) -> List<Origin> {
+  its_topic = @topics.get(topic_name) else return []
+  var held = List<Origin>()
+  for id in its_topic.subscriber_ids() {
+    holder = @subscriptions.get(id) else continue
+    for hold in holder.holds {
+      if not held.any(origin => origin.tag == hold.origin.tag) { held.push(hold.origin) }
+    }
+  }
+
+  held
+}
+
+// The first name of those who read this version, if all of them are absent subscriptions.
+pub fn Broker.absent_reader(self, topic_name: Str, version: Frozen<Type>) -> Text? {
+  var names = List<Text>()
+  for id in (try @topics.get(topic_name)).subscribers_of(version) {
+    reader = try @subscriptions.get(id)
+    if reader.is_connected { return none }
+    names.push(reader.name)
+  }
+
+  names.min()
+}

@@ -597,6 +597,10 @@ test "a named subscription keeps its place through restarts and upgrades" with s
     expect send("p", `send {"id":3,"client":"Cy"}`) == "ok 1\n"
     leave("p")
 
+    expect send_last("x", `publish orders {id: int64, client: text}`).lines() == [
+      "field id: the publisher's int64 would be narrowed to int32",
+      `refused incompatible the absent subscription billing reads {id: int32, client: text}`,
+    ]
     expect send_last("x", `resume orders billing {id: int64, region: text}`).lines() == [
       "field region: the subscriber requires it, and the publisher doesn't have it",
       `refused incompatible waiting event 2 was sent as {id: int32, client: text, cents: int32 = 5}`,
@@ -716,5 +720,43 @@ test "a subscription's name is spelled like a topic's" with scenarios {
 
     expect send_last("a", "forget a/b c").starts_with("refused bad-topic ")
     expect send_last("a", "resume t a").starts_with("refused bad-version ")
+  })
+}
+
+test "a refusal names the first absent subscription, unless a reader is connected" with scenarios {
+  refusal = `refused incompatible the absent subscription Z reads {x: bool}` + "\n"
+  with_server(() => {
+    for name in ["b", "Z", "a"] { expect visit("resume t {name} \{x: bool}") == "ok new\n" }
+    expect send("later", `resume t A {y: bool}`) == "ok new\n"
+    for line in [`resume t b {x: bool}`, `subscribe t {x: bool}`] {
+      expect send("a", line).starts_with("ok")
+      expect send_last("shop", `publish t {}`).contains(`a connected subscriber reads {x: bool}`)
+      leave("a")
+      expect send_last("shop", `publish t {}`).ends_with(refusal)
+    }
+  })
+}
+
+test "a publisher's version counts while an event that was sent in it waits" with scenarios {
+  one_more = `publish many {v: int8 = 33}`
+  with_server(() => {
+    expect visit(`resume many keep {}`) == "ok new\n"
+    for v in 1..=32 {
+      expect visit("publish many \{v: int8 = {v}}\nsend \{}") == "ok\nok 1\n"
+    }
+
+    expect send_last("x", one_more).starts_with("refused too-many-versions ")
+    expect visit(`publish many {v: int8 = 1}`) == "ok\n"
+    expect send("j", `resume many keep {v: int16}`)
+      == "ok 32\n" + List.filled_by(32, i => "event {i + 1} \{\"v\":{i + 1}}\n").join("")
+    expect send("j", "ack 1") == ""
+    leave("j")
+    expect visit(one_more) == "ok\n"
+
+    // A version that comes back counts once, and forgetting frees them all.
+    expect visit("publish many \{v: int8 = 2}\nsend \{}") == "ok\nok 1\n"
+    expect visit("{one_more}\nsend \{}") == "ok\nok 1\n"
+    expect send_last("x", `publish many {v: int8}`).starts_with("refused too-many-versions ")
+    expect visit("forget many keep\npublish many \{}") == "ok 33\nok\n"
   })
 }

@@ -20,6 +20,9 @@ pub data Kept { sent: Frozen<Sent>, line: Line }
 
 fn Kept.weight(self) -> Int { outbox.weight(@line.value) + @sent.source.size }
 
+// A version that waiting events were sent in, and the number of the last of them.
+pub data Hold { origin: Origin, until: Int }
+
 pub type Subscription {
   pub readonly name: Text,
   pub readonly version: Frozen<Type>,
@@ -27,6 +30,7 @@ pub type Subscription {
   pub readonly is_cut_off: Bool = false,
   waiting: Table<Int, Kept> = Table(),  // by number
   backlog: Int = 0,
+  pub readonly holds: List<Hold> = [],
 
   // Each of these is the number of the last event that has got so far.
   pub readonly acknowledged: Int = 0,
@@ -86,6 +90,8 @@ pub fn Subscription.add(edit self, kept: Kept) -> Bool {
   @backlog += kept.weight()
   @newest += 1
   @waiting.put(@newest, kept)
+  @holds.retain(hold => hold.origin.tag != kept.sent.origin.tag)
+  @holds.push(Hold { origin: kept.sent.origin, until: @newest })
   true
 }
 
@@ -102,6 +108,7 @@ fn Subscription.drop_oldest(edit self) {
   @position = max(@position, @acknowledged)
   @backlog -= @waiting.at(@acknowledged).weight()
   @waiting.remove(@acknowledged)
+  @holds.retain(hold => hold.until > @acknowledged)
   if @acknowledged == @last_outdated { @conversions = Frozen.of(Map()) }
 }
 

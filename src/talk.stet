@@ -139,7 +139,7 @@ fn join(role: Role, request: Str) -> Member fails Refused {
     Shared,
     (state, _) => state.admit(role, topic_name, version),
   ) catch refusal {
-    fail explained(role, refusal)
+    fail explained(role, topic_name, refusal)
   }
 
   Member { id }
@@ -164,11 +164,15 @@ fn bad_version(error: scan.ParseError) -> Refused {
   Refused { code: "bad-version", explanation: "column {error.column}: {error.message}" }
 }
 
-fn explained(role: Role, refusal: topic.Refusal) -> Refused {
+fn explained(role: Role, topic_name: Str, refusal: topic.Refusal) -> Refused {
   match refusal {
     :conflict(version, mismatches) => {
-      other = if role == :publisher { "subscriber reads" } else { "publisher sends" }
-      explanation = "a connected {other} {declaration.written(version.value)}"
+      other: Text = match role {
+        :publisher => "{reader_of(topic_name, version)} reads"
+        :subscriber => "a connected publisher sends"
+      }
+
+      explanation = "{other} {declaration.written(version.value)}"
       Refused { code: "incompatible", explanation, mismatches }
     }
     :too_many_versions => Refused {
@@ -176,6 +180,12 @@ fn explained(role: Role, refusal: topic.Refusal) -> Refused {
       explanation: "the topic's {role.name}s already use {max_versions} versions",
     }
   }
+}
+
+fn reader_of(topic_name: Str, version: Frozen<Type>) -> Text {
+  name = shared_state.read(Shared, state => state.absent_reader(topic_name, version))
+    else return "a connected subscriber"
+  "the absent subscription {name}"
 }
 
 fn welcome(edit connection: listener.Connection) {

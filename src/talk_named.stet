@@ -31,7 +31,7 @@ fn resume(request: Str) -> Presence fails Refused {
     fail match failure {
       InUse(_) => in_use()
       NoRoom(_) => full()
-      topic.Refusal(refusal) => explained(:subscriber, refusal)
+      topic.Refusal(refusal) => explained(:subscriber, topic_name, refusal)
       Unreadable(oldest) => unreadable(oldest)
     }
   }
