@@ -760,3 +760,66 @@ test "a publisher's version counts while an event that was sent in it waits" wit
     expect visit("forget many keep\npublish many \{}") == "ok 33\nok\n"
   })
 }
+
+const resume_notes = `resume notes a {note: text}`
+
+fn note_of(size: Size) -> Text { `{"note":"` + "x".repeat(size) + `"}` }
+
+test "a named subscriber may pause for most of a minute, and is absent after one" with scenarios {
+  json = note_of(200_000)
+  with_server(() => {
+    for name in ["slow", "stuck"] {
+      expect send(name, "resume t {name} \{note: text}") == "ok new\n"
+    }
+
+    expect write_bytes("half", "resume u half \{}\nack", 1s).bytes() == "ok new\n"
+    expect visit("publish t \{note: text}\nsend {json}") == "ok\nok 2\n"
+    wait(52s)
+    expect visit("forget t stuck\nforget u half") == in_use + in_use
+    is_whole = receive("slow") == "event 1 {json}\n"
+    expect is_whole
+    wait(10s)
+    expect visit("forget t stuck\nforget u half\nforget t slow") == "ok 1\nok 0\n" + in_use
+  })
+}
+
+test "a refusal that interrupts a replay comes after a whole line" with scenarios {
+  json = note_of(200_000)
+  with_server(() => {
+    expect visit(resume_notes) == "ok new\n"
+    expect send("shop", `publish notes {note: text}`) == "ok\n"
+    for _ in 0..3 { expect send("shop", "send {json}") == "ok 1\n" }
+    is_whole = send_last("a", "{resume_notes}\nack 4") == "ok 3\nevent 1 {json}\n" + bad_ack
+    expect is_whole
+  })
+}
+
+test "a shutdown first delivers a connected subscription's events" with scenarios {
+  json = note_of(50_000)
+  with_server(() => {
+    expect send("a", resume_notes) == "ok new\n"
+    expect send("shop", `publish notes {note: text}`) == "ok\n"
+    for _ in 0..6 { expect send("shop", "send {json}") == "ok 1\n" }
+    (_, backlog) = tasks.all(
+      () => send_sigterm(),
+      () => {
+        wait(6s)
+        write_bytes_until("a", "ack 1\n", 10s, reply => reply.is_closed())
+      },
+    )
+    is_whole = backlog.bytes() == List.filled_by(6, i => "event {i + 1} {json}\n").join("")
+    expect is_whole
+  })
+}
+
+test "a shutdown doesn't wait for an idle subscription, or long for a stuck one" with scenarios {
+  (size, most_ms) = each((1, 1000), (200_000, 9000))
+  with_server(() => {
+    expect send("a", resume_notes) == "ok new\n"
+    expect send("shop", `publish notes {note: text}`) == "ok\n"
+    expect send("shop", "send {note_of(size)}") == "ok 1\n"
+    since = checkpoint()
+    send_sigterm()
+    expect checkpoint().at - since.at < most_ms
+  })
+}

@@ -61,12 +61,74 @@ fn forget(request: Str) -> Text fails Refused {
   "ok {count}\n"
 }
 
-fn serve_named(edit connection: listener.Connection, presence: Presence) {
+// A write that's under way, and when the client last took any of it.
+data Output { text: Text, written: Int = 0, moved_at: MonotonicTime }
+
+fn Output.new(take text: Text) -> Output { Output { text, moved_at: Clock.monotonic() } }
+fn Output.rest(self) -> [u8] { @text.bytes[@written..] }
+
+fn serve_named(edit connection: listener.Connection, take presence: Presence) {
   connection.idle_timeout = forever
-  connection.send(presence.greeting)
+  connection.flush()
+  var output = Output(presence.greeting)
+  exchange(edit connection, edit output, presence) catch ending {
+    // The subscription is absent by now, but its last line mustn't be left half written.
+    if not output.rest().is_empty() and ending is not listener.EndReason.aborted {
+      connection.send(output.rest())
+      connection.flush()
+      connection.mark_idle()
+    }
+
+    fail ending
+  }
+}
+
+// This takes acks even while a write is stuck. Otherwise each side could wait for the other to
+// read, or a subscription could be cut off for events that it had acknowledged.
+fn exchange(edit connection: listener.Connection, edit output: Output, take presence: Presence) {
+  output.text.add(take_events(presence.id))
   loop {
-    connection.send(take_events(presence.id))
-    wait_for_work(edit connection, presence.id)
+    is_open = output.write_some(connection.socket)
+    take_acks(edit connection, presence.id)
+    if not is_open { fail listener.EndReason.aborted }
+    if output.rest().is_empty() {
+      wait_for_work(edit connection, presence.id)
+      output = Output(take_events(presence.id))
+    } else {
+      wait_for_socket(connection.socket)
+    }
+  }
+}
+
+// Writes what fits without waiting. Returns false if the client has gone, or has stopped reading.
+fn Output.write_some(edit self, socket: net.ConnId) -> Bool {
+  if @rest().is_empty() { return true }
+  :sent(count) = Net.write_some(socket, @rest()) else return false
+  if count == 0 { return Clock.monotonic() - @moved_at < options.write_timeout }
+  @written += count
+  @moved_at = Clock.monotonic()
+  if @rest().is_empty() { self = Output("") }  // An idle connection holds no text.
+  true
+}
+
+// A socket only says that it's ready once it has a lot of room, so this gives up after a second, to
+// let the caller see whether a slow client has made any.
+fn wait_for_socket(socket: net.ConnId) fails listener.EndReason {
+  _ = tasks.limit_waits(1s, () => Net.wait_for_any([socket], [socket]))
+  if tasks.is_canceled() { fail :aborted }
+}
+
+// Takes the lines that have arrived, without waiting for more.
+fn take_acks(edit connection: listener.Connection, id: ClientId) {
+  loop {
+    while connection.buffered().has('\n') or connection.buffered_size() > max_line_size + 1 {
+      acknowledge(id, read_command(edit connection))
+    }
+
+    // Neither a long replay nor a flood of acks may hold up other clients.
+    _ = tasks.sleep(0s)
+    if Net.peek(connection.socket) is :quiet { return }
+    connection.fill_buffer()
   }
 }
 

@@ -1,0 +1,175 @@
+#!/usr/bin/env python3
+"""Runs named subscriptions on the built broker, for what depends on real sockets, time or memory.
+
+PROGRAM is the broker's path, and PORT is a free port.
+"""
+import os
+import signal
+import socket
+import subprocess
+import time
+from concurrent.futures import ThreadPoolExecutor
+from contextlib import ExitStack
+
+PORT = int(os.environ["PORT"])
+LARGE = '{"s":"' + "x" * 1_000_000 + '"}'
+
+
+class Client:
+    def __init__(self, stack):
+        self.socket = stack.enter_context(socket.socket())
+        self.socket.settimeout(50)  # less than the broker's, so that a deadlock shows
+        self.socket.setsockopt(socket.SOL_SOCKET, socket.SO_RCVBUF, 128 << 10)
+        self.socket.setsockopt(socket.IPPROTO_TCP, socket.TCP_NODELAY, 1)
+        self.socket.connect(("127.0.0.1", PORT))
+        self.input = stack.enter_context(self.socket.makefile("r", encoding="utf-8"))
+
+    def send(self, line):
+        self.socket.sendall(line.encode() + b"\n")
+
+    def line(self):
+        return self.input.readline().removesuffix("\n")
+
+    def ask(self, line):
+        self.send(line)
+        return self.line()
+
+    def publish(self, events):
+        replies = []
+        for start in range(0, len(events), 1000):
+            batch = events[start:start + 1000]
+            self.send("\n".join(f"send {event}" for event in batch))
+            replies += [self.line() for _ in batch]
+        return replies
+
+    def leave(self):
+        self.socket.shutdown(socket.SHUT_WR)
+        rest = self.input.read()
+        self.close()
+        return rest
+
+    def close(self):
+        self.input.close()
+        self.socket.close()
+
+
+class Broker:
+    def __init__(self, stack, megabytes):
+        command = [os.environ["PROGRAM"], "--listen", f"127.0.0.1:{PORT}"]
+        settings = os.environ | {"STET_MEMORY": str(megabytes << 20)}
+        self.stack = stack
+        self.process = subprocess.Popen(command, stdout=subprocess.PIPE, env=settings)
+        stack.enter_context(self.process)
+        stack.callback(self.process.kill)
+        assert self.process.stdout.readline().startswith(b"listening on ")
+
+    def join(self, command, expected="ok"):
+        client = Client(self.stack)
+        assert (reply := client.ask(command)) == expected, reply
+        return client
+
+
+def keep_large_events(broker):
+    """Fills a backlog with more than the sockets hold, and returns its publisher."""
+    broker.join("resume big slow {s: text}", "ok new").leave()
+    shop = broker.join("publish big {s: text}")
+    assert shop.publish([LARGE] * 8) == ["ok 1"] * 8
+    return shop
+
+
+def an_upgrade_acknowledges_each_of_many_events(broker):
+    broker.join("resume ticks log {n: int32}", "ok new").leave()
+    shop = broker.join("publish ticks {n: int32}")
+    assert set(shop.publish([f'{{"n":{n}}}' for n in range(1, 100_001)])) == {"ok 1"}
+    note = "x" * 500
+    upgraded = f'resume ticks log {{n: int64, note: text = "{note}"}}'
+    reader = broker.join(upgraded, "ok 100000")
+    reader.socket.setsockopt(socket.SOL_SOCKET, socket.SO_SNDBUF, 4096)
+    assert shop.ask('send {"n":100001}') == "ok 1"
+    for n in range(1, 100_002):
+        assert reader.line() == f'event {n} {{"n":{n},"note":"{note}"}}'
+        reader.send(f"ack {n}")
+    assert reader.leave() == ""
+    broker.join(upgraded, "ok 0")
+
+
+def acks_count_while_a_write_is_stuck(broker):
+    shop = keep_large_events(broker)
+    reader = broker.join("resume big slow {s: text}", "ok 8")
+    assert reader.line() == f"event 1 {LARGE}"
+
+    # The sockets can't hold all of these, so the one that matters has been read by the end.
+    padding = ["ack " + "0" * 100_000] * 400
+    reader.send("\n".join(padding + ["ack 1"] + padding))
+    assert shop.ask(f"send {LARGE}") == "ok 1"
+    rest = reader.leave()
+    assert rest == "".join(f"event {n + 2} {LARGE}\n" for n in range(rest.count("\n")))
+    reader = broker.join("resume big slow {s: text}", "ok 8")
+    reader.socket.sendall(b"0" * (2 << 20))
+    assert reader.leave().splitlines()[-1].startswith("refused too-long ")
+
+
+def an_ack_counts_though_a_reset_follows_it(broker):
+    keep_large_events(broker)
+    reader = broker.join("resume big slow {s: text}", "ok 8")
+    assert reader.line() == f"event 1 {LARGE}"
+    broker.process.send_signal(signal.SIGSTOP)  # so that it finds both at once
+    reader.send("ack 1")
+    reader.close()
+    broker.process.send_signal(signal.SIGCONT)
+    other, deadline = Client(broker.stack), time.monotonic() + 30
+    while (reply := other.ask("forget big slow")).startswith("refused in-use "):
+        assert time.monotonic() < deadline
+    assert reply == "ok 7", reply
+
+
+def the_longest_backlog_is_converted_while_others_are_served(broker):
+    broker.join("resume deep log {}", "ok new").leave()
+    fields = ", ".join(f"f{i}: int8 = 1" for i in range(300))
+    count = (16 << 20) // (len("event {}\n") + 64 + len("{}"))
+    shop = broker.join(f"publish deep {{{fields}}}")
+    assert shop.publish(["{}"] * (count + 1)) == ["ok 1"] * count + ["ok 0"]
+
+    def upgrade():
+        reader = broker.join("resume deep log {f0: int8}", f"ok {count}")
+        assert all(reader.line() == f'event {n + 1} {{"f0":1}}' for n in range(count))
+        assert reader.ask(f"ack {count}").startswith("refused too-slow ")
+
+    other, waits = broker.join("publish other {}"), []
+    with ThreadPoolExecutor(1) as pool:
+        upgrading = pool.submit(upgrade)
+        while not upgrading.done():
+            start = time.monotonic()
+            assert other.ask("send {}") == "ok 0"
+            waits.append(time.monotonic() - start)
+        upgrading.result()
+    print(f"another client waited at most {max(waits):.3f} s of {sum(waits):.3f} s")
+    assert len(waits) > 50 and max(waits) < sum(waits) / 2
+
+
+def a_shutdown_delivers_to_a_client_that_acknowledges(broker):
+    keep_large_events(broker)
+    reader = broker.join("resume big slow {s: text}", "ok 8")
+    broker.process.terminate()
+    time.sleep(0.5)  # so that the shutdown has begun before the backlog is read
+    for n in range(1, 9):
+        reader.send(f"ack {n - 1}")
+        assert reader.line() == f"event {n} {LARGE}"
+    assert reader.line() == "" and broker.process.wait(10) == 0
+
+
+def main():
+    for check, megabytes in [
+        (an_upgrade_acknowledges_each_of_many_events, 400),
+        (acks_count_while_a_write_is_stuck, 400),
+        (an_ack_counts_though_a_reset_follows_it, 400),
+        (the_longest_backlog_is_converted_while_others_are_served, 400),
+        (a_shutdown_delivers_to_a_client_that_acknowledges, 400),
+    ]:
+        start = time.monotonic()
+        with ExitStack() as stack:
+            check(Broker(stack, megabytes))
+        print(f"{check.__name__}: {time.monotonic() - start:.2f} s")
+
+
+main()
