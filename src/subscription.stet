@@ -1,9 +1,10 @@
 // A named subscription, which outlasts its connections. It numbers its events from 1, and keeps
 // each until it's acknowledged.
-import shared_state { Table, Visitor }
+import shared_state { Visitor }
 import ./conversion { Conversion }
 import ./mismatch { Mismatch }
 import ./outbox { Line, max_backlog, max_batch }
+import ./pages { Pages }
 import ./topic { ClientId, Origin, line_for }
 import ./version { Type }
 import ./event
@@ -28,7 +29,7 @@ pub type Subscription {
   pub readonly version: Frozen<Type>,
   pub readonly is_connected: Bool = false,
   pub readonly is_cut_off: Bool = false,
-  waiting: Table<Int, Kept> = Table(),  // by number
+  waiting: Pages<Kept> = Pages(),  // by number
   backlog: Int = 0,
   pub readonly holds: List<Hold> = [],
 
@@ -52,6 +53,10 @@ pub fn Subscription.visit_tables(edit self, edit visitor: Visitor) { @waiting.vi
 
 pub fn Subscription.waiting_count(self) -> Int { @newest - @acknowledged }
 
+fn Subscription.kept_at(self, number: Int) -> Kept {
+  @waiting.get(number) else panic("an event is kept until it's acknowledged")
+}
+
 // Each connection starts again from the oldest event that's waiting.
 pub fn Subscription.connect(edit self) {
   @is_connected = true
@@ -67,7 +72,7 @@ pub fn Subscription.conversions_to(self, version: Frozen<Type>) -> Map<ClientId,
     fails Unreadable {
   var conversions = Map<ClientId, Conversion>()
   for number in @acknowledged + 1..@newest + 1 {
-    origin = @waiting.at(number).sent.origin
+    origin = @kept_at(number).sent.origin
     if conversions.has(origin.tag) { continue }
     conversions[origin.tag] = conversion.between(origin.version, version) catch incompatible {
       fail Unreadable { number, sent_as: origin.version, mismatches: incompatible.mismatches }
@@ -106,7 +111,7 @@ pub fn Subscription.acknowledge(edit self, number: Int) fails NotDelivered {
 fn Subscription.drop_oldest(edit self) {
   @acknowledged += 1
   @position = max(@position, @acknowledged)
-  @backlog -= @waiting.at(@acknowledged).weight()
+  @backlog -= @kept_at(@acknowledged).weight()
   @waiting.remove(@acknowledged)
   @holds.retain(hold => hold.until > @acknowledged)
   if @acknowledged == @last_outdated { @conversions = Frozen.of(Map()) }
@@ -130,7 +135,7 @@ pub fn Subscription.take_run(edit self) -> Run {
     line = @line_at(number)
     work += line.value.size
     if number <= @last_outdated {
-      work += @waiting.at(number).sent.source.size + work_per_conversion
+      work += @kept_at(number).sent.source.size + work_per_conversion
     }
 
     lines.push(line)
@@ -142,7 +147,7 @@ pub fn Subscription.take_run(edit self) -> Run {
 }
 
 fn Subscription.line_at(self, number: Int) -> Line {
-  kept = @waiting.at(number)
+  kept = @kept_at(number)
   if number > @last_outdated { return kept.line }
   planned = @conversions.value.get(kept.sent.origin.tag)
     else panic("a change of version plans for every waiting event")

@@ -56,7 +56,7 @@ test "a backlog may reach 16 MiB exactly, and only an ack gives room back" {
   expect not named.add(kept_of(0))
   expect take_sizes(edit named) == [(17, 100_000)] and not named.has_ended()
   named.acknowledge(17)
-  expect named.has_ended() and named.backlog == 0 and named.waiting.is_empty()
+  expect named.has_ended() and named.backlog == 0 and named.waiting.get(17) is none
 }
 
 fn add_event(edit named: Subscription, tag: Int, declared: Str, source: Str) {
