@@ -219,7 +219,14 @@ pub fn Broker.publish(edit self, edit tx: Tx, publisher: ClientId, source: Str, 
 
   its_topic = @topics.at(@topic_names.at(publisher))
   deliveries = its_topic.deliveries(publisher, source, room)
-  original = Frozen.of(Sent { origin: its_topic.origin_of(publisher), source })
+
+  // Only named subscriptions need a copy of what was sent.
+  original: Frozen<Sent>? = if @subscriptions.is_empty() {
+    none
+  } else {
+    Frozen.of(Sent { origin: its_topic.origin_of(publisher), source })
+  }
+
   var count = 0
   for done, delivery in deliveries {
     spec served = deliveries[..done].flat_map(each => each.subscribers)
@@ -251,7 +258,7 @@ fn Broker.offer(
   edit tx: Tx,
   subscribers: [ClientId],
   line: Line,
-  sent: Frozen<Sent>,
+  original: Frozen<Sent>?,
 ) -> Int {
   proved require has_no_repeats(subscribers)
   claim every id: ClientId {
@@ -277,7 +284,7 @@ fn Broker.offer(
 
     invariant count == subscribers[..done].count(id => is_open(@outboxes, id))
 
-    is_taken = if @subscriptions.has(subscriber) {
+    is_taken = if original is some(sent) and @subscriptions.has(subscriber) {
       @subscriptions.at_to_edit(subscriber).add(Kept { sent, line })
     } else {
       @outboxes.at_to_edit(subscriber).add(line)
