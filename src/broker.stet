@@ -7,9 +7,12 @@ import tasks
 import ./conversion { Conversion }
 import ./event { Misfit }
 import ./outbox { Batch, Line, Outbox, is_after_offer, is_after_take, max_batch, weight }
-import ./subscription { Kept, NotDelivered, Run, Sent, Subscription, Unreadable }
+import ./subscription {
+  Kept, NotDelivered, Run, Sent, Subscription, Unreadable, has_same_place, shows,
+}
 import ./topic {
-  ClientId, Membership, NoRoom, Origin, Refusal, Role, Topic, carries, has_no_repeats, would_clash,
+  ClientId, Delivery, Membership, NoRoom, Origin, Refusal, Role, Topic, carries, has_no_repeats,
+  would_clash,
 }
 import ./version { Type }
 
@@ -24,6 +27,7 @@ pub type Broker {
   subscriptions: Table<ClientId, Subscription> = Table(),  // for named ones
   named: Table<(Text, Text), ClientId> = Table(),          // by topic and name
   clients_admitted: Int = 0,
+  declared: ProofOnly<List<Frozen<Type>>> = proof_only([]),  // what each of them joined with
   burst: Int = 0,  // the weight of the lines made since publishers last gave way to subscribers
 }
   // No id is given out twice.
@@ -43,10 +47,18 @@ pub type Broker {
     }
   }
 
-  // Every subscriber has an outbox, and nothing is left behind by those who have gone.
+  // Every subscriber has an outbox or else a subscription in its version, and nothing is left
+  // behind by those who have gone.
   claim every name: Text {
     every member: Membership {
-      if is_on(@topics, name, member) { @outboxes.has(member.id) == (member.role == :subscriber) }
+      if is_on(@topics, name, member) {
+        match @subscriptions.get(member.id) {
+          some(its) => member.role == :subscriber
+            and its.version == member.version
+            and not @outboxes.has(member.id)
+          none => @outboxes.has(member.id) == (member.role == :subscriber)
+        }
+      }
     }
   }
   claim every id: ClientId {
@@ -56,6 +68,39 @@ pub type Broker {
     if @topics.get(name) is some(topic) { not topic.is_empty() }
   }
 
+  // A subscription is found by its own topic and name, and by no others.
+  claim every id: ClientId {
+    if @subscriptions.get(id) is some(its) {
+      @topic_names.get(id) is some(topic_name) and @named.get((topic_name, its.name)) == some(id)
+    }
+  }
+  claim every key: (Text, Text) {
+    if @named.get(key) is some(id) {
+      @topic_names.get(id) == some(key.0)
+        and @subscriptions.get(id) is some(its)
+        and its.name == key.1
+    }
+  }
+
+  // A tag never stands for two versions.
+  claim @declared.size == @clients_admitted
+  claim every name: Text {
+    every origin: Origin {
+      if @topics.get(name) is some(topic) and topic.has_origin(origin) {
+        has_true_tag(origin, @declared)
+      }
+    }
+  }
+  claim every id: ClientId {
+    if @subscriptions.get(id) is some(its) {
+      every kept in its.history { has_true_tag(kept.sent.origin, @declared) }
+    }
+  }
+
+spec fn has_true_tag(origin: Origin, declared: [Frozen<Type>]) -> Bool {
+  1 <= Int(origin.tag) <= declared.size and declared[Int(origin.tag) - 1] == origin.version
+}
+
 spec fn is_on(topics: Table<Text, Topic>, name: Str, member: Membership) -> Bool {
   topics.get(name) is some(topic) and topic.has(member)
 }
@@ -64,10 +109,13 @@ pub spec fn Broker.has(self, topic_name: Str, member: Membership) -> Bool {
   is_on(@topics, topic_name, member)
 }
 
-spec fn has_same_outboxes_except(after: Broker, before: Broker, client: ClientId) -> Bool {
-  every id: ClientId {
-    id == client or identical(after.outboxes.get(id), before.outboxes.get(id))
-  }
+spec fn has_same_events(after: Broker, before: Broker, id: ClientId) -> Bool {
+  identical(after.outboxes.get(id), before.outboxes.get(id))
+    and identical(after.subscriptions.get(id), before.subscriptions.get(id))
+}
+
+spec fn has_same_events_except(after: Broker, before: Broker, client: ClientId) -> Bool {
+  every id: ClientId { id == client or has_same_events(after, before, id) }
 }
 
 spec fn has_same_members(after: Broker, before: Broker) -> Bool {
@@ -84,6 +132,16 @@ fn Broker.visit_tables(edit self, edit visitor: Visitor) {
       @outboxes.get(id) is some(after)
         and after.waiting == before.waiting
         and after.is_cut_off == before.is_cut_off
+    }
+  }
+
+  claim every id: ClientId {
+    if (old @subscriptions).get(id) is some(before) {
+      @subscriptions.get(id) is some(after)
+        and has_same_place(after, before)
+        and after.version == before.version
+        and after.position == before.position
+        and after.is_connected == before.is_connected
     }
   }
 
@@ -115,6 +173,8 @@ pub fn Broker.admit(edit self, role: Role, topic_name: Str, version: Frozen<Type
     has_same_members(self, old self) and identical(@outboxes, old @outboxes)
   }
 
+  claim identical(@subscriptions, old @subscriptions) and identical(@named, old @named)
+
   // It joins that topic with a new id, and nobody else comes, goes or changes on any topic.
   claim if succeeds { not (old @topic_names).has(result) }
   claim if succeeds {
@@ -127,7 +187,7 @@ pub fn Broker.admit(edit self, role: Role, topic_name: Str, version: Frozen<Type
     }
   }
 
-  claim if succeeds { has_same_outboxes_except(self, old self, result) }
+  claim if succeeds { has_same_events_except(self, old self, result) }
   claim if succeeds and role == :subscriber {
     @outboxes.get(result) is some(outbox) and outbox.waiting == [] and not outbox.is_cut_off
   }
@@ -146,6 +206,7 @@ pub fn Broker.admit(edit self, role: Role, topic_name: Str, version: Frozen<Type
 
   @topic_names.put(id, topic_name)
   @clients_admitted += 1
+  @declared = proof_only(@declared + [version])
   prove is_on(@topics, topic_name, Membership { id, role, version })
   id
 }
@@ -160,7 +221,7 @@ pub fn Broker.remove_client(edit self, client: ClientId) {
     }
   }
 
-  claim has_same_outboxes_except(self, old self, client)
+  claim has_same_events_except(self, old self, client) and not @subscriptions.has(client)
 
   topic_name: Text = @topic_names.get(client) else return
   @topic_names.remove(client)
@@ -192,7 +253,10 @@ pub fn Broker.publish(edit self, edit tx: Tx, publisher: ClientId, source: Str, 
             if topic.has(reader) and reader.role == :subscriber {
               any line: Line {
                 carries(line, sent, sender.version.value, reader.version.value)
-                  and was_offered(self, old self, reader.id, line)
+                  and any kept: Frozen<Sent>? {
+                    is_copy_of(kept, source, sender.version)
+                      and was_offered(self, old self, reader.id, line, kept)
+                  }
               }
             }
           }
@@ -202,14 +266,11 @@ pub fn Broker.publish(edit self, edit tx: Tx, publisher: ClientId, source: Str, 
 
   // Nobody else gets anything, and a refused event reaches nobody.
   claim every id: ClientId {
-    (succeeds and topic.subscribers().has(id))
-      or identical(@outboxes.get(id), (old @outboxes).get(id))
+    (succeeds and topic.subscribers().has(id)) or has_same_events(self, old self, id)
   }
 
   // It counts the subscribers that haven't been cut off, which are those that took the line.
-  claim if succeeds {
-    result == topic.subscribers().count(id => is_open(@outboxes, id))
-  }
+  claim if succeeds { result == topic.subscribers().count(id => is_open(self, id)) }
 
   claim has_same_members(self, old self)
 
@@ -227,29 +288,111 @@ pub fn Broker.publish(edit self, edit tx: Tx, publisher: ClientId, source: Str, 
     Frozen.of(Sent { origin: its_topic.origin_of(publisher), source })
   }
 
+  spec sent_as = its_topic.origin_of(publisher).version
+  prove is_copy_of(original, source, sent_as)
+  prove event.read(source, sent_as.value) returns value and every delivery in deliveries {
+    every reader: Membership {
+      if topic.has(reader) and reader.role == :subscriber and delivery.subscribers.has(reader.id) {
+        carries(delivery.line, value, sent_as.value, reader.version.value)
+      }
+    }
+  }
+
+  prove every reader: Membership {
+    if topic.has(reader) and reader.role == :subscriber {
+      any i in 0..deliveries.size { deliveries[i].subscribers.has(reader.id) }
+    }
+  }
+
+  prove every delivery in deliveries {
+    every id in delivery.subscribers {
+      topic.has_client(id)
+        and if @subscriptions.get(id) is some(its) {
+          topic.has(Membership { id, role: :subscriber, version: its.version })
+        }
+    }
+  }
+
+  prove every delivery in deliveries {
+    every id in delivery.subscribers {
+      if original is some(sent) and @subscriptions.get(id) is some(its) {
+        shows(delivery.line, sent.value, its.version)
+      }
+    }
+  }
+
+  @offer_each(edit tx, deliveries, original)
+}
+
+// Returns how many subscribers took their lines.
+fn Broker.offer_each(
+  edit self,
+  edit tx: Tx,
+  deliveries: [Delivery],
+  original: Frozen<Sent>?,
+) -> Int {
+  proved require every delivery in deliveries { has_no_repeats(delivery.subscribers) }
+  proved require every i in 0..deliveries.size {
+    every j in 0..i {
+      every id in deliveries[i].subscribers { not deliveries[j].subscribers.has(id) }
+    }
+  }
+
+  proved require every delivery in deliveries {
+    @may_keep(delivery.subscribers, delivery.line, original)
+  }
+
+  spec all = deliveries.flat_map(each => each.subscribers)
+  claim every id: ClientId { all.has(id) or has_same_events(self, old self, id) }
+  claim every delivery in deliveries {
+    every id in delivery.subscribers { was_offered(self, old self, id, delivery.line, original) }
+  }
+
+  claim result == all.count(id => is_open(self, id))
+  claim identical(@topics, old @topics)
+
   var count = 0
   for done, delivery in deliveries {
     spec served = deliveries[..done].flat_map(each => each.subscribers)
 
-    invariant every id: ClientId {
-      served.has(id) or identical(@outboxes.get(id), (old @outboxes).get(id))
-    }
+    invariant every id: ClientId { served.has(id) or has_same_events(self, old self, id) }
 
     invariant every i in 0..done {
-      every id in deliveries[i].subscribers { was_offered(self, old self, id, deliveries[i].line) }
+      every id in deliveries[i].subscribers {
+        was_offered(self, old self, id, deliveries[i].line, original)
+      }
     }
 
-    invariant count == served.count(id => is_open(@outboxes, id))
+    invariant identical(@topics, old @topics)
+    invariant count == served.count(id => is_open(self, id))
 
     prove every id in delivery.subscribers { not served.has(id) }
-    spec before = @outboxes
+    spec before = self
     count += @offer(edit tx, delivery.subscribers, delivery.line, original)
     @burst += weight(delivery.line.value)
-    prove every id in served { identical(@outboxes.get(id), before.get(id)) }
-    prove served.count(id => is_open(@outboxes, id)) == served.count(id => is_open(before, id))
+    prove every id in served { has_same_events(self, before, id) }
+    prove served.count(id => is_open(self, id)) == served.count(id => is_open(before, id))
   }
 
   count
+}
+
+// Whether the line and the original agree, for each of these that's a named subscription.
+spec fn Broker.may_keep(
+  self,
+  subscribers: [ClientId],
+  line: Line,
+  original: Frozen<Sent>?,
+) -> Bool {
+  sent = original else return true
+  has_true_tag(sent.origin, @declared) and every id in subscribers {
+    if @subscriptions.get(id) is some(its) { shows(line, sent.value, its.version) }
+  }
+}
+
+spec fn is_copy_of(original: Frozen<Sent>?, source: Str, version: Frozen<Type>) -> Bool {
+  sent = original else return true
+  sent.source == source and sent.origin.version == version
 }
 
 // Returns how many of them took the line.
@@ -261,35 +404,47 @@ fn Broker.offer(
   original: Frozen<Sent>?,
 ) -> Int {
   proved require has_no_repeats(subscribers)
+  proved require @may_keep(subscribers, line, original)
   claim every id: ClientId {
     if subscribers.has(id) {
-      was_offered(self, old self, id, line)
+      was_offered(self, old self, id, line, original)
     } else {
-      identical(@outboxes.get(id), (old @outboxes).get(id))
+      has_same_events(self, old self, id)
     }
   }
 
-  claim result == subscribers.count(id => is_open(@outboxes, id))
-  claim identical(self, Broker { ..old self, outboxes: @outboxes })
+  claim result == subscribers.count(id => is_open(self, id))
+  claim identical(self, Broker { ..old self, outboxes: @outboxes, subscriptions: @subscriptions })
 
   var count = 0
   for done, subscriber in subscribers {
     invariant every id: ClientId {
       if subscribers[..done].has(id) {
-        was_offered(self, old self, id, line)
+        was_offered(self, old self, id, line, original)
       } else {
-        identical(@outboxes.get(id), (old @outboxes).get(id))
+        has_same_events(self, old self, id)
       }
     }
 
-    invariant count == subscribers[..done].count(id => is_open(@outboxes, id))
+    invariant identical(self, Broker {
+      ..old self,
+      outboxes: @outboxes,
+      subscriptions: @subscriptions,
+    })
 
+    invariant count == subscribers[..done].count(id => is_open(self, id))
+
+    spec before = self
     is_taken = if original is some(sent) and @subscriptions.has(subscriber) {
       @subscriptions.at_to_edit(subscriber).add(Kept { sent, line })
     } else {
       @outboxes.at_to_edit(subscriber).add(line)
     }
 
+    prove is_taken == is_open(self, subscriber)
+    prove every id in subscribers[..done] { is_open(self, id) == is_open(before, id) }
+    prove subscribers[..done].count(id => is_open(self, id))
+      == subscribers[..done].count(id => is_open(before, id))
     if is_taken { count += 1 }
     tx.wake_all(output_notice(subscriber))
   }
@@ -297,14 +452,27 @@ fn Broker.offer(
   count
 }
 
-spec fn was_offered(after: Broker, before: Broker, id: ClientId, line: Line) -> Bool {
+spec fn was_offered(
+  after: Broker,
+  before: Broker,
+  id: ClientId,
+  line: Line,
+  original: Frozen<Sent>?,
+) -> Bool {
+  if before.subscriptions.get(id) is some(earlier) {
+    return original is some(sent)
+      and after.subscriptions.get(id) is some(later)
+      and subscription.is_after_offer(later, earlier, Kept { sent, line })
+  }
+
   after.outboxes.get(id) is some(now)
     and before.outboxes.get(id) is some(was)
     and is_after_offer(now, was, line)
 }
 
-spec fn is_open(outboxes: Table<ClientId, Outbox>, id: ClientId) -> Bool {
-  outboxes.get(id) is some(outbox) and not outbox.is_cut_off
+spec fn is_open(state: Broker, id: ClientId) -> Bool {
+  if state.subscriptions.get(id) is some(its) { return not its.is_cut_off }
+  state.outboxes.get(id) is some(outbox) and not outbox.is_cut_off
 }
 
 // Whether a subscriber may have been given as much as it sends in one write.
@@ -327,7 +495,7 @@ pub fn Broker.take_output(edit self, subscriber: ClientId) -> Batch {
   claim (old @outboxes).get(subscriber) is some(before)
     and @outboxes.get(subscriber) is some(after)
     and is_after_take(after, before, result)
-  claim has_same_members(self, old self) and has_same_outboxes_except(self, old self, subscriber)
+  claim has_same_members(self, old self) and has_same_events_except(self, old self, subscriber)
 
   @outboxes.at_to_edit(subscriber).take_batch()
 }

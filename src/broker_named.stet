@@ -8,6 +8,40 @@ pub data Unknown {}
 // `waiting` is none for a subscription that was just created.
 pub data Resumed { id: ClientId, waiting: Int? }
 
+spec fn Broker.find(self, topic_name: Str, name: Str) -> Subscription? {
+  @subscriptions.get(try @named.get((topic_name, name)))
+}
+
+spec fn is_unchanged(after: Broker, before: Broker) -> Bool {
+  has_same_members(after, before) and every id: ClientId { has_same_events(after, before, id) }
+}
+
+// Whether this client is on that topic in just this way, and nobody else has come, gone or changed.
+spec fn has_only_placed(
+  after: Broker,
+  before: Broker,
+  topic_name: Str,
+  id: ClientId,
+  version: Frozen<Type>,
+) -> Bool {
+  has_same_events_except(after, before, id) and every name: Text {
+    every member: Membership {
+      after.has(name, member)
+        == if member.id == id {
+          name == topic_name and member.role == :subscriber and member.version == version
+        } else {
+          before.has(name, member)
+        }
+    }
+  }
+}
+
+spec fn Broker.would_break(self, topic_name: Str, reader: Frozen<Type>) -> Bool {
+  any other: Membership {
+    @has(topic_name, other) and would_clash(:subscriber, reader.value, other)
+  }
+}
+
 // A return in the same version needs no room.
 pub fn Broker.resume(
   edit self,
@@ -16,6 +50,41 @@ pub fn Broker.resume(
   version: Frozen<Type>,
   room: Size,
 ) -> Resumed fails InUse | NoRoom | Refusal | Unreadable {
+  spec found = (old self).find(topic_name, name)
+
+  // The version that it left with is never refused, however little room there is.
+  claim if found is some(before) and not before.is_connected and before.version == version {
+    succeeds
+  }
+
+  claim (fails InUse) == (found is some(before) and before.is_connected)
+  claim if fails NoRoom(_) { room == 0 }
+  claim if fails Refusal.conflict(_, _) { (old self).would_break(topic_name, version) }
+  claim if fails Unreadable(oldest) {
+    found is some(before) and before.is_oldest_unreadable(version, oldest)
+  }
+
+  claim if fails { is_unchanged(self, old self) }
+
+  // It carries on from its oldest unacknowledged event, in the version that it asked for.
+  claim if succeeds {
+    has_only_placed(self, old self, topic_name, result.id, version)
+  }
+
+  claim if succeeds {
+    @named.get((topic_name, name)) == some(result.id)
+      and @subscriptions.get(result.id) is some(after)
+      and after.is_connected
+      and after.version == version
+      and after.position == after.acknowledged
+      and match found {
+        some(before) => has_same_place(after, before)
+          and result.waiting is some(count)
+          and count == before.newest - before.acknowledged
+        none => after.history == [] and not after.is_cut_off and result.waiting is none
+      }
+  }
+
   id = @id_of(topic_name, name) else {
     if room == 0 { fail NoRoom {} }
     return Resumed { id: @create(topic_name, name, version), waiting: none }
@@ -35,6 +104,19 @@ fn Broker.id_of(self, topic_name: Str, name: Str) -> ClientId? { @named.get((top
 
 fn Broker.create(edit self, topic_name: Str, name: Str, version: Frozen<Type>) -> ClientId
     fails Refusal {
+  proved require not @named.has((topic_name, name))
+  claim if fails :conflict(_, _) { (old self).would_break(topic_name, version) }
+  claim if fails { is_unchanged(self, old self) }
+  claim if succeeds { has_only_placed(self, old self, topic_name, result, version) }
+  claim if succeeds {
+    @named.get((topic_name, name)) == some(result)
+      and @subscriptions.get(result) is some(its)
+      and its.is_connected
+      and its.version == version
+      and its.history == []
+      and not its.is_cut_off
+  }
+
   id = @admit(:subscriber, topic_name, version)
   var created = Subscription(name, version)
   created.connect()
@@ -46,6 +128,21 @@ fn Broker.create(edit self, topic_name: Str, name: Str, version: Frozen<Type>) -
 
 fn Broker.change_version(edit self, id: ClientId, version: Frozen<Type>)
     fails Refusal | Unreadable {
+  proved require @subscriptions.has(id)
+  spec before = (old @subscriptions).get(id) else Subscription("", version)
+  spec its_topic = (old @topic_names).get(id) else ""
+
+  claim if fails Refusal.conflict(_, _) { (old self).would_break(its_topic, version) }
+  claim if fails Unreadable(oldest) { before.is_oldest_unreadable(version, oldest) }
+  claim if fails { is_unchanged(self, old self) }
+  claim identical(@named, old @named)
+  claim if succeeds { has_only_placed(self, old self, its_topic, id, version) }
+  claim if succeeds {
+    @subscriptions.get(id) is some(after)
+      and after.version == version
+      and has_same_place(after, before)
+  }
+
   topic_name = @topic_names.at(id)
   var rejoined = copy @topics.at(topic_name)
   rejoined.remove(id)
@@ -56,14 +153,47 @@ fn Broker.change_version(edit self, id: ClientId, version: Frozen<Type>)
   }
 
   @subscriptions.at_to_edit(id).change_version(version)
+  prove rejoined.has(Membership { id, role: :subscriber, version })
+  prove every other: ClientId {
+    if @topics.at(topic_name).has_client(other) { rejoined.has_client(other) }
+  }
+
   @topics.put(topic_name, rejoined)
 }
 
 // This is safe to repeat, as a cleanup has to be.
-pub fn Broker.disconnect(edit self, id: ClientId) { @subscriptions.at_to_edit(id).disconnect() }
+pub fn Broker.disconnect(edit self, id: ClientId) {
+  claim (old @subscriptions).get(id) is some(before)
+    and @subscriptions.get(id) is some(after)
+    and has_same_place(after, before)
+    and not after.is_connected
+  claim has_same_members(self, old self) and has_same_events_except(self, old self, id)
+
+  @subscriptions.at_to_edit(id).disconnect()
+}
 
 // Returns how many events were dropped.
 pub fn Broker.forget(edit self, topic_name: Str, name: Str) -> Int fails InUse | Unknown {
+  spec found = (old self).find(topic_name, name)
+  claim (fails Unknown) == (found is none)
+  claim (fails InUse) == (found is some(its) and its.is_connected)
+  claim if fails { is_unchanged(self, old self) }
+
+  // Just that subscription is gone.
+  claim if succeeds {
+    found is some(its)
+      and result == its.newest - its.acknowledged
+      and @find(topic_name, name) is none
+  }
+
+  claim if succeeds and (old @named).get((topic_name, name)) is some(gone) {
+    has_same_events_except(self, old self, gone) and every other: Text {
+      every member: Membership {
+        @has(other, member) == ((old self).has(other, member) and member.id != gone)
+      }
+    }
+  }
+
   id = @id_of(topic_name, name) else fail Unknown {}
   if @subscriptions.at(id).is_connected { fail InUse {} }
   count = @subscriptions.at(id).waiting_count()
@@ -73,9 +203,27 @@ pub fn Broker.forget(edit self, topic_name: Str, name: Str) -> Int fails InUse |
 
 pub fn Broker.subscription(self, id: ClientId) -> read Subscription { @subscriptions.at(id) }
 
-pub fn Broker.take_run(edit self, id: ClientId) -> Run { @subscriptions.at_to_edit(id).take_run() }
+pub fn Broker.take_run(edit self, id: ClientId) -> Run {
+  claim (old @subscriptions).get(id) is some(before)
+    and @subscriptions.get(id) is some(after)
+    and subscription.is_after_take(after, before, result)
+  claim has_same_members(self, old self) and has_same_events_except(self, old self, id)
+
+  @subscriptions.at_to_edit(id).take_run()
+}
 
 pub fn Broker.acknowledge(edit self, id: ClientId, number: Int) fails NotDelivered {
+  claim (old @subscriptions).get(id) is some(before)
+    and @subscriptions.get(id) is some(after)
+    and fails == (number > before.delivered)
+    and if fails {
+      identical(after, before)
+    } else {
+      subscription.is_after_ack(after, before, number)
+    }
+
+  claim has_same_members(self, old self) and has_same_events_except(self, old self, id)
+
   @subscriptions.at_to_edit(id).acknowledge(number)
 }
 

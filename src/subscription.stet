@@ -1,13 +1,14 @@
 // A named subscription, which outlasts its connections. It numbers its events from 1, and keeps
 // each until it's acknowledged.
 import shared_state { Visitor }
+import ./compatibility { can_read }
 import ./conversion { Conversion }
+import ./event
 import ./mismatch { Mismatch }
 import ./outbox { Line, max_backlog, max_batch }
 import ./pages { Pages }
-import ./topic { ClientId, Origin, line_for }
+import ./topic { ClientId, Origin, carries, line_for }
 import ./version { Type }
-import ./event
 
 // What converting an event again adds to a run's work, beyond its bytes. Even `{}` may have 1,000
 // defaults to fill in.
@@ -16,20 +17,33 @@ const work_per_conversion = 1 << 10
 // An event as its publisher sent it. All of a topic's subscriptions share it.
 pub data Sent { origin: Origin, source: Text }
 
+// Whether this is the line that a connected subscriber of that version would get for the event.
+pub spec fn shows(line: Line, sent: Sent, reader: Frozen<Type>) -> Bool {
+  event.read(sent.source, sent.origin.version.value) returns value
+    and carries(line, value, sent.origin.version.value, reader.value)
+}
+
 // `line` is in the version that the subscription had when the event was published.
 pub data Kept { sent: Frozen<Sent>, line: Line }
 
 fn Kept.weight(self) -> Int { outbox.weight(@line.value) + @sent.source.size }
 
+// The claims spell out the limit and the overhead, so that a slip in a constant can't change both.
+spec fn total_weight(events: [Kept]) -> Int {
+  events.sum(kept => kept.line.value.size + 64 + kept.sent.source.size)
+}
+
 // A version that waiting events were sent in, and the number of the last of them.
 pub data Hold { origin: Origin, until: Int }
 
+// `history` has every event that it ever kept, oldest first, for claims to read.
 pub type Subscription {
   pub readonly name: Text,
   pub readonly version: Frozen<Type>,
   pub readonly is_connected: Bool = false,
   pub readonly is_cut_off: Bool = false,
   waiting: Pages<Kept> = Pages(),  // by number
+  pub readonly history: ProofOnly<List<Kept>> = proof_only([]),
   backlog: Int = 0,
   pub readonly holds: List<Hold> = [],
 
@@ -44,12 +58,69 @@ pub type Subscription {
   last_outdated: Int = 0,
   conversions: Frozen<Map<ClientId, Conversion>> = Frozen.of(Map()),  // by their origins' tags
 }
+  claim 0 <= @acknowledged <= @position <= @delivered <= @newest
+  claim @newest == @history.size and @last_outdated <= @newest
+  claim @backlog == total_weight(@history[@acknowledged..]) and @backlog <= max_backlog
+
+  // Every event that hasn't been acknowledged is still here, and can be had in the present version.
+  claim every i in @acknowledged..@newest { identical(@waiting.item(i + 1), some(@history[i])) }
+  claim every i in @acknowledged..@newest {
+    if i < @last_outdated {
+      has_conversion(@conversions.value, @history[i].sent.origin, @version)
+    } else {
+      shows(@history[i].line, @history[i].sent.value, @version)
+    }
+  }
+
+  // It holds the versions of its waiting events, and no others.
+  claim every i in @acknowledged..@newest {
+    any hold in @holds {
+      hold.origin.tag == @history[i].sent.origin.tag and hold.until > i
+    }
+  }
+  claim every hold in @holds {
+    @acknowledged < hold.until <= @newest and hold.origin == @history[hold.until - 1].sent.origin
+  }
+
+spec fn has_conversion(
+  conversions: Map<ClientId, Conversion>,
+  origin: Origin,
+  reader: Frozen<Type>,
+) -> Bool {
+  conversions.get(origin.tag) is some(planned)
+    and planned.writer == origin.version
+    and planned.reader == reader
+}
+
+pub spec fn Subscription.has_one_version_per_tag(self) -> Bool {
+  every a in @history {
+    every b in @history {
+      if a.sent.origin.tag == b.sent.origin.tag { a.sent.origin.version == b.sent.origin.version }
+    }
+  }
+}
+
+// Whether the same events are waiting under the same numbers, and the same acks would be taken.
+pub spec fn has_same_place(after: Subscription, before: Subscription) -> Bool {
+  after.name == before.name
+    and after.history == before.history
+    and after.acknowledged == before.acknowledged
+    and after.delivered == before.delivered
+    and after.is_cut_off == before.is_cut_off
+}
 
 pub fn Subscription.new(name: Str, version: Frozen<Type>) -> Subscription {
+  claim result.name == name and result.version == version
+  claim result.history == [] and not result.is_cut_off
+
   Subscription { name, version }
 }
 
-pub fn Subscription.visit_tables(edit self, edit visitor: Visitor) { @waiting.visit(edit visitor) }
+pub fn Subscription.visit_tables(edit self, edit visitor: Visitor) {
+  claim identical(self, Subscription { ..old self, waiting: @waiting })
+
+  @waiting.visit(edit visitor)
+}
 
 pub fn Subscription.waiting_count(self) -> Int { @newest - @acknowledged }
 
@@ -68,10 +139,45 @@ pub fn Subscription.disconnect(edit self) { @is_connected = false }
 // The oldest waiting event that a version can't read.
 pub data Unreadable { number: Int, sent_as: Frozen<Type>, mismatches: List<Mismatch> }
 
+// Whether that version can read each waiting event up to this number.
+pub spec fn Subscription.is_readable(self, version: Frozen<Type>, through: Int) -> Bool {
+  every i in @acknowledged..min(through, @newest) {
+    can_read(@history[i].sent.origin.version.value, version.value)
+  }
+}
+
+pub spec fn Subscription.is_oldest_unreadable(
+  self,
+  version: Frozen<Type>,
+  named: Unreadable,
+) -> Bool {
+  @acknowledged < named.number <= @newest
+    and named.sent_as == @history[named.number - 1].sent.origin.version
+    and not can_read(named.sent_as.value, version.value)
+    and @is_readable(version, named.number - 1)
+}
+
 pub fn Subscription.conversions_to(self, version: Frozen<Type>) -> Map<ClientId, Conversion>
     fails Unreadable {
+  proved require @has_one_version_per_tag()
+  claim succeeds == @is_readable(version, @newest)
+  claim if fails Unreadable(named) { @is_oldest_unreadable(version, named) }
+  claim if succeeds {
+    every i in @acknowledged..@newest { has_conversion(result, @history[i].sent.origin, version) }
+  }
+
   var conversions = Map<ClientId, Conversion>()
   for number in @acknowledged + 1..@newest + 1 {
+    invariant every i in @acknowledged..number - 1 {
+      has_conversion(conversions, @history[i].sent.origin, version)
+    }
+
+    invariant every kept in @history {
+      if conversions.has(kept.sent.origin.tag) {
+        has_conversion(conversions, kept.sent.origin, version)
+      }
+    }
+
     origin = @kept_at(number).sent.origin
     if conversions.has(origin.tag) { continue }
     conversions[origin.tag] = conversion.between(origin.version, version) catch incompatible {
@@ -83,18 +189,48 @@ pub fn Subscription.conversions_to(self, version: Frozen<Type>) -> Map<ClientId,
 }
 
 pub fn Subscription.change_version(edit self, version: Frozen<Type>) fails Unreadable {
+  proved require @has_one_version_per_tag()
+  claim succeeds == (old self).is_readable(version, @newest)
+  claim if fails Unreadable(named) {
+    identical(self, old self) and @is_oldest_unreadable(version, named)
+  }
+
+  claim if succeeds { @version == version and has_same_place(self, old self) }
+
   @conversions = Frozen.of(@conversions_to(version))
   @version = version
   @last_outdated = @newest
 }
 
+// Whether `after` is what `before` should be once it has been offered this event. It's dropped only
+// if it would overflow the backlog, or an earlier one did, so there's never a gap.
+pub spec fn is_after_offer(after: Subscription, before: Subscription, kept: Kept) -> Bool {
+  after.name == before.name
+    and after.version == before.version
+    and after.is_connected == before.is_connected
+    and after.acknowledged == before.acknowledged
+    and after.position == before.position
+    and after.delivered == before.delivered
+    and if before.is_cut_off
+        or total_weight(before.history[before.acknowledged..] + [kept]) > 16 << 20 {
+          after.is_cut_off and after.history == before.history
+        } else {
+          not after.is_cut_off and after.history == before.history + [kept]
+        }
+}
+
 // Returns whether the event was kept.
 pub fn Subscription.add(edit self, kept: Kept) -> Bool {
+  proved require shows(kept.line, kept.sent.value, @version)
+  claim is_after_offer(self, old self, kept)
+  claim result == not @is_cut_off
+
   if @backlog + kept.weight() > max_backlog { @is_cut_off = true }
   if @is_cut_off { return false }
   @backlog += kept.weight()
   @newest += 1
   @waiting.put(@newest, kept)
+  @history = proof_only(@history + [kept])
   @holds.retain(hold => hold.origin.tag != kept.sent.origin.tag)
   @holds.push(Hold { origin: kept.sent.origin, until: @newest })
   true
@@ -102,16 +238,38 @@ pub fn Subscription.add(edit self, kept: Kept) -> Bool {
 
 pub data NotDelivered {}
 
+pub spec fn is_after_ack(after: Subscription, before: Subscription, number: Int) -> Bool {
+  after.acknowledged == max(before.acknowledged, number)
+    and after.position == max(before.position, number)
+    and after.delivered == before.delivered
+    and after.history == before.history
+    and after.name == before.name
+    and after.version == before.version
+    and after.is_connected == before.is_connected
+    and after.is_cut_off == before.is_cut_off
+}
+
 // Drops every event up to this one.
 pub fn Subscription.acknowledge(edit self, number: Int) fails NotDelivered {
+  claim fails == (number > old @delivered)
+  claim if fails { identical(self, old self) } else { is_after_ack(self, old self, number) }
+
   if number > @delivered { fail NotDelivered {} }
-  while @acknowledged < number { @drop_oldest() }
+  while @acknowledged < number {
+    invariant is_after_ack(self, old self, @acknowledged)
+    invariant @acknowledged <= max(old @acknowledged, number)
+
+    @drop_oldest()
+  }
 }
 
 fn Subscription.drop_oldest(edit self) {
+  proved require @acknowledged < @delivered
+  claim is_after_ack(self, old self, old @acknowledged + 1)
+
+  @backlog -= @kept_at(@acknowledged + 1).weight()
   @acknowledged += 1
   @position = max(@position, @acknowledged)
-  @backlog -= @kept_at(@acknowledged).weight()
   @waiting.remove(@acknowledged)
   @holds.retain(hold => hold.until > @acknowledged)
   if @acknowledged == @last_outdated { @conversions = Frozen.of(Map()) }
@@ -125,12 +283,39 @@ pub fn Subscription.has_output(self) -> Bool { @position < @newest or @has_ended
 // The lines of consecutive events, and the number of the first.
 pub data Run { first: Int, lines: List<Line> }
 
+// Whether taking `run` may turn `before` into `after`. A connection is handed events once and in
+// order, at least one if any is due, each in the present version. Taking one doesn't drop it.
+pub spec fn is_after_take(after: Subscription, before: Subscription, run: Run) -> Bool {
+  run.first == before.position + 1
+    and run.lines.is_empty() == (before.position == before.newest)
+    and after.position == before.position + run.lines.size
+    and after.delivered == max(before.delivered, after.position)
+    and identical(after, Subscription {
+      ..before,
+      position: after.position,
+      delivered: after.delivered,
+    })
+    and every i in 0..run.lines.size {
+      shows(run.lines[i], before.history[before.position + i].sent.value, before.version)
+    }
+}
+
 // Takes the next events for this connection, until there are enough for one write, or it's time
 // to let other clients be served.
 pub fn Subscription.take_run(edit self) -> Run {
+  claim is_after_take(self, old self, result)
+
+  // Nothing that was acknowledged comes again.
+  claim result.first > @acknowledged
+
   first = @position + 1
   var lines = List<Line>(), work = 0
   while first + lines.size <= @newest and work < max_batch {
+    invariant @position + lines.size <= @newest and (work == 0 or not lines.is_empty())
+    invariant every i in 0..lines.size {
+      shows(lines[i], @history[@position + i].sent.value, @version)
+    }
+
     number = first + lines.size
     line = @line_at(number)
     work += line.value.size
@@ -147,6 +332,12 @@ pub fn Subscription.take_run(edit self) -> Run {
 }
 
 fn Subscription.line_at(self, number: Int) -> Line {
+  proved require @acknowledged < number <= @newest
+  claim shows(result, @history[number - 1].sent.value, @version)
+
+  // Only a change of version converts an event again.
+  claim if number > @last_outdated { Conversion.convert never called }
+
   kept = @kept_at(number)
   if number > @last_outdated { return kept.line }
   planned = @conversions.value.get(kept.sent.origin.tag)

@@ -71,6 +71,10 @@ pub fn handle_connection(edit connection: listener.Connection) {
   // events and gets none.
   claim before Broker.publish(_, _, id, _, _) { Broker.admit(_, :publisher, _, _) returned id }
   claim before Broker.take_output(_, id) { Broker.admit(_, :subscriber, _, _) returned id }
+  claim before Broker.take_run(_, id) { last Broker.resume returned resumed and resumed.id == id }
+  claim before Broker.acknowledge(_, id, _) {
+    last Broker.resume returned resumed and resumed.id == id
+  }
 
   // Nothing is taken from an outbox except to be sent.
   claim never uses Broker.take_output except [send_batch]

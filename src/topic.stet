@@ -87,6 +87,18 @@ pub spec fn Topic.has_client(self, id: ClientId) -> Bool {
   any member: Membership { member.id == id and @has(member) }
 }
 
+pub spec fn Topic.has_origin(self, origin: Origin) -> Bool {
+  any writer in @writers {
+    writer.tag == origin.tag and writer.version == origin.version
+  }
+}
+
+pub spec fn has_no_new_origins(after: Topic, before: Topic) -> Bool {
+  every origin: Origin {
+    if after.has_origin(origin) { before.has_origin(origin) }
+  }
+}
+
 // Whether the two would be a publisher and a subscriber that can't read it.
 pub spec fn would_clash(role: Role, version: Type, other: Membership) -> Bool {
   other.role != role and match role {
@@ -156,6 +168,11 @@ pub fn Topic.add_publisher(edit self, id: ClientId, version: Frozen<Type>, held:
   }
 
   claim @readers == old @readers
+  claim every origin: Origin {
+    if @has_origin(origin) {
+      (old self).has_origin(origin) or held.has(origin) or origin == Origin { tag: id, version }
+    }
+  }
 
   prove every writer in @writers { not writer.publishers.has(id) } by {
     prove not @has(Membership { id, role: :publisher, version: writer.version })
@@ -211,6 +228,8 @@ pub fn Topic.add_subscriber(edit self, id: ClientId, version: Frozen<Type>) fail
     }
   }
 
+  claim has_no_new_origins(self, old self)
+
   prove every reader in @readers { not reader.subscribers.has(id) } by {
     prove not @has(Membership { id, role: :subscriber, version: reader.version })
   }
@@ -242,6 +261,7 @@ pub fn Topic.add_subscriber(edit self, id: ClientId, version: Frozen<Type>) fail
 pub fn Topic.remove(edit self, id: ClientId) {
   // It's gone, and everyone else is still here with the same version.
   claim every member: Membership { @has(member) == ((old self).has(member) and member.id != id) }
+  claim has_no_new_origins(self, old self)
 
   @remove_publisher(id)
   @remove_subscriber(id)
@@ -251,6 +271,8 @@ fn Topic.remove_publisher(edit self, id: ClientId) {
   claim every member: Membership {
     @has(member) == ((old self).has(member) and not (member.id == id and member.role == :publisher))
   }
+
+  claim has_no_new_origins(self, old self)
 
   at = @writers.find_where(writer => writer.publishers.has(id)) else return
   @writers[at].publishers.swap_remove(id)
@@ -262,6 +284,8 @@ fn Topic.remove_subscriber(edit self, id: ClientId) {
     @has(member)
       == ((old self).has(member) and not (member.id == id and member.role == :subscriber))
   }
+
+  claim has_no_new_origins(self, old self)
 
   at = @readers.find_where(reader => reader.subscribers.has(id)) else return
   @readers[at].subscribers.retain(subscriber => subscriber != id)
@@ -331,6 +355,14 @@ fn Topic.writer_of(self, publisher: ClientId) -> read Writer {
 }
 
 pub fn Topic.origin_of(self, publisher: ClientId) -> Origin {
+  claim @has_origin(result)
+  claim @has(Membership { id: publisher, role: :publisher, version: result.version })
+  claim every sender: Membership {
+    if @has(sender) and sender.id == publisher and sender.role == :publisher {
+      sender.version == result.version
+    }
+  }
+
   writer = @writer_of(publisher)
   Origin { tag: writer.tag, version: writer.version }
 }
@@ -358,7 +390,19 @@ pub fn Topic.deliveries(self, publisher: ClientId, source: Str, room: Size) -> L
     }
   }
 
+  claim if succeeds {
+    every delivery in result {
+      every id in delivery.subscribers { @has_client(id) }
+    }
+  }
+
   claim Conversion.convert.calls.size <= @readers.size
+
+  prove every reader in @readers {
+    every id in reader.subscribers {
+      @has(Membership { id, role: :subscriber, version: reader.version })
+    }
+  }
 
   writer = @writer_of(publisher)
   sent = event.read(source, writer.version.value)
