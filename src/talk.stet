@@ -15,8 +15,9 @@ import ./declaration
 import ./event { Misfit }
 import ./mismatch { Mismatch }
 import ./outbox { max_backlog }
-import ./subscription { Unreadable }
+import ./subscription { Run, Unreadable }
 import ./topic { ClientId, NoRoom, Role, max_versions }
+import ./transfer { Transfer }
 import ./version { Type, is_well_formed, max_levels }
 
 const mib = 1 << 20

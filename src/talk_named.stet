@@ -61,22 +61,18 @@ fn forget(request: Str) -> Text fails Refused {
   "ok {count}\n"
 }
 
-// A write that's under way, and when the client last took any of it.
-data Output { text: Text, written: Int = 0, moved_at: MonotonicTime }
-
-fn Output.new(take text: Text) -> Output { Output { text, moved_at: Clock.monotonic() } }
-fn Output.rest(self) -> [u8] { @text.bytes[@written..] }
-
 fn serve_named(edit connection: listener.Connection, take presence: Presence) {
   connection.idle_timeout = forever
   connection.flush()
-  var output = Output(presence.greeting)
+  var output = Transfer()
+  output.add(presence.greeting)
   exchange(edit connection, edit output, presence) catch ending {
     // The subscription is absent by now, but its last line mustn't be left half written.
-    if not output.rest().is_empty() and ending is not listener.EndReason.aborted {
-      connection.send(output.rest())
+    while not output.is_done() and ending is not listener.EndReason.aborted {
+      connection.send(output.next_bytes())
       connection.flush()
-      connection.mark_idle()
+      output.advance(output.next_bytes().size)
+      if output.is_done() { connection.mark_idle() }
     }
 
     fail ending
@@ -85,30 +81,19 @@ fn serve_named(edit connection: listener.Connection, take presence: Presence) {
 
 // This takes acks even while a write is stuck. Otherwise each side could wait for the other to
 // read, or a subscription could be cut off for events that it had acknowledged.
-fn exchange(edit connection: listener.Connection, edit output: Output, take presence: Presence) {
-  output.text.add(take_events(presence.id))
+fn exchange(edit connection: listener.Connection, edit output: Transfer, take presence: Presence) {
+  output.add_events(take_events(presence.id))
   loop {
-    is_open = output.write_some(connection.socket)
+    is_open = output.write_some(connection.socket, options.write_timeout)
     take_acks(edit connection, presence.id)
     if not is_open { fail listener.EndReason.aborted }
-    if output.rest().is_empty() {
+    if output.is_done() {
       wait_for_work(edit connection, presence.id)
-      output = Output(take_events(presence.id))
+      output.add_events(take_events(presence.id))
     } else {
       wait_for_socket(connection.socket)
     }
   }
-}
-
-// Writes what fits without waiting. Returns false if the client has gone, or has stopped reading.
-fn Output.write_some(edit self, socket: net.ConnId) -> Bool {
-  if @rest().is_empty() { return true }
-  :sent(count) = Net.write_some(socket, @rest()) else return false
-  if count == 0 { return Clock.monotonic() - @moved_at < options.write_timeout }
-  @written += count
-  @moved_at = Clock.monotonic()
-  if @rest().is_empty() { self = Output("") }  // An idle connection holds no text.
-  true
 }
 
 // A socket only says that it's ready once it has a lot of room, so this gives up after a second, to
@@ -132,16 +117,9 @@ fn take_acks(edit connection: listener.Connection, id: ClientId) {
   }
 }
 
-// Returns the lines to write next, which may be none.
-fn take_events(id: ClientId) -> Text fails Refused {
+fn take_events(id: ClientId) -> Run fails Refused {
   check_not_ended(id)
-  run = shared_state.change(Shared, (state, _) => state.take_run(id))
-  var joined = ""
-  for i, line in run.lines {
-    joined.add("event {run.first + i} {line.value.trim_prefix("event ")}")
-  }
-
-  joined
+  shared_state.change(Shared, (state, _) => state.take_run(id))
 }
 
 fn check_not_ended(id: ClientId) fails Refused {

@@ -158,6 +158,14 @@ def a_shutdown_delivers_to_a_client_that_acknowledges(broker):
     assert reader.line() == "" and broker.process.wait(10) == 0
 
 
+def many_stuck_subscribers_share_large_events(broker):
+    readers = [broker.join(f"resume t s{i} {{s: text}}", "ok new") for i in range(150)]
+    shop = broker.join("publish t {s: text}")
+    assert shop.publish([LARGE] * 6) == ["ok 150"] * 6
+    for reader in readers:
+        assert all(reader.line() == f"event {n + 1} {LARGE}" for n in range(6))
+
+
 def a_full_broker_can_be_emptied(broker):
     def resume(v):
         return f"resume t s{v} {{s: text, v: int8 = {v}}}"
@@ -212,6 +220,7 @@ def main():
         (acks_count_while_a_write_is_stuck, 400),
         (an_ack_counts_though_a_reset_follows_it, 400),
         (the_longest_backlog_is_converted_while_others_are_served, 400),
+        (many_stuck_subscribers_share_large_events, 100),
         (a_full_broker_can_be_emptied, 200),
         (many_backlogs_of_small_events_fill_memory, 300),
         (a_shutdown_delivers_to_a_client_that_acknowledges, 400),
