@@ -1,6 +1,8 @@
 // The commands for named subscriptions: resume, ack and forget.
 part of talk
 
+const max_turn = 5ms  // how long one subscription may go on converting and writing
+
 // However the connection ends, its subscription becomes absent.
 unique type Presence { id: ClientId, greeting: Text } cleanup disconnect(id)
 
@@ -84,7 +86,7 @@ fn serve_named(edit connection: listener.Connection, take presence: Presence) {
 fn exchange(edit connection: listener.Connection, edit output: Transfer, take presence: Presence) {
   output.add_events(take_events(presence.id))
   loop {
-    is_open = output.write_some(connection.socket, options.write_timeout)
+    is_open = write_for_a_turn(connection.socket, edit output, presence.id)
     take_acks(edit connection, presence.id)
     if not is_open { fail listener.EndReason.aborted }
     if output.is_done() {
@@ -94,6 +96,19 @@ fn exchange(edit connection: listener.Connection, edit output: Transfer, take pr
       wait_for_socket(connection.socket)
     }
   }
+}
+
+// Publishers run whenever acks are read, so one write in each turn wouldn't keep up with them.
+// Returns false if the client has gone, or has stopped reading.
+fn write_for_a_turn(socket: net.ConnId, edit output: Transfer, id: ClientId) -> Bool {
+  began = Clock.monotonic()
+  while output.write_some(socket, options.write_timeout) {
+    if not output.is_done() or not has_output(id) { return true }
+    if Clock.monotonic() - began >= max_turn { return true }
+    output.add_events(take_events(id))
+  }
+
+  false
 }
 
 // A socket only says that it's ready once it has a lot of room, so this gives up after a second, to

@@ -15,11 +15,18 @@ PORT = int(os.environ["PORT"])
 BACKLOG = 16 << 20
 
 
-def joined(stack, command):
+def joined(stack, command, reply=b"ok\n"):
     connection = stack.enter_context(socket.create_connection(("127.0.0.1", PORT), 120))
     connection.sendall(command.encode() + b"\n")
-    assert connection.recv(3) == b"ok\n"
+    assert connection.recv(len(reply)) == reply
     return connection
+
+
+def send_at_once(broker, shops, count):
+    broker.send_signal(signal.SIGSTOP)  # so that it finds all the events waiting at once
+    for shop in shops:
+        shop.sendall(b"send {}\n" * count)
+    broker.send_signal(signal.SIGCONT)
 
 
 def a_burst_arrives(stack, broker, publishers, size):
@@ -30,14 +37,27 @@ def a_burst_arrives(stack, broker, publishers, size):
     reader = joined(stack, f'subscribe {topic} {{pad: text = "{padding}"}}')
     shops = [joined(stack, f"publish {topic} {{}}") for _ in range(publishers)]
 
-    broker.send_signal(signal.SIGSTOP)  # so that it finds all the events waiting at once
-    for shop in shops:
-        shop.sendall(b"send {}\n" * count)
-    broker.send_signal(signal.SIGCONT)
+    send_at_once(broker, shops, count)
     buffer, due = bytearray(1 << 20), len(line) * publishers * count
     while due > 0 and (received := reader.recv_into(buffer)):
         due -= received
     assert due == 0, f"{publishers} publishers of {size} bytes: {due} bytes never came"
+
+
+def a_burst_is_acknowledged(stack, broker, publishers, size):
+    topic = f"named-{publishers}-{size}"
+    count = 4 * BACKLOG // (publishers * size)
+    reader = joined(stack, f'resume {topic} a {{pad: text = "{"x" * size}"}}', b"ok new\n")
+    reader.setsockopt(socket.IPPROTO_TCP, socket.TCP_NODELAY, 1)
+    shops = [joined(stack, f"publish {topic} {{}}") for _ in range(publishers)]
+
+    send_at_once(broker, shops, count)
+    seen, due = 0, publishers * count
+    while seen < due:
+        received = reader.recv(1 << 20)
+        assert received, f"{publishers} publishers of {size} bytes: cut off at {seen} of {due}"
+        seen += received.count(b"\n")
+        reader.sendall(b"ack %d\n" % seen)
 
 
 def main():
@@ -53,6 +73,8 @@ def main():
             for publishers, size in itertools.product([4, 16, 64, 200], [300, 1000]):
                 with ExitStack() as stack:
                     a_burst_arrives(stack, broker, publishers, size)
+                with ExitStack() as stack:
+                    a_burst_is_acknowledged(stack, broker, publishers, size)
         finally:
             broker.kill()
 
