@@ -59,13 +59,15 @@ For a named subscription:
   the middle of a line. Otherwise a publisher or a subscriber may be silent forever.
 - A plain subscriber that sends a line, or closes its sending side, has left. If a write to it is
   stuck, it still counts until that write ends or times out.
-- A named subscriber that closes its sending side is absent at once. It gets the rest of the write that
-  was under way, and its other events wait for its return.
+- A named subscriber that closes its sending side is absent, even if a write is stuck. It gets the rest
+  of that write, but not the rest of a long replay.
 - An event counts as delivered once the broker begins the write that it's in, on any connection. An
   `ack` counts as soon as it arrives, even while a write is stuck, and a replay skips what it covers.
 - `ack` is followed by one space and digits, which may begin with zeros. A line with no end is ignored.
 - A `resume` gets the first of these that applies: `bad-topic`, `bad-name`, `bad-version`, `in-use`,
   `full`, `incompatible` and `too-many-versions`.
+- Events from before a change of version are converted each time they're delivered. Their new lines
+  aren't kept, since they could come to far more than the backlog.
 - A subscription that has been cut off still keeps publishers out, and may still change its version.
 - A publisher has to read its replies. Once they fill its socket, no more of its events are read, and
   60 s later it's reset.

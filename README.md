@@ -3,7 +3,8 @@
 A TCP broker for teams that upgrade on different days. Each client declares its version of a topic's
 record when it connects. A subscriber gets every event converted to its own version, and a client
 that would break one that's already connected is refused and told which fields are at fault.
-Nothing is saved, and there are no accounts, so listen only where you trust the clients.
+A named subscription keeps its place while its service restarts or upgrades. Nothing outlasts the
+broker, and there are no accounts, so listen only where you trust the clients.
 
     stet build
     tmp/main --listen 127.0.0.1:7400
@@ -38,14 +39,18 @@ Each message is a line of UTF-8. A connection takes one role on one topic, and k
 | Command | When | Reply |
 |-|-|-|
 | `subscribe TOPIC VERSION` | Before taking a role | `ok`, and then `event JSON` for each event |
+| `resume TOPIC NAME VERSION` | Before taking a role | `ok new`, or `ok K` with K events waiting, and then `event N JSON` for each event |
+| `ack N` | After `resume` | None |
+| `forget TOPIC NAME` | Before taking a role | `ok K`, having dropped K events |
 | `publish TOPIC VERSION` | Before taking a role | `ok` |
-| `send JSON` | As a publisher | `ok N`, once it's queued for N subscribers |
+| `send JSON` | As a publisher | `ok N`, once it's queued for N subscribers, connected or absent |
 | `compare VERSION VERSION` | Before taking a role | `ok` if the second can read the first |
 
 Any reply may instead be `refused CODE EXPLANATION`. The codes are `incompatible`, which comes after a
-`field` line for each fault, `bad-command`, `bad-topic`, `bad-version`, `bad-event`, `too-long`,
-`too-many-versions`, `too-slow` and `full`. A refusal closes the connection, apart from an
-`incompatible` for `compare`, and a `bad-event` or `full` for `send`.
+`field` line for each fault, `bad-command`, `bad-topic`, `bad-name`, `bad-version`, `bad-event`,
+`bad-ack`, `in-use`, `unknown`, `too-long`, `too-many-versions`, `too-slow` and `full`. A refusal
+closes the connection, apart from an `incompatible` for `compare`, a `bad-event` or `full` for `send`,
+and an `in-use` or `unknown` for `forget`.
 
 A version is `{FIELD, …}`, and a field is `NAME [was FORMER_NAME]… : TYPE [= JSON_DEFAULT]`. A type is
 `bool`, `text`, `int8` to `int64`, `uint8` to `uint64`, `float32`, `float64` or a nested `{…}`.
@@ -65,6 +70,22 @@ for a subscriber. A version has up to 64 KiB, 1,000 names and 16 levels. An `eve
 1,179,648 bytes (1 MiB + 128 KiB), which is a client's longest line plus the names and defaults of two
 versions. NOTES.md has the smaller rules.
 
+## Named subscriptions
+A plain subscriber only gets events while it's connected. `resume` creates a subscription that lasts
+until it's forgotten, or returns to one. Its name belongs to its topic and is spelled like a topic's,
+and one connection may have it at a time.
+
+- **Events** are numbered from 1, and wait until `ack N` covers them. Each return first delivers those
+  that are waiting, with the same numbers. An `ack` above any number yet delivered is a `bad-ack`.
+- **While it's absent,** its version still keeps publishers out, and counts among the subscribers' 32.
+  A publisher's version counts among the publishers' 32 while any event sent in it is waiting.
+- **It may return in another version** that can read every connected publisher, and the version that
+  each waiting event was sent in. Those events then arrive as if it had always had that version.
+- **Its backlog** is 16 MiB of waiting events. Each counts as its plain `event` line did when it was
+  published, plus 64 bytes, plus the bytes after `send `. An event that would overflow it cuts the
+  subscription off. Once it has acknowledged the rest it gets `too-slow`, and so does every return.
+- `ack`, `forget` and a return in the same version all work while memory is nearly full.
+
 ## What's proved
 **Reading an event** (src/meaning.stet has the definitions)
 - Each field gets the value that's written under its name, or else the publisher's default. An integer
@@ -80,13 +101,14 @@ versions. NOTES.md has the smaller rules.
   event no more often than in the event that was read and the subscriber's own defaults together.
 - One number type widens to another exactly when that holds all of its values. The table of their
   ranges is only tested.
-- It's converted at most once for each distinct reader version.
+- When it's published, it's converted at most once for each distinct reader version, named or plain.
+  A subscription's line is only converted again if its version has changed since.
 
 **Who is on a topic**
-- Every publisher on a topic can be read by every subscriber on it. A newcomer is called incompatible
-  exactly when it would break that with a client that's there.
+- Every publisher on a topic can be read by every subscriber on it, connected or absent. A `publish` or
+  `subscribe` is called incompatible exactly when it would break that with a client that's there.
 - A join adds just that client, a leave removes just that client, and a refusal changes neither who is
-  there nor any outbox. A client that has been removed keeps nobody out.
+  there nor anyone's events. A client that has been removed keeps nobody out.
 - A connection publishes or takes events only as the client that it was admitted as, so one that's
   refused sends nothing.
 
@@ -96,10 +118,22 @@ versions. NOTES.md has the smaller rules.
   every line until a shutdown begins, and finding how much memory is spare, are only tested.
 - Otherwise one line, in the subscriber's own version, is queued for each subscriber of the topic that
   hasn't been cut off, and for nobody else. `ok N` counts those subscribers.
-- A subscriber is cut off exactly when a line would take its backlog past 16 MiB, counting 64 bytes
-  extra for each line. No later line is queued for it.
-- Queued lines are taken once and in order, and a cut is reported only after the last. Those that are
+- A plain subscriber is cut off exactly when a line would take its backlog past 16 MiB, counting 64
+  bytes extra for each line. No later line is queued for it.
+- Its lines are taken once and in order, and a cut is reported only after the last. Those that are
   taken are passed to the connection as they are.
+
+**Keeping a subscription's place** (src/subscription.stet and src/broker_named.stet)
+- A subscription takes every event before the first that would put its backlog past 16 MiB, and no more.
+- Disconnecting, returning and changing version drop no event and change no number. After a return,
+  events are taken once and in order from the oldest that's unacknowledged, and never one that has been
+  acknowledged. An ack's number is refused exactly when it's above all that were ever taken.
+- Each line taken has the event that was sent, in the subscription's present version, by the same
+  definition as for a connected subscriber.
+- An absent subscription is never refused in the version that it left with, however little memory was
+  found to be spare. Another version is called incompatible only if it can't read a connected publisher
+  or a waiting event, and the event that's named is the oldest such.
+- Forgetting removes just that subscription, and is refused exactly when it's connected or unknown.
 
 The proofs are about calls that return, and don't rule out a panic. They rely on the claims of Stet's
 libraries, such as its JSON parser's. They cover each change to the shared state, and leave it to the
@@ -111,11 +145,17 @@ library to commit those one at a time.
 - Whether a float has room for a number's digits. Which text is written for an event is proved, but
   not that it's one line of JSON that others can read. Both are compared with Python (test/values.py).
 - That a refusal has the right code, and names the right fields, which are compared with a plain model.
-- That a client is removed when its connection ends, and that a subscriber is woken for new lines.
+- That a client is removed, or a subscription becomes absent, when its connection ends, and that a
+  subscriber is woken for new lines.
+- A named subscriber's connection: putting the numbers into its lines, reading its acks, and telling
+  it `too-slow`. Restarts and upgrades are compared with a plain model. Acks during a stuck write or
+  before a reset, the longest backlog and nearly full memory are run on the built program
+  (test/named.py).
+- Which absent subscription a refusal names, and which versions count among a topic's 32.
 - That events reach the sockets, compared with a plain list of clients, and with clients racing,
   stalling or being shut down. The same goes for the timeouts.
 - How long an `event` line can be, and so that no single event can overflow an empty backlog.
-- How long a join holds up other clients.
+- How long a join or a replay holds up other clients.
 - The limits on names, versions and lines. The largest inputs, 500 subscribers, a full backlog and
   running short of memory are run on the built program (test/load.py and test/memory.py).
 - That a burst of events doesn't cut off a subscriber that keeps up (test/burst.py).
