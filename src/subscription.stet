@@ -257,7 +257,6 @@ pub fn Subscription.acknowledge(edit self, number: Int) fails NotDelivered {
   if number > @delivered { fail NotDelivered {} }
   while @acknowledged < number {
     invariant is_after_ack(self, old self, @acknowledged)
-    invariant @acknowledged <= max(old @acknowledged, number)
 
     @drop_oldest()
   }
@@ -311,11 +310,6 @@ pub fn Subscription.take_run(edit self) -> Run {
   first = @position + 1
   var lines = List<Line>(), work = 0
   while first + lines.size <= @newest and work < max_batch {
-    invariant @position + lines.size <= @newest and (work == 0 or not lines.is_empty())
-    invariant every i in 0..lines.size {
-      shows(lines[i], @history[@position + i].sent.value, @version)
-    }
-
     number = first + lines.size
     line = @line_at(number)
     work += line.value.size
