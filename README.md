@@ -102,7 +102,6 @@ and one connection may have it at a time.
 - One number type widens to another exactly when that holds all of its values. The table of their
   ranges is only tested.
 - When it's published, it's converted at most once for each distinct reader version, named or plain.
-  A subscription's line is only converted again if its version has changed since.
 
 **Who is on a topic**
 - Every publisher on a topic can be read by every subscriber on it, connected or absent. A `publish` or
