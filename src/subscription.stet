@@ -279,8 +279,9 @@ pub fn Subscription.has_ended(self) -> Bool { @is_cut_off and @acknowledged == @
 
 pub fn Subscription.has_output(self) -> Bool { @position < @newest or @has_ended() }
 
-// The lines of consecutive events, and the number of the first.
-pub data Run { first: Int, lines: List<Line> }
+// The lines of consecutive events, and the number of the first. `work` is roughly how many bytes
+// have to be handled to convert and write them.
+pub data Run { first: Int, lines: List<Line>, work: Int }
 
 // Whether taking `run` may turn `before` into `after`. A connection is handed events once and in
 // order, at least one if any is due, each in the present version. Taking one doesn't drop it.
@@ -322,7 +323,7 @@ pub fn Subscription.take_run(edit self) -> Run {
 
   @position += lines.size
   @delivered = max(@delivered, @position)
-  Run { first, lines }
+  Run { first, lines, work }
 }
 
 fn Subscription.line_at(self, number: Int) -> Line {

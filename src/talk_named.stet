@@ -1,7 +1,8 @@
 // The commands for named subscriptions: resume, ack and forget.
 part of talk
 
-const max_turn = 5ms  // how long one subscription may go on converting and writing
+// A turn is measured in work and not in time, which a busy machine could use up in one write.
+const work_per_turn = mib
 
 // However the connection ends, its subscription becomes absent.
 unique type Presence { id: ClientId, greeting: Text } cleanup disconnect(id)
@@ -101,11 +102,12 @@ fn exchange(edit connection: listener.Connection, edit output: Transfer, take pr
 // Publishers run whenever acks are read, so one write in each turn wouldn't keep up with them.
 // Returns false if the client has gone, or has stopped reading.
 fn write_for_a_turn(socket: net.ConnId, edit output: Transfer, id: ClientId) -> Bool {
-  began = Clock.monotonic()
+  var work = 0
   while output.write_some(socket, options.write_timeout) {
-    if not output.is_done() or not has_output(id) { return true }
-    if Clock.monotonic() - began >= max_turn { return true }
-    output.add_events(take_events(id))
+    if not output.is_done() or work >= work_per_turn or not has_output(id) { return true }
+    run = take_events(id)
+    work += run.work
+    output.add_events(run)
   }
 
   false
