@@ -280,7 +280,7 @@ pub fn Subscription.has_ended(self) -> Bool { @is_cut_off and @acknowledged == @
 pub fn Subscription.has_output(self) -> Bool { @position < @newest or @has_ended() }
 
 // The lines of consecutive events, and the number of the first. `work` is roughly how many bytes
-// have to be handled to convert and write them.
+// had to be handled to convert the outdated ones.
 pub data Run { first: Int, lines: List<Line>, work: Int }
 
 // Whether taking `run` may turn `before` into `after`. A connection is handed events once and in
@@ -309,13 +309,13 @@ pub fn Subscription.take_run(edit self) -> Run {
   claim result.first > @acknowledged
 
   first = @position + 1
-  var lines = List<Line>(), work = 0
-  while first + lines.size <= @newest and work < max_batch {
+  var lines = List<Line>(), size = 0, work = 0
+  while first + lines.size <= @newest and size < max_batch and work < max_batch {
     number = first + lines.size
     line = @line_at(number)
-    work += line.value.size
+    size += line.value.size
     if number <= @last_outdated {
-      work += @kept_at(number).sent.source.size + work_per_conversion
+      work += @kept_at(number).sent.source.size + line.value.size + work_per_conversion
     }
 
     lines.push(line)

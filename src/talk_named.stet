@@ -1,7 +1,8 @@
 // The commands for named subscriptions: resume, ack and forget.
 part of talk
 
-// A turn is measured in work and not in time, which a busy machine could use up in one write.
+// How much converting a subscription may do before other clients are served. It isn't a time, which
+// a busy machine could use up in one write.
 const work_per_turn = mib
 
 // However the connection ends, its subscription becomes absent.
@@ -99,8 +100,8 @@ fn exchange(edit connection: listener.Connection, edit output: Transfer, take pr
   }
 }
 
-// Publishers run whenever acks are read, so one write in each turn wouldn't keep up with them.
-// Returns false if the client has gone, or has stopped reading.
+// Publishers may add any amount while acks are read, so to keep up, this writes all the ready-made
+// lines that the socket will take. Returns false if the client has gone, or has stopped reading.
 fn write_for_a_turn(socket: net.ConnId, edit output: Transfer, id: ClientId) -> Bool {
   var work = 0
   while output.write_some(socket, options.write_timeout) {
