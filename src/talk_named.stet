@@ -105,7 +105,12 @@ fn exchange(edit connection: listener.Connection, edit output: Transfer, take pr
 fn write_for_a_turn(socket: net.ConnId, edit output: Transfer, id: ClientId) -> Bool {
   var work = 0
   while output.write_some(socket, options.write_timeout) {
-    if not output.is_done() or work >= work_per_turn or not has_output(id) { return true }
+    if not output.is_done() or not has_output(id) { return true }
+    if work >= work_per_turn {
+      _ = tasks.sleep(0s)
+      return true
+    }
+
     run = take_events(id)
     work += run.work
     output.add_events(run)
@@ -128,10 +133,8 @@ fn take_acks(edit connection: listener.Connection, id: ClientId) {
       acknowledge(id, read_command(edit connection))
     }
 
-    // Neither a long replay nor a flood of acks may hold up other clients.
-    _ = tasks.sleep(0s)
     if Net.peek(connection.socket) is :quiet { return }
-    connection.fill_buffer()
+    connection.fill_buffer()  // This lets others run, so a flood of acks holds nobody up.
   }
 }
 
