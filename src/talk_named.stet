@@ -101,16 +101,12 @@ fn exchange(edit connection: listener.Connection, edit output: Transfer, take pr
 }
 
 // Publishers may add any amount while acks are read, so to keep up, this writes all the ready-made
-// lines that the socket will take. Returns false if the client has gone, or has stopped reading.
+// lines that the socket will take. Returns false if the connection has to end.
 fn write_for_a_turn(socket: net.ConnId, edit output: Transfer, id: ClientId) -> Bool {
   var work = 0
   while output.write_some(socket, options.write_timeout) {
     if not output.is_done() or not has_output(id) { return true }
-    if work >= work_per_turn {
-      _ = tasks.sleep(0s)
-      return true
-    }
-
+    if work >= work_per_turn { return tasks.sleep(0s) is :woke }
     run = take_events(id)
     work += run.work
     output.add_events(run)
