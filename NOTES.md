@@ -1,7 +1,11 @@
 # Notes
 
 ## Open questions
-None.
+- Should an event that's larger than the whole backlog cut off a subscriber with nothing waiting? The
+  ticket for `--backlog` says that an event that would take a backlog past its size cuts it off, but
+  rule 9 forbids that for an empty one, and the ticket doesn't mention that rule. So rule 9 is kept,
+  or one valid event could cut off every subscriber of its topic, however prompt. The price is that a
+  backlog may hold one event that's over its size: up to 1.2 MB, or 2.3 MB for a named subscription.
 
 ## Rules that must always hold
 1. Every event that I'm handed fits the version that I declared.
@@ -17,14 +21,17 @@ None.
 7. No value that a publisher sent reaches me in more than one field.
 8. A valid event is published unless memory is short or a shutdown has begun, whatever versions the
    subscribers declared. Only the event and its publisher's version decide whether it's a `bad-event`.
-9. No single event can overflow an empty backlog.
+9. No single event can overflow an empty backlog. It takes the next event, even one that's over its size.
+10. I'm never cut off while my backlog stays within the size that was chosen.
+11. Whatever the size, if I'm cut off I first get every event that was kept for me, in order, and then
+    I'm told.
 
 For a named subscription:
 
-10. However often I disconnect or upgrade, I get every event that I haven't acknowledged, in order, and
+12. However often I disconnect or upgrade, I get every event that I haven't acknowledged, in order, and
     none that I have. If the broker stops keeping them, I'm told.
-11. An event that waited reaches me just as it would have if I'd been connected in my present version.
-12. Until I'm forgotten, the version that I left with is never refused as incompatible.
+13. An event that waited reaches me just as it would have if I'd been connected in my present version.
+14. Until I'm forgotten, the version that I left with is never refused as incompatible.
 
 ## Other rules
 - There are no accounts or quotas. The broker is for a network whose clients are trusted, since any of
@@ -33,6 +40,8 @@ For a named subscription:
 - Nothing outlasts the broker. A plain subscriber gets no replay, and holds nobody back once it has left.
 - A publisher never waits for a slow subscriber, so one that reads steadily is still cut off if events
   come faster for long enough. But after each 64 KiB of events, publishers let the broker write.
+- An event that's over the backlog's size counts in full, so any other that comes while it waits cuts
+  the subscriber off.
 - When two clients clash, the newcomer is refused, whichever its role.
 - A field is a boolean, a text, a number or a record. There are no lists, nulls or enums.
 - Rule 6 has two ends. A plain subscriber that overflows its backlog gets what was queued, then
