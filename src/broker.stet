@@ -6,7 +6,9 @@ import shared_state { SharedState, Table, Tx, Visitor }
 import tasks
 import ./conversion { Conversion }
 import ./event { Misfit }
-import ./outbox { Batch, Line, Outbox, is_after_offer, is_after_take, max_batch, weight }
+import ./outbox {
+  BacklogSize, Batch, Line, Outbox, is_after_offer, is_after_take, max_batch, weight,
+}
 import ./subscription {
   Kept, NotDelivered, Run, Sent, Subscription, Unreadable, has_same_place, shows,
 }
@@ -21,6 +23,7 @@ const output_added = tasks.Notify.new()
 pub shared port Shared = SharedState<Broker>
 
 pub type Broker {
+  max_backlog: BacklogSize,  // for each subscriber
   topics: Table<Text, Topic> = Table(),
   topic_names: Table<ClientId, Text> = Table(),
   outboxes: Table<ClientId, Outbox> = Table(),             // for plain subscribers
@@ -152,7 +155,9 @@ fn Broker.visit_tables(edit self, edit visitor: Visitor) {
   @named.visit(edit visitor)
 }
 
-pub fn new() -> SharedState<Broker> { shared_state.new(Broker {}, Broker.visit_tables) }
+pub fn new(max_backlog: BacklogSize) -> SharedState<Broker> {
+  shared_state.new(Broker { max_backlog }, Broker.visit_tables)
+}
 
 // What a subscriber's task waits on.
 pub fn output_notice(subscriber: ClientId) -> tasks.Notify { output_added.derive(Int(subscriber)) }
@@ -200,7 +205,7 @@ pub fn Broker.admit(edit self, role: Role, topic_name: Str, version: Frozen<Type
     }
     :subscriber => {
       @topics.get_or_insert(topic_name, Topic()).add_subscriber(id, version)
-      @outboxes.put(id, Outbox())
+      @outboxes.put(id, Outbox(@max_backlog))
     }
   }
 

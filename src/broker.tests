@@ -3,7 +3,7 @@ import ./declaration
 fn version_of(text: Str) -> Frozen<Type> { Frozen.of(declaration.parse(text)) }
 
 test "nothing is kept of a client that was refused or has left" {
-  var state = Broker {}
+  var state = Broker { max_backlog: 16 << 20 }
   shop = state.admit(:publisher, "orders", version_of(`{id: int64}`))
   reader = state.admit(:subscriber, "orders", version_of(`{}`))
   expect state.admit(:subscriber, "orders", version_of(`{id: int8}`)) fails :conflict(_, _)
@@ -17,7 +17,7 @@ fn taken(edit state: Broker, subscriber: ClientId) -> Text {
 }
 
 test "an event is queued once for each subscriber of its topic, in that one's version" {
-  var state = Broker {}, tx = Tx.for_test()
+  var state = Broker { max_backlog: 16 << 20 }, tx = Tx.for_test()
   first = state.admit(:subscriber, "orders", version_of(`{id: int64}`))
   renamed = state.admit(:subscriber, "orders", version_of(`{key was id: int32}`))
   second = state.admit(:subscriber, "orders", version_of(`{id: int64}`))
@@ -32,7 +32,7 @@ test "an event is queued once for each subscriber of its topic, in that one's ve
 }
 
 test "a named subscription keeps events while it's absent, and nothing once it's forgotten" {
-  var state = Broker {}, tx = Tx.for_test()
+  var state = Broker { max_backlog: 16 << 20 }, tx = Tx.for_test()
   id = state.resume("orders", "billing", version_of(`{id: int32}`), room: 1 << 20).id
   expect state.resume("orders", "billing", version_of(`{}`), room: 0) fails InUse {}
   expect state.forget("orders", "billing") fails InUse {}
@@ -49,7 +49,7 @@ test "a named subscription keeps events while it's absent, and nothing once it's
 }
 
 test "with no room, a subscription can only return in the version that it left with" {
-  var state = Broker {}
+  var state = Broker { max_backlog: 16 << 20 }
   (first, second) = (version_of(`{id: int32}`), version_of(`{id: int64}`))
   expect state.resume("orders", "billing", first, room: 0) fails NoRoom {}
   id = state.resume("orders", "billing", first, room: 1 << 20).id

@@ -118,7 +118,7 @@ fn Broker.create(edit self, topic_name: Str, name: Str, version: Frozen<Type>) -
   }
 
   id = @admit(:subscriber, topic_name, version)
-  var created = Subscription(name, version)
+  var created = Subscription(name, version, @max_backlog)
   created.connect()
   @outboxes.remove(id)
   @subscriptions.put(id, created)
@@ -129,7 +129,7 @@ fn Broker.create(edit self, topic_name: Str, name: Str, version: Frozen<Type>) -
 fn Broker.change_version(edit self, id: ClientId, version: Frozen<Type>)
     fails Refusal | Unreadable {
   proved require @subscriptions.has(id)
-  spec before = (old @subscriptions).get(id) else Subscription("", version)
+  spec before = (old @subscriptions).get(id) else Subscription("", version, old @max_backlog)
   spec its_topic = (old @topic_names).get(id) else ""
 
   claim if fails Refusal.conflict(_, _) { (old self).would_break(its_topic, version) }

@@ -9,6 +9,7 @@ import semaphore
 import tasks
 import server/listener
 import ./broker { Shared }
+import ./outbox { default_backlog }
 import ./talk
 
 data Options is cli.Cli {
@@ -18,7 +19,7 @@ data Options is cli.Cli {
 // The exit code is 2 for a bad option, and 1 for any other failure.
 fn main() {
   Options { listen: address } = cli.read<Options>("broker")
-  with Shared = broker.new(), talk.Turn = semaphore.Semaphore.new(1) {
+  with Shared = broker.new(default_backlog), talk.Turn = semaphore.Semaphore.new(1) {
     has_listened = listener.serve(
       address.host,
       address.port,

@@ -2,37 +2,41 @@
 // one that falls too far behind is cut off. It gets all that came before then, and nothing after.
 import shared_state { Queue, Visitor }
 
-pub const max_backlog = 16 << 20
+pub const default_backlog = 16 << 20
 pub const max_batch = 64 << 10
 const overhead_per_line = 64  // roughly what the queue spends on each
+
+// How many bytes may wait for one subscriber.
+pub type BacklogSize = Int where 4096 <= it <= 268_435_456
 
 // Subscribers with the same version share each line.
 pub type Line = Frozen<Text>
 
 // `waiting` is the queue as a list, oldest first, for claims to read.
 pub type Outbox {
+  pub readonly max_backlog: BacklogSize,
   lines: Queue<Line> = Queue(),
   backlog: Int = 0,
   pub readonly is_cut_off: Bool = false,
   pub readonly waiting: ProofOnly<List<Line>> = proof_only([]),
 }
   claim @lines.size() == @waiting.size and every i: Int { agrees_at(@lines, @waiting, i) }
-  claim @backlog == total_weight(@waiting) and @backlog <= max_backlog
+  claim @backlog == total_weight(@waiting) and @backlog <= @max_backlog
 
 spec fn agrees_at(queue: Queue<Line>, list: [Line], i: Int) -> Bool {
   opaque
   not (Int.min_value() <= i <= Int.max_value()) or queue.get(i) == list.get(i)
 }
 
-// The claims spell out the limit and the overhead, so that a slip in a constant can't change both.
+// The claims spell out the overhead, so that a slip in a constant can't change both.
 spec fn total_weight(lines: [Line]) -> Int { lines.sum(line => line.value.size + 64) }
 
 pub type Batch = lines(List<Line>) | cut_off
 
-pub fn Outbox.new() -> Outbox {
-  claim result.waiting == [] and not result.is_cut_off
+pub fn Outbox.new(max_backlog: BacklogSize) -> Outbox {
+  claim result.max_backlog == max_backlog and result.waiting == [] and not result.is_cut_off
 
-  Outbox {}
+  Outbox { max_backlog }
 }
 
 pub fn Outbox.visit_tables(edit self, edit visitor: Visitor) {
@@ -46,7 +50,7 @@ pub fn weight(line: Str) -> Int { line.size + overhead_per_line }
 // Whether `after` is what `before` should be once it has been offered this line. It's dropped only
 // if it would overflow the backlog, or an earlier one did, so there's never a gap.
 pub spec fn is_after_offer(after: Outbox, before: Outbox, line: Line) -> Bool {
-  if before.is_cut_off or total_weight(before.waiting + [line]) > 16 << 20 {
+  if before.is_cut_off or total_weight(before.waiting + [line]) > before.max_backlog {
     after.is_cut_off and after.waiting == before.waiting
   } else {
     not after.is_cut_off and after.waiting == before.waiting + [line]
@@ -62,7 +66,7 @@ pub fn Outbox.add(edit self, line: Line) -> Bool {
   claim if old @is_cut_off { @is_cut_off }
   claim if not result { identical(@lines, old @lines) }
 
-  if @backlog + weight(line.value) > max_backlog { @is_cut_off = true }
+  if @backlog + weight(line.value) > @max_backlog { @is_cut_off = true }
   if @is_cut_off { return false }
   prove agrees_at(@lines, @waiting, @waiting.size)
   @lines.push_back(line)

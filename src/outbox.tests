@@ -7,7 +7,7 @@ fn take_sizes(edit outbox: Outbox) -> List<Int>? {
 fn line_of(size: Size) -> Frozen<Text> { Frozen.of("x".repeat(size)) }
 
 test "small lines are batched in order, and a large one goes alone" {
-  var outbox = Outbox()
+  var outbox = Outbox(16 << 20)
   for size in [1, 2, 100_000, 3] { expect outbox.add(line_of(size)) }
   expect take_sizes(edit outbox) == some([1, 2])
   expect take_sizes(edit outbox) == some([100_000])
@@ -16,7 +16,7 @@ test "small lines are batched in order, and a large one goes alone" {
 }
 
 test "making room doesn't undo a cut" {
-  var outbox = Outbox()
+  var outbox = Outbox(16 << 20)
   line = line_of(1 << 20)
   for _ in 0..15 { expect outbox.add(line) }
   expect not outbox.add(line)
@@ -25,11 +25,12 @@ test "making room doesn't undo a cut" {
   expect outbox.has_output() and outbox.take_batch() is :cut_off
 }
 
-test "a backlog may reach 16 MiB exactly, and taking a line gives its room back" {
-  var outbox = Outbox()
-  line = line_of((1 << 20) - 64)
+test "a backlog may reach its size exactly, and taking a line gives its room back" {
+  (size, lines_per_batch) = each((4096, 16), (16 << 20, 1), (256 << 20, 1))
+  var outbox = Outbox(size)
+  line = line_of(size / 16 - 64)
   for _ in 0..16 { expect outbox.add(line) }
   _ = outbox.take_batch()
-  expect outbox.add(line)
+  for _ in 0..lines_per_batch { expect outbox.add(line) }
   expect not outbox.add(line_of(0))
 }

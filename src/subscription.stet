@@ -5,7 +5,7 @@ import ./compatibility { can_read }
 import ./conversion { Conversion }
 import ./event
 import ./mismatch { Mismatch }
-import ./outbox { Line, max_backlog, max_batch }
+import ./outbox { BacklogSize, Line, max_batch }
 import ./pages { Pages }
 import ./topic { ClientId, Origin, carries, line_for }
 import ./version { Type }
@@ -28,7 +28,7 @@ pub data Kept { sent: Frozen<Sent>, line: Line }
 
 fn Kept.weight(self) -> Int { outbox.weight(@line.value) + @sent.source.size }
 
-// The claims spell out the limit and the overhead, so that a slip in a constant can't change both.
+// The claims spell out the overhead, so that a slip in a constant can't change both.
 spec fn total_weight(events: [Kept]) -> Int {
   events.sum(kept => kept.line.value.size + 64 + kept.sent.source.size)
 }
@@ -40,6 +40,7 @@ pub data Hold { origin: Origin, until: Int }
 pub type Subscription {
   pub readonly name: Text,
   pub readonly version: Frozen<Type>,
+  pub readonly max_backlog: BacklogSize,
   pub readonly is_connected: Bool = false,
   pub readonly is_cut_off: Bool = false,
   waiting: Pages<Kept> = Pages(),  // by number
@@ -60,7 +61,7 @@ pub type Subscription {
 }
   claim 0 <= @acknowledged <= @position <= @delivered <= @newest
   claim @newest == @history.size and @last_outdated <= @newest
-  claim @backlog == total_weight(@history[@acknowledged..]) and @backlog <= max_backlog
+  claim @backlog == total_weight(@history[@acknowledged..]) and @backlog <= @max_backlog
 
   // Every event that hasn't been acknowledged is still here, and can be had in the present version.
   claim every i in @acknowledged..@newest { identical(@waiting.item(i + 1), some(@history[i])) }
@@ -109,11 +110,15 @@ pub spec fn has_same_place(after: Subscription, before: Subscription) -> Bool {
     and after.is_cut_off == before.is_cut_off
 }
 
-pub fn Subscription.new(name: Str, version: Frozen<Type>) -> Subscription {
-  claim result.name == name and result.version == version
+pub fn Subscription.new(
+  name: Str,
+  version: Frozen<Type>,
+  max_backlog: BacklogSize,
+) -> Subscription {
+  claim result.name == name and result.version == version and result.max_backlog == max_backlog
   claim result.history == [] and not result.is_cut_off
 
-  Subscription { name, version }
+  Subscription { name, version, max_backlog }
 }
 
 pub fn Subscription.visit_tables(edit self, edit visitor: Visitor) {
@@ -212,7 +217,7 @@ pub spec fn is_after_offer(after: Subscription, before: Subscription, kept: Kept
     and after.position == before.position
     and after.delivered == before.delivered
     and if before.is_cut_off
-        or total_weight(before.history[before.acknowledged..] + [kept]) > 16 << 20 {
+        or total_weight(before.history[before.acknowledged..] + [kept]) > before.max_backlog {
           after.is_cut_off and after.history == before.history
         } else {
           not after.is_cut_off and after.history == before.history + [kept]
@@ -225,7 +230,7 @@ pub fn Subscription.add(edit self, kept: Kept) -> Bool {
   claim is_after_offer(self, old self, kept)
   claim result == not @is_cut_off
 
-  if @backlog + kept.weight() > max_backlog { @is_cut_off = true }
+  if @backlog + kept.weight() > @max_backlog { @is_cut_off = true }
   if @is_cut_off { return false }
   @backlog += kept.weight()
   @newest += 1

@@ -10,7 +10,7 @@ fn kept_of(line_size: Size, source_size: Size = 0) -> Kept {
 }
 
 fn with_lines(sizes: [Size]) -> Subscription {
-  var named = Subscription("billing", version_of(`{}`))
+  var named = Subscription("billing", version_of(`{}`), 16 << 20)
   for size in sizes { expect named.add(kept_of(size)) }
   named
 }
@@ -42,9 +42,10 @@ test "an ack may cover what an earlier connection was given, and no more" {
   expect take_sizes(edit named) == [(3, 30)]
 }
 
-test "a backlog may reach 16 MiB exactly, and only an ack gives room back" {
-  var named = with_lines([])
-  kept = kept_of(100_000, (1 << 20) - 100_064)
+test "a backlog may reach its size exactly, and only an ack gives room back" {
+  (size, line_size) = each((4096, 100), (16 << 20, 100_000), (256 << 20, 100_000))
+  var named = Subscription("billing", version_of(`{}`), size)
+  kept = kept_of(line_size, size / 16 - line_size - 64)
   for _ in 0..16 { expect named.add(kept) }
   while named.has_output() { _ = named.take_run() }
   named.acknowledge(1)
@@ -54,7 +55,7 @@ test "a backlog may reach 16 MiB exactly, and only an ack gives room back" {
   // Making room doesn't undo the cut.
   named.acknowledge(16)
   expect not named.add(kept_of(0))
-  expect take_sizes(edit named) == [(17, 100_000)] and not named.has_ended()
+  expect take_sizes(edit named) == [(17, line_size)] and not named.has_ended()
   named.acknowledge(17)
   expect named.has_ended() and named.backlog == 0 and named.waiting.get(17) is none
 }

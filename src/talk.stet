@@ -14,7 +14,6 @@ import ./conversion
 import ./declaration
 import ./event { Misfit }
 import ./mismatch { Mismatch }
-import ./outbox { max_backlog }
 import ./subscription { Run, Unreadable }
 import ./topic { ClientId, NoRoom, Role, max_versions }
 import ./transfer { Transfer }
@@ -60,7 +59,7 @@ fn too_slow() -> Refused {
 // Returns how many more bytes the shared state may keep, in whole MiB. It stops counting at what
 // any event's lines would fit in.
 fn spare_memory() -> Size {
-  most = max_versions * max_backlog
+  most = max_versions * 2 * max_line_size  // Two versions add far less than a line to an event.
   if config.has_memory_for_growth(working_memory + most) { return most }
   mib * (most / mib).partition_point(
     n => config.has_memory_for_growth(working_memory + (n + 1) * mib)
