@@ -6,7 +6,7 @@ pub const default_backlog = 16 << 20
 pub const max_batch = 64 << 10
 const overhead_per_line = 64  // roughly what the queue spends on each
 
-// How many bytes may wait for one subscriber.
+// How many bytes may wait for one subscriber, unless they're all of one event.
 pub type BacklogSize = Int where 4096 <= it <= 268_435_456
 
 // Subscribers with the same version share each line.
@@ -21,7 +21,8 @@ pub type Outbox {
   pub readonly waiting: ProofOnly<List<Line>> = proof_only([]),
 }
   claim @lines.size() == @waiting.size and every i: Int { agrees_at(@lines, @waiting, i) }
-  claim @backlog == total_weight(@waiting) and @backlog <= @max_backlog
+  claim @backlog == total_weight(@waiting)
+  claim @backlog <= @max_backlog or @waiting.size == 1
 
 spec fn agrees_at(queue: Queue<Line>, list: [Line], i: Int) -> Bool {
   opaque
@@ -50,7 +51,8 @@ pub fn weight(line: Str) -> Int { line.size + overhead_per_line }
 // Whether `after` is what `before` should be once it has been offered this line. It's dropped only
 // if it would overflow the backlog, or an earlier one did, so there's never a gap.
 pub spec fn is_after_offer(after: Outbox, before: Outbox, line: Line) -> Bool {
-  if before.is_cut_off or total_weight(before.waiting + [line]) > before.max_backlog {
+  overflows = before.waiting != [] and total_weight(before.waiting + [line]) > before.max_backlog
+  if before.is_cut_off or overflows {
     after.is_cut_off and after.waiting == before.waiting
   } else {
     not after.is_cut_off and after.waiting == before.waiting + [line]
@@ -66,7 +68,10 @@ pub fn Outbox.add(edit self, line: Line) -> Bool {
   claim if old @is_cut_off { @is_cut_off }
   claim if not result { identical(@lines, old @lines) }
 
-  if @backlog + weight(line.value) > @max_backlog { @is_cut_off = true }
+  // No single line can overflow an empty backlog, however small its size.
+  claim if not old @is_cut_off and old @waiting == [] { result }
+
+  if not @lines.is_empty() and @backlog + weight(line.value) > @max_backlog { @is_cut_off = true }
   if @is_cut_off { return false }
   prove agrees_at(@lines, @waiting, @waiting.size)
   @lines.push_back(line)

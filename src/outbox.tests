@@ -34,3 +34,14 @@ test "a backlog may reach its size exactly, and taking a line gives its room bac
   for _ in 0..lines_per_batch { expect outbox.add(line) }
   expect not outbox.add(line_of(0))
 }
+
+test "an empty backlog takes a line that's over its size, and no more while that waits" {
+  var outbox = Outbox(4096)
+  expect outbox.add(line_of(5000))
+  expect take_sizes(edit outbox) == some([5000])
+  expect outbox.add(line_of(6000))
+  expect not outbox.add(line_of(0))
+  expect take_sizes(edit outbox) == some([6000])
+  expect not outbox.add(line_of(0))
+  expect outbox.take_batch() is :cut_off
+}

@@ -61,7 +61,8 @@ pub type Subscription {
 }
   claim 0 <= @acknowledged <= @position <= @delivered <= @newest
   claim @newest == @history.size and @last_outdated <= @newest
-  claim @backlog == total_weight(@history[@acknowledged..]) and @backlog <= @max_backlog
+  claim @backlog == total_weight(@history[@acknowledged..])
+  claim @backlog <= @max_backlog or @newest == @acknowledged + 1
 
   // Every event that hasn't been acknowledged is still here, and can be had in the present version.
   claim every i in @acknowledged..@newest { identical(@waiting.item(i + 1), some(@history[i])) }
@@ -210,18 +211,19 @@ pub fn Subscription.change_version(edit self, version: Frozen<Type>) fails Unrea
 // Whether `after` is what `before` should be once it has been offered this event. It's dropped only
 // if it would overflow the backlog, or an earlier one did, so there's never a gap.
 pub spec fn is_after_offer(after: Subscription, before: Subscription, kept: Kept) -> Bool {
+  waiting = before.history[before.acknowledged..]
+  overflows = waiting != [] and total_weight(waiting + [kept]) > before.max_backlog
   after.name == before.name
     and after.version == before.version
     and after.is_connected == before.is_connected
     and after.acknowledged == before.acknowledged
     and after.position == before.position
     and after.delivered == before.delivered
-    and if before.is_cut_off
-        or total_weight(before.history[before.acknowledged..] + [kept]) > before.max_backlog {
-          after.is_cut_off and after.history == before.history
-        } else {
-          not after.is_cut_off and after.history == before.history + [kept]
-        }
+    and if before.is_cut_off or overflows {
+      after.is_cut_off and after.history == before.history
+    } else {
+      not after.is_cut_off and after.history == before.history + [kept]
+    }
 }
 
 // Returns whether the event was kept.
@@ -230,7 +232,10 @@ pub fn Subscription.add(edit self, kept: Kept) -> Bool {
   claim is_after_offer(self, old self, kept)
   claim result == not @is_cut_off
 
-  if @backlog + kept.weight() > @max_backlog { @is_cut_off = true }
+  // No single event can overflow an empty backlog, however small its size.
+  claim if not old @is_cut_off and old @acknowledged == old @newest { result }
+
+  if @waiting_count() > 0 and @backlog + kept.weight() > @max_backlog { @is_cut_off = true }
   if @is_cut_off { return false }
   @backlog += kept.weight()
   @newest += 1

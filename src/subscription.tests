@@ -60,6 +60,18 @@ test "a backlog may reach its size exactly, and only an ack gives room back" {
   expect named.has_ended() and named.backlog == 0 and named.waiting.get(17) is none
 }
 
+test "an empty backlog takes an event that's over its size, and no more while that waits" {
+  var named = Subscription("billing", version_of(`{}`), 4096)
+  expect named.add(kept_of(5000))
+  expect take_sizes(edit named) == [(1, 5000)]
+  named.acknowledge(1)
+  expect named.add(kept_of(6000))
+  expect take_sizes(edit named) == [(2, 6000)]
+  expect not named.add(kept_of(0))
+  named.acknowledge(2)
+  expect not named.add(kept_of(0)) and named.has_ended()
+}
+
 fn add_event(edit named: Subscription, tag: Int, declared: Str, source: Str) {
   origin = Origin { tag: ClientId(tag), version: version_of(declared) }
   planned = conversion.between(origin.version, named.version)
