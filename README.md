@@ -9,6 +9,10 @@ broker, and there are no accounts, so listen only where you trust the clients.
     stet build
     tmp/main --listen 127.0.0.1:7400
 
+`--backlog BYTES` chooses how much may wait for each subscriber, plain or named, before it's cut off.
+It's a whole number from 4096 to 268435456 (256 MiB), and is 16777216 (16 MiB) by default. It sets no
+memory aside. An empty backlog takes any one event, even one that's over that size.
+
 ## Try it
 Run `nc 127.0.0.1 7400` in three terminals, and type the lines marked `>`. First, a subscriber:
 
@@ -65,7 +69,7 @@ A version is `{FIELD, …}`, and a field is `NAME [was FORMER_NAME]… : TYPE [=
 - **Numbers.** A type widens to any that holds all of its values exactly. So `int32` widens to
   `int64` and `float64`, but not to `uint64` or `float32`.
 
-The limits are 1 MiB for a client's line, 32 versions on each side of a topic, and 16 MiB of backlog
+The limits are 1 MiB for a client's line, 32 versions on each side of a topic, and the chosen backlog
 for a subscriber. A version has up to 64 KiB, 1,000 names and 16 levels. An `event` line has at most
 1,179,648 bytes (1 MiB + 128 KiB), which is a client's longest line plus the names and defaults of two
 versions. NOTES.md has the smaller rules.
@@ -81,7 +85,7 @@ and one connection may have it at a time.
   A publisher's version counts among the publishers' 32 while any event sent in it is waiting.
 - **It may return in another version** that can read every connected publisher, and the version that
   each waiting event was sent in. Those events then arrive as if it had always had that version.
-- **Its backlog** is 16 MiB of waiting events. Each counts as its plain `event` line did when it was
+- **Its backlog** is its waiting events. Each counts as its plain `event` line did when it was
   published, plus 64 bytes, plus the bytes after `send `. An event that would overflow it cuts the
   subscription off. Once it has acknowledged the rest it gets `too-slow`, and so does every return.
 - `ack`, `forget` and a return in the same version all work while memory is nearly full.

@@ -1,4 +1,4 @@
-// broker --listen HOST:PORT
+// broker --listen HOST:PORT [--backlog BYTES]
 //
 // Hands each subscriber a topic's events in the record version that it declared. README.md
 // describes the protocol.
@@ -9,17 +9,20 @@ import semaphore
 import tasks
 import server/listener
 import ./broker { Shared }
-import ./outbox { default_backlog }
+import ./outbox { BacklogSize, default_backlog }
 import ./talk
 
-data Options is cli.Cli {
-  listen: net.Address,  // where publishers and subscribers connect
+data Options {
+  listen: net.Address,                     // where publishers and subscribers connect
+  backlog: BacklogSize = default_backlog,  // how much may wait for each subscriber
 }
+
+Options is cli.Cli { backlog as "--backlog BYTES" }
 
 // The exit code is 2 for a bad option, and 1 for any other failure.
 fn main() {
-  Options { listen: address } = cli.read<Options>("broker")
-  with Shared = broker.new(default_backlog), talk.Turn = semaphore.Semaphore.new(1) {
+  Options { listen: address, backlog } = cli.read<Options>("broker")
+  with Shared = broker.new(backlog), talk.Turn = semaphore.Semaphore.new(1) {
     has_listened = listener.serve(
       address.host,
       address.port,

@@ -1,7 +1,9 @@
 // These tests run the real main on a simulated network and clock, so a wait takes no time and a
 // race can be repeated.
 import tasks
-import server/scenarios { checkpoint, close, send_sigterm, wait, write_bytes, write_bytes_until }
+import server/scenarios {
+  checkpoint, close, run_command, send_sigterm, wait, write_bytes, write_bytes_until,
+}
 
 fn with_server(scenario: fn()) {
   scenarios.run(main, settings: ["--listen", "127.0.0.1:8090"], scenario)
@@ -957,5 +959,99 @@ test "of two that return at once amid events, one gets the name and every event"
     heard = replies[winner] + receive("{winner}")
     expect heard.lines()[1..].join("\n")
       == List.filled_by(3, n => "event {n + 1} {numbered(generations[winner], n)}").join("\n")
+  })
+}
+
+// The publisher "p" has joined by the time that the scenario starts.
+fn with_backlog(size: Int, scenario: fn()) {
+  scenarios.run(main, settings: ["--listen", "127.0.0.1:8090", "--backlog", "{size}"], () => {
+    expect send("p", `publish t {s: text}`) == "ok\n"
+    scenario()
+  })
+}
+
+const resume_a = `resume t a {s: text}`
+
+fn letters(count: Size) -> Text { `{"s":"` + "x".repeat(count) + `"}` }
+
+// Returns the replies, without their line ends.
+fn send_letters(counts: [Size]) -> List<Text> {
+  counts.map(count => copy send("p", "send {letters(count)}").trim_end())
+}
+
+test "events may fill a backlog of the chosen size to the last byte" with scenarios {
+  with_backlog(4096, () => {
+    expect visit(resume_a) == "ok new\n"
+    expect send_letters([1000, 961, 0]) == ["ok 1", "ok 1", "ok 0"]
+    expect send("a", resume_a) == "ok 2\nevent 1 {letters(1000)}\nevent 2 {letters(961)}\n"
+    expect send_last("a", "ack 2") == too_slow
+  })
+}
+
+test "an event that's one byte too many cuts a subscription off" with scenarios {
+  with_backlog(4097, () => {
+    expect visit(resume_a) == "ok new\n"
+    expect send_letters([1000, 962, 0]) == ["ok 1", "ok 0", "ok 0"]
+    expect visit("forget t a") == "ok 1\n"
+  })
+}
+
+test "acks make room in a small backlog" with scenarios {
+  with_backlog(4096, () => {
+    expect visit(resume_a) == "ok new\n"
+    for n in 1..=10 {
+      expect send_letters([1000]) == ["ok 1"]
+      expect send("a", resume_a) == "ok 1\nevent {n} {letters(1000)}\n"
+      expect send("a", "ack {n}") == ""
+      leave("a")
+    }
+  })
+}
+
+test "each subscription has the chosen size to itself, and an upgrade may exceed it"
+    with scenarios {
+  with_backlog(4096, () => {
+    for line in [resume_a, `resume t b {}`] { expect visit(line) == "ok new\n" }
+    expect send_letters([1000, 1000, 1000, 1000]) == ["ok 2", "ok 1", "ok 1", "ok 0"]
+    expect send("b", `resume t b {s: text}`)
+      == "ok 3\n" + List.filled_by(3, i => "event {i + 1} {letters(1000)}\n").join("")
+  })
+}
+
+test "a large event cuts off nobody who has caught up, however small the backlog" with scenarios {
+  set_time_limit(120s)
+  with_backlog(4096, () => {
+    expect send("s", `subscribe t {s: text}`) == "ok\n"
+    expect send("a", resume_a) == "ok new\n"
+    for i, count in [5000, 1_000_000, 0] {
+      expect send_letters([count]) == ["ok 2"]
+      is_whole = receive("s") == "event {letters(count)}\n"
+        and receive("a") == "event {i + 1} {letters(count)}\n"
+      expect is_whole
+      expect send("a", "ack {i + 1}") == ""
+    }
+  })
+}
+
+test "a backlog's size has to be a whole number in its range" with scenarios {
+  scenarios.run(main, autostart: false, () => {
+    for value in ["4095", "268435457", "0", "-1", "64k", "4096.5", ""] {
+      for options in [
+        "--listen 127.0.0.1:8090 --backlog {value}",
+        "--backlog {value} --listen 127.0.0.1:8090",
+      ] {
+        ended = run_command(options)
+        expect ended.exit_code == 2 and ended.stderr.contains("--backlog") and ended.stdout == ""
+      }
+    }
+
+    help = run_command("--help").stdout
+    expect ["--backlog BYTES", "4096 to 268435456", "16777216"].all(part => help.contains(part))
+  })
+}
+
+test "the largest backlog may be chosen, before the address" with scenarios {
+  scenarios.run(main, settings: ["--backlog", "268435456", "--listen", "127.0.0.1:8090"], () => {
+    expect send("a", `compare {} {}`) == "ok\n"
   })
 }
