@@ -39,7 +39,11 @@ For a named subscription:
   the memory that all topics share.
 - Nothing outlasts the broker. A plain subscriber gets no replay, and holds nobody back once it has left.
 - A publisher never waits for a slow subscriber, so one that reads steadily is still cut off if events
-  come faster for long enough. But after each 64 KiB of events, publishers let the broker write.
+  come faster for long enough. But after each 64 KiB of events, publishers let the broker write. They
+  do so sooner if the longest event could overflow a backlog, and so with one of 1.1 MiB or less they
+  do before every event, which slows a burst.
+- A named subscriber's events count until they're acknowledged, so a burst that's larger than its backlog
+  can cut it off before its first `ack` arrives.
 - An event that's over the backlog's size counts in full, so any other that comes while it waits cuts
   the subscriber off.
 - When two clients clash, the newcomer is refused, whichever its role.

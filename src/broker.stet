@@ -7,7 +7,7 @@ import tasks
 import ./conversion { Conversion }
 import ./event { Misfit }
 import ./outbox {
-  BacklogSize, Batch, Line, Outbox, is_after_offer, is_after_take, max_batch, weight,
+  BacklogSize, Batch, Line, Outbox, is_after_offer, is_after_take, max_batch, max_weight, weight,
 }
 import ./subscription {
   Kept, NotDelivered, Run, Sent, Subscription, Unreadable, has_same_place, shows,
@@ -69,6 +69,15 @@ pub type Broker {
   }
   claim every name: Text {
     if @topics.get(name) is some(topic) { not topic.is_empty() }
+  }
+
+  // Every subscriber's backlog has the size that the broker started with.
+  claim every method { @max_backlog == old @max_backlog }
+  claim every id: ClientId {
+    if @outboxes.get(id) is some(its) { its.max_backlog == @max_backlog }
+  }
+  claim every id: ClientId {
+    if @subscriptions.get(id) is some(its) { its.max_backlog == @max_backlog }
   }
 
   // A subscription is found by its own topic and name, and by no others.
@@ -480,8 +489,11 @@ spec fn is_open(state: Broker, id: ClientId) -> Bool {
   state.outboxes.get(id) is some(outbox) and not outbox.is_cut_off
 }
 
-// Whether a subscriber may have been given as much as it sends in one write.
-pub fn Broker.is_burst_full(self) -> Bool { @burst >= max_batch }
+// Whether a subscriber may have been given as much as it sends in one write, or so much that one
+// more line could overflow its backlog.
+pub fn Broker.is_burst_full(self) -> Bool {
+  @burst >= max_batch or @burst + max_weight > @max_backlog
+}
 
 pub fn Broker.end_burst(edit self) {
   claim identical(self, Broker { ..old self, burst: 0 })

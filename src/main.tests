@@ -1,5 +1,6 @@
 // These tests run the real main on a simulated network and clock, so a wait takes no time and a
 // race can be repeated.
+import sim
 import tasks
 import server/scenarios {
   checkpoint, close, run_command, send_sigterm, wait, write_bytes, write_bytes_until,
@@ -1033,6 +1034,26 @@ test "a large event cuts off nobody who has caught up, however small the backlog
   })
 }
 
+test "bursts from several publishers don't overflow a small backlog that's being written"
+    with scenarios {
+  // The socket holds all of these, though the last is over the backlog's size by itself.
+  counts: List<Size> = List.filled(20, 170) + [3000, 0, 5000]
+  burst = counts.map(count => "send {letters(count)}").join("\n")
+  with_backlog(4096, () => {
+    expect send("s", `subscribe t {s: text}`) == "ok\n"
+    expect send("q", `publish t {s: text}`) == "ok\n"
+    replies = simulate(only: [], () => {
+      // A write that ends late is a slow subscriber's, and nobody waits for it.
+      sim.set_max_delay(0s)
+      tasks.all(() => send("p", burst), () => send("q", burst))
+    })
+
+    expect replies == ("ok 1\n".repeat(counts.size), "ok 1\n".repeat(counts.size))
+    expect receive("s").lines().map(line => copy line).sorted()
+      == (counts + counts).map(count => "event {letters(count)}").sorted()
+  })
+}
+
 test "a backlog's size has to be a whole number in its range" with scenarios {
   scenarios.run(main, autostart: false, () => {
     for value in ["4095", "268435457", "0", "-1", "64k", "4096.5", ""] {
@@ -1053,5 +1074,43 @@ test "a backlog's size has to be a whole number in its range" with scenarios {
 test "the largest backlog may be chosen, before the address" with scenarios {
   scenarios.run(main, settings: ["--backlog", "268435456", "--listen", "127.0.0.1:8090"], () => {
     expect send("a", `compare {} {}`) == "ok\n"
+  })
+}
+
+type SmallBacklog = Int where 4096 <= it <= 8192
+type LetterCount = Int where 0 <= it <= 2500
+type Visit = publish(LetterCount) | read_and_ack(u8)
+type Visits = List<Visit> where it.size <= 16
+
+test "a subscription is cut off where a plain sum of its events says" (
+  size: SmallBacklog,
+  visits: Visits,
+) with scenarios {
+  with_backlog(size, () => {
+    expect visit(resume_a) == "ok new\n"
+    var kept = List<Int>(), acknowledged = 0, is_cut_off = false
+    for step in visits {
+      waiting = copy kept[acknowledged..]
+      match step {
+        :publish(count) => {
+          total = (waiting + [count]).sum(each => (each + 15) + 64 + (each + 8))
+          if total > size and waiting != [] { is_cut_off = true }
+          if not is_cut_off { kept.push(count) }
+          expect send_letters([count]) == ["ok {Int(not is_cut_off)}"]
+        }
+        :read_and_ack(which) => {
+          events = List.filled_by(
+            waiting.size,
+            i => "event {acknowledged + i + 1} {letters(waiting[i])}\n",
+          )
+          acknowledged += Int(which) % (waiting.size + 1)
+          var heard = send("a", resume_a)
+          if waiting != [] { heard += send("a", "ack {acknowledged}") }
+          leave("a")
+          ending = if is_cut_off and acknowledged == kept.size { too_slow } else { "" }
+          expect heard == "ok {waiting.size}\n" + events.join("") + ending
+        }
+      }
+    }
   })
 }

@@ -6,6 +6,9 @@ pub const default_backlog = 16 << 20
 pub const max_batch = 64 << 10
 const overhead_per_line = 64  // roughly what the queue spends on each
 
+// An event's line is no longer than a client's line and two versions.
+pub const max_weight = (1 << 20) + (128 << 10) + overhead_per_line
+
 // How many bytes may wait for one subscriber, unless they're all of one event.
 pub type BacklogSize = Int where 4096 <= it <= 268_435_456
 
@@ -23,6 +26,7 @@ pub type Outbox {
   claim @lines.size() == @waiting.size and every i: Int { agrees_at(@lines, @waiting, i) }
   claim @backlog == total_weight(@waiting)
   claim @backlog <= @max_backlog or @waiting.size == 1
+  claim every method { @max_backlog == old @max_backlog }
 
 spec fn agrees_at(queue: Queue<Line>, list: [Line], i: Int) -> Bool {
   opaque

@@ -63,6 +63,7 @@ pub type Subscription {
   claim @newest == @history.size and @last_outdated <= @newest
   claim @backlog == total_weight(@history[@acknowledged..])
   claim @backlog <= @max_backlog or @newest == @acknowledged + 1
+  claim every method { @max_backlog == old @max_backlog }
 
   // Every event that hasn't been acknowledged is still here, and can be had in the present version.
   claim every i in @acknowledged..@newest { identical(@waiting.item(i + 1), some(@history[i])) }
