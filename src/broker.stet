@@ -210,6 +210,7 @@ pub fn Broker.admit(edit self, role: Role, topic_name: Str, version: Frozen<Type
   match role {
     :publisher => {
       held = @held_versions(topic_name)
+      prove every origin in held { has_true_tag(origin, @declared) }
       @topics.get_or_insert(topic_name, Topic()).add_publisher(id, version, held)
     }
     :subscriber => {
@@ -222,6 +223,10 @@ pub fn Broker.admit(edit self, role: Role, topic_name: Str, version: Frozen<Type
   @clients_admitted += 1
   @declared = proof_only(@declared + [version])
   prove is_on(@topics, topic_name, Membership { id, role, version })
+  prove every origin: Origin {
+    if has_true_tag(origin, old @declared) { has_true_tag(origin, @declared) }
+  }
+
   id
 }
 
