@@ -121,13 +121,16 @@ and one connection may have it at a time.
   every line until a shutdown begins, and finding how much memory is spare, are only tested.
 - Otherwise one line, in the subscriber's own version, is queued for each subscriber of the topic that
   hasn't been cut off, and for nobody else. `ok N` counts those subscribers.
-- A plain subscriber is cut off exactly when a line would take its backlog past 16 MiB, counting 64
-  bytes extra for each line. No later line is queued for it.
+- Every subscriber's backlog, plain or named, has the size that the broker started with. It holds more
+  than that only while it has just one event, and no event cuts off a subscriber with none waiting.
+- A plain subscriber is cut off exactly when a line would join others and take its backlog past that
+  size, counting 64 bytes extra for each line. No later line is queued for it.
 - Its lines are taken once and in order, and a cut is reported only after the last. Those that are
   taken are passed to the connection as they are.
 
 **Keeping a subscription's place** (src/subscription.stet and src/broker_named.stet)
-- A subscription takes every event before the first that would put its backlog past 16 MiB, and no more.
+- A subscription takes every event before the first that would join others and put its backlog past its
+  size, and no more.
 - Disconnecting, returning and changing version drop no event and change no number. After a return,
   events are taken once and in order from the oldest that's unacknowledged, and never one that has been
   acknowledged. An ack's number is refused exactly when it's above all that were ever taken.
@@ -157,8 +160,11 @@ library to commit those one at a time.
 - Which absent subscription a refusal names, and which versions count among a topic's 32.
 - That events reach the sockets, compared with a plain list of clients, and with clients racing,
   stalling or being shut down. The same goes for the timeouts.
-- How long an `event` line can be, and so that no single event can overflow an empty backlog.
+- How long an `event` line can be.
+- Reading `--backlog`, and starting the broker with that size or the default. Cuts are compared with a
+  plain sum, and sizes from the smallest to the largest are run on the built program (test/backlog.py).
 - How long a join or a replay holds up other clients.
 - The limits on names, versions and lines. The largest inputs, 500 subscribers, a full backlog and
   running short of memory are run on the built program (test/load.py and test/memory.py).
-- That a burst of events doesn't cut off a subscriber that keeps up (test/burst.py).
+- That a burst of events doesn't cut off a subscriber that keeps up (test/burst.py), or a plain one
+  with the smallest backlog (test/backlog.py).
