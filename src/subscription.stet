@@ -266,11 +266,7 @@ pub fn Subscription.acknowledge(edit self, number: Int) fails NotDelivered {
   claim if fails { identical(self, old self) } else { is_after_ack(self, old self, number) }
 
   if number > @delivered { fail NotDelivered {} }
-  while @acknowledged < number {
-    invariant is_after_ack(self, old self, @acknowledged)
-
-    @drop_oldest()
-  }
+  while @acknowledged < number { @drop_oldest() }
 }
 
 fn Subscription.drop_oldest(edit self) {
