@@ -162,6 +162,18 @@ fn Broker.visit_tables(edit self, edit visitor: Visitor) {
   @outboxes.visit_with_rows(edit visitor, Outbox.visit_tables)
   @subscriptions.visit_with_rows(edit visitor, Subscription.visit_tables)
   @named.visit(edit visitor)
+
+  // These save a long search for the proof that each subscriber still has its own backlog.
+  prove every id: ClientId { @outboxes.has(id) == (old @outboxes).has(id) }
+  prove every id: ClientId {
+    @subscriptions.get(id)?.version == (old @subscriptions).get(id)?.version
+  }
+
+  prove every name: Text {
+    every member: Membership {
+      is_on(@topics, name, member) == is_on(old @topics, name, member)
+    }
+  }
 }
 
 pub fn new(max_backlog: BacklogSize) -> SharedState<Broker> {
