@@ -112,38 +112,42 @@ and one connection may have it at a time.
   `subscribe` is called incompatible exactly when it would break that with a client that's there.
 - A join adds just that client, a leave removes just that client, and a refusal changes neither who is
   there nor anyone's events. A client that has been removed keeps nobody out.
-- A connection publishes or takes events only as the client that it was admitted as, so one that's
+- A connection sends or gets events only as the client that it was admitted as, so one that's
   refused sends nothing.
 
 **Delivering it**
-- An event that's handed on from a `send` line is refused only if it can't be read in its publisher's
-  version, or has no room in the memory that was found to be spare. It then reaches nobody. Handing on
-  every line until a shutdown begins, and finding how much memory is spare, are only tested.
-- Otherwise one line, in the subscriber's own version, is queued for each subscriber of the topic that
-  hasn't been cut off, and for nobody else. `ok N` counts those subscribers.
+- An event is refused only if it can't be read in its publisher's version, or memory is short. It then
+  reaches nobody. Measuring the spare memory, and answering every `send` until a shutdown begins, are
+  only tested.
+- Otherwise one line, in the subscriber's own version, is queued for each subscriber of the topic, and
+  for nobody else. That leaves out any that this event or an earlier one cut off. `ok N` counts the rest.
 - Every subscriber's backlog, plain or named, has the size that the broker started with. It holds more
   than that only while it has just one event, and no event cuts off a subscriber with none waiting.
-- A plain subscriber is cut off exactly when a line would join others and take its backlog past that
-  size, counting 64 bytes extra for each line. No later line is queued for it.
-- Its lines are taken once and in order, and a cut is reported only after the last. Those that are
-  taken are passed to the connection as they are.
+- A plain subscriber with lines waiting is cut off exactly when one more would take its backlog past
+  that size, counting 64 bytes extra for each line. No later line is queued for it.
+- Its lines are passed to its connection once, in order and unchanged, and a cut is reported only after
+  the last.
 
 **Keeping a subscription's place** (src/subscription.stet and src/broker_named.stet)
-- A subscription takes every event before the first that would join others and put its backlog past its
-  size, and no more.
+- A subscription keeps every event until it's cut off, and none after. If it has events waiting, it's
+  cut off exactly when one more would take its backlog past its size.
 - Disconnecting, returning and changing version drop no event and change no number. After a return,
-  events are taken once and in order from the oldest that's unacknowledged, and never one that has been
-  acknowledged. An ack's number is refused exactly when it's above all that were ever taken.
-- Each line taken has the event that was sent, in the subscription's present version, by the same
-  definition as for a connected subscriber.
-- An absent subscription is never refused in the version that it left with, however little memory was
-  found to be spare. Another version is called incompatible only if it can't read a connected publisher
-  or a waiting event, and the event that's named is the oldest such.
+  events are handed out once and in order from the oldest that's unacknowledged, and never one that has
+  been acknowledged. An ack's number is refused exactly when it's above all that were ever handed out.
+- Each event is handed out in the subscription's present version, by the same rules as for a connected
+  subscriber.
+- An absent subscription is never refused in the version that it left with, even as `full`. Another
+  version is called incompatible only if it can't read a connected publisher or a waiting event, and
+  the event that's named is the oldest such.
 - Forgetting removes just that subscription, and is refused exactly when it's connected or unknown.
 
-The proofs are about calls that return, and don't rule out a panic. They rely on the claims of Stet's
-libraries, such as its JSON parser's. They cover each change to the shared state, and leave it to the
-library to commit those one at a time.
+**Where the proofs stop** (REVIEWS.md has cases of the first two going wrong)
+- They don't say that a connection stays open. A timeout, a lack of memory or a panic can reset it with
+  no refusal, even if its backlog is within its size. A plain subscriber then loses what was queued.
+- They count an event as acknowledged once the broker has read the `ack`, which may be later than it
+  arrived. Until then the event still fills the backlog, and may be delivered again.
+- They rely on the claims of Stet's libraries, such as its JSON parser's, and on the library that makes
+  changes to the shared state one at a time.
 
 ## What's only tested
 - Splitting a command into its topic, version and event, and parsing a version. All that's proved of a
