@@ -1,5 +1,68 @@
 # Reviews
 
+## 2027-01-07, of 83bb86d
+A second review of the same code, looking where the one below didn't. Two more bugs, both seen on the
+built program over loopback, with default socket buffers and no `--backlog`. An event of L letters is
+`{"s":"…"}`.
+
+### Bugs, worst first
+**1. Plain subscribers that stop reading can take the whole broker down for good.**
+- Input: `STET_MEMORY=419430400`. Two hundred clients send `subscribe t {s: text}`, and stop reading. P
+  sends `publish t {s: text}`, four events of 1,000,000 letters, and then events of 162 letters until
+  one is refused, waiting for each reply. It takes seconds, and no backlog reaches its size.
+- Right: P gets `full`, and each subscriber can still read every event that got `ok 200`. Once they
+  have read or left, the broker takes events again. That's what happens with 140 or 240 subscribers,
+  and NOTES.md says that a lack of memory gets `full`.
+- Seen, every time: 32,770 events get `ok 200`, and the next gets `full`. Then all 200 subscribers are
+  reset, and lose their events. The log has `task stopped: Memory`, with 429 MB in use of 400.
+- It doesn't recover. Five minutes after every client had closed, a new one's `compare {} {}` still got
+  no reply, and the broker was still running 15 s after SIGTERM. Killing it loses the waiting events of
+  every subscription, on every topic.
+- It also stops answering with 210, 220 or 230 subscribers. With 190, or with 500 in 1 GiB, about half
+  of them are reset, and the broker goes on.
+
+**2. A subscription that disconnects while memory is short stays `in-use` for good.**
+- Input: `STET_MEMORY=419430400`. A sends `resume o a {n: int32}`, and B sends `resume o b {n: int32}`.
+  Each reads two events. Then do as in bug 1, on topic t, with 160 subscribers. After P's `full`, A
+  closes, and B sends `ack 1`. Then the 160 close, and the broker's memory falls to 5 MB.
+- Right: B's ack counts, since README.md says that `ack` works while memory is nearly full. A is absent,
+  so the same `resume` gets `ok 2` and its events (rule 12), and `forget o a` would work.
+- Seen: B is reset, and the log has `Panic … the shared state can't grow` and `cleanup failed`. Over
+  three minutes later, `resume` still gets `refused in-use` for both, and so does `forget o a`. So
+  their events can never be had. Publishers still get `ok 2` until both are cut off, and nobody is told.
+  `publish o {n: int64}` is refused because "a connected subscriber reads {n: int32}", though none is
+  connected. Only a restart frees the names or the topic.
+- A is locked out with 150 to 195 subscribers, and with 500 in 1 GiB. With 200 and no large events, it
+  was in one run of five.
+
+### For the owner to decide
+Each of these was seen, and could hurt a user, but may be what you want.
+- **A publisher that closes without reading its replies loses events, and sees no error.** One wrote
+  100 events of 162 letters at once and closed, and 46 were published. Of ten, all were. NOTES.md says
+  that a publisher has to read its replies, but only warns of when they fill its socket.
+- **A broker with 32 or 44 MiB of memory listens, but can never be used.** Its first `subscribe` is
+  told `full` and to try again later. 48 MiB works. README.md gives no minimum, and the ticket for
+  `--backlog` has small machines in mind.
+- **A shutdown that drops events exits with code 0.** For an absent subscription with 1,000 waiting, it
+  logs nothing either. SIGHUP, as from a closed terminal, ends the broker with no time to read at all.
+- **A quick replay in the same version holds up other topics.** With `--backlog 268435456`, one full
+  backlog kept another topic's publisher waiting for 0.2 s, and eight at once for 0.5 s. With the
+  default size, thirty at once did for 0.04 s.
+
+### Tried, and found right
+- Three publishers' versions at once, with eight subscriptions that returned 659 times in random
+  versions, split their acks across writes, and left cleanly or abruptly. Each got all 12,000 events, in
+  order and with the values that a plain subscriber got. An ack before a clean leave always counted.
+- Filling memory with waiting events and emptying it three times over, by `forget`, one `ack` or many.
+  The room came back each time. It also did when up to 300 stuck plain subscribers caught up.
+- Two hundred idle publishers that had each sent 1 MB, forty in the middle of such a line while memory
+  was full, and 24,000 topics with a subscription each.
+- 1 MiB of each character that JSON writers often escape, line breaks in keys, objects with 100,000 keys,
+  fields named `was`, defaults that look like HTTP or like the end of a version, and odd `ack` lines.
+- Replies to events that are sent together with a bad, overlong or unfinished line.
+- Bursts of 5 KB to 66 KB lines to a prompt subscriber. A second broker on the same port. SIGINT, and
+  SIGTERM with a stuck subscriber that's plain, named or has just returned, and pauses for up to 3 s.
+
 ## 2027-01-07, of 857ba89
 Four bugs, all seen on the built program over loopback. An event of L letters is `{"s":"…"}`, and
 every version is `{s: text}` unless another is given.
