@@ -1,0 +1,12 @@
+#!/usr/bin/env python3
+"""Runs test/shortage.py's checks at sizes that take too long for the gate."""
+import sys
+from pathlib import Path
+
+sys.path.append(str(Path(__file__).resolve().parent.parent / "test"))
+import shortage
+from clients import run
+
+for megabytes, count in [(400, 190), (400, 230), (1024, 500)]:
+    run(shortage.stuck_subscribers_get_their_events, megabytes, count)
+run(shortage.subscriptions_leave_and_acknowledge, 1024, 500)
