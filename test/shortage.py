@@ -4,6 +4,8 @@ lose an accepted event, and everything has to work again once memory is free.
 
 slow/large_shortage.py runs these checks at larger sizes.
 """
+import random
+
 from clients import PUBLISH, SUBSCRIBE, Broker, letters, run
 
 
@@ -60,6 +62,64 @@ def subscriptions_leave_and_acknowledge(megabytes, count):
         broker.join_soon("publish o {n: int64}")
 
 
+def fill(shop, subscribers, size):
+    """Sends numbered events until memory is full, and returns those that were accepted."""
+    accepted, replies, per_write = [], [], 50_000 // (size + 99) + 1
+    while not any(reply.startswith("refused full ") for reply in replies):
+        events = [f'{{"s":"{len(accepted) + i:0{size}}"}}' for i in range(per_write)]
+        shop.send("\n".join(f"send {event}" for event in events))
+        replies = [shop.line() for _ in events]
+        for event, reply in zip(events, replies):
+            if not reply.startswith("refused full "):
+                assert reply == f"ok {subscribers}", reply
+                accepted.append(event)
+    return accepted
+
+
+def numbered(events):
+    return "".join(f"event {n + 1} {event}\n" for n, event in enumerate(events)).encode()
+
+
+def a_full_broker_harms_nobody(megabytes, ballast, plain, absent, size):
+    """Another topic first takes `ballast` MB, and then t's subscribers wait for the rest."""
+    with Broker(megabytes, backlog=256 << 20) as broker:
+        readers = [broker.join(SUBSCRIBE, receive_buffer=16 << 10) for _ in range(plain)]
+        for i in range(absent):
+            broker.join(f"resume t s{i} {{s: text}}", "ok new").leave()
+        bystander, other = broker.join("resume o a {}", "ok new"), broker.join("publish o {}")
+        assert other.publish("{}", 2) == ["ok 1"] * 2 and bystander.gets(numbered(["{}"] * 2))
+        broker.join("resume ballast a {}", "ok new").leave()
+        shop, loader = broker.join(PUBLISH), broker.join("publish ballast {s: text}")
+        publish_until_full(loader, [letters(1_000_000)] * min(ballast, 256), 1)
+        accepted = fill(shop, plain + absent, size)
+
+        bystander.send("ack 1")
+        assert bystander.leave() == b""
+        assert broker.join("resume o a {}", "ok 1").leave() == b"event 2 {}\n"
+        for i in range(absent)[-3:]:
+            reader = broker.join(f"resume t s{i} {{s: text}}", f"ok {len(accepted)}")
+            assert reader.gets(numbered(accepted)) and reader.leave() == b""
+        due = "".join(f"event {event}\n" for event in accepted).encode()
+        assert all(reader.gets(due) for reader in readers)
+
+        janitor = broker.connect()
+        assert janitor.ask("forget ballast a").startswith("ok ")
+        assert all(janitor.ask(f"forget t s{i}") == f"ok {len(accepted)}" for i in range(absent))
+        assert shop.publish(letters(1_000_000)) == [f"ok {plain}"]
+        broker.join("subscribe new {}")
+
+
+def draw_full_brokers(megabytes, rounds):
+    """Whether a table's growth crosses a limit depends on the exact counts, so they're drawn."""
+    draw = random.Random(megabytes)
+    for _ in range(rounds):
+        crowd = draw.randint(megabytes, 3 * megabytes)
+        plain = draw.choice([0, crowd // 2, crowd, crowd])
+        ballast, size = draw.choice([0, megabytes // 4]), draw.choice([1, 1, 100, 3000])
+        run(a_full_broker_harms_nobody, megabytes, ballast, plain, crowd - plain, size)
+
+
 if __name__ == "__main__":
     run(stuck_subscribers_get_their_events, 400, 200)
     run(subscriptions_leave_and_acknowledge, 400, 160)
+    draw_full_brokers(200, rounds=3)
