@@ -1,10 +1,11 @@
 // The lines that are waiting for one subscriber. A publisher never waits for a slow subscriber, so
 // one that falls too far behind is cut off. It gets all that came before then, and nothing after.
-import shared_state { Queue, Visitor }
+import shared_state { Visitor }
+import ./pages { Pages }
 
 pub const default_backlog = 16 << 20
 pub const max_batch = 64 << 10
-const overhead_per_line = 64  // roughly what the queue spends on each
+const overhead_per_line = 64  // roughly what it takes to keep one
 
 // An event's line is no longer than a client's line and two versions.
 pub const max_weight = (1 << 20) + (128 << 10) + overhead_per_line
@@ -18,20 +19,18 @@ pub type Line = Frozen<Text>
 // `waiting` is the queue as a list, oldest first, for claims to read.
 pub type Outbox {
   pub readonly max_backlog: BacklogSize,
-  lines: Queue<Line> = Queue(),
+  lines: Pages<Line> = Pages(),  // numbered from 0
+  taken: Int = 0,
+  added: Int = 0,
   backlog: Int = 0,
   pub readonly is_cut_off: Bool = false,
   pub readonly waiting: ProofOnly<List<Line>> = proof_only([]),
 }
-  claim @lines.size() == @waiting.size and every i: Int { agrees_at(@lines, @waiting, i) }
+  claim 0 <= @taken and @added == @taken + @waiting.size
+  claim every i in @taken..@added { @lines.item(i) == some(@waiting[i - @taken]) }
   claim @backlog == total_weight(@waiting)
   claim @backlog <= @max_backlog or @waiting.size == 1
   claim every method { @max_backlog == old @max_backlog }
-
-spec fn agrees_at(queue: Queue<Line>, list: [Line], i: Int) -> Bool {
-  opaque
-  not (Int.min_value() <= i <= Int.max_value()) or queue.get(i) == list.get(i)
-}
 
 // The claims spell out the overhead, so that a slip in a constant can't change both.
 spec fn total_weight(lines: [Line]) -> Int { lines.sum(line => line.value.size + 64) }
@@ -49,6 +48,8 @@ pub fn Outbox.visit_tables(edit self, edit visitor: Visitor) {
 
   @lines.visit(edit visitor)
 }
+
+pub fn Outbox.waiting_count(self) -> Int { @added - @taken }
 
 pub fn weight(line: Str) -> Int { line.size + overhead_per_line }
 
@@ -75,10 +76,10 @@ pub fn Outbox.add(edit self, line: Line) -> Bool {
   // No single line can overflow an empty backlog, however small its size.
   claim if not old @is_cut_off and old @waiting == [] { result }
 
-  if not @lines.is_empty() and @backlog + weight(line.value) > @max_backlog { @is_cut_off = true }
+  if @waiting_count() > 0 and @backlog + weight(line.value) > @max_backlog { @is_cut_off = true }
   if @is_cut_off { return false }
-  prove agrees_at(@lines, @waiting, @waiting.size)
-  @lines.push_back(line)
+  @lines.put(@added, line)
+  @added += 1
   @backlog += weight(line.value)
   @waiting = proof_only(@waiting + [line])
   true
@@ -87,7 +88,7 @@ pub fn Outbox.add(edit self, line: Line) -> Bool {
 pub fn Outbox.has_output(self) -> Bool {
   claim result == (@is_cut_off or @waiting != [])
 
-  @is_cut_off or not @lines.is_empty()
+  @is_cut_off or @waiting_count() > 0
 }
 
 // Whether taking `batch` may turn `before` into `after`. Lines are handed out once and in order, at
@@ -104,38 +105,30 @@ pub spec fn is_after_take(after: Outbox, before: Outbox, batch: Batch) -> Bool {
 pub fn Outbox.take_batch(edit self) -> Batch {
   claim is_after_take(self, old self, result)
 
-  if @is_cut_off and @lines.is_empty() { return :cut_off }
+  if @is_cut_off and @waiting_count() == 0 { return :cut_off }
   var batch = List<Line>(), size = 0
   while @first() is some(line) {
     size += line.value.size
     if size > max_batch and not batch.is_empty() { break }
+    @drop_first(line)
     batch.push(line)
-    @drop_first()
   }
 
   :lines(batch)
 }
 
-fn Outbox.first(self) -> read Line? {
+fn Outbox.first(self) -> Line? {
   claim result == @waiting.first()
 
-  @lines.first()
+  if @waiting_count() > 0 { @lines.get(@taken) } else { none }
 }
 
-fn Outbox.drop_first(edit self) {
-  proved require @waiting != []
+fn Outbox.drop_first(edit self, line: Line) {
+  proved require @waiting.first() == some(line)
   claim @waiting == (old @waiting)[1..] and @is_cut_off == old @is_cut_off
 
-  line = @lines.pop_front() else panic("a line is waiting")
   @backlog -= weight(line.value)
+  @lines.remove(@taken)
+  @taken += 1
   @waiting = proof_only(@waiting[1..])
-
-  // The queue's positions wrap around.
-  prove every i: Int { agrees_at(@lines, @waiting, i) } by {
-    if i < Int.max_value() {
-      prove agrees_at(old @lines, old @waiting, i + 1)
-    } else {
-      prove agrees_at(old @lines, old @waiting, Int.min_value())
-    }
-  }
 }

@@ -1,9 +1,9 @@
 // Items with consecutive numbers, kept a page to a row. A table doubles when it's full, and all of
-// a topic's subscriptions may reach that point with one event. With a row for each item, that could
+// a topic's subscribers may reach that point with one event. With a row for each item, that could
 // take more memory than the broker has left.
 import shared_state { Table, Visitor }
 
-const page_size = 32
+const page_size = 8  // Each change copies the pages that it edits.
 
 pub type Pages<T: Copy + Owned> { rows: Table<Int, List<T?>> }
   claim every key: Int {
