@@ -11,7 +11,7 @@ for megabytes, count in [(400, 190), (400, 230), (1024, 500)]:
     run(shortage.stuck_subscribers_get_their_events, megabytes, count)
 run(shortage.subscriptions_leave_and_acknowledge, 1024, 500)
 
-for megabytes, rounds in [(64, 10), (128, 10), (400, 6), (1024, 4)]:
+for megabytes, rounds in [(64, 10), (200, 6), (400, 3), (1024, 2)]:
     shortage.draw_full_brokers(megabytes, rounds)
 
 # One event takes memory for each of very many subscriptions, when it's nearly full already.

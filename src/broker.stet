@@ -20,6 +20,12 @@ import ./version { Type }
 
 const output_added = tasks.Notify.new()
 
+// The most memory that one change may take, apart from the event or the version that it adds. These
+// were measured, and then about doubled.
+const growth_per_client = 1 << 10      // when a join doubles the tables of clients
+const growth_per_subscriber = 4 << 10  // for an event's drafts of its row, and a new page
+const growth_per_waiting_event = 8     // when an event doubles its table of pages
+
 pub shared port Shared = SharedState<Broker>
 
 pub type Broker {
@@ -504,6 +510,16 @@ spec fn was_offered(
 spec fn is_open(state: Broker, id: ClientId) -> Bool {
   if state.subscriptions.get(id) is some(its) { return not its.is_cut_off }
   state.outboxes.get(id) is some(outbox) and not outbox.is_cut_off
+}
+
+pub fn Broker.growth_from_join(self) -> Int { @topic_names.size() * growth_per_client }
+
+// All of a topic's subscribers may need more room for the same event.
+pub fn Broker.growth_from_event(self, publisher: ClientId) -> Int {
+  @topics.at(@topic_names.at(publisher)).subscriber_ids().sum(id => {
+    waiting = @subscriptions.get(id)?.waiting_count() else @outboxes.at(id).waiting_count()
+    growth_per_subscriber + waiting * growth_per_waiting_event
+  })
 }
 
 // Whether a subscriber may have been given as much as it sends in one write, or so much that one

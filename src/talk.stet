@@ -56,14 +56,20 @@ fn too_slow() -> Refused {
   Refused { code: "too-slow", explanation: "you fell too far behind, and missed later events" }
 }
 
-// Returns how many more bytes the shared state may keep, in whole MiB. It stops counting at what
-// any event's lines would fit in.
-fn spare_memory() -> Size {
+// Returns how many more bytes the shared state may keep, in whole MiB, if its tables also take
+// `growth`. It stops counting at what any event's lines would fit in.
+//
+// Everything that lasts has to ask first. A little past this limit, shared_state panics at changes
+// that clients can't do without, such as an ack.
+fn spare_memory(growth: Int) -> Size {
+  kept_free = max(working_memory, growth)
   most = max_versions * 2 * max_line_size  // Two versions add far less than a line to an event.
-  if config.has_memory_for_growth(working_memory + most) { return most }
-  mib * (most / mib).partition_point(
-    n => config.has_memory_for_growth(working_memory + (n + 1) * mib)
-  )
+  if config.has_memory_for_growth(kept_free + most) { return most }
+  mib * (most / mib).partition_point(n => config.has_memory_for_growth(kept_free + (n + 1) * mib))
+}
+
+fn room_to_join() -> Size {
+  spare_memory(shared_state.read(Shared, state => state.growth_from_join()))
 }
 
 pub fn handle_connection(edit connection: listener.Connection) {
@@ -138,7 +144,7 @@ fn join(role: Role, request: Str) -> Member fails Refused {
   (topic_name, declared) = split_word(request)
   check_topic_name(topic_name)
   version = parse_version(declared)
-  if spare_memory() == 0 { fail full() }
+  if room_to_join() == 0 { fail full() }
   id = shared_state.change(
     Shared,
     (state, _) => state.admit(role, topic_name, version),
@@ -241,7 +247,7 @@ fn publish(member: Member, source: Str) -> Text {
   claim Broker.publish(_, _, member.id, source, _) called
     or config.has_memory_for_growth returned false
 
-  room = spare_memory()
+  room = spare_memory(shared_state.read(Shared, state => state.growth_from_event(member.id)))
   if room == 0 { return full().lines() }
   count = shared_state.change(
     Shared,

@@ -27,7 +27,7 @@ fn resume(request: Str) -> Presence fails Refused {
   (name, declared) = split_word(rest)
   check_names(topic_name, name)
   version = parse_version(declared)
-  room = spare_memory()
+  room = room_to_join()
   resumed = shared_state.change(
     Shared,
     (state, _) => state.resume(topic_name, name, version, room),

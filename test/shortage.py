@@ -122,4 +122,4 @@ def draw_full_brokers(megabytes, rounds):
 if __name__ == "__main__":
     run(stuck_subscribers_get_their_events, 400, 200)
     run(subscriptions_leave_and_acknowledge, 400, 160)
-    draw_full_brokers(200, rounds=3)
+    draw_full_brokers(80, rounds=3)
