@@ -15,6 +15,8 @@ fn send(connection: Str, line: Str) -> Text {
   write_bytes(connection, "{line}\n", 1s).bytes().utf8_lossy()
 }
 
+fn send_without_reading(connection: Str, line: Str) { _ = write_bytes(connection, "{line}\n", 0s) }
+
 fn receive(connection: Str) -> Text { write_bytes(connection, "", 1s).bytes().utf8_lossy() }
 
 // Sends a line after which the broker has to close the connection, and returns its last words.
@@ -190,11 +192,13 @@ test "a subscriber that stops reading is cut off with no gap, and delays nobody"
   })
 }
 
-test "a subscriber that never reads again soon stops holding publishers back" with scenarios {
+test "a subscriber that leaves but never reads again soon stops holding publishers back"
+    with scenarios {
   with_server(() => {
     expect send("stuck", `subscribe orders {note: text}`) == "ok\n"
     expect send("shop", `publish orders {note: text}`) == "ok\n"
     expect send("shop", `send {"note":"` + "x".repeat(200_000) + `"}`) == "ok 1\n"
+    send_without_reading("stuck", "goodbye")
     expect send_last("next", `publish orders {}`).contains("refused incompatible")
     wait(90s)
     expect send("next", `publish orders {}`) == "ok\n"
@@ -462,7 +466,7 @@ test "a refusal names the oldest version that's in the way, and all of its fault
   })
 }
 
-test "a subscriber may pause for most of a minute, and is reset after one" with scenarios {
+test "a subscriber may pause for as long as it likes" with scenarios {
   json = `{"note":"` + "x".repeat(200_000) + `"}`
   with_server(() => {
     for name in ["slow", "stuck"] { expect send(name, `subscribe orders {note: text}`) == "ok\n" }
@@ -471,9 +475,11 @@ test "a subscriber may pause for most of a minute, and is reset after one" with 
     wait(55s)
     is_whole = receive("slow") == "event {json}\n"
     expect is_whole
-    wait(10s)
-    expect send("shop", `send {"note":""}`) == "ok 1\n"
+    wait(10m)
+    expect send("shop", `send {"note":""}`) == "ok 2\n"
     expect receive("slow") == `event {"note":""}` + "\n"
+    has_both = receive("stuck") == "event {json}\n" + `event {"note":""}` + "\n"
+    expect has_both
   })
 }
 
@@ -768,7 +774,7 @@ const resume_notes = `resume notes a {note: text}`
 
 fn note_of(size: Size) -> Text { `{"note":"` + "x".repeat(size) + `"}` }
 
-test "a named subscriber may pause for most of a minute, and is absent after one" with scenarios {
+test "a named subscriber may pause for as long as it likes, but not within a line" with scenarios {
   json = note_of(200_000)
   with_server(() => {
     for name in ["slow", "stuck"] {
@@ -782,7 +788,10 @@ test "a named subscriber may pause for most of a minute, and is absent after one
     is_whole = receive("slow") == "event 1 {json}\n"
     expect is_whole
     wait(10s)
-    expect visit("forget t stuck\nforget u half\nforget t slow") == "ok 1\nok 0\n" + in_use
+    expect visit("forget t stuck\nforget u half\nforget t slow") == in_use + "ok 0\n" + in_use
+    wait(10m)
+    is_still_whole = receive("stuck") == "event 1 {json}\n"
+    expect is_still_whole
   })
 }
 
