@@ -15,7 +15,10 @@ fn send(connection: Str, line: Str) -> Text {
   write_bytes(connection, "{line}\n", 1s).bytes().utf8_lossy()
 }
 
-fn send_without_reading(connection: Str, line: Str) { _ = write_bytes(connection, "{line}\n", 0s) }
+// Returns no more than what had already arrived.
+fn send_without_waiting(connection: Str, line: Str) -> Text {
+  write_bytes(connection, "{line}\n", 0s).bytes().utf8_lossy()
+}
 
 fn receive(connection: Str) -> Text { write_bytes(connection, "", 1s).bytes().utf8_lossy() }
 
@@ -198,7 +201,7 @@ test "a subscriber that leaves but never reads again soon stops holding publishe
     expect send("stuck", `subscribe orders {note: text}`) == "ok\n"
     expect send("shop", `publish orders {note: text}`) == "ok\n"
     expect send("shop", `send {"note":"` + "x".repeat(200_000) + `"}`) == "ok 1\n"
-    send_without_reading("stuck", "goodbye")
+    _ = send_without_waiting("stuck", "goodbye")
     expect send_last("next", `publish orders {}`).contains("refused incompatible")
     wait(90s)
     expect send("next", `publish orders {}`) == "ok\n"
@@ -1121,5 +1124,67 @@ test "a subscription is cut off where a plain sum of its events says" (
         }
       }
     }
+  })
+}
+
+type Pause = Int where 0 <= it <= 200
+type Thousands = Int where 0 <= it <= 150
+type Spell = pause(Pause) | publish(Thousands) | read | ack
+type Spells = List<Spell> where it.size <= 12
+
+// A socket holds 64 KB, so most of these leave a write stuck.
+test "whatever its pace, a subscriber within its backlog keeps its connection and its events" (
+  is_named: Bool,
+  spells: Spells,
+) with scenarios {
+  set_time_limit(120s)
+  with_backlog(16 << 20, () => {
+    expect send("a", if is_named { resume_a } else { `subscribe t {s: text}` }).starts_with("ok")
+    var due = "", heard = "", count = 0
+    for spell in spells + [:publish(0), :read] {
+      match spell {
+        :pause(seconds) => wait(1s * seconds)
+        :publish(thousands) => {
+          expect send_letters([1000 * thousands]) == ["ok 1"]
+          count += 1
+          due.add("event {if is_named { "{count} " } else { "" }}{letters(1000 * thousands)}\n")
+        }
+        :read => heard.add(receive("a"))
+        :ack => if is_named {
+          heard.add(send_without_waiting("a", "ack {heard.count("\n")}"))
+        }
+      }
+    }
+
+    is_whole = heard == due
+    expect is_whole
+  })
+}
+
+type Ending = leaves | is_cut_off | stops_within_a_line
+
+test "a subscriber that has ended is reset once its connection has taken nothing for 60 s"
+    with scenarios {
+  is_named = each(false, true)
+  ending = each(Ending.all)
+  is_late = each(false, true)
+  with_backlog(500_000, () => {
+    expect send("a", if is_named { resume_a } else { `subscribe t {s: text}` }).starts_with("ok")
+    expect send_letters([200_000]) == ["ok 1"]
+    var heard = match ending {
+      :leaves => send_without_waiting("a", "goodbye")
+      :stops_within_a_line => write_bytes("a", "ac", 0s).bytes().utf8_lossy()
+      :is_cut_off => {
+        expect send_letters([300_000, 300_000]).last() == "ok 0"
+        ""
+      }
+    }
+
+    wait(if is_late { 65s } else { 55s })
+    rest = write_bytes("a", "", 1s)
+    heard.add(rest.bytes().utf8_lossy())
+    has_the_event = heard.contains("{letters(200_000)}\n")
+    expect has_the_event == not is_late
+    expect rest.is_closed() or not is_late
   })
 }
