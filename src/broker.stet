@@ -534,6 +534,10 @@ pub fn Broker.end_burst(edit self) {
   @burst = 0
 }
 
+pub fn Broker.is_cut_off(self, subscriber: ClientId) -> Bool {
+  @subscriptions.get(subscriber)?.is_cut_off else @outboxes.at(subscriber).is_cut_off
+}
+
 pub fn Broker.has_output(self, subscriber: ClientId) -> Bool {
   claim @outboxes.get(subscriber) is some(outbox)
     and result == (outbox.is_cut_off or outbox.waiting != [])

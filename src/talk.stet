@@ -14,6 +14,7 @@ import ./conversion
 import ./declaration
 import ./event { Misfit }
 import ./mismatch { Mismatch }
+import ./outbox { Line }
 import ./subscription { Run, Unreadable }
 import ./topic { ClientId, NoRoom, Role, max_versions }
 import ./transfer { Transfer }
@@ -21,13 +22,14 @@ import ./version { Type, is_well_formed, max_levels }
 
 const mib = 1 << 20
 const max_line_size = mib
+const line_timeout = 60s         // for a client that stops in the middle of a line
 const max_name_size = 128        // of a topic or a subscription
 const working_memory = 32 * mib  // for reading an event, and making the longest of its lines
 
 pub const options: listener.Options = listener.Options {
   files_per_connection: 0,
   memory_per_connection: 128 << 10,  // a version, and a batch of events
-  read_timeout: 60s,
+  read_timeout: line_timeout,
   shutdown_timeout: 8s,
 }
 
@@ -95,12 +97,16 @@ fn serve_client(edit connection: listener.Connection) {
   loop {
     connection.mark_idle()
     line = read_command(edit connection)
-    match split_word(line) {
-      ("publish", rest) => return serve_publisher(edit connection, join(:publisher, rest))
-      ("subscribe", rest) => return serve_subscriber(edit connection, join(:subscriber, rest))
-      ("resume", rest) => return serve_named(edit connection, resume(rest))
-      ("forget", rest) => connection.send(forget(rest))
-      ("compare", rest) => connection.send(compare(rest))
+    (command, rest) = split_word(line)
+
+    // A subscriber's output bypasses the connection's buffer, and so its timeout.
+    if command is "subscribe" | "resume" { connection.flush() }
+    match command {
+      "publish" => return serve_publisher(edit connection, join(:publisher, rest))
+      "subscribe" => return serve_subscriber(edit connection, join(:subscriber, rest))
+      "resume" => return serve_named(edit connection, resume(rest))
+      "forget" => connection.send(forget(rest))
+      "compare" => connection.send(compare(rest))
       else => fail Refused {
         code: "bad-command",
         explanation: "expected publish, subscribe, resume, forget or compare",
@@ -198,13 +204,9 @@ fn reader_of(topic_name: Str, version: Frozen<Type>) -> Text {
   "the absent subscription {name}"
 }
 
-fn welcome(edit connection: listener.Connection) {
+fn serve_publisher(edit connection: listener.Connection, member: Member) {
   connection.idle_timeout = forever  // A topic may be quiet. TCP keepalive drops a dead client.
   connection.send("ok\n")
-}
-
-fn serve_publisher(edit connection: listener.Connection, member: Member) {
-  welcome(edit connection)
   loop {
     connection.mark_idle()
     line = read_command(edit connection)
@@ -263,7 +265,8 @@ fn publish(member: Member, source: Str) -> Text {
 }
 
 fn serve_subscriber(edit connection: listener.Connection, member: Member) {
-  welcome(edit connection)
+  connection.idle_timeout = forever
+  send_lines(connection, member, [Frozen.of("ok\n")])
   send_events(edit connection, member) catch listener.EndReason.draining {
     // The broker is shutting down, but publishers were told that these were accepted.
     while send_batch(edit connection, member) {}
@@ -303,16 +306,38 @@ fn send_batch(edit connection: listener.Connection, member: Member) -> Bool {
 
   match shared_state.change(Shared, (state, _) => state.take_output(member.id)) {
     :lines([]) => return false
-    :lines([line]) => connection.send(line.value)  // It may be large, so it isn't copied.
-    :lines(lines) => {
-      var joined = ""
-      for line in lines { joined.add(line.value) }
-      connection.send(joined)
-    }
+    :lines(lines) => send_lines(connection, member, lines)
     :cut_off => fail too_slow()
   }
 
   true
+}
+
+fn send_lines(connection: listener.Connection, member: Member, lines: [Line]) {
+  var output = Transfer()
+  output.add_lines(lines)
+  while write_or_wait(connection.socket, edit output) {
+    // Any input means that it's leaving, since a plain subscriber only listens.
+    has_left = connection.buffered_size() > 0 or Net.peek(connection.socket) is not :quiet
+    if has_left or shared_state.read(Shared, state => state.is_cut_off(member.id)) {
+      output.limit()
+    }
+  }
+}
+
+// Returns false once all of the output has been written.
+fn write_or_wait(socket: net.ConnId, edit output: Transfer) -> Bool fails listener.EndReason {
+  if not output.write_some(socket) { fail :aborted }
+  if output.is_done() { return false }
+  wait_for_sockets(to_read: [], to_write: [socket])
+  true
+}
+
+// A socket only says that it's ready once it has a lot of room, so this gives up after a second, to
+// let the caller see whether a slow client has made any.
+fn wait_for_sockets(to_read: [net.ConnId], to_write: [net.ConnId]) fails listener.EndReason {
+  _ = tasks.limit_waits(1s, () => Net.wait_for_any(to_read, to_write))
+  if tasks.is_canceled() { fail :aborted }
 }
 
 // The listener calls this whenever a connection ends, unless handle_connection returned normally.

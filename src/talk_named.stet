@@ -67,18 +67,13 @@ fn forget(request: Str) -> Text fails Refused {
 
 fn serve_named(edit connection: listener.Connection, take presence: Presence) {
   connection.idle_timeout = forever
-  connection.flush()
   var output = Transfer()
   output.add(presence.greeting)
   exchange(edit connection, edit output, presence) catch ending {
     // The subscription is absent by now, but its last line mustn't be left half written.
-    while not output.is_done() and ending is not listener.EndReason.aborted {
-      connection.send(output.next_bytes())
-      connection.flush()
-      output.advance(output.next_bytes().size)
-      if output.is_done() { connection.mark_idle() }
-    }
-
+    output.limit()
+    while ending is not listener.EndReason.aborted
+      and write_or_wait(connection.socket, edit output) {}
     fail ending
   }
 }
@@ -87,15 +82,20 @@ fn serve_named(edit connection: listener.Connection, take presence: Presence) {
 // read, or a subscription could be cut off for events that it had acknowledged.
 fn exchange(edit connection: listener.Connection, edit output: Transfer, take presence: Presence) {
   output.add_events(take_events(presence.id))
+  var heard_at = Clock.monotonic()
   loop {
+    if shared_state.read(Shared, state => state.is_cut_off(presence.id)) { output.limit() }
     is_open = write_for_a_turn(connection.socket, edit output, presence.id)
-    take_acks(edit connection, presence.id)
+    if take_acks(edit connection, presence.id) { heard_at = Clock.monotonic() }
     if not is_open { fail listener.EndReason.aborted }
     if output.is_done() {
       wait_for_work(edit connection, presence.id)
+      heard_at = Clock.monotonic()
       output.add_events(take_events(presence.id))
+    } else if connection.buffered_size() > 0 and Clock.monotonic() - heard_at >= line_timeout {
+      fail listener.EndReason.idle  // The listener only times a line while it's waiting for one.
     } else {
-      wait_for_socket(connection.socket)
+      wait_for_sockets(to_read: [connection.socket], to_write: [connection.socket])
     }
   }
 }
@@ -104,7 +104,7 @@ fn exchange(edit connection: listener.Connection, edit output: Transfer, take pr
 // lines that the socket will take. Returns false if the connection has to end.
 fn write_for_a_turn(socket: net.ConnId, edit output: Transfer, id: ClientId) -> Bool {
   var work = 0
-  while output.write_some(socket, options.write_timeout) {
+  while output.write_some(socket) {
     if not output.is_done() or not has_output(id) { return true }
     if work >= work_per_turn { return tasks.sleep(0s) is :woke }
     run = take_events(id)
@@ -115,22 +115,17 @@ fn write_for_a_turn(socket: net.ConnId, edit output: Transfer, id: ClientId) -> 
   false
 }
 
-// A socket only says that it's ready once it has a lot of room, so this gives up after a second, to
-// let the caller see whether a slow client has made any.
-fn wait_for_socket(socket: net.ConnId) fails listener.EndReason {
-  _ = tasks.limit_waits(1s, () => Net.wait_for_any([socket], [socket]))
-  if tasks.is_canceled() { fail :aborted }
-}
-
-// Takes the lines that have arrived, without waiting for more.
-fn take_acks(edit connection: listener.Connection, id: ClientId) {
+// Takes the lines that have arrived, without waiting for more. Returns whether anything new had.
+fn take_acks(edit connection: listener.Connection, id: ClientId) -> Bool {
+  var has_heard = false
   loop {
     while connection.buffered().has('\n') or connection.buffered_size() > max_line_size + 1 {
       acknowledge(id, read_command(edit connection))
     }
 
-    if Net.peek(connection.socket) is :quiet { return }
+    if Net.peek(connection.socket) is :quiet { return has_heard }
     connection.fill_buffer()  // This lets others run, so a flood of acks holds nobody up.
+    has_heard = true
   }
 }
 

@@ -1,12 +1,21 @@
-// A write to a named subscriber, made a piece at a time so that its acks can be read in between.
+// A write to a subscriber, made a piece at a time so that its task can see to other things in
+// between. It waits for as long as it takes, unless the subscriber has left or been cut off.
 import net
-import ./outbox { max_batch }
+import ./outbox { Line, max_batch }
 import ./subscription { Run }
+
+const timeout = 60s
+
+// One that ends after a long pause may be just about to read, as a client that leaves does.
+const last_chance = 2s
 
 data Piece { text: Frozen<Text>, start: Int = 0 }
 
-// `moved_at` is when the client last took any of it.
-pub type Transfer { pieces: List<Piece> = [], moved_at: MonotonicTime }
+pub type Transfer {
+  pieces: List<Piece> = [],
+  moved_at: MonotonicTime,  // when the client last took any of it
+  limited_at: MonotonicTime? = none,
+}
 
 pub fn Transfer.new() -> Transfer { Transfer { moved_at: Clock.monotonic() } }
 pub fn Transfer.is_done(self) -> Bool { @pieces.is_empty() }
@@ -15,6 +24,13 @@ pub fn Transfer.add(edit self, take text: Text) {
   if text.is_empty() { return }
   if @is_done() { @moved_at = Clock.monotonic() }
   @pieces.push(Piece { text: Frozen.of(text) })
+}
+
+pub fn Transfer.add_lines(edit self, lines: [Line]) {
+  if lines is [line] { return @pieces.push(Piece { text: line }) }  // It may be large.
+  var joined = ""
+  for line in lines { joined.add(line.value) }
+  @add(joined)
 }
 
 // Puts each event's number into the line that plain subscribers get. A large line isn't copied,
@@ -35,21 +51,28 @@ pub fn Transfer.add_events(edit self, run: Run) {
   @add(joined)
 }
 
-// Writes what fits without waiting. Returns false if the client has gone, or has taken nothing for
-// as long as `timeout`.
-pub fn Transfer.write_some(edit self, socket: net.ConnId, timeout: Duration) -> Bool {
+// Call this once the subscriber has left or been cut off, to let its writes time out.
+pub fn Transfer.limit(edit self) { @limited_at = @limited_at else Clock.monotonic() }
+
+fn Transfer.has_timed_out(self) -> Bool {
+  now = Clock.monotonic()
+  @limited_at is some(at) and now - at >= last_chance and now - @moved_at >= timeout
+}
+
+// Writes what fits without waiting. Returns false if the client has gone or has timed out.
+pub fn Transfer.write_some(edit self, socket: net.ConnId) -> Bool {
   while not @is_done() {
     :sent(count) = Net.write_some(socket, @next_bytes()) else return false
-    if count == 0 { return Clock.monotonic() - @moved_at < timeout }
+    if count == 0 { return not @has_timed_out() }
     @advance(count)
   }
 
   true
 }
 
-pub fn Transfer.next_bytes(self) -> [u8] { @pieces[0].text.value.bytes[@pieces[0].start..] }
+fn Transfer.next_bytes(self) -> [u8] { @pieces[0].text.value.bytes[@pieces[0].start..] }
 
-pub fn Transfer.advance(edit self, count: Int) {
+fn Transfer.advance(edit self, count: Int) {
   @moved_at = Clock.monotonic()
   @pieces[0].start += count
   if @next_bytes().is_empty() { _ = @pieces.remove(0) }
