@@ -10,6 +10,7 @@ from clients import run
 for megabytes, count in [(400, 190), (400, 230), (1024, 500)]:
     run(shortage.stuck_subscribers_get_their_events, megabytes, count)
 run(shortage.subscriptions_leave_and_acknowledge, 1024, 500)
+run(shortage.upgraded_subscriptions_return_together, 400, 300)
 
 for megabytes, rounds in [(64, 10), (200, 6), (400, 3), (1024, 2)]:
     shortage.draw_full_brokers(megabytes, rounds)

@@ -119,7 +119,23 @@ def draw_full_brokers(megabytes, rounds):
         run(a_full_broker_harms_nobody, megabytes, ballast, plain, crowd - plain, size)
 
 
+def upgraded_subscriptions_return_together(megabytes, count):
+    event, upgraded = letters(1_000_000), "{s: text, v: int8 = 0}"
+    with Broker(megabytes) as broker:
+        for i in range(count):
+            broker.join(f"resume t s{i} {{s: text}}", "ok new").leave()
+        assert broker.join(PUBLISH).publish(event, 6) == [f"ok {count}"] * 6
+        for i in range(count):
+            broker.join(f"resume t s{i} {upgraded}", "ok 6").leave()
+
+        readers = [broker.join(f"resume t s{i} {upgraded}", "ok 6") for i in range(count)]
+        assert broker.join("publish other {}").publish("{}") == ["ok 0"]
+        due = numbered([event[:-1] + ',"v":0}'] * 6)
+        assert all(reader.gets(due) for reader in readers)
+
+
 if __name__ == "__main__":
     run(stuck_subscribers_get_their_events, 400, 200)
     run(subscriptions_leave_and_acknowledge, 400, 160)
+    run(upgraded_subscriptions_return_together, 100, 70)
     draw_full_brokers(80, rounds=3)
