@@ -4,6 +4,7 @@ lose an accepted event, and everything has to work again once memory is free.
 
 slow/large_shortage.py runs these checks at larger sizes.
 """
+import itertools
 import random
 
 from clients import PUBLISH, SUBSCRIBE, Broker, letters, run
@@ -134,8 +135,48 @@ def upgraded_subscriptions_return_together(megabytes, count):
         assert all(reader.gets(due) for reader in readers)
 
 
+def a_stuck_crowd_takes_no_memory(megabytes, kind, count, size):
+    """Connections get stuck with 1 MB or more to read, when another topic has filled memory."""
+    events = [f'{{"s":"{n:0{size}}"}}' for n in range(1_000_000 // (size + 15) + 1)]
+    version = "{s: text, v: int8 = 0}" if kind == "upgraded" else "{s: text}"
+    resumes = [f"resume t s{i} {version}" for i in range(0 if kind == "plain" else count)]
+    with Broker(megabytes, backlog=256 << 20) as broker:
+        for i, _ in enumerate(resumes):
+            broker.join(f"resume t s{i} {{s: text}}", "ok new").leave()
+        readers = [broker.join(SUBSCRIBE) for _ in range(count - len(resumes))]
+        shop = broker.join(PUBLISH)
+        for start in range(0, len(events), 500):
+            shop.send("\n".join(f"send {event}" for event in events[start:start + 500]))
+            assert all(shop.line() == f"ok {count}" for _ in events[start:start + 500])
+        for resume in resumes if kind == "upgraded" else []:
+            broker.join(resume, f"ok {len(events)}").leave()
+
+        bystander = broker.join("resume o a {}", "ok new")
+        accepted = fill(broker.join("publish o {s: text}"), 1, 100_000)
+        readers += [broker.join(resume, f"ok {len(events)}") for resume in resumes]
+        assert bystander.gets(numbered(["{}"] * len(accepted)))
+        bystander.send("ack 1")
+        assert bystander.leave() == b""
+
+        if kind == "upgraded":
+            events = [event[:-1] + ',"v":0}' for event in events]
+        plain = "".join(f"event {event}\n" for event in events).encode()
+        due = plain if kind == "plain" else numbered(events)
+        assert all(reader.gets(due) for reader in readers)
+        broker.join("forget o a", f"ok {len(accepted) - 1}")
+
+
+def draw_stuck_crowds(megabytes, sizes):
+    """The broker lets in 4 connections for each MiB, and each crowd takes most of those."""
+    draw = random.Random(megabytes)
+    for kind, size in itertools.product(["plain", "named", "upgraded"], sizes):
+        count = draw.randint(3 * megabytes, 4 * megabytes - 10)
+        run(a_stuck_crowd_takes_no_memory, megabytes, kind, count, size)
+
+
 if __name__ == "__main__":
     run(stuck_subscribers_get_their_events, 400, 200)
     run(subscriptions_leave_and_acknowledge, 400, 160)
     run(upgraded_subscriptions_return_together, 100, 70)
+    draw_stuck_crowds(100, sizes=[500, 60_000, 1_000_000])
     draw_full_brokers(80, rounds=3)
