@@ -15,9 +15,12 @@ fn send(connection: Str, line: Str) -> Text {
   write_bytes(connection, "{line}\n", 1s).bytes().utf8_lossy()
 }
 
-// Returns no more than what had already arrived.
-fn send_without_waiting(connection: Str, line: Str) -> Text {
-  write_bytes(connection, "{line}\n", 0s).bytes().utf8_lossy()
+// Reads no more than what has already arrived, so a write that's stuck stays so.
+fn send_without_waiting(connection: Str, text: Str) -> Text {
+  scenarios.main_host().pause(500ms)
+  heard = write_bytes(connection, text, 0s).bytes().utf8_lossy()
+  wait(500ms)
+  heard
 }
 
 fn receive(connection: Str) -> Text { write_bytes(connection, "", 1s).bytes().utf8_lossy() }
@@ -201,7 +204,7 @@ test "a subscriber that leaves but never reads again soon stops holding publishe
     expect send("stuck", `subscribe orders {note: text}`) == "ok\n"
     expect send("shop", `publish orders {note: text}`) == "ok\n"
     expect send("shop", `send {"note":"` + "x".repeat(200_000) + `"}`) == "ok 1\n"
-    _ = send_without_waiting("stuck", "goodbye")
+    _ = send_without_waiting("stuck", "goodbye\n")
     expect send_last("next", `publish orders {}`).contains("refused incompatible")
     wait(90s)
     expect send("next", `publish orders {}`) == "ok\n"
@@ -1151,7 +1154,7 @@ test "whatever its pace, a subscriber within its backlog keeps its connection an
         }
         :read => heard.add(receive("a"))
         :ack => if is_named {
-          heard.add(send_without_waiting("a", "ack {heard.count("\n")}"))
+          heard.add(send_without_waiting("a", "ack {heard.count("\n")}\n"))
         }
       }
     }
@@ -1172,8 +1175,8 @@ test "a subscriber that has ended is reset once its connection has taken nothing
     expect send("a", if is_named { resume_a } else { `subscribe t {s: text}` }).starts_with("ok")
     expect send_letters([200_000]) == ["ok 1"]
     var heard = match ending {
-      :leaves => send_without_waiting("a", "goodbye")
-      :stops_within_a_line => write_bytes("a", "ac", 0s).bytes().utf8_lossy()
+      :leaves => send_without_waiting("a", "goodbye\n")
+      :stops_within_a_line => send_without_waiting("a", "ac")
       :is_cut_off => {
         expect send_letters([300_000, 300_000]).last() == "ok 0"
         ""

@@ -5,7 +5,8 @@ import ./pages { Pages }
 
 pub const default_backlog = 16 << 20
 pub const max_batch = 64 << 10
-const overhead_per_line = 64  // roughly what it takes to keep one
+pub const max_batch_lines = 1 << 10  // A stuck write holds a list of them.
+const overhead_per_line = 64         // roughly what it takes to keep one
 
 // An event's line is no longer than a client's line and two versions.
 pub const max_weight = (1 << 20) + (128 << 10) + overhead_per_line
@@ -107,7 +108,7 @@ pub fn Outbox.take_batch(edit self) -> Batch {
 
   if @is_cut_off and @waiting_count() == 0 { return :cut_off }
   var batch = List<Line>(), size = 0
-  while @first() is some(line) {
+  while batch.size < max_batch_lines and @first() is some(line) {
     size += line.value.size
     if size > max_batch and not batch.is_empty() { break }
     @drop_first(line)

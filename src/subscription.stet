@@ -5,7 +5,7 @@ import ./compatibility { can_read }
 import ./conversion { Conversion }
 import ./event
 import ./mismatch { Mismatch }
-import ./outbox { BacklogSize, Line, max_batch }
+import ./outbox { BacklogSize, Line, max_batch, max_batch_lines }
 import ./pages { Pages }
 import ./topic { ClientId, Origin, carries, line_for }
 import ./version { Type }
@@ -286,9 +286,28 @@ pub fn Subscription.has_ended(self) -> Bool { @is_cut_off and @acknowledged == @
 
 pub fn Subscription.has_output(self) -> Bool { @position < @newest or @has_ended() }
 
-// The lines of consecutive events, and the number of the first. `work` is roughly how many bytes
-// had to be handled to convert the outdated ones.
-pub data Run { first: Int, lines: List<Line>, work: Int }
+// An event from before a change of version, with all that it takes to make its line.
+pub type Outdated { sent: Frozen<Sent>, conversions: Frozen<Map<ClientId, Conversion>> }
+
+pub fn Outdated.line(self) -> Line {
+  claim every reader: Frozen<Type> {
+    if has_conversion(@conversions.value, @sent.origin, reader) {
+      shows(result, @sent.value, reader)
+    }
+  }
+
+  planned = @conversions.value.get(@sent.origin.tag)
+    else panic("a change of version plans for every waiting event")
+  value = event.read(@sent.source, planned.writer.value) catch _ {
+    panic("it was read when it was published")
+  }
+
+  line_for(planned, value)
+}
+
+// The lines of consecutive events, and the number of the first. The first of them were made from
+// `outdated`, and `work` is roughly how many bytes had to be handled for that.
+pub data Run { first: Int, lines: List<Line>, outdated: List<Outdated>, work: Int }
 
 // Whether taking `run` may turn `before` into `after`. A connection is handed events once and in
 // order, at least one if any is due, each in the present version. Taking one doesn't drop it.
@@ -316,12 +335,14 @@ pub fn Subscription.take_run(edit self) -> Run {
   claim result.first > @acknowledged
 
   first = @position + 1
-  var lines = List<Line>(), size = 0, work = 0
-  while first + lines.size <= @newest and size < max_batch and work < max_batch {
+  var lines = List<Line>(), outdated = List<Outdated>(), size = 0, work = 0
+  last = min(@newest, @position + max_batch_lines)
+  while first + lines.size <= last and size < max_batch and work < max_batch {
     number = first + lines.size
     line = @line_at(number)
     size += line.value.size
     if number <= @last_outdated {
+      outdated.push(@outdated_at(number))
       work += @kept_at(number).sent.source.size + line.value.size + work_per_conversion
     }
 
@@ -330,7 +351,7 @@ pub fn Subscription.take_run(edit self) -> Run {
 
   @position += lines.size
   @delivered = max(@delivered, @position)
-  Run { first, lines, work }
+  Run { first, lines, outdated, work }
 }
 
 fn Subscription.line_at(self, number: Int) -> Line {
@@ -340,13 +361,9 @@ fn Subscription.line_at(self, number: Int) -> Line {
   // Only a change of version converts an event again.
   claim if number > @last_outdated { Conversion.convert never called }
 
-  kept = @kept_at(number)
-  if number > @last_outdated { return kept.line }
-  planned = @conversions.value.get(kept.sent.origin.tag)
-    else panic("a change of version plans for every waiting event")
-  value = event.read(kept.sent.source, planned.writer.value) catch _ {
-    panic("it was read when it was published")
-  }
+  if number > @last_outdated { @kept_at(number).line } else { @outdated_at(number).line() }
+}
 
-  line_for(planned, value)
+fn Subscription.outdated_at(self, number: Int) -> Outdated {
+  Outdated { sent: @kept_at(number).sent, conversions: @conversions }
 }

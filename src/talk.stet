@@ -14,7 +14,6 @@ import ./conversion
 import ./declaration
 import ./event { Misfit }
 import ./mismatch { Mismatch }
-import ./outbox { Line }
 import ./subscription { Run, Unreadable }
 import ./topic { ClientId, NoRoom, Role, max_versions }
 import ./transfer { Transfer }
@@ -266,7 +265,7 @@ fn publish(member: Member, source: Str) -> Text {
 
 fn serve_subscriber(edit connection: listener.Connection, member: Member) {
   connection.idle_timeout = forever
-  send_lines(connection, member, [Frozen.of("ok\n")])
+  send_output(connection, member, Transfer.of_text("ok\n"))
   send_events(edit connection, member) catch listener.EndReason.draining {
     // The broker is shutting down, but publishers were told that these were accepted.
     while send_batch(edit connection, member) {}
@@ -306,16 +305,14 @@ fn send_batch(edit connection: listener.Connection, member: Member) -> Bool {
 
   match shared_state.change(Shared, (state, _) => state.take_output(member.id)) {
     :lines([]) => return false
-    :lines(lines) => send_lines(connection, member, lines)
+    :lines(lines) => send_output(connection, member, Transfer.of_lines(lines))
     :cut_off => fail too_slow()
   }
 
   true
 }
 
-fn send_lines(connection: listener.Connection, member: Member, lines: [Line]) {
-  var output = Transfer()
-  output.add_lines(lines)
+fn send_output(connection: listener.Connection, member: Member, take output: Transfer) {
   while write_or_wait(connection.socket, edit output) {
     // Any input means that it's leaving, since a plain subscriber only listens.
     has_left = connection.buffered_size() > 0 or Net.peek(connection.socket) is not :quiet

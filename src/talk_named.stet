@@ -67,8 +67,7 @@ fn forget(request: Str) -> Text fails Refused {
 
 fn serve_named(edit connection: listener.Connection, take presence: Presence) {
   connection.idle_timeout = forever
-  var output = Transfer()
-  output.add(presence.greeting)
+  var output = Transfer.of_text(presence.greeting)
   exchange(edit connection, edit output, presence) catch ending {
     // The subscription is absent by now, but its last line mustn't be left half written.
     output.limit()
@@ -81,7 +80,6 @@ fn serve_named(edit connection: listener.Connection, take presence: Presence) {
 // This takes acks even while a write is stuck. Otherwise each side could wait for the other to
 // read, or a subscription could be cut off for events that it had acknowledged.
 fn exchange(edit connection: listener.Connection, edit output: Transfer, take presence: Presence) {
-  output.add_events(take_events(presence.id))
   var heard_at = Clock.monotonic()
   loop {
     if shared_state.read(Shared, state => state.is_cut_off(presence.id)) { output.limit() }
@@ -91,7 +89,7 @@ fn exchange(edit connection: listener.Connection, edit output: Transfer, take pr
     if output.is_done() {
       wait_for_work(edit connection, presence.id)
       heard_at = Clock.monotonic()
-      output.add_events(take_events(presence.id))
+      output = Transfer.of_run(take_events(presence.id))
     } else if connection.buffered_size() > 0 and Clock.monotonic() - heard_at >= line_timeout {
       fail listener.EndReason.idle  // The listener only times a line while it's waiting for one.
     } else {
@@ -109,7 +107,7 @@ fn write_for_a_turn(socket: net.ConnId, edit output: Transfer, id: ClientId) -> 
     if work >= work_per_turn { return tasks.sleep(0s) is :woke }
     run = take_events(id)
     work += run.work
-    output.add_events(run)
+    output = Transfer.of_run(run)
   }
 
   false

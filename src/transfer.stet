@@ -1,79 +1,128 @@
 // A write to a subscriber, made a piece at a time so that its task can see to other things in
 // between. It waits for as long as it takes, unless the subscriber has left or been cut off.
+//
+// Any number of these may get stuck when memory is already full. So one that's waiting holds only
+// lines that others share, and joins them again when the socket has room.
 import net
+import server/config
 import ./outbox { Line, max_batch }
-import ./subscription { Run }
+import ./subscription { Outdated, Run }
 
 const timeout = 60s
 
 // One that ends after a long pause may be just about to read, as a client that leaves does.
 const last_chance = 2s
 
-data Piece { text: Frozen<Text>, start: Int = 0 }
+// With this much to spare, keeping a converted line can't get any event refused.
+const ample_memory = 128 << 20
+
+// The client has closed its connection.
+data Gone {}
 
 pub type Transfer {
-  pieces: List<Piece> = [],
-  moved_at: MonotonicTime,  // when the client last took any of it
+  lines: List<Line> = [],
+  first: Int? = none,             // the number of the first event, if they're numbered
+  outdated: List<Outdated> = [],  // events that come before `lines`
+  converted: List<Line> = [],     // their lines, unless those have been dropped
+  progress: Progress,
   limited_at: MonotonicTime? = none,
 }
 
-pub fn Transfer.new() -> Transfer { Transfer { moved_at: Clock.monotonic() } }
-pub fn Transfer.is_done(self) -> Bool { @pieces.is_empty() }
-
-pub fn Transfer.add(edit self, take text: Text) {
-  if text.is_empty() { return }
-  if @is_done() { @moved_at = Clock.monotonic() }
-  @pieces.push(Piece { text: Frozen.of(text) })
+type Progress {
+  written: Int = 0,
+  moved_at: MonotonicTime,  // when the client last took any of it
+  next_byte: u8? = none,    // if the write is stuck
 }
 
-pub fn Transfer.add_lines(edit self, lines: [Line]) {
-  if lines is [line] { return @pieces.push(Piece { text: line }) }  // It may be large.
-  var joined = ""
-  for line in lines { joined.add(line.value) }
-  @add(joined)
+fn Progress.new() -> Progress { Progress { moved_at: Clock.monotonic() } }
+
+pub fn Transfer.of_lines(take lines: List<Line>) -> Transfer {
+  Transfer { lines, progress: Progress() }
 }
 
-// Puts each event's number into the line that plain subscribers get. A large line isn't copied,
-// since many stuck clients may be sharing it.
-pub fn Transfer.add_events(edit self, run: Run) {
-  start = "event ".size
-  var joined = ""
-  for i, line in run.lines {
-    joined.add("event {run.first + i} ")
-    if line.value.size < max_batch {
-      joined.add(line.value[start..])
-    } else {
-      @add(replace(edit joined, ""))
-      @pieces.push(Piece { text: line, start })
-    }
-  }
+pub fn Transfer.of_text(take text: Text) -> Transfer { Transfer.of_lines([Frozen.of(text)]) }
 
-  @add(joined)
+pub fn Transfer.of_run(take run: Run) -> Transfer {
+  Run { first, lines, outdated, .. } = take run
+  var converted = lines
+  shared = converted.split_off(outdated.size)
+  Transfer { lines: shared, first, outdated, converted, progress: Progress() }
 }
 
-// Call this once the subscriber has left or been cut off, to let its writes time out.
+pub fn Transfer.is_done(self) -> Bool { @lines.is_empty() and @outdated.is_empty() }
+
+// Call this once the subscriber has left or been cut off, to let the write time out.
 pub fn Transfer.limit(edit self) { @limited_at = @limited_at else Clock.monotonic() }
 
 fn Transfer.has_timed_out(self) -> Bool {
   now = Clock.monotonic()
-  @limited_at is some(at) and now - at >= last_chance and now - @moved_at >= timeout
+  @limited_at is some(at) and now - at >= last_chance and now - @progress.moved_at >= timeout
 }
 
 // Writes what fits without waiting. Returns false if the client has gone or has timed out.
 pub fn Transfer.write_some(edit self, socket: net.ConnId) -> Bool {
-  while not @is_done() {
-    :sent(count) = Net.write_some(socket, @next_bytes()) else return false
-    if count == 0 { return not @has_timed_out() }
-    @advance(count)
+  is_written = (@progress.has_room(socket) and @write_rest(socket)) catch Gone(_) { return false }
+  if is_written {
+    @lines.clear()
+    @outdated.clear()
+  }
+
+  if is_written or not config.has_memory_for_growth(ample_memory) { @converted.clear() }
+  is_written or not @has_timed_out()
+}
+
+// Returns whether all of it has been written.
+fn Transfer.write_rest(edit self, socket: net.ConnId) -> Bool fails Gone {
+  first = @first else return @progress.write_plain(socket, @lines)
+  if @converted.is_empty() { @converted = @outdated.map(event => event.line()) }
+  @progress.write_numbered(socket, first, @converted + @lines)
+}
+
+fn Progress.write_plain(edit self, socket: net.ConnId, lines: [Line]) -> Bool fails Gone {
+  if lines is [line] { return @write(socket, line.value, 0) }  // It may be large.
+  var joined = ""
+  for line in lines { joined.add(line.value) }
+  @write(socket, joined, 0)
+}
+
+// Puts each event's number into the line that plain subscribers get. A large line isn't copied.
+fn Progress.write_numbered(edit self, socket: net.ConnId, first: Int, lines: [Line]) -> Bool
+    fails Gone {
+  var joined = "", offset = 0
+  for i, line in lines {
+    joined.add("event {first + i} ")
+    json = line.value["event ".size..]
+    if json.size < max_batch {
+      joined.add(json)
+    } else if @write(socket, joined, offset) and @write(socket, json, offset + joined.size) {
+      offset += joined.size + json.size
+      joined.clear()
+    } else {
+      return false
+    }
+  }
+
+  @write(socket, joined, offset)
+}
+
+// A stuck write is tried with one byte, to save making the rest in vain.
+fn Progress.has_room(edit self, socket: net.ConnId) -> Bool fails Gone {
+  byte = @next_byte else return true
+  @write(socket, [byte], @written)
+}
+
+// Writes what's left of a part that begins `offset` bytes in. Returns whether all of it has gone.
+fn Progress.write(edit self, socket: net.ConnId, part: [u8], offset: Int) -> Bool fails Gone {
+  while @written < offset + part.size {
+    rest = part[@written - offset..]
+    :sent(count) = Net.write_some(socket, rest) else fail Gone {}
+    if count == 0 {
+      @next_byte = rest[0]
+      return false
+    }
+
+    self = Progress { written: @written + count, moved_at: Clock.monotonic() }
   }
 
   true
-}
-
-fn Transfer.next_bytes(self) -> [u8] { @pieces[0].text.value.bytes[@pieces[0].start..] }
-
-fn Transfer.advance(edit self, count: Int) {
-  @moved_at = Clock.monotonic()
-  @pieces[0].start += count
-  if @next_bytes().is_empty() { _ = @pieces.remove(0) }
 }
