@@ -11,6 +11,7 @@ for megabytes, count in [(400, 190), (400, 230), (1024, 500)]:
     run(shortage.stuck_subscribers_get_their_events, megabytes, count)
 run(shortage.subscriptions_leave_and_acknowledge, 1024, 500)
 run(shortage.upgraded_subscriptions_return_together, 400, 300)
+run(shortage.a_crowd_catches_up_at_once, 500, 1990)
 
 shortage.draw_stuck_crowds(400, sizes=[500, 30_000, 60_000, 1_000_000])
 for megabytes, rounds in [(64, 10), (200, 6), (400, 3), (1024, 2)]:

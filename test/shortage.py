@@ -174,9 +174,32 @@ def draw_stuck_crowds(megabytes, sizes):
         run(a_stuck_crowd_takes_no_memory, megabytes, kind, count, size)
 
 
+def a_crowd_catches_up_at_once(megabytes, count):
+    """Every connection is busy with small events and acks, while memory stays full."""
+    with Broker(megabytes, backlog=256 << 20) as broker:
+        for i in range(count):
+            broker.join(f"resume t s{i} {{s: text}}", "ok new").leave()
+        broker.join("resume ballast a {}", "ok new").leave()
+        shop, loader = broker.join(PUBLISH), broker.join("publish ballast {s: text}")
+        assert shop.publish(letters(1), 2000) == [f"ok {count}"] * 2000
+        fill(loader, 1, 1_000_000)
+
+        readers = [broker.connect() for _ in range(count)]
+        for i, reader in enumerate(readers):
+            reader.send(f"resume t s{i} {{s: text}}")
+        due = b"ok 2000\n" + numbered([letters(1)] * 2000)
+        assert all(reader.gets(due) for reader in readers)
+        for reader in readers:
+            reader.send("ack 200")
+        assert all(reader.leave() == b"" for reader in readers)
+        janitor = broker.connect()
+        assert all(janitor.ask(f"forget t s{i}") == "ok 1800" for i in range(count))
+
+
 if __name__ == "__main__":
     run(stuck_subscribers_get_their_events, 400, 200)
     run(subscriptions_leave_and_acknowledge, 400, 160)
     run(upgraded_subscriptions_return_together, 100, 70)
     draw_stuck_crowds(100, sizes=[500, 60_000, 1_000_000])
+    run(a_crowd_catches_up_at_once, 400, 1590)
     draw_full_brokers(80, rounds=3)
