@@ -512,7 +512,8 @@ spec fn is_open(state: Broker, id: ClientId) -> Bool {
   state.outboxes.get(id) is some(outbox) and not outbox.is_cut_off
 }
 
-pub fn Broker.growth_from_join(self) -> Int { @topic_names.size() * growth_per_client }
+pub fn Broker.client_count(self) -> Size { @topic_names.size() }
+pub fn Broker.growth_from_join(self) -> Int { @client_count() * growth_per_client }
 
 // All of a topic's subscribers may need more room for the same event.
 pub fn Broker.growth_from_event(self, publisher: ClientId) -> Int {

@@ -1,6 +1,6 @@
 // Handles one connection. It declares itself as a publisher or a subscriber of one topic, and keeps
 // that role until it closes.
-part talk_named
+part talk_memory, talk_named
 
 import net
 import scan
@@ -21,9 +21,8 @@ import ./version { Type, is_well_formed, max_levels }
 
 const mib = 1 << 20
 const max_line_size = mib
-const line_timeout = 60s         // for a client that stops in the middle of a line
-const max_name_size = 128        // of a topic or a subscription
-const working_memory = 32 * mib  // for reading an event, and making the longest of its lines
+const line_timeout = 60s   // for a client that stops in the middle of a line
+const max_name_size = 128  // of a topic or a subscription
 
 pub const options: listener.Options = listener.Options {
   files_per_connection: 0,
@@ -55,22 +54,6 @@ fn full() -> Refused {
 
 fn too_slow() -> Refused {
   Refused { code: "too-slow", explanation: "you fell too far behind, and missed later events" }
-}
-
-// Returns how many more bytes the shared state may keep, in whole MiB, if its tables also take
-// `growth`. It stops counting at what any event's lines would fit in.
-//
-// Everything that lasts has to ask first. A little past this limit, shared_state panics at changes
-// that clients can't do without, such as an ack.
-fn spare_memory(growth: Int) -> Size {
-  kept_free = max(working_memory, growth)
-  most = max_versions * 2 * max_line_size  // Two versions add far less than a line to an event.
-  if config.has_memory_for_growth(kept_free + most) { return most }
-  mib * (most / mib).partition_point(n => config.has_memory_for_growth(kept_free + (n + 1) * mib))
-}
-
-fn room_to_join() -> Size {
-  spare_memory(shared_state.read(Shared, state => state.growth_from_join()))
 }
 
 pub fn handle_connection(edit connection: listener.Connection) {
@@ -248,7 +231,7 @@ fn publish(member: Member, source: Str) -> Text {
   claim Broker.publish(_, _, member.id, source, _) called
     or config.has_memory_for_growth returned false
 
-  room = spare_memory(shared_state.read(Shared, state => state.growth_from_event(member.id)))
+  room = room_to_publish(member.id)
   if room == 0 { return full().lines() }
   count = shared_state.change(
     Shared,

@@ -1,0 +1,32 @@
+// Decides when memory is short. Events and newcomers are refused early enough that everything else
+// can always go ahead. Lasting data may fill 70% of memory, and soon after that shared_state panics
+// even at an ack, and the runtime starts to stop tasks.
+part of talk
+
+const working_memory = 32 * mib  // for reading an event, and making the longest of its lines
+
+// Its stack and input, and pages that it has freed, which the runtime is slow to take back.
+const memory_per_busy_connection = 64 << 10
+
+fn room_to_join() -> Size {
+  spare_memory(shared_state.read(Shared, state => state.growth_from_join()))
+}
+
+fn room_to_publish(publisher: ClientId) -> Size {
+  spare_memory(shared_state.read(Shared, state => state.growth_from_event(publisher)))
+}
+
+// Returns how many more bytes the shared state may keep, in whole MiB, if its tables also take
+// `growth`. It stops counting at what any event's lines would fit in.
+fn spare_memory(growth: Int) -> Size {
+  kept_free = max(working_memory, growth + memory_for_connections())
+  most = max_versions * 2 * max_line_size  // Two versions add far less than a line to an event.
+  if config.has_memory_for_growth(kept_free + most) { return most }
+  mib * (most / mib).partition_point(n => config.has_memory_for_growth(kept_free + (n + 1) * mib))
+}
+
+// This counts absent subscriptions too, since they may return however short memory is.
+fn memory_for_connections() -> Int {
+  clients = shared_state.read(Shared, state => state.client_count())
+  min(clients, options.effective_max_connections()) * memory_per_busy_connection
+}
