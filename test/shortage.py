@@ -6,6 +6,7 @@ slow/large_shortage.py runs these checks at larger sizes.
 """
 import itertools
 import random
+from concurrent.futures import ThreadPoolExecutor
 
 from clients import PUBLISH, SUBSCRIBE, Broker, letters, run
 
@@ -196,10 +197,24 @@ def a_crowd_catches_up_at_once(megabytes, count):
         assert all(janitor.ask(f"forget t s{i}") == "ok 1800" for i in range(count))
 
 
+def a_crowd_of_publishers_is_answered(megabytes, backlog, count):
+    line = f"send {letters(1_000_000)}\n".encode()
+
+    def publish(shop):
+        shop.socket.sendall(line)
+        return shop.line()
+
+    with Broker(megabytes, backlog) as broker, ThreadPoolExecutor(count) as pool:
+        shops = [broker.join(PUBLISH) for _ in range(count)]
+        for replies in pool.map(lambda shop: [publish(shop) for _ in range(5)], shops):
+            assert replies == ["ok 0"] * 5, replies
+
+
 if __name__ == "__main__":
     run(stuck_subscribers_get_their_events, 400, 200)
     run(subscriptions_leave_and_acknowledge, 400, 160)
     run(upgraded_subscriptions_return_together, 100, 70)
     draw_stuck_crowds(100, sizes=[500, 60_000, 1_000_000])
     run(a_crowd_catches_up_at_once, 400, 1590)
+    run(a_crowd_of_publishers_is_answered, 100, 4096, 80)
     draw_full_brokers(80, rounds=3)
