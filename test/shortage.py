@@ -6,6 +6,7 @@ slow/large_shortage.py runs these checks at larger sizes.
 """
 import itertools
 import random
+import threading
 from concurrent.futures import ThreadPoolExecutor
 
 from clients import PUBLISH, SUBSCRIBE, Broker, letters, run
@@ -210,6 +211,57 @@ def a_crowd_of_publishers_is_answered(megabytes, backlog, count):
             assert replies == ["ok 0"] * 5, replies
 
 
+def fill_with_topics(broker):
+    """Leaves a large event on each of many topics, since a small backlog takes just one."""
+    topics = []
+    while True:
+        topic, reader, shop = f"ballast{len(topics)}", broker.connect(), broker.connect()
+        is_kept = (
+            reader.ask(f"resume {topic} a {{}}") == "ok new"
+            and reader.leave() == b""
+            and shop.ask(f"publish {topic} {{s: text}}") == "ok"
+            and shop.publish(letters(1_000_000)) == ["ok 1"]
+        )
+        shop.close()
+        if not is_kept:
+            return topics
+        topics.append(topic)
+
+
+def publishers_get_ok_or_full(megabytes, backlog, count, size, is_full, is_slow):
+    """If `is_slow`, every publisher has sent half of an event before any sends the rest."""
+    line, halfway = f"send {letters(size)}\n".encode(), threading.Barrier(count)
+
+    def publish(shop):
+        shop.socket.sendall(line[:size // 2])
+        if is_slow:
+            halfway.wait(60)
+        shop.socket.sendall(line[size // 2:] + line)
+        return [shop.line(), shop.line()]
+
+    with Broker(megabytes, backlog) as broker, ThreadPoolExecutor(count) as pool:
+        reader = broker.join("subscribe t {}")
+        shops = [broker.join(PUBLISH) for _ in range(count)]
+        ballast = fill_with_topics(broker) if is_full else []
+
+        replies = [reply for pair in pool.map(publish, shops) for reply in pair]
+        assert all(reply == "ok 1" or reply.startswith("refused full ") for reply in replies)
+        assert reader.gets(b"event {}\n" * replies.count("ok 1"))
+
+        for topic in ballast:
+            broker.join_soon(f"forget {topic} a", "ok 1").close()
+        broker.join_soon(PUBLISH).close()
+        assert all(shop.publish(letters(0)) == ["ok 1"] for shop in shops)
+
+
+def draw_publishers(megabytes):
+    draw = random.Random(megabytes)
+    for is_full, is_slow in itertools.product([False, True], repeat=2):
+        for size in [draw.randint(10_000, 130_000), 1_000_000]:
+            backlog, count = draw.choice([4096, None]), draw.randint(megabytes, 3 * megabytes)
+            run(publishers_get_ok_or_full, megabytes, backlog, count, size, is_full, is_slow)
+
+
 if __name__ == "__main__":
     run(stuck_subscribers_get_their_events, 400, 200)
     run(subscriptions_leave_and_acknowledge, 400, 160)
@@ -217,4 +269,5 @@ if __name__ == "__main__":
     draw_stuck_crowds(100, sizes=[500, 60_000, 1_000_000])
     run(a_crowd_catches_up_at_once, 400, 1590)
     run(a_crowd_of_publishers_is_answered, 100, 4096, 80)
+    draw_publishers(100)
     draw_full_brokers(80, rounds=3)
