@@ -189,9 +189,15 @@ fn reader_of(topic_name: Str, version: Frozen<Type>) -> Text {
 fn serve_publisher(edit connection: listener.Connection, member: Member) {
   connection.idle_timeout = forever  // A topic may be quiet. TCP keepalive drops a dead client.
   connection.send("ok\n")
+  var allowance: Allowance? = none
   loop {
     connection.mark_idle()
-    line = read_command(edit connection)
+    if connection.buffered_size() == 0 { allowance = none }  // The buffer stays large until then.
+    line = read_event(edit connection, member, edit allowance) else {
+      connection.send(full().lines())
+      continue
+    }
+
     ("send", source) = split_word(line)
       else fail Refused { code: "bad-command", explanation: "expected send" }
     if shared_state.read(Shared, state => state.is_burst_full()) {
@@ -203,6 +209,26 @@ fn serve_publisher(edit connection: listener.Connection, member: Member) {
     if listener.is_draining() { return }
     connection.send(publish(member, source))
   }
+}
+
+// Skips the line and returns none if there's no room to read it.
+fn read_event(
+  edit connection: listener.Connection,
+  member: Member,
+  edit allowance: Allowance?,
+) -> Text? {
+  if allowance is not none { return read_command(edit connection) }
+  short = connection.read_line(max_short_line) catch :too_long {
+    connection.flush()
+    allowance = wait_for_allowance(member.id) else {
+      connection.skip_line()
+      return none
+    }
+
+    return read_command(edit connection)
+  }
+
+  as_command(short)
 }
 
 // Every connection runs on one core, so busy publishers could fill the backlog of a subscriber that

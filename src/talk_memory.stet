@@ -8,6 +8,40 @@ const working_memory = 32 * mib  // for reading an event, and making the longest
 // Its stack and input, and pages that it has freed, which the runtime is slow to take back.
 const memory_per_busy_connection = 64 << 10
 
+// A publisher needs an Allowance to read a line that's longer than this.
+const max_short_line = 16 << 10
+const memory_per_long_line = 3 * mib  // for the input buffer, and the line that's copied from it
+const lines_in_working_memory = 4
+
+const allowance_released = tasks.Notify.new()
+
+pub shared port Allowances = Holders { add, remove, count }
+pub type Holders { publishers: Set<ClientId> = Set() }
+
+default Allowances = Holders {}
+
+fn Holders.add(edit self, publisher: ClientId) { @publishers.add(publisher) }
+fn Holders.count(self) -> Size { @publishers.size }
+
+fn Holders.remove(edit self, publisher: ClientId) {
+  @publishers.swap_remove(publisher)
+  allowance_released.wake_all()
+}
+
+unique type Allowance { publisher: ClientId } cleanup Allowances.remove(publisher)
+
+// Waits for room to read a long line, and leave enough to publish it. Returns none if those who
+// have the room are slow to finish with it.
+fn wait_for_allowance(publisher: ClientId) -> Allowance? {
+  while Allowances.count() >= lines_in_working_memory
+      and room_to_publish(publisher) < 2 * memory_per_long_line {
+    if allowance_released.wait(1s) is not :woke { return none }
+  }
+
+  Allowances.add(publisher)
+  Allowance { publisher }
+}
+
 fn room_to_join() -> Size {
   spare_memory(shared_state.read(Shared, state => state.growth_from_join()))
 }
@@ -19,7 +53,8 @@ fn room_to_publish(publisher: ClientId) -> Size {
 // Returns how many more bytes the shared state may keep, in whole MiB, if its tables also take
 // `growth`. It stops counting at what any event's lines would fit in.
 fn spare_memory(growth: Int) -> Size {
-  kept_free = max(working_memory, growth + memory_for_connections())
+  for_long_lines = max(Allowances.count() - lines_in_working_memory, 0) * memory_per_long_line
+  kept_free = max(working_memory, growth + memory_for_connections()) + for_long_lines
   most = max_versions * 2 * max_line_size  // Two versions add far less than a line to an event.
   if config.has_memory_for_growth(kept_free + most) { return most }
   mib * (most / mib).partition_point(n => config.has_memory_for_growth(kept_free + (n + 1) * mib))
