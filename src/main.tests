@@ -1191,3 +1191,47 @@ test "a subscriber that has ended is reset once its connection has taken nothing
     expect rest.is_closed() or not is_late
   })
 }
+
+type Arrival = event(publisher: Name) | ack(subscription: Name, left_waiting: Name)
+type Arrivals = List<Arrival> where it.size <= 10
+type Rounds = List<Arrivals> where it.size <= 3
+
+// The broker is paused while each round arrives, so it finds all of it at once. A backlog holds
+// four of these events, and one is only sent if it fits by the acks that came before it.
+test "no subscription is cut off for events that it has acknowledged, whichever is read first" (
+  rounds: Rounds,
+) with scenarios {
+  with_backlog(8192, () => {
+    for name in 0..2 {
+      expect send("reader-{name}", "resume t {name} \{s: text}") == "ok new\n"
+      expect send("shop-{name}", `publish t {s: text}`) == "ok\n"
+    }
+
+    expect send_letters([900, 900, 900]) == ["ok 2", "ok 2", "ok 2"]
+    var sent = 3, acknowledged = [0, 0]
+    for arrivals in rounds {
+      for name in 0..2 { expect not receive("reader-{name}").contains("refused") }
+      delivered = sent
+      var replies_due = [0, 0]
+      scenarios.main_host().pause(10s)
+      for arrival in arrivals + [:ack(0, 1), :ack(1, 0), :event(0), :event(1)] {
+        match arrival {
+          :ack(name, left_waiting) => {
+            _ = write_bytes("reader-{name}", "ack {delivered - left_waiting}\n", 0s)
+            acknowledged[name] = max(acknowledged[name], delivered - left_waiting)
+          }
+          :event(name) => if acknowledged.all(number => sent - number < 4) {
+            _ = write_bytes("shop-{name}", "send {letters(900)}\n", 0s)
+            sent += 1
+            replies_due[name] += 1
+          }
+        }
+      }
+
+      wait(10s)
+      for name in 0..2 {
+        expect receive("shop-{name}") == "ok 2\n".repeat(replies_due[name])
+      }
+    }
+  })
+}
