@@ -1,10 +1,11 @@
 // The state that all connections share: who is on each topic, and what each subscriber has yet to
 // be sent. A change runs on a draft, so if it fails or panics, the state stays as it was.
-part broker_named
+part broker_acks, broker_named
 
 import shared_state { SharedState, Table, Tx, Visitor }
 import tasks
 import ./conversion { Conversion }
+import ./declaration
 import ./event { Misfit }
 import ./outbox {
   BacklogSize, Batch, Line, Outbox, is_after_offer, is_after_take, max_batch, max_weight, weight,
@@ -14,7 +15,7 @@ import ./subscription {
 }
 import ./topic {
   ClientId, Delivery, Membership, NoRoom, Origin, Refusal, Role, Topic, carries, has_no_repeats,
-  would_clash,
+  max_line_size, would_clash,
 }
 import ./version { Type }
 
@@ -35,6 +36,8 @@ pub type Broker {
   outboxes: Table<ClientId, Outbox> = Table(),             // for plain subscribers
   subscriptions: Table<ClientId, Subscription> = Table(),  // for named ones
   named: Table<(Text, Text), ClientId> = Table(),          // by topic and name
+  links: Table<ClientId, Link> = Table(),                  // for those that are connected
+  roll_calls_held: Int = 0,
   clients_admitted: Int = 0,
   declared: ProofOnly<List<Frozen<Type>>> = proof_only([]),  // what each of them joined with
   burst: Int = 0,  // the weight of the lines made since publishers last gave way to subscribers
@@ -168,6 +171,7 @@ fn Broker.visit_tables(edit self, edit visitor: Visitor) {
   @outboxes.visit_with_rows(edit visitor, Outbox.visit_tables)
   @subscriptions.visit_with_rows(edit visitor, Subscription.visit_tables)
   @named.visit(edit visitor)
+  @links.visit(edit visitor)
 
   // These save a long search for the proof that each subscriber still has its own backlog.
   prove every id: ClientId { @outboxes.has(id) == (old @outboxes).has(id) }

@@ -45,7 +45,7 @@ test "a named subscription keeps events while it's absent, and nothing once it's
   expect state.forget("refunds", "billing") fails Unknown {}
   expect state.forget("orders", "billing") == 1
   expect state.topics.is_empty() and state.topic_names.is_empty() and state.outboxes.is_empty()
-  expect state.subscriptions.is_empty() and state.named.is_empty()
+  expect state.subscriptions.is_empty() and state.named.is_empty() and state.links.is_empty()
 }
 
 test "with no room, a subscription can only return in the version that it left with" {

@@ -85,9 +85,12 @@ pub fn Broker.resume(
       }
   }
 
+  link = Link { version_size: declaration.written(version.value).size }
   id = @id_of(topic_name, name) else {
     if room == 0 { fail NoRoom {} }
-    return Resumed { id: @create(topic_name, name, version), waiting: none }
+    created = @create(topic_name, name, version)
+    @links.put(created, link)
+    return Resumed { id: created, waiting: none }
   }
 
   if @subscriptions.at(id).is_connected { fail InUse {} }
@@ -97,6 +100,7 @@ pub fn Broker.resume(
   }
 
   @subscriptions.at_to_edit(id).connect()
+  @links.put(id, link)
   Resumed { id, waiting: @subscriptions.at(id).waiting_count() }
 }
 
@@ -161,7 +165,8 @@ fn Broker.change_version(edit self, id: ClientId, version: Frozen<Type>)
   @topics.put(topic_name, rejoined)
 }
 
-// This is safe to repeat, as a cleanup has to be.
+// This is safe to repeat, as a cleanup has to be. It removes a row, so it's allowed however short
+// memory is.
 pub fn Broker.disconnect(edit self, id: ClientId) {
   claim (old @subscriptions).get(id) is some(before)
     and @subscriptions.get(id) is some(after)
@@ -170,6 +175,7 @@ pub fn Broker.disconnect(edit self, id: ClientId) {
   claim has_same_members(self, old self) and has_same_events_except(self, old self, id)
 
   @subscriptions.at_to_edit(id).disconnect()
+  @links.remove(id)
 }
 
 // Returns how many events were dropped.

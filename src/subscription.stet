@@ -5,7 +5,7 @@ import ./compatibility { can_read }
 import ./conversion { Conversion }
 import ./event
 import ./mismatch { Mismatch }
-import ./outbox { BacklogSize, Line, max_batch, max_batch_lines }
+import ./outbox { BacklogSize, Line, max_batch, max_batch_lines, overhead_per_line }
 import ./pages { Pages }
 import ./topic { ClientId, Origin, carries, line_for }
 import ./version { Type }
@@ -245,6 +245,13 @@ pub fn Subscription.add(edit self, kept: Kept) -> Bool {
   @holds.retain(hold => hold.origin.tag != kept.sent.origin.tag)
   @holds.push(Hold { origin: kept.sent.origin, until: @newest })
   true
+}
+
+// Whether an event of these sizes would cut it off, and an ack could still make room.
+pub fn Subscription.may_need_acks(self, line_size: Int, source_size: Size) -> Bool {
+  not @is_cut_off
+    and @acknowledged < @delivered
+    and @backlog + line_size + overhead_per_line + source_size > @max_backlog
 }
 
 pub data NotDelivered {}

@@ -35,7 +35,7 @@ pub const options: listener.Options = listener.Options {
 pub shared port Turn = semaphore.Semaphore
 
 // However the connection ends, even in a panic, its Member is dropped, and that runs the cleanup.
-unique type Member { id: ClientId } cleanup leave(id)
+unique type Member { id: ClientId, version_size: Size } cleanup leave(id)
 
 fn leave(id: ClientId) {
   shared_state.change(Shared, (state, _) => state.remove_client(id))
@@ -140,7 +140,7 @@ fn join(role: Role, request: Str) -> Member fails Refused {
     fail explained(role, topic_name, refusal)
   }
 
-  Member { id }
+  Member { id, version_size: declaration.written(version.value).size }
 }
 
 fn parse_version(declared: Str) -> Frozen<Type> fails Refused {
@@ -200,10 +200,7 @@ fn serve_publisher(edit connection: listener.Connection, member: Member) {
 
     ("send", source) = split_word(line)
       else fail Refused { code: "bad-command", explanation: "expected send" }
-    if shared_state.read(Shared, state => state.is_burst_full()) {
-      connection.flush()
-      give_way_to_subscribers() catch tasks.CancelReason(_) { return }
-    }
+    wait_for_turn(edit connection, member, source) catch tasks.CancelReason(_) { return }
 
     // A shutdown lets each subscriber go once it has caught up, so a later event would miss it.
     if listener.is_draining() { return }
@@ -229,6 +226,30 @@ fn read_event(
   }
 
   as_command(short)
+}
+
+// Lets subscribers write, and take the acks that came before this event.
+fn wait_for_turn(edit connection: listener.Connection, member: Member, source: Str) {
+  var call: Int? = none
+  loop {
+    if shared_state.read(Shared, state => state.is_burst_full()) {
+      connection.flush()
+      give_way_to_subscribers()
+    }
+
+    unheard = shared_state.read(
+      Shared,
+      state => state.unheard(
+        member.id,
+        member.version_size,
+        source,
+        call else state.roll_calls() + 1,
+      ),
+    )
+    if unheard.is_empty() { return }
+    call = call else shared_state.change(Shared, (state, _) => state.start_roll_call())
+    wait_for_answers(unheard)
+  }
 }
 
 // Every connection runs on one core, so busy publishers could fill the backlog of a subscriber that
@@ -336,14 +357,14 @@ fn write_or_wait(socket: net.ConnId, edit output: Transfer) -> Bool fails listen
   if not output.write_some(socket) { fail :aborted }
   if output.is_done() { return false }
   wait_for_sockets(to_read: [], to_write: [socket])
+  if tasks.is_canceled() { fail :aborted }
   true
 }
 
 // A socket only says that it's ready once it has a lot of room, so this gives up after a second, to
 // let the caller see whether a slow client has made any.
-fn wait_for_sockets(to_read: [net.ConnId], to_write: [net.ConnId]) fails listener.EndReason {
+fn wait_for_sockets(to_read: [net.ConnId], to_write: [net.ConnId]) {
   _ = tasks.limit_waits(1s, () => Net.wait_for_any(to_read, to_write))
-  if tasks.is_canceled() { fail :aborted }
 }
 
 // The listener calls this whenever a connection ends, unless handle_connection returned normally.

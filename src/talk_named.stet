@@ -5,11 +5,20 @@ part of talk
 // a busy machine could use up in one write.
 const work_per_turn = mib
 
+// The most that Linux lets wait in a socket by default. Once that much has been read, so has all
+// that had arrived before, even if the client never stops sending.
+const max_unread = 32 * mib
+
+// A connection whose write is stuck wakes for a roll call, but not for each event.
+const roll_called = tasks.Notify.new()
+const roll_answered = tasks.Notify.new()
+
 // However the connection ends, its subscription becomes absent.
 unique type Presence { id: ClientId, greeting: Text } cleanup disconnect(id)
 
 fn disconnect(id: ClientId) {
   shared_state.change(Shared, (state, _) => state.disconnect(id))
+  roll_answered.wake_all()
 }
 
 fn check_names(topic_name: Str, name: Str) fails Refused {
@@ -93,7 +102,12 @@ fn exchange(edit connection: listener.Connection, edit output: Transfer, take pr
     } else if connection.buffered_size() > 0 and Clock.monotonic() - heard_at >= line_timeout {
       fail listener.EndReason.idle  // The listener only times a line while it's waiting for one.
     } else {
-      wait_for_sockets(to_read: [connection.socket], to_write: [connection.socket])
+      sockets = [connection.socket]
+      tasks.cancel_on_wake(
+        roll_called.derive(Int(presence.id)),
+        () => wait_for_sockets(sockets, sockets),
+      )
+      if tasks.is_canceled() { fail listener.EndReason.aborted }
     }
   }
 }
@@ -115,16 +129,50 @@ fn write_for_a_turn(socket: net.ConnId, edit output: Transfer, id: ClientId) -> 
 
 // Takes the lines that have arrived, without waiting for more. Returns whether anything new had.
 fn take_acks(edit connection: listener.Connection, id: ClientId) -> Bool {
-  var has_heard = false
+  var has_heard = false, call = latest_roll_call(), size_since_call = 0
   loop {
     while connection.buffered().has('\n') or connection.buffered_size() > max_line_size + 1 {
       acknowledge(id, read_command(edit connection))
     }
 
-    if Net.peek(connection.socket) is :quiet { return has_heard }
+    if Net.peek(connection.socket) is :quiet {
+      answer(id, latest_roll_call())
+      return has_heard
+    }
+
+    if size_since_call >= max_unread {
+      answer(id, call)
+      (call, size_since_call) = (latest_roll_call(), 0)
+    }
+
+    size_before = connection.buffered_size()
     connection.fill_buffer()  // This lets others run, so a flood of acks holds nobody up.
+    size_since_call += connection.buffered_size() - size_before
     has_heard = true
   }
+}
+
+fn latest_roll_call() -> Int { shared_state.read(Shared, state => state.roll_calls()) }
+
+fn has_answered(id: ClientId, call: Int) -> Bool {
+  shared_state.read(Shared, state => state.has_answered(id, call))
+}
+
+fn answer(id: ClientId, call: Int) {
+  if has_answered(id, call) { return }
+  shared_state.change(Shared, (state, _) => state.answer(id, call))
+  roll_answered.wake_all()
+}
+
+// Returns once some connection has answered a roll call, or has ended.
+fn wait_for_answers(unheard: [ClientId]) fails tasks.CancelReason {
+  for id in unheard {
+    broker.output_notice(id).wake_all()
+    roll_called.derive(Int(id)).wake_all()
+  }
+
+  _ = roll_answered.wait()
+  if tasks.cancel_reason() is some(reason) { fail reason }
 }
 
 fn take_events(id: ClientId) -> Run fails Refused {
@@ -140,13 +188,13 @@ fn has_output(id: ClientId) -> Bool {
   shared_state.read(Shared, state => state.subscription(id).has_output())
 }
 
-// Waits until there's something to send, or an ack has been taken.
+// Waits until there's something to send or a roll call to answer, or an ack has been taken.
 fn wait_for_work(edit connection: listener.Connection, id: ClientId) {
   connection.mark_idle()
   line = connection.read_line_or(
     max_line_size,
     broker.output_notice(id),
-    () => has_output(id),
+    () => has_output(id) or not has_answered(id, latest_roll_call()),
   ) catch listener.EndReason.draining {
     // The broker is shutting down, but publishers were told that these were accepted.
     if has_output(id) { return }
@@ -160,6 +208,7 @@ fn acknowledge(id: ClientId, line: Str) fails Refused {
   ("ack", digits) = split_word(line)
     else fail Refused { code: "bad-command", explanation: "expected ack" }
   number = Int.of(digits.to_u64() else fail bad_ack()) else fail bad_ack()
+  if number <= shared_state.read(Shared, state => state.subscription(id).acknowledged) { return }
   shared_state.change(Shared, (state, _) => state.acknowledge(id, number)) catch _ {
     fail bad_ack()
   }
