@@ -658,12 +658,12 @@ test "a subscription that was cut off is told so until it's forgotten" with scen
     expect visit(resume) == "ok new\n"
     expect send("f", `publish big {s: text}`) == "ok\n"
     for i in 0..10 { expect send("f", "send {json}") == "ok {Int(i < 8)}\n" }
-    is_whole =
-      send("e", resume) == "ok 8\n" + List.filled_by(8, i => "event {i + 1} {json}\n").join("")
+    is_whole = send("e", resume)
+      == "ok 8\n" + List.filled_by(8, i => "event {i + 1} {json}\n").join("") + too_slow
     expect is_whole
     expect send("e", "ack 7") == ""
     expect send("f", `send {"s":""}`) == "ok 0\n"
-    expect send_last("e", "ack 8") == too_slow
+    expect send_last("e", "ack 8") == ""
     expect send_last("e", resume) == "ok 0\n" + too_slow
     expect send_last("e", `resume big slow {}`) == "ok 0\n" + too_slow
     expect send("e", "forget big slow\n{resume}") == "ok 0\nok new\n"
@@ -999,8 +999,40 @@ test "events may fill a backlog of the chosen size to the last byte" with scenar
   with_backlog(4096, () => {
     expect visit(resume_a) == "ok new\n"
     expect send_letters([1000, 961, 0]) == ["ok 1", "ok 1", "ok 0"]
-    expect send("a", resume_a) == "ok 2\nevent 1 {letters(1000)}\nevent 2 {letters(961)}\n"
-    expect send_last("a", "ack 2") == too_slow
+    expect send("a", resume_a)
+      == "ok 2\nevent 1 {letters(1000)}\nevent 2 {letters(961)}\n" + too_slow
+    expect send_last("a", "ack 2") == ""
+  })
+}
+
+test "each return to a cut-off subscription is told after the last event that was kept"
+    with scenarios {
+  (first, second) = ("event 1 {letters(1000)}\n", "event 2 {letters(961)}\n")
+  with_backlog(4096, () => {
+    expect visit(resume_a) == "ok new\n"
+    expect send_letters([1000, 961, 0]) == ["ok 1", "ok 1", "ok 0"]
+    expect send("a", resume_a) == "ok 2\n" + first + second + too_slow
+    expect send("a", "ack 1") == ""
+    leave("a")
+    expect send("a", resume_a) == "ok 1\n" + second + too_slow
+    expect send_last("a", "ack 2") == ""
+    expect send_last("a", resume_a) == "ok 0\n" + too_slow
+  })
+}
+
+test "a subscription that's cut off while it's connected is told once, and stays" with scenarios {
+  with_backlog(4096, () => {
+    expect send("a", resume_a) == "ok new\n"
+    expect send_letters([1000, 961]) == ["ok 1", "ok 1"]
+    expect receive("a") == "event 1 {letters(1000)}\nevent 2 {letters(961)}\n"
+    expect send_letters([0]) == ["ok 0"]
+    expect receive("a") == too_slow
+    expect send_letters([0]) == ["ok 0"]
+    wait(10m)
+    expect receive("a") == ""
+    expect visit("forget t a") == in_use
+    leave("a")
+    expect visit("forget t a") == "ok 2\n"
   })
 }
 
@@ -1030,7 +1062,7 @@ test "each subscription has the chosen size to itself, and an upgrade may exceed
     for line in [resume_a, `resume t b {}`] { expect visit(line) == "ok new\n" }
     expect send_letters([1000, 1000, 1000, 1000]) == ["ok 2", "ok 1", "ok 1", "ok 0"]
     expect send("b", `resume t b {s: text}`)
-      == "ok 3\n" + List.filled_by(3, i => "event {i + 1} {letters(1000)}\n").join("")
+      == "ok 3\n" + List.filled_by(3, i => "event {i + 1} {letters(1000)}\n").join("") + too_slow
   })
 }
 
@@ -1122,7 +1154,7 @@ test "a subscription is cut off where a plain sum of its events says" (
           var heard = send("a", resume_a)
           if waiting != [] { heard += send("a", "ack {acknowledged}") }
           leave("a")
-          ending = if is_cut_off and acknowledged == kept.size { too_slow } else { "" }
+          ending = if is_cut_off { too_slow } else { "" }
           expect heard == "ok {waiting.size}\n" + events.join("") + ending
         }
       }

@@ -54,7 +54,7 @@ def an_absent_subscription_keeps(stack, shop, count):
     assert shop.publish(count + 1) == ["ok 1"] * count + ["ok 0"]
     reader = Client(stack, RESUME, f"ok {count}")
     assert all(reader.line() == f"event {n + 1} {LARGE}" for n in range(count))
-    assert reader.ask(f"ack {count}").startswith("refused too-slow ")
+    assert reader.line().startswith("refused too-slow ") and reader.ask(f"ack {count}") == ""
 
 
 def a_paused_subscriber_keeps(stack, shop, count):

@@ -133,7 +133,7 @@ def the_longest_backlog_is_converted_while_others_are_served(broker):
     def upgrade():
         reader = broker.join("resume deep log {f0: int8}", f"ok {count}")
         assert all(reader.line() == f'event {n + 1} {{"f0":1}}' for n in range(count))
-        assert reader.ask(f"ack {count}").startswith("refused too-slow ")
+        assert reader.line().startswith("refused too-slow ") and reader.ask(f"ack {count}") == ""
 
     other, waits = broker.join("publish other {}"), []
     with ThreadPoolExecutor(1) as pool:
