@@ -1267,3 +1267,42 @@ test "no subscription is cut off for events that it has acknowledged, whichever 
     }
   })
 }
+
+type Turn = publish(LetterCount) | ack(u8) | come_back
+type Turns = List<Turn> where it.size <= 16
+
+test "whatever it acknowledges, each connection hears its events and then of any cut" (turns: Turns)
+    with scenarios {
+  with_backlog(4096, () => {
+    var heard = send("a", resume_a), due = "ok new\n"
+    var count = 0, lines = List<Text>(), is_cut_off = false
+    for turn in turns {
+      match turn {
+        :publish(size) => if send_letters([size]) == ["ok 1"] {
+          count += 1
+          lines.push("event {count} {letters(size)}\n")
+          due.add("event {count} {letters(size)}\n")
+        } else if not is_cut_off {
+          is_cut_off = true
+          due.add(too_slow)
+        }
+        :ack(which) => if lines != [] {
+          lines.remove_range(0, Int(which) % (lines.size + 1))
+          heard.add(send_without_waiting("a", "ack {count - lines.size}\n"))
+        }
+        :come_back => {
+          leave("a")
+          heard = send_without_waiting("a", "{resume_a}\n")
+          due = "ok {lines.size}\n" + lines.join("") + if is_cut_off { too_slow } else { "" }
+        }
+      }
+
+      // It's closed exactly when it's cut off and has nothing waiting.
+      has_ended = is_cut_off and lines == []
+      reply = write_bytes_until("a", "", 1s, so_far => so_far.is_closed())
+      heard.add(reply.bytes().utf8_lossy())
+      expect heard == due and reply.is_closed() == has_ended
+      if has_ended { break }
+    }
+  })
+}
