@@ -162,6 +162,7 @@ fn Broker.visit_tables(edit self, edit visitor: Visitor) {
         and has_same_place(after, before)
         and after.version == before.version
         and after.position == before.position
+        and after.is_told == before.is_told
         and after.is_connected == before.is_connected
     }
   }

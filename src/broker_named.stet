@@ -77,6 +77,7 @@ pub fn Broker.resume(
       and after.is_connected
       and after.version == version
       and after.position == after.acknowledged
+      and not after.is_told
       and match found {
         some(before) => has_same_place(after, before)
           and result.waiting is some(count)
@@ -118,6 +119,7 @@ fn Broker.create(edit self, topic_name: Str, name: Str, version: Frozen<Type>) -
       and its.is_connected
       and its.version == version
       and its.history == []
+      and not its.is_told
       and not its.is_cut_off
   }
 

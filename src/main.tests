@@ -1306,3 +1306,14 @@ test "whatever it acknowledges, each connection hears its events and then of any
     }
   })
 }
+
+test "a subscription that ends while its last event is being written is still told" with scenarios {
+  (line, last_words) = each(("ack 1\n", ""), ("ack 2\n", bad_ack))
+  with_backlog(4096, () => {
+    expect send("a", resume_a) == "ok new\n"
+    expect send_letters([200_000, 0]) == ["ok 1", "ok 0"]
+    is_whole = send_without_waiting("a", line) + send_last("a", "")
+      == "event 1 {letters(200_000)}\n" + too_slow + last_words
+    expect is_whole
+  })
+}

@@ -43,7 +43,8 @@ pub type Subscription {
   pub readonly max_backlog: BacklogSize,
   pub readonly is_connected: Bool = false,
   pub readonly is_cut_off: Bool = false,
-  waiting: Pages<Kept> = Pages(),  // by number
+  pub readonly is_told: Bool = false,  // of the cut, on this connection
+  waiting: Pages<Kept> = Pages(),      // by number
   pub readonly history: ProofOnly<List<Kept>> = proof_only([]),
   backlog: Int = 0,
   pub readonly holds: List<Hold> = [],
@@ -60,6 +61,7 @@ pub type Subscription {
   conversions: Frozen<Map<ClientId, Conversion>> = Frozen.of(Map()),  // by their origins' tags
 }
   claim 0 <= @acknowledged <= @position <= @delivered <= @newest
+  claim if @is_told { @is_cut_off and @position == @newest }
   claim @newest == @history.size and @last_outdated <= @newest
   claim @backlog == total_weight(@history[@acknowledged..])
   claim @backlog <= @max_backlog or @newest == @acknowledged + 1
@@ -139,6 +141,7 @@ fn Subscription.kept_at(self, number: Int) -> Kept {
 pub fn Subscription.connect(edit self) {
   @is_connected = true
   @position = @acknowledged
+  @is_told = false
 }
 
 pub fn Subscription.disconnect(edit self) { @is_connected = false }
@@ -217,6 +220,7 @@ pub spec fn is_after_offer(after: Subscription, before: Subscription, kept: Kept
   after.name == before.name
     and after.version == before.version
     and after.is_connected == before.is_connected
+    and after.is_told == before.is_told
     and after.acknowledged == before.acknowledged
     and after.position == before.position
     and after.delivered == before.delivered
@@ -264,6 +268,7 @@ pub spec fn is_after_ack(after: Subscription, before: Subscription, number: Int)
     and after.name == before.name
     and after.version == before.version
     and after.is_connected == before.is_connected
+    and after.is_told == before.is_told
     and after.is_cut_off == before.is_cut_off
 }
 
@@ -291,7 +296,17 @@ fn Subscription.drop_oldest(edit self) {
 // Whether it was cut off, and has acknowledged all that came before the cut.
 pub fn Subscription.has_ended(self) -> Bool { @is_cut_off and @acknowledged == @newest }
 
-pub fn Subscription.has_output(self) -> Bool { @position < @newest or @has_ended() }
+// Whether this connection has had every event that was kept, and has yet to hear of the cut.
+pub fn Subscription.is_due_notice(self) -> Bool {
+  @is_cut_off and @position == @newest and not @is_told
+}
+
+pub fn Subscription.has_output(self) -> Bool {
+  // A connection isn't left to wait in silence while its events are dropped.
+  claim if not result { @position == @newest and @is_told == @is_cut_off }
+
+  @position < @newest or @is_due_notice()
+}
 
 // An event from before a change of version, with all that it takes to make its line.
 pub type Outdated { sent: Frozen<Sent>, conversions: Frozen<Map<ClientId, Conversion>> }
@@ -313,20 +328,24 @@ pub fn Outdated.line(self) -> Line {
 }
 
 // The lines of consecutive events, and the number of the first. The first of them were made from
-// `outdated`, and `work` is roughly how many bytes had to be handled for that.
-pub data Run { first: Int, lines: List<Line>, outdated: List<Outdated>, work: Int }
+// `outdated`, and `work` is roughly how many bytes had to be handled for that. A notice of the cut
+// has no lines.
+pub data Run { first: Int, lines: List<Line>, outdated: List<Outdated>, work: Int, is_notice: Bool }
 
 // Whether taking `run` may turn `before` into `after`. A connection is handed events once and in
 // order, at least one if any is due, each in the present version. Taking one doesn't drop it.
+// A cut is reported once, straight after the last event, whatever has been acknowledged.
 pub spec fn is_after_take(after: Subscription, before: Subscription, run: Run) -> Bool {
   run.first == before.position + 1
     and run.lines.is_empty() == (before.position == before.newest)
+    and run.is_notice == (before.is_cut_off and run.lines.is_empty() and not before.is_told)
     and after.position == before.position + run.lines.size
     and after.delivered == max(before.delivered, after.position)
     and identical(after, Subscription {
       ..before,
       position: after.position,
       delivered: after.delivered,
+      is_told: before.is_told or run.is_notice,
     })
     and every i in 0..run.lines.size {
       shows(run.lines[i], before.history[before.position + i].sent.value, before.version)
@@ -341,6 +360,7 @@ pub fn Subscription.take_run(edit self) -> Run {
   // Nothing that was acknowledged comes again.
   claim result.first > @acknowledged
 
+  is_notice = @is_due_notice()
   first = @position + 1
   var lines = List<Line>(), outdated = List<Outdated>(), size = 0, work = 0
   last = min(@newest, @position + max_batch_lines)
@@ -358,7 +378,8 @@ pub fn Subscription.take_run(edit self) -> Run {
 
   @position += lines.size
   @delivered = max(@delivered, @position)
-  Run { first, lines, outdated, work }
+  if is_notice { @is_told = true }
+  Run { first, lines, outdated, work, is_notice }
 }
 
 fn Subscription.line_at(self, number: Int) -> Line {

@@ -77,36 +77,47 @@ fn forget(request: Str) -> Text fails Refused {
 fn serve_named(edit connection: listener.Connection, take presence: Presence) {
   connection.idle_timeout = forever
   var output = Transfer.of_text(presence.greeting)
-  exchange(edit connection, edit output, presence) catch ending {
-    // The subscription is absent by now, but its last line mustn't be left half written.
-    output.limit()
-    while ending is not listener.EndReason.aborted
-      and write_or_wait(connection.socket, edit output) {}
-    fail ending
-  }
+  {
+    exchange(edit connection, edit output, presence.id) catch ending {
+      if ending is not listener.EndReason.aborted { finish(connection.socket, output, presence) }
+      fail ending
+    }
+  } catch Ended(_) {}
+}
+
+// The subscription becomes absent at once, but its last line mustn't be left half written, and a
+// cut mustn't go untold.
+fn finish(socket: net.ConnId, take output: Transfer, take presence: Presence) {
+  is_due_notice =
+    shared_state.read(Shared, state => state.subscription(presence.id).is_due_notice())
+  _ = take presence
+  write_last(socket, output)
+  if is_due_notice { write_last(socket, notice()) }
+}
+
+fn write_last(socket: net.ConnId, take output: Transfer) {
+  output.limit()
+  while write_or_wait(socket, edit output) {}
 }
 
 // This takes acks even while a write is stuck. Otherwise each side could wait for the other to
 // read, or a subscription could be cut off for events that it had acknowledged.
-fn exchange(edit connection: listener.Connection, edit output: Transfer, take presence: Presence) {
+fn exchange(edit connection: listener.Connection, edit output: Transfer, id: ClientId) {
   var heard_at = Clock.monotonic()
   loop {
-    if shared_state.read(Shared, state => state.is_cut_off(presence.id)) { output.limit() }
-    is_open = write_for_a_turn(connection.socket, edit output, presence.id)
-    if take_acks(edit connection, presence.id) { heard_at = Clock.monotonic() }
+    if shared_state.read(Shared, state => state.is_cut_off(id)) { output.limit() }
+    is_open = write_for_a_turn(connection.socket, edit output, id)
+    if take_acks(edit connection, id) { heard_at = Clock.monotonic() }
     if not is_open { fail listener.EndReason.aborted }
     if output.is_done() {
-      wait_for_work(edit connection, presence.id)
+      wait_for_work(edit connection, id)
       heard_at = Clock.monotonic()
-      output = Transfer.of_run(take_events(presence.id))
+      output = transfer_of(take_events(id))
     } else if connection.buffered_size() > 0 and Clock.monotonic() - heard_at >= line_timeout {
       fail listener.EndReason.idle  // The listener only times a line while it's waiting for one.
     } else {
       sockets = [connection.socket]
-      tasks.cancel_on_wake(
-        roll_called.derive(Int(presence.id)),
-        () => wait_for_sockets(sockets, sockets),
-      )
+      tasks.cancel_on_wake(roll_called.derive(Int(id)), () => wait_for_sockets(sockets, sockets))
       if tasks.is_canceled() { fail listener.EndReason.aborted }
     }
   }
@@ -121,7 +132,7 @@ fn write_for_a_turn(socket: net.ConnId, edit output: Transfer, id: ClientId) -> 
     if work >= work_per_turn { return tasks.sleep(0s) is :woke }
     run = take_events(id)
     work += run.work
-    output = Transfer.of_run(run)
+    output = transfer_of(run)
   }
 
   false
@@ -175,13 +186,22 @@ fn wait_for_answers(unheard: [ClientId]) fails tasks.CancelReason {
   if tasks.cancel_reason() is some(reason) { fail reason }
 }
 
-fn take_events(id: ClientId) -> Run fails Refused {
+fn take_events(id: ClientId) -> Run fails Ended {
   check_not_ended(id)
   shared_state.change(Shared, (state, _) => state.take_run(id))
 }
 
-fn check_not_ended(id: ClientId) fails Refused {
-  if shared_state.read(Shared, state => state.subscription(id).has_ended()) { fail too_slow() }
+fn transfer_of(take run: Run) -> Transfer {
+  if run.is_notice { notice() } else { Transfer.of_run(run) }
+}
+
+fn notice() -> Transfer { Transfer.of_text(too_slow().lines()) }
+
+// The subscription was cut off, and none of its events is left waiting.
+data Ended {}
+
+fn check_not_ended(id: ClientId) fails Ended {
+  if shared_state.read(Shared, state => state.subscription(id).has_ended()) { fail Ended {} }
 }
 
 fn has_output(id: ClientId) -> Bool {
@@ -204,7 +224,7 @@ fn wait_for_work(edit connection: listener.Connection, id: ClientId) {
   if line is some(bytes) { acknowledge(id, as_command(bytes)) }
 }
 
-fn acknowledge(id: ClientId, line: Str) fails Refused {
+fn acknowledge(id: ClientId, line: Str) fails Refused | Ended {
   ("ack", digits) = split_word(line)
     else fail Refused { code: "bad-command", explanation: "expected ack" }
   number = Int.of(digits.to_u64() else fail bad_ack()) else fail bad_ack()
