@@ -1,6 +1,6 @@
 // The lines that are waiting for one subscriber. A publisher never waits for a slow subscriber, so
 // one that falls too far behind is cut off. It gets all that came before then, and nothing after.
-import shared_state { Visitor }
+import shared_state { Queue, Visitor }
 import ./pages { Pages }
 
 pub const default_backlog = 16 << 20
@@ -17,21 +17,32 @@ pub type BacklogSize = Int where 4096 <= it <= 268_435_456
 // Subscribers with the same version share each line.
 pub type Line = Frozen<Text>
 
-// `waiting` is the queue as a list, oldest first, for claims to read.
+// A queue is faster than pages, but doubles as it grows. So it takes only the oldest lines, up to a
+// batch of them. `waiting` is all of the lines as a list, oldest first, for claims to read.
 pub type Outbox {
   pub readonly max_backlog: BacklogSize,
-  lines: Pages<Line> = Pages(),  // numbered from 0
-  taken: Int = 0,
-  added: Int = 0,
+  queued: Queue<Line> = Queue(),
+  paged: Pages<Line> = Pages(),  // numbered from `first_paged` up to `next_paged`
+  first_paged: Int = 0,
+  next_paged: Int = 0,
   backlog: Int = 0,
   pub readonly is_cut_off: Bool = false,
   pub readonly waiting: ProofOnly<List<Line>> = proof_only([]),
 }
-  claim 0 <= @taken and @added == @taken + @waiting.size
-  claim every i in @taken..@added { @lines.item(i) == some(@waiting[i - @taken]) }
+  claim 0 <= @first_paged <= @next_paged
+  claim @waiting.size == @queued.size() + @next_paged - @first_paged
+  claim every i: Int { agrees_at(@queued, @waiting[..@queued.size()], i) }
+  claim every i in @first_paged..@next_paged {
+    @paged.item(i) == some(@waiting[@queued.size() + i - @first_paged])
+  }
   claim @backlog == total_weight(@waiting)
   claim @backlog <= @max_backlog or @waiting.size == 1
   claim every method { @max_backlog == old @max_backlog }
+
+spec fn agrees_at(queue: Queue<Line>, list: [Line], i: Int) -> Bool {
+  opaque
+  not (Int.min_value() <= i <= Int.max_value()) or queue.get(i) == list.get(i)
+}
 
 // The claims spell out the overhead, so that a slip in a constant can't change both.
 spec fn total_weight(lines: [Line]) -> Int { lines.sum(line => line.value.size + 64) }
@@ -47,10 +58,11 @@ pub fn Outbox.new(max_backlog: BacklogSize) -> Outbox {
 pub fn Outbox.visit_tables(edit self, edit visitor: Visitor) {
   claim @waiting == old @waiting and @is_cut_off == old @is_cut_off
 
-  @lines.visit(edit visitor)
+  @queued.visit(edit visitor)
+  @paged.visit(edit visitor)
 }
 
-pub fn Outbox.waiting_count(self) -> Int { @added - @taken }
+pub fn Outbox.waiting_count(self) -> Int { @queued.size() + @next_paged - @first_paged }
 
 pub fn weight(line: Str) -> Int { line.size + overhead_per_line }
 
@@ -72,15 +84,23 @@ pub fn Outbox.add(edit self, line: Line) -> Bool {
   // There's no gap: once a line has been dropped, so is every later one.
   claim result == not @is_cut_off
   claim if old @is_cut_off { @is_cut_off }
-  claim if not result { identical(@lines, old @lines) }
+  claim if not result {
+    identical(@queued, old @queued) and identical(@paged, old @paged)
+  }
 
   // No single line can overflow an empty backlog, however small its size.
   claim if not old @is_cut_off and old @waiting == [] { result }
 
   if @waiting_count() > 0 and @backlog + weight(line.value) > @max_backlog { @is_cut_off = true }
   if @is_cut_off { return false }
-  @lines.put(@added, line)
-  @added += 1
+  if @first_paged == @next_paged and @queued.size() < max_batch_lines {
+    prove agrees_at(@queued, @waiting[..@queued.size()], @waiting.size)
+    @queued.push_back(line)
+  } else {
+    @paged.put(@next_paged, line)
+    @next_paged += 1
+  }
+
   @backlog += weight(line.value)
   @waiting = proof_only(@waiting + [line])
   true
@@ -121,7 +141,7 @@ pub fn Outbox.take_batch(edit self) -> Batch {
 fn Outbox.first(self) -> Line? {
   claim result == @waiting.first()
 
-  if @waiting_count() > 0 { @lines.get(@taken) } else { none }
+  @queued.first() else if @first_paged < @next_paged { @paged.get(@first_paged) } else { none }
 }
 
 fn Outbox.drop_first(edit self, line: Line) {
@@ -129,7 +149,20 @@ fn Outbox.drop_first(edit self, line: Line) {
   claim @waiting == (old @waiting)[1..] and @is_cut_off == old @is_cut_off
 
   @backlog -= weight(line.value)
-  @lines.remove(@taken)
-  @taken += 1
+  if @queued.pop_front() is none {
+    @paged.remove(@first_paged)
+    @first_paged += 1
+  }
+
   @waiting = proof_only(@waiting[1..])
+
+  // The queue's positions wrap around.
+  spec before = (old @waiting)[..(old @queued).size()]
+  prove every i: Int { agrees_at(@queued, @waiting[..@queued.size()], i) } by {
+    if i < Int.max_value() {
+      prove agrees_at(old @queued, before, i + 1)
+    } else {
+      prove agrees_at(old @queued, before, Int.min_value())
+    }
+  }
 }

@@ -15,6 +15,24 @@ test "small lines are batched in order, and a large one goes alone" {
   expect not outbox.has_output() and outbox.backlog == 0
 }
 
+test "lines keep their order however far the outbox falls behind" (steps: List<u8?>) {
+  var outbox = Outbox(256 << 20), added = 0, taken = 0
+  for step in steps.first_items(12) {
+    for _ in 0..8 * Int(step else 0) {
+      expect outbox.add(Frozen.of("{added}"))
+      added += 1
+    }
+
+    if step is none and outbox.take_batch() is :lines(lines) {
+      expect lines.map(line => copy line.value)
+        == List.filled_by(min(added - taken, 1024), i => "{taken + i}")
+      taken += lines.size
+    }
+  }
+
+  expect outbox.waiting_count() == added - taken
+}
+
 test "making room doesn't undo a cut" {
   var outbox = Outbox(16 << 20)
   line = line_of(1 << 20)

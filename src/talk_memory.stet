@@ -63,5 +63,9 @@ fn spare_memory(growth: Int) -> Size {
 // This counts absent subscriptions too, since they may return however short memory is.
 fn memory_for_connections() -> Int {
   clients = shared_state.read(Shared, state => state.client_count())
+  if clients * memory_per_busy_connection <= working_memory {
+    return clients * memory_per_busy_connection  // This saves a slow call for each event.
+  }
+
   min(clients, options.effective_max_connections()) * memory_per_busy_connection
 }
