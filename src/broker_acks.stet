@@ -6,6 +6,12 @@ part of broker
 // A subscription's connection. `answered` is the number of the last roll call that it answered.
 data Link { version_size: Size, answered: Int = 0 }
 
+fn Broker.link(edit self, id: ClientId, version: Frozen<Type>) {
+  claim identical(self, Broker { ..old self, links: @links })
+
+  @links.put(id, Link { version_size: declaration.written(version.value).size })
+}
+
 pub fn Broker.roll_calls(self) -> Int { @roll_calls_held }
 
 // Returns its number.

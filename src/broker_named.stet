@@ -86,11 +86,10 @@ pub fn Broker.resume(
       }
   }
 
-  link = Link { version_size: declaration.written(version.value).size }
   id = @id_of(topic_name, name) else {
     if room == 0 { fail NoRoom {} }
     created = @create(topic_name, name, version)
-    @links.put(created, link)
+    @link(created, version)
     return Resumed { id: created, waiting: none }
   }
 
@@ -101,7 +100,7 @@ pub fn Broker.resume(
   }
 
   @subscriptions.at_to_edit(id).connect()
-  @links.put(id, link)
+  @link(id, version)
   Resumed { id, waiting: @subscriptions.at(id).waiting_count() }
 }
 

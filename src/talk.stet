@@ -319,19 +319,23 @@ fn send_events(edit connection: listener.Connection, member: Member) {
 fn send_batch(edit connection: listener.Connection, member: Member) -> Bool {
   // The lines that it takes from the outbox are sent once, as they are.
   claim shared_state.change.calls.size <= 1
-  claim before listener.Connection.send(_, bytes) {
+  claim before send_output(to, _, output) {
     last Broker.take_output(_, id) returned batch
       and id == member.id
       and batch is :lines(lines)
-      and bytes == lines.flat_map(line => line.value.bytes)
+      and to.socket == (old connection).socket
+      and output.is_plain()
+      and output.unsent() == lines.flat_map(line => line.value.bytes)
   }
 
   claim if succeeds {
     last Broker.take_output returned batch
       and batch is :lines(lines)
       and result == not lines.is_empty()
-      and listener.Connection.send.calls.size == Int(result)
+      and send_output.calls.size == Int(result)
   }
+
+  claim never uses Net.write_some except [send_output]
 
   match shared_state.change(Shared, (state, _) => state.take_output(member.id)) {
     :lines([]) => return false
@@ -343,7 +347,16 @@ fn send_batch(edit connection: listener.Connection, member: Member) -> Bool {
 }
 
 fn send_output(connection: listener.Connection, member: Member, take output: Transfer) {
+  proved require output.is_plain()
+
+  // The socket takes all of it, once and in order, however many writes that needs.
+  claim before Net.write_some(socket, _) { socket == connection.socket }
+  claim if succeeds { transfer.sent() == (old output).unsent() }
+
   while write_or_wait(connection.socket, edit output) {
+    invariant output.is_plain()
+    invariant transfer.sent() + output.unsent() == (old output).unsent()
+
     // Any input means that it's leaving, since a plain subscriber only listens.
     has_left = connection.buffered_size() > 0 or Net.peek(connection.socket) is not :quiet
     if has_left or shared_state.read(Shared, state => state.is_cut_off(member.id)) {

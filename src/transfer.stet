@@ -27,6 +27,27 @@ pub type Transfer {
   progress: Progress,
   limited_at: MonotonicTime? = none,
 }
+  claim if @is_plain() {
+    @outdated.is_empty() and @progress.is_within(bytes_of(@lines))
+  }
+
+spec fn bytes_of(lines: [Line]) -> [u8] { lines.flat_map(line => line.value.bytes) }
+
+// All that sockets have taken during this call.
+pub spec fn sent() -> [u8] {
+  Net.write_some.calls.flat_map(call => if call.result is some(:sent(count)) {
+    call.args.bytes.first_items(count)
+  } else {
+    []
+  })
+}
+
+// The claims leave out numbered events.
+pub spec fn Transfer.is_plain(self) -> Bool { @first is none }
+
+pub spec fn Transfer.unsent(self) -> [u8] {
+  if @is_plain() { bytes_of(@lines)[@progress.written..] } else { [] }
+}
 
 type Progress {
   written: Int = 0,
@@ -34,9 +55,15 @@ type Progress {
   next_byte: u8? = none,    // if the write is stuck
 }
 
+spec fn Progress.is_within(self, whole: [u8]) -> Bool {
+  0 <= @written <= whole.size and (@next_byte is none or @next_byte == whole.get(@written))
+}
+
 fn Progress.new() -> Progress { Progress { moved_at: Clock.monotonic() } }
 
 pub fn Transfer.of_lines(take lines: List<Line>) -> Transfer {
+  claim result.is_plain() and result.unsent() == bytes_of(lines)
+
   Transfer { lines, progress: Progress() }
 }
 
@@ -61,14 +88,15 @@ fn Transfer.has_timed_out(self) -> Bool {
 
 // Writes what fits without waiting. Returns false if the client has gone or has timed out.
 pub fn Transfer.write_some(edit self, socket: net.ConnId) -> Bool {
+  claim if (old self).is_plain() { @is_plain() and sent() + @unsent() == (old self).unsent() }
+
   is_written = (@progress.has_room(socket) and @write_rest(socket)) catch Gone(_) { return false }
-  if is_written {
-    @lines.clear()
-    @outdated.clear()
+  if is_written { self = Transfer.of_lines([]) }
+  if not @converted.is_empty() and not config.has_memory_for_growth(ample_memory) {
+    @converted = []
   }
 
-  if is_written or not config.has_memory_for_growth(ample_memory) { @converted.clear() }
-  is_written or not @has_timed_out()
+  not @has_timed_out()
 }
 
 // Returns whether all of it has been written.
@@ -79,9 +107,19 @@ fn Transfer.write_rest(edit self, socket: net.ConnId) -> Bool fails Gone {
 }
 
 fn Progress.write_plain(edit self, socket: net.ConnId, lines: [Line]) -> Bool fails Gone {
+  proved require @is_within(bytes_of(lines))
+  claim @is_within(bytes_of(lines)) and @written >= old @written
+  claim sent() == bytes_of(lines)[old @written..@written]
+  claim if succeeds { result == (@written == bytes_of(lines).size) }
+
   if lines is [line] { return @write(socket, line.value, 0) }  // It may be large.
   var joined = ""
-  for line in lines { joined.add(line.value) }
+  for done, line in lines {
+    invariant joined.bytes == bytes_of(lines[..done])
+
+    joined.add(line.value)
+  }
+
   @write(socket, joined, 0)
 }
 
@@ -113,7 +151,21 @@ fn Progress.has_room(edit self, socket: net.ConnId) -> Bool fails Gone {
 
 // Writes what's left of a part that begins `offset` bytes in. Returns whether all of it has gone.
 fn Progress.write(edit self, socket: net.ConnId, part: [u8], offset: Int) -> Bool fails Gone {
+  require offset <= @written
+  spec start = old @written - offset
+  claim old @written <= @written <= max(old @written, offset + part.size)
+  claim sent() == if start < part.size { part[start..@written - offset] } else { [] }
+  claim if succeeds { result == (@written >= offset + part.size) }
+  claim if @next_byte is some(byte) {
+    (@written == old @written and @next_byte == old @next_byte)
+      or part.get(@written - offset) == some(byte)
+  }
+
   while @written < offset + part.size {
+    invariant old @written <= @written <= max(old @written, offset + part.size)
+    invariant sent() == if start < part.size { part[start..@written - offset] } else { [] }
+    invariant @next_byte is none or identical(self, old self)
+
     rest = part[@written - offset..]
     :sent(count) = Net.write_some(socket, rest) else fail Gone {}
     if count == 0 {
