@@ -5,8 +5,8 @@ import ./pages { Pages }
 
 pub const default_backlog = 16 << 20
 pub const max_batch = 64 << 10
-pub const max_batch_lines = 1 << 10  // A stuck write holds a list of them.
-pub const overhead_per_line = 64     // roughly what it takes to keep one
+const max_batch_lines = 1 << 10   // A stuck write holds a list of them.
+pub const overhead_per_line = 64  // roughly what it takes to keep one
 
 // An event's line is no longer than a client's line and two versions.
 pub const max_weight = (1 << 20) + (128 << 10) + overhead_per_line

@@ -5,7 +5,7 @@ import ./compatibility { can_read }
 import ./conversion { Conversion }
 import ./event
 import ./mismatch { Mismatch }
-import ./outbox { BacklogSize, Line, max_batch, max_batch_lines, overhead_per_line }
+import ./outbox { BacklogSize, Line, max_batch, overhead_per_line }
 import ./pages { Pages }
 import ./topic { ClientId, Origin, carries, line_for }
 import ./version { Type }
@@ -13,6 +13,9 @@ import ./version { Type }
 // What converting an event again adds to a run's work, beyond its bytes. Even `{}` may have 1,000
 // defaults to fill in.
 const work_per_conversion = 1 << 10
+
+// Longer runs would leave a connection holding more memory than talk_memory.stet keeps for it.
+const max_run_lines = 256
 
 // An event as its publisher sent it. All of a topic's subscriptions share it.
 pub data Sent { origin: Origin, source: Text }
@@ -363,7 +366,7 @@ pub fn Subscription.take_run(edit self) -> Run {
   is_notice = @is_due_notice()
   first = @position + 1
   var lines = List<Line>(), outdated = List<Outdated>(), size = 0, work = 0
-  last = min(@newest, @position + max_batch_lines)
+  last = min(@newest, @position + max_run_lines)
   while first + lines.size <= last and size < max_batch and work < max_batch {
     number = first + lines.size
     line = @line_at(number)
