@@ -29,6 +29,7 @@ pub const options: listener.Options = listener.Options {
   memory_per_connection: 128 << 10,  // a version, and a batch of events
   read_timeout: line_timeout,
   shutdown_timeout: 8s,
+  queues_new_callers: false,  // In a burst, each ack would wait in that line behind the publishers.
 }
 
 // Publishers line up here after a burst.
