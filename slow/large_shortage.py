@@ -19,3 +19,4 @@ for megabytes, rounds in [(64, 10), (200, 6), (400, 3), (1024, 2)]:
 
 # One event takes memory for each of very many subscriptions, when it's nearly full already.
 run(shortage.a_full_broker_harms_nobody, 200, 60, 0, 45_000, 1)
+run(shortage.a_full_broker_harms_nobody, 200, 0, 0, 20_000, 1)

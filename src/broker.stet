@@ -15,16 +15,16 @@ import ./subscription {
 }
 import ./topic {
   ClientId, Delivery, Membership, NoRoom, Origin, Refusal, Role, Topic, carries, has_no_repeats,
-  max_line_size, would_clash,
+  longest_line, would_clash,
 }
 import ./version { Type }
 
 const output_added = tasks.Notify.new()
 
-// The most memory that one change may take, apart from the event or the version that it adds. These
-// were measured, and then about doubled.
+// The most memory that one change was measured to take, apart from the event or the version that it
+// adds, rounded up.
 const growth_per_client = 1 << 10      // when a join doubles the tables of clients
-const growth_per_subscriber = 4 << 10  // for an event's drafts of its row, and a new page
+const growth_per_subscriber = 2 << 10  // for an event's drafts of its row, and a new page
 const growth_per_waiting_event = 8     // when an event doubles its table of pages
 
 pub shared port Shared = SharedState<Broker>

@@ -322,7 +322,7 @@ pub fn line_for(planned: Conversion, sent: Value) -> Line {
 
 // No line is longer than this, if the two versions' declarations come to `declared` bytes. Their
 // names and defaults are all that it adds to what was sent, and they're counted twice to be safe.
-pub fn max_line_size(source_size: Size, declared: Int) -> Int {
+pub fn longest_line(source_size: Size, declared: Int) -> Int {
   "event \n".size + source_size + 2 * declared
 }
 

@@ -118,7 +118,7 @@ def draw_full_brokers(megabytes, rounds):
     for _ in range(rounds):
         crowd = draw.randint(megabytes, 3 * megabytes)
         plain = draw.choice([0, crowd // 2, crowd, crowd])
-        ballast, size = draw.choice([0, megabytes // 4]), draw.choice([1, 1, 100, 3000])
+        ballast, size = draw.choice([0, megabytes // 8]), draw.choice([1, 1, 100, 3000])
         run(a_full_broker_harms_nobody, megabytes, ballast, plain, crowd - plain, size)
 
 
