@@ -1,11 +1,9 @@
 # Notes
 
 ## Open questions
-- Should an event that's larger than the whole backlog cut off a subscriber with nothing waiting? The
-  ticket for `--backlog` says that an event that would take a backlog past its size cuts it off, but
-  rule 9 forbids that for an empty one, and the ticket doesn't mention that rule. So rule 9 is kept,
-  or one valid event could cut off every subscriber of its topic, however prompt. The price is that a
-  backlog may hold one event that's over its size: up to 1.2 MB, or 2.3 MB for a named subscription.
+- Do the 60 s of a subscriber that has left or been cut off include the time before that? They do here,
+  as the ticket reads. So one that has already taken nothing for a minute is reset 2 to 4 s after it
+  leaves or is cut off, unless it reads by then. Counting from that moment would be kinder to it.
 
 ## Rules that must always hold
 1. Every event that I'm handed fits the version that I declared.
@@ -22,16 +20,20 @@
 8. A valid event is published unless memory is short or a shutdown has begun, whatever versions the
    subscribers declared. Only the event and its publisher's version decide whether it's a `bad-event`.
 9. No single event can overflow an empty backlog. It takes the next event, even one that's over its size.
-10. I'm never cut off while my backlog stays within the size that was chosen.
+10. Until I leave or the broker stops, I keep my connection and my events while my backlog, less what
+    I've acknowledged, is within the size that was chosen.
 11. Whatever the size, if I'm cut off I first get every event that was kept for me, in order, and then
-    I'm told.
+    I'm told, whatever I've acknowledged.
+12. When memory is short I may get `full`, but I'm not reset and lose no accepted event. I can still
+    leave and acknowledge. Once it's free, everything works again.
 
 For a named subscription:
 
-12. However often I disconnect or upgrade, I get every event that I haven't acknowledged, in order, and
+13. However often I disconnect or upgrade, I get every event that I haven't acknowledged, in order, and
     none that I have. If the broker stops keeping them, I'm told.
-13. An event that waited reaches me just as it would have if I'd been connected in my present version.
-14. Until I'm forgotten, the version that I left with is never refused as incompatible.
+14. An event that waited reaches me just as it would have if I'd been connected in my present version.
+15. Until I'm forgotten, the version that I left with is never refused as incompatible.
+16. My `ack` counts before any event that's sent after it has arrived.
 
 ## Other rules
 - There are no accounts or quotas. The broker is for a network whose clients are trusted, since any of
@@ -49,7 +51,9 @@ For a named subscription:
 - When two clients clash, the newcomer is refused, whichever its role.
 - A field is a boolean, a text, a number or a record. There are no lists, nulls or enums.
 - Rule 6 has two ends. A plain subscriber that overflows its backlog gets what was queued, then
-  `too-slow`, and is closed. Any subscriber that reads nothing for 60 s while output waits is reset.
+  `too-slow`, and is closed. One that has left or been cut off is reset if it stops reading.
+- A plain subscriber that never reads keeps incompatible publishers out until it leaves or is cut off,
+  and a named one stays `in-use`.
 - `ok N` means queued, and not received. An event with no subscribers gets `ok 0` and is dropped.
 - All of a topic's subscribers see its events in the same order.
 - A refusal names one version that's in the way, the one that has been on the topic longest, and
@@ -71,11 +75,15 @@ For a named subscription:
 - A connection with no role is closed after 60 s of silence, and so is any that stops that long in
   the middle of a line. Otherwise a publisher or a subscriber may be silent forever.
 - A plain subscriber that sends a line, or closes its sending side, has left. If a write to it is
-  stuck, it still counts until that write ends or times out.
+  stuck, it still counts until that write ends or times out, which it also does after part of a line.
 - A named subscriber that closes its sending side is absent, even if a write is stuck. It gets the rest
-  of that write, but not the rest of a long replay.
+  of that write, and `too-slow` if that's next, but not the rest of a long replay.
 - An event counts as delivered once the broker begins the write that it's in, on any connection. An
   `ack` counts as soon as it arrives, even while a write is stuck, and a replay skips what it covers.
+  But one that's sent along with `resume` only counts once that has been answered, and an event may get
+  `full` before an `ack` has freed its memory.
+- An event that could cut off a connected subscription waits until the broker has read that one's acks.
+  If its client never stops sending, that ends after 32 to 64 MiB of them, which takes a second or two.
 - `ack` is followed by one space and digits, which may begin with zeros. A line with no end is ignored.
 - A `resume` gets the first of these that applies: `bad-topic`, `bad-name`, `bad-version`, `in-use`,
   `full`, `incompatible` and `too-many-versions`.
@@ -86,6 +94,11 @@ For a named subscription:
   60 s later it's reset.
 - While memory is nearly full, new clients, changes of version and events get `full`. So does an event
   whose lines, one for each reader version, don't all fit in what's left. In a small broker, a large
-  event may never fit.
+  event may never fit. Room is kept for each client and waiting event, so a topic with very many of
+  them gets `full` sooner.
+- Only as many publishers read lines of over 16 KB at once as memory has room for, and at least four.
+  If none of those finishes for a second, another's line is skipped and gets `full`, whatever is in it.
+- If hundreds of clients stop in the middle of a line while memory is full, some may get `full` and be
+  closed.
 - At SIGTERM, connected subscribers have about 7 s to read the events that were already accepted. No
   more are taken: a publisher's next `send` gets no reply, and its connection is closed.

@@ -13,6 +13,21 @@ broker, and there are no accounts, so listen only where you trust the clients.
 It's a whole number from 4096 to 268435456 (256 MiB), and is 16777216 (16 MiB) by default. It sets no
 memory aside. An empty backlog takes any one event, even one that's over that size.
 
+The broker needs at least 48 MiB of memory, and with less it answers every newcomer `full`. Its limit is
+`STET_MEMORY`, or else the container's or the machine's. Waiting events may take up to 70% of that, less
+32 MiB, or less again with over 500 clients.
+
+## What to watch for
+- **Waiting events can fill memory,** even those of one absent subscription. Every topic then gets
+  `full` until they're read, acknowledged or forgotten.
+- **A publisher that closes without reading its replies** may lose the events that weren't answered.
+- **A return straight after closing may get `in-use`,** and should be tried again.
+- **A shutdown drops what's still waiting,** without a word. Connected subscribers have about 7 s to read.
+- **A subscriber that has left or been cut off is reset** once output has waited 60 s with its connection
+  taking none. A very slow reader can meet that limit, since a connection takes data in large steps: at
+  ten small events a second, those can be over a minute apart. Time alone ends no other subscriber, even
+  one that reads nothing.
+
 ## Try it
 Run `nc 127.0.0.1 7400` in three terminals, and type the lines marked `>`. First, a subscriber:
 
@@ -54,7 +69,7 @@ Any reply may instead be `refused CODE EXPLANATION`. The codes are `incompatible
 `field` line for each fault, `bad-command`, `bad-topic`, `bad-name`, `bad-version`, `bad-event`,
 `bad-ack`, `in-use`, `unknown`, `too-long`, `too-many-versions`, `too-slow` and `full`. A refusal
 closes the connection, apart from an `incompatible` for `compare`, a `bad-event` or `full` for `send`,
-and an `in-use` or `unknown` for `forget`.
+an `in-use` or `unknown` for `forget`, and a `too-slow` for a subscription that has events waiting.
 
 A version is `{FIELD, …}`, and a field is `NAME [was FORMER_NAME]… : TYPE [= JSON_DEFAULT]`. A type is
 `bool`, `text`, `int8` to `int64`, `uint8` to `uint64`, `float32`, `float64` or a nested `{…}`.
@@ -87,8 +102,10 @@ and one connection may have it at a time.
   each waiting event was sent in. Those events then arrive as if it had always had that version.
 - **Its backlog** is its waiting events. Each counts as its plain `event` line did when it was
   published, plus 64 bytes, plus the bytes after `send `. An event that would overflow it cuts the
-  subscription off. Once it has acknowledged the rest it gets `too-slow`, and so does every return.
-- `ack`, `forget` and a return in the same version all work while memory is nearly full.
+  subscription off. An `ack` that arrived before the event was sent counts first.
+- **If it's cut off,** `too-slow` comes straight after the last event that was kept, once on each
+  connection. That stays open for acks, and closes when none of its events is left waiting.
+- `ack`, leaving, `forget` and a return in the same version all work while memory is short.
 
 ## What's proved
 **Reading an event** (src/meaning.stet has the definitions)
@@ -125,8 +142,8 @@ and one connection may have it at a time.
   than that only while it has just one event, and no event cuts off a subscriber with none waiting.
 - A plain subscriber with lines waiting is cut off exactly when one more would take its backlog past
   that size, counting 64 bytes extra for each line. No later line is queued for it.
-- Its lines are passed to its connection once, in order and unchanged, and a cut is reported only after
-  the last.
+- Its lines are written to its socket once, in order and unchanged, however many writes that takes. A cut
+  is reported only after the last.
 
 **Keeping a subscription's place** (src/subscription.stet and src/broker_named.stet)
 - A subscription keeps every event until it's cut off, and none after. If it has events waiting, it's
@@ -134,6 +151,8 @@ and one connection may have it at a time.
 - Disconnecting, returning and changing version drop no event and change no number. After a return,
   events are handed out once and in order from the oldest that's unacknowledged, and never one that has
   been acknowledged. An ack's number is refused exactly when it's above all that were ever handed out.
+- Each connection of a cut-off subscription is handed one notice, next after its last event, whatever
+  has been acknowledged. Writing it, and closing the connection, are only tested.
 - Each event is handed out in the subscription's present version, by the same rules as for a connected
   subscriber.
 - An absent subscription is never refused in the version that it left with, even as `full`. Another
@@ -141,11 +160,11 @@ and one connection may have it at a time.
   the event that's named is the oldest such.
 - Forgetting removes just that subscription, and is refused exactly when it's connected or unknown.
 
-**Where the proofs stop** (REVIEWS.md has cases of the first two going wrong)
-- They don't say that a connection stays open. A timeout, a lack of memory or a panic can reset it with
-  no refusal, even if its backlog is within its size. A plain subscriber then loses what was queued.
-- They count an event as acknowledged once the broker has read the `ack`, which may be later than it
-  arrived. Until then the event still fills the backlog, and may be delivered again.
+**Where the proofs stop**
+- They don't say that a connection stays open. That neither time nor a lack of memory resets one is only
+  tested. A plain subscriber that's reset loses what was queued.
+- They count an event as acknowledged once the broker has read the `ack`. That it does so before a later
+  event can cut the subscription off is only tested.
 - They rely on the claims of Stet's libraries, such as its JSON parser's, and on the library that makes
   changes to the shared state one at a time.
 
@@ -157,10 +176,14 @@ and one connection may have it at a time.
 - That a refusal has the right code, and names the right fields, which are compared with a plain model.
 - That a client is removed, or a subscription becomes absent, when its connection ends, and that a
   subscriber is woken for new lines.
-- A named subscriber's connection: putting the numbers into its lines, reading its acks, and telling
-  it `too-slow`. Restarts and upgrades are compared with a plain model. Acks during a stuck write or
-  before a reset, the longest backlog and nearly full memory are run on the built program
-  (test/named.py).
+- A named subscriber's connection: putting the numbers into its lines, converting a line again after a
+  stuck write, reading its acks, and writing `too-slow`. Restarts, upgrades and cuts are compared with
+  plain models. Acks during a stuck write or before a reset, the longest backlog and nearly full memory
+  are run on the built program (test/named.py).
+- That an `ack` counts before a later event, in drawn orders and on the built program (test/acks.py).
+- That a slow subscriber keeps its connection, with drawn pauses and on real sockets (slow/patience.py).
+- That a lack of memory resets nobody and loses nothing, with drawn crowds of subscribers and publishers
+  (test/shortage.py and slow/large_shortage.py). The room that's kept for them rests on measurements.
 - Which absent subscription a refusal names, and which versions count among a topic's 32.
 - That events reach the sockets, compared with a plain list of clients, and with clients racing,
   stalling or being shut down. The same goes for the timeouts.
@@ -172,3 +195,6 @@ and one connection may have it at a time.
   running short of memory are run on the built program (test/load.py and test/memory.py).
 - That a burst of events doesn't cut off a subscriber that keeps up (test/burst.py), or a plain one
   with the smallest backlog (test/backlog.py).
+
+The scripts in slow/ take minutes, so the gate leaves them out. After `stet build`, run one as
+`PROGRAM=tmp/main PORT=7400 slow/patience.py`.
