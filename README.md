@@ -22,7 +22,7 @@ The broker needs at least 48 MiB of memory, and with less it answers every newco
   `full` until they're read, acknowledged or forgotten.
 - **A publisher that closes without reading its replies** may lose the events that weren't answered.
 - **A return straight after closing may get `in-use`,** and should be tried again.
-- **A shutdown drops what's still waiting,** without a word. Connected subscribers have about 7 s to read.
+- **A shutdown drops what's still waiting,** without a word. Connected subscribers get about 7 s.
 - **A subscriber that has left or been cut off is reset** once output has waited 60 s with its connection
   taking none. A very slow reader can meet that limit, since a connection takes data in large steps: at
   ten small events a second, those can be over a minute apart. Time alone ends no other subscriber, even

@@ -13,6 +13,8 @@ run(shortage.subscriptions_leave_and_acknowledge, 1024, 500)
 run(shortage.upgraded_subscriptions_return_together, 400, 300)
 run(shortage.a_crowd_catches_up_at_once, 500, 1990)
 
+shortage.draw_publishers(64)
+shortage.draw_publishers(400)
 shortage.draw_stuck_crowds(400, sizes=[500, 30_000, 60_000, 1_000_000])
 for megabytes, rounds in [(64, 10), (200, 6), (400, 3), (1024, 2)]:
     shortage.draw_full_brokers(megabytes, rounds)

@@ -1,6 +1,6 @@
 #!/usr/bin/env python3
-"""Runs subscribers that read slowly or not at all, for longer than the broker's timeouts. A scenario
-test can't show how seldom a real socket takes more from a steady reader."""
+"""Runs subscribers that read slowly or not at all, for longer than the broker's timeouts. A
+scenario test can't show how seldom a real socket takes more from a steady reader."""
 import socket
 import sys
 import time

@@ -18,7 +18,8 @@ pub type BacklogSize = Int where 4096 <= it <= 268_435_456
 pub type Line = Frozen<Text>
 
 // A queue is faster than pages, but doubles as it grows. So it takes only the oldest lines, up to a
-// batch of them. `waiting` is all of the lines as a list, oldest first, for claims to read.
+// batch of them, which a connection's share of memory covers. `waiting` is all of the lines as a
+// list, oldest first, for claims to read.
 pub type Outbox {
   pub readonly max_backlog: BacklogSize,
   queued: Queue<Line> = Queue(),

@@ -336,7 +336,7 @@ fn send_batch(edit connection: listener.Connection, member: Member) -> Bool {
       and send_output.calls.size == Int(result)
   }
 
-  claim never uses Net.write_some except [send_output]
+  claim never uses network.io except [send_output]
 
   match shared_state.change(Shared, (state, _) => state.take_output(member.id)) {
     :lines([]) => return false
