@@ -1224,6 +1224,19 @@ test "a subscriber that has ended is reset once its connection has taken nothing
   })
 }
 
+test "a subscriber that's cut off after a long pause has only a moment to read" with scenarios {
+  (is_named, is_late) = (each(false, true), each(false, true))
+  with_backlog(500_000, () => {
+    expect send("a", if is_named { resume_a } else { `subscribe t {s: text}` }).starts_with("ok")
+    expect send_letters([200_000]) == ["ok 1"]
+    wait(10m)
+    expect send_letters([300_000, 300_000]).last() == "ok 0"
+    wait(if is_late { 5s } else { 1s })
+    is_told = receive("a").ends_with(too_slow)
+    expect is_told == not is_late
+  })
+}
+
 type Arrival = event(publisher: Name) | ack(subscription: Name, left_waiting: Name)
 type Arrivals = List<Arrival> where it.size <= 10
 type Rounds = List<Arrivals> where it.size <= 3
