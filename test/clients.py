@@ -3,6 +3,7 @@
 PROGRAM is the broker's path, and PORT is a free port.
 """
 import os
+import resource
 import socket
 import subprocess
 import time
@@ -10,6 +11,10 @@ from contextlib import ExitStack
 
 PORT = int(os.environ["PORT"])
 PUBLISH, SUBSCRIBE, RESUME = "publish t {s: text}", "subscribe t {s: text}", "resume t a {s: text}"
+
+# Some checks open more sockets than the usual soft limit of 1,024.
+_, most_files = resource.getrlimit(resource.RLIMIT_NOFILE)
+resource.setrlimit(resource.RLIMIT_NOFILE, (min(most_files, 20_000), most_files))
 
 
 def letters(count):
