@@ -1,8 +1,8 @@
 # Mixed version event broker
 
 A TCP broker for teams that upgrade on different days. Each client declares its version of a topic's
-record when it connects. A subscriber gets every event converted to its own version, and a client
-that would break one that's already connected is refused and told which fields are at fault.
+record when it connects. A subscriber gets every event converted to its own version, and a newcomer
+that would clash with a client that's there is refused and told which fields are at fault, whichever its role.
 A named subscription keeps its place while its service restarts or upgrades. Nothing outlasts the
 broker, and there are no accounts, so listen only where you trust the clients.
 
@@ -27,6 +27,12 @@ The broker needs at least 48 MiB of memory, and with less it answers every newco
   taking none. A very slow reader can meet that limit, since a connection takes data in large steps: at
   ten small events a second, those can be over a minute apart. Time alone ends no other subscriber, even
   one that reads nothing.
+- **Those 60 s include the time before it left or was cut off,** so a subscriber that has long been stuck
+  is reset within seconds, unless it reads by then.
+- **A misspelled field silently gets the reader's default,** if it has one. So does a field that was
+  renamed without `was`.
+- **Acknowledging a full 256 MiB backlog at once** can hold up every topic for half a second or more.
+- **Hundreds of clients that stop in mid-line** while memory is full may be closed.
 
 ## Try it
 Run `nc 127.0.0.1 7400` in three terminals, and type the lines marked `>`. First, a subscriber:
@@ -72,7 +78,8 @@ closes the connection, apart from an `incompatible` for `compare`, a `bad-event`
 an `in-use` or `unknown` for `forget`, and a `too-slow` for a subscription that has events waiting.
 
 A version is `{FIELD, …}`, and a field is `NAME [was FORMER_NAME]… : TYPE [= JSON_DEFAULT]`. A type is
-`bool`, `text`, `int8` to `int64`, `uint8` to `uint64`, `float32`, `float64` or a nested `{…}`.
+`bool`, `text`, `int8` to `int64`, `uint8` to `uint64`, `float32`, `float64` or a nested `{…}`. There are
+no lists, nulls or enums.
 
 - **Renames.** A subscriber's field comes from the publisher's field of the same name, or else from
   the only one with which it shares a current or former name. Either side may have the `was`.
