@@ -1,36 +1,11 @@
-// These tests run the real main on a simulated network and clock, so a wait takes no time and a
-// race can be repeated.
 import sim
 import tasks
 import server/scenarios {
   checkpoint, close, run_command, send_sigterm, wait, write_bytes, write_bytes_until,
 }
-
-fn with_server(scenario: fn()) {
-  scenarios.run(main, settings: ["--listen", "127.0.0.1:8090"], scenario)
-}
-
-// Sends a line on the named connection, which stays open, and returns what arrives within a second.
-fn send(connection: Str, line: Str) -> Text {
-  write_bytes(connection, "{line}\n", 1s).bytes().utf8_lossy()
-}
-
-// Reads no more than what has already arrived, so a write that's stuck stays so.
-fn send_without_waiting(connection: Str, text: Str) -> Text {
-  scenarios.main_host().pause(500ms)
-  heard = write_bytes(connection, text, 0s).bytes().utf8_lossy()
-  wait(500ms)
-  heard
-}
-
-fn receive(connection: Str) -> Text { write_bytes(connection, "", 1s).bytes().utf8_lossy() }
-
-// Sends a line after which the broker has to close the connection, and returns its last words.
-fn send_last(connection: Str, line: Str) -> Text {
-  reply = write_bytes(connection, "{line}\n", 1s)
-  expect reply.is_closed()
-  close(connection)
-  reply.bytes().utf8_lossy()
+import ./scenes/steps {
+  bad_ack, in_use, leave, letters, publish_t, receive, resume_a, send, send_last, send_letters,
+  send_without_waiting, subscribe_t, too_slow, unknown, visit, with_backlog, with_server,
 }
 
 test "an event goes to the connected subscribers of its topic" with scenarios {
@@ -88,8 +63,7 @@ test "a publisher that would break a subscriber is refused until that one leaves
     expect receive("a") == ""
     expect send("elsewhere", `publish refunds {id: int64}`) == "ok\n"
 
-    close("a")
-    wait(1s)
+    leave("a")
     expect send("shop", `publish orders {id: int64}`) == "ok\n"
     expect send("shop", `send {"id":1}`) == "ok 0\n"
   })
@@ -104,8 +78,7 @@ test "a subscriber that can't read a publisher is refused until that one leaves"
     ]
     expect send("shop", `send {"id":1}`) == "ok 0\n"
 
-    close("shop")
-    wait(1s)
+    leave("shop")
     expect send("a", `subscribe orders {id: int32}`) == "ok\n"
   })
 }
@@ -192,8 +165,7 @@ test "a subscriber that stops reading is cut off with no gap, and delays nobody"
 
     backlog = write_bytes_until("slow", "", 10s, reply => reply.is_closed())
     expected = List.filled_by(taken, id => "event \{\"id\":{id},\"pad\":\"{padding}\"}\n").join("")
-    is_complete = backlog.bytes()
-      == expected + "refused too-slow you fell too far behind, and missed later events\n"
+    is_complete = backlog.bytes() == expected + too_slow
     expect is_complete and backlog.is_closed()
   })
 }
@@ -201,13 +173,13 @@ test "a subscriber that stops reading is cut off with no gap, and delays nobody"
 test "a subscriber that leaves but never reads again soon stops holding publishers back"
     with scenarios {
   with_server(() => {
-    expect send("stuck", `subscribe orders {note: text}`) == "ok\n"
-    expect send("shop", `publish orders {note: text}`) == "ok\n"
-    expect send("shop", `send {"note":"` + "x".repeat(200_000) + `"}`) == "ok 1\n"
+    expect send("stuck", subscribe_t) == "ok\n"
+    expect send("shop", publish_t) == "ok\n"
+    expect send("shop", "send {letters(200_000)}") == "ok 1\n"
     _ = send_without_waiting("stuck", "goodbye\n")
-    expect send_last("next", `publish orders {}`).contains("refused incompatible")
+    expect send_last("next", `publish t {}`).contains("refused incompatible")
     wait(90s)
-    expect send("next", `publish orders {}`) == "ok\n"
+    expect send("next", `publish t {}`) == "ok\n"
   })
 }
 
@@ -236,9 +208,9 @@ test "a shutdown doesn't wait for idle clients" with scenarios {
 
 test "a shutdown first delivers the events that were accepted" with scenarios {
   with_server(() => {
-    expect send("a", `subscribe orders {note: text}`) == "ok\n"
-    expect send("shop", `publish orders {note: text}`) == "ok\n"
-    json = `{"note":"` + "x".repeat(50_000) + `"}`
+    expect send("a", subscribe_t) == "ok\n"
+    expect send("shop", publish_t) == "ok\n"
+    json = letters(50_000)
     for _ in 0..6 { expect send("shop", "send {json}") == "ok 1\n" }
 
     (_, backlog) = simulate(
@@ -387,8 +359,7 @@ test "the broker behaves as a plain list of clients does" (actions: Actions) wit
     var clients = List<Client>(), last_number = 0
     for action in actions {
       if action is :join(slot, _, _, _) | :leave(slot) and clients.any(each => each.slot == slot) {
-        close("{slot}")
-        wait(1s)
+        leave("{slot}")
         clients.retain(client => client.slot != slot)
       }
 
@@ -465,35 +436,34 @@ test "a refusal names the oldest version that's in the way, and all of its fault
     expect send_last("shop", `publish orders {}`).lines().map(line => copy line.cut(':').0)
       == ["field x", "field y", `refused incompatible a connected subscriber reads {x`]
 
-    close("b")
-    wait(1s)
+    leave("b")
     expect send("b", `subscribe orders {x: bool, y: bool}`) == "ok\n"
     expect send_last("shop", `publish orders {}`).ends_with(` reads {z: bool}` + "\n")
   })
 }
 
 test "a subscriber may pause for as long as it likes" with scenarios {
-  json = `{"note":"` + "x".repeat(200_000) + `"}`
+  json = letters(200_000)
   with_server(() => {
-    for name in ["slow", "stuck"] { expect send(name, `subscribe orders {note: text}`) == "ok\n" }
-    expect send("shop", `publish orders {note: text}`) == "ok\n"
+    for name in ["slow", "stuck"] { expect send(name, subscribe_t) == "ok\n" }
+    expect send("shop", publish_t) == "ok\n"
     expect send("shop", "send {json}") == "ok 2\n"
     wait(55s)
     is_whole = receive("slow") == "event {json}\n"
     expect is_whole
     wait(10m)
-    expect send("shop", `send {"note":""}`) == "ok 2\n"
-    expect receive("slow") == `event {"note":""}` + "\n"
-    has_both = receive("stuck") == "event {json}\n" + `event {"note":""}` + "\n"
+    expect send("shop", `send {"s":""}`) == "ok 2\n"
+    expect receive("slow") == `event {"s":""}` + "\n"
+    has_both = receive("stuck") == "event {json}\n" + `event {"s":""}` + "\n"
     expect has_both
   })
 }
 
 test "a shutdown gives a subscriber about 7 s, and doesn't wait longer for one" with scenarios {
-  json = `{"note":"` + "x".repeat(200_000) + `"}`
+  json = letters(200_000)
   with_server(() => {
-    for name in ["slow", "stuck"] { expect send(name, `subscribe orders {note: text}`) == "ok\n" }
-    expect send("shop", `publish orders {note: text}`) == "ok\n"
+    for name in ["slow", "stuck"] { expect send(name, subscribe_t) == "ok\n" }
+    expect send("shop", publish_t) == "ok\n"
     for _ in 0..2 { expect send("shop", "send {json}") == "ok 2\n" }
 
     since = checkpoint()
@@ -537,10 +507,10 @@ test "a subscriber can't keep a large event from the others by repeating a field
     ]
     expect send("g", `subscribe t {a: text}`) == "ok\n"
 
-    letters = "x".repeat(1_000_000)
-    expect send("d", "send \{\"c\":\"{letters}\"}") == "ok 2\n"
+    long = "x".repeat(1_000_000)
+    expect send("d", "send \{\"c\":\"{long}\"}") == "ok 2\n"
     for (connection, name) in [("e", "c"), ("g", "a")] {
-      is_whole = receive(connection) == "event \{\"{name}\":\"{letters}\"}\n"
+      is_whole = receive(connection) == "event \{\"{name}\":\"{long}\"}\n"
       expect is_whole
     }
   })
@@ -579,22 +549,6 @@ test "compare calls a pair incompatible if one field would fill two" with scenar
       ]
   })
 }
-
-fn leave(connection: Str) {
-  close(connection)
-  wait(1s)
-}
-
-fn visit(line: Str) -> Text {
-  reply = send("visitor", line)
-  leave("visitor")
-  reply
-}
-
-const in_use = "refused in-use that subscription is connected\n"
-const unknown = "refused unknown there's no such subscription\n"
-const bad_ack = "refused bad-ack expected the number of an event that was delivered\n"
-const too_slow = "refused too-slow you fell too far behind, and missed later events\n"
 
 test "a named subscription keeps its place through restarts and upgrades" with scenarios {
   with_server(() => {
@@ -653,7 +607,7 @@ test "a named subscription keeps its place through restarts and upgrades" with s
 
 test "a subscription that was cut off is told so until it's forgotten" with scenarios {
   set_time_limit(120s)
-  (resume, json) = (`resume big slow {s: text}`, `{"s":"` + "x".repeat(1_000_000) + `"}`)
+  (resume, json) = (`resume big slow {s: text}`, letters(1_000_000))
   with_server(() => {
     expect visit(resume) == "ok new\n"
     expect send("f", `publish big {s: text}`) == "ok\n"
@@ -776,19 +730,15 @@ test "a publisher's version counts while an event that was sent in it waits" wit
   })
 }
 
-const resume_notes = `resume notes a {note: text}`
-
-fn note_of(size: Size) -> Text { `{"note":"` + "x".repeat(size) + `"}` }
-
 test "a named subscriber may pause for as long as it likes, but not within a line" with scenarios {
-  json = note_of(200_000)
+  json = letters(200_000)
   with_server(() => {
     for name in ["slow", "stuck"] {
-      expect send(name, "resume t {name} \{note: text}") == "ok new\n"
+      expect send(name, "resume t {name} \{s: text}") == "ok new\n"
     }
 
     expect write_bytes("half", "resume u half \{}\nack", 1s).bytes() == "ok new\n"
-    expect visit("publish t \{note: text}\nsend {json}") == "ok\nok 2\n"
+    expect visit("publish t \{s: text}\nsend {json}") == "ok\nok 2\n"
     wait(52s)
     expect visit("forget t stuck\nforget u half") == in_use + in_use
     is_whole = receive("slow") == "event 1 {json}\n"
@@ -802,21 +752,21 @@ test "a named subscriber may pause for as long as it likes, but not within a lin
 }
 
 test "a refusal that interrupts a replay comes after a whole line" with scenarios {
-  json = note_of(200_000)
+  json = letters(200_000)
   with_server(() => {
-    expect visit(resume_notes) == "ok new\n"
-    expect send("shop", `publish notes {note: text}`) == "ok\n"
+    expect visit(resume_a) == "ok new\n"
+    expect send("shop", publish_t) == "ok\n"
     for _ in 0..3 { expect send("shop", "send {json}") == "ok 1\n" }
-    is_whole = send_last("a", "{resume_notes}\nack 4") == "ok 3\nevent 1 {json}\n" + bad_ack
+    is_whole = send_last("a", "{resume_a}\nack 4") == "ok 3\nevent 1 {json}\n" + bad_ack
     expect is_whole
   })
 }
 
 test "a shutdown first delivers a connected subscription's events" with scenarios {
-  json = note_of(50_000)
+  json = letters(50_000)
   with_server(() => {
-    expect send("a", resume_notes) == "ok new\n"
-    expect send("shop", `publish notes {note: text}`) == "ok\n"
+    expect send("a", resume_a) == "ok new\n"
+    expect send("shop", publish_t) == "ok\n"
     for _ in 0..6 { expect send("shop", "send {json}") == "ok 1\n" }
     (_, backlog) = tasks.all(
       () => send_sigterm(),
@@ -833,9 +783,9 @@ test "a shutdown first delivers a connected subscription's events" with scenario
 test "a shutdown doesn't wait for an idle subscription, or long for a stuck one" with scenarios {
   (size, most_ms) = each((1, 1000), (200_000, 9000))
   with_server(() => {
-    expect send("a", resume_notes) == "ok new\n"
-    expect send("shop", `publish notes {note: text}`) == "ok\n"
-    expect send("shop", "send {note_of(size)}") == "ok 1\n"
+    expect send("a", resume_a) == "ok new\n"
+    expect send("shop", publish_t) == "ok\n"
+    expect send("shop", "send {letters(size)}") == "ok 1\n"
     since = checkpoint()
     send_sigterm()
     expect checkpoint().at - since.at < most_ms
@@ -978,23 +928,6 @@ test "of two that return at once amid events, one gets the name and every event"
   })
 }
 
-// The publisher "p" has joined by the time that the scenario starts.
-fn with_backlog(size: Int, scenario: fn()) {
-  scenarios.run(main, settings: ["--listen", "127.0.0.1:8090", "--backlog", "{size}"], () => {
-    expect send("p", `publish t {s: text}`) == "ok\n"
-    scenario()
-  })
-}
-
-const resume_a = `resume t a {s: text}`
-
-fn letters(count: Size) -> Text { `{"s":"` + "x".repeat(count) + `"}` }
-
-// Returns the replies, without their line ends.
-fn send_letters(counts: [Size]) -> List<Text> {
-  counts.map(count => copy send("p", "send {letters(count)}").trim_end())
-}
-
 test "events may fill a backlog of the chosen size to the last byte" with scenarios {
   with_backlog(4096, () => {
     expect visit(resume_a) == "ok new\n"
@@ -1069,7 +1002,7 @@ test "each subscription has the chosen size to itself, and an upgrade may exceed
 test "a large event cuts off nobody who has caught up, however small the backlog" with scenarios {
   set_time_limit(120s)
   with_backlog(4096, () => {
-    expect send("s", `subscribe t {s: text}`) == "ok\n"
+    expect send("s", subscribe_t) == "ok\n"
     expect send("a", resume_a) == "ok new\n"
     for i, count in [5000, 1_000_000, 0] {
       expect send_letters([count]) == ["ok 2"]
@@ -1087,8 +1020,8 @@ test "bursts from several publishers don't overflow a small backlog that's being
   counts: List<Size> = List.filled(20, 170) + [3000, 0, 5000]
   burst = counts.map(count => "send {letters(count)}").join("\n")
   with_backlog(4096, () => {
-    expect send("s", `subscribe t {s: text}`) == "ok\n"
-    expect send("q", `publish t {s: text}`) == "ok\n"
+    expect send("s", subscribe_t) == "ok\n"
+    expect send("q", publish_t) == "ok\n"
     replies = simulate(only: [], () => {
       // A write that ends late is a slow subscriber's, and nobody waits for it.
       sim.set_max_delay(0s)
@@ -1174,7 +1107,7 @@ test "whatever its pace, a subscriber within its backlog keeps its connection an
 ) with scenarios {
   set_time_limit(120s)
   with_backlog(16 << 20, () => {
-    expect send("a", if is_named { resume_a } else { `subscribe t {s: text}` }).starts_with("ok")
+    expect send("a", if is_named { resume_a } else { subscribe_t }).starts_with("ok")
     var due = "", heard = "", count = 0
     for spell in spells + [:publish(0), :read] {
       match spell {
@@ -1204,7 +1137,7 @@ test "a subscriber that has ended is reset once its connection has taken nothing
   ending = each(Ending.all)
   is_late = each(false, true)
   with_backlog(500_000, () => {
-    expect send("a", if is_named { resume_a } else { `subscribe t {s: text}` }).starts_with("ok")
+    expect send("a", if is_named { resume_a } else { subscribe_t }).starts_with("ok")
     expect send_letters([200_000]) == ["ok 1"]
     var heard = match ending {
       :leaves => send_without_waiting("a", "goodbye\n")
@@ -1227,7 +1160,7 @@ test "a subscriber that has ended is reset once its connection has taken nothing
 test "a subscriber that's cut off after a long pause has only a moment to read" with scenarios {
   (is_named, is_late) = (each(false, true), each(false, true))
   with_backlog(500_000, () => {
-    expect send("a", if is_named { resume_a } else { `subscribe t {s: text}` }).starts_with("ok")
+    expect send("a", if is_named { resume_a } else { subscribe_t }).starts_with("ok")
     expect send_letters([200_000]) == ["ok 1"]
     wait(10m)
     expect send_letters([300_000, 300_000]).last() == "ok 0"
@@ -1249,7 +1182,7 @@ test "no subscription is cut off for events that it has acknowledged, whichever 
   with_backlog(8192, () => {
     for name in 0..2 {
       expect send("reader-{name}", "resume t {name} \{s: text}") == "ok new\n"
-      expect send("shop-{name}", `publish t {s: text}`) == "ok\n"
+      expect send("shop-{name}", publish_t) == "ok\n"
     }
 
     expect send_letters([900, 900, 900]) == ["ok 2", "ok 2", "ok 2"]
