@@ -60,6 +60,9 @@ pub fn visit(line: Str) -> Text {
   reply
 }
 
+// A few events of these sizes fill the smallest backlog.
+pub type LetterCount = Int where 0 <= it <= 2500
+
 // An event of the version `{s: text}`.
 pub fn letters(count: Size) -> Text { `{"s":"` + "x".repeat(count) + `"}` }
 
