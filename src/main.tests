@@ -1,5 +1,6 @@
 import tasks
 import server/scenarios { close, run_command, wait, write_bytes }
+import ./scenes/generations { Generation, numbered }
 import ./scenes/steps {
   bad_ack, in_use, leave, letters, publish_t, receive, resume_a, send, send_last, unknown, visit,
   with_server,
@@ -143,77 +144,6 @@ test "subscribers agree on the order of events that are sent at once" with scena
     events = receive("a")
     expect events.lines().sorted() == [`event {"id":0}`, `event {"id":1}`, `event {"id":2}`]
     expect receive("b") == events
-  })
-}
-
-// Any of these can read any other, except that the last is too wide for the first two.
-table Generation | declared: Str {
-  first          | `{n: int16}`
-  renamed        | `{serial was n: int16, tip: int8 = 5}`
-  widened        | `{n: int64}`
-}
-
-type TopicName = orders | refunds
-type Slot = Int where 0 <= it < 5
-type Action = join(Slot, TopicName, Generation, is_publisher: Bool) | leave(Slot)
-type Actions = List<Action> where it.size <= 16
-data Client { slot: Slot, topic: TopicName, generation: Generation, is_publisher: Bool }
-
-fn breaks(publisher: Client, subscriber: Client) -> Bool {
-  hears(subscriber, publisher)
-    and publisher.generation == :widened
-    and subscriber.generation != :widened
-}
-
-fn hears(subscriber: Client, publisher: Client) -> Bool {
-  publisher.is_publisher and not subscriber.is_publisher and publisher.topic == subscriber.topic
-}
-
-fn numbered(generation: Generation, n: Int) -> Text {
-  if generation == :renamed { "\{\"serial\":{n},\"tip\":5}" } else { "\{\"n\":{n}}" }
-}
-
-// Every publisher sends two events in one write, and then every client reads what it was sent.
-fn expect_events_to_arrive(clients: [Client], edit last_number: Int) {
-  var due: List<Text> = List.filled(5, "")
-  for publisher in clients.filter(client => client.is_publisher) {
-    listeners = clients.filter(client => hears(client, publisher))
-    numbers = [last_number + 1, last_number + 2]
-    last_number += 2
-    lines = numbers.map(n => "send {numbered(publisher.generation, n)}").join("\n")
-    expect send("{publisher.slot}", lines) == "ok {listeners.size}\n".repeat(2)
-    for listener in listeners {
-      for n in numbers {
-        due[listener.slot].add("event {numbered(listener.generation, n)}\n")
-      }
-    }
-  }
-
-  for client in clients { expect receive("{client.slot}") == due[client.slot] }
-}
-
-test "the broker behaves as a plain list of clients does" (actions: Actions) with scenarios {
-  with_server(() => {
-    var clients = List<Client>(), last_number = 0
-    for action in actions {
-      if action is :join(slot, _, _, _) | :leave(slot) and clients.any(each => each.slot == slot) {
-        leave("{slot}")
-        clients.retain(client => client.slot != slot)
-      }
-
-      if action is :join(slot, topic, generation, is_publisher) {
-        client = Client { slot, topic, generation, is_publisher }
-        line = "{if is_publisher { "publish" } else { "subscribe" }} {topic} {generation.declared}"
-        if clients.any(other => breaks(client, other) or breaks(other, client)) {
-          expect send_last("{slot}", line).contains("refused incompatible")
-        } else {
-          expect send("{slot}", line) == "ok\n"
-          clients.push(client)
-        }
-      }
-
-      expect_events_to_arrive(clients, edit last_number)
-    }
   })
 }
 
@@ -518,120 +448,6 @@ test "a refusal that interrupts a replay comes after a whole line" with scenario
     for _ in 0..3 { expect send("shop", "send {json}") == "ok 1\n" }
     is_whole = send_last("a", "{resume_a}\nack 4") == "ok 3\nevent 1 {json}\n" + bad_ack
     expect is_whole
-  })
-}
-
-type Name = Int where 0 <= it < 2
-
-type Move =
-  | resume(Name, Generation)
-  | leave(Name)
-  | forget(Name)
-  | ack(Name, u8)
-  | publish(Generation)
-
-type Moves = List<Move> where it.size <= 24
-
-// All that a subscription was ever given, as each event's value and the version that it was sent
-// in.
-data Place {
-  generation: Generation,
-  is_connected: Bool = true,
-  events: List<(Int, Generation)> = [],
-  acknowledged: Int = 0,
-}
-
-fn is_too_wide(sent: Generation, reader: Generation) -> Bool {
-  sent == :widened and reader != :widened
-}
-
-fn Place.lines_after(self, number: Int) -> Text {
-  var lines = ""
-  for i in number..@events.size {
-    lines.add("event {i + 1} {numbered(@generation, @events[i].0)}\n")
-  }
-
-  lines
-}
-
-fn expect_resume(edit places: Map<Int, Place>, name: Int, generation: Generation) {
-  line = "resume t {name} {generation.declared}"
-  edit place = places.get(name) else {
-    expect send("{name}", line) == "ok new\n"
-    places[name] = Place { generation }
-    return
-  }
-
-  waiting = copy place.events[place.acknowledged..]
-  if place.is_connected {
-    expect send_last("other", line) == in_use
-  } else if waiting.find_where(((_, sent)) => is_too_wide(sent, generation)) is some(at) {
-    expect send_last("other", line).contains("waiting event {place.acknowledged + at + 1} was")
-  } else {
-    place.generation = generation
-    place.is_connected = true
-    expect send("{name}", line) == "ok {waiting.size}\n" + place.lines_after(place.acknowledged)
-  }
-}
-
-fn expect_publish(edit places: Map<Int, Place>, generation: Generation, value: Int) {
-  reply = visit("publish t {generation.declared}\nsend {numbered(generation, value)}")
-  if places.any((_, place) => is_too_wide(generation, place.generation)) {
-    expect reply.contains("refused incompatible")
-    return
-  }
-
-  expect reply == "ok\nok {places.size}\n"
-  for name in places.keys() {
-    edit place = places.get(name) else panic("it's a key")
-    place.events.push((value, generation))
-    if place.is_connected {
-      expect receive("{name}") == place.lines_after(place.events.size - 1)
-    }
-  }
-}
-
-test "named subscriptions behave as plain lists of events do" (moves: Moves) with scenarios {
-  with_server(() => {
-    var places = Map<Int, Place>()
-    expect_resume(edit places, 0, :widened)
-    for i, move in moves {
-      match move {
-        :resume(name, generation) => expect_resume(edit places, name, generation)
-        :publish(generation) => expect_publish(edit places, generation, i)
-        :leave(name) => if edit places.get(name) is some(place) and place.is_connected {
-          leave("{name}")
-          place.is_connected = false
-        }
-        :ack(name, which) => if edit places.get(name) is some(place) and place.is_connected {
-          number = Int(which) % (place.events.size + 2)
-          if number > place.events.size {
-            expect send_last("{name}", "ack {number}") == bad_ack
-            place.is_connected = false
-          } else {
-            expect send("{name}", "ack {number}") == ""
-            place.acknowledged = max(place.acknowledged, number)
-          }
-        }
-        :forget(name) => {
-          reply: Text = match places.get(name) {
-            none => unknown
-            some(place) if place.is_connected => in_use
-            some(place) => "ok {place.events.size - place.acknowledged}\n"
-          }
-
-          expect visit("forget t {name}") == reply
-          if reply != in_use { _ = places.swap_remove(name) }
-        }
-      }
-    }
-
-    // The version that each left with is never refused.
-    for name, place in places {
-      if place.is_connected { leave("{name}") }
-      expect visit("resume t {name} {place.generation.declared}")
-        == "ok {place.events.size - place.acknowledged}\n" + place.lines_after(place.acknowledged)
-    }
   })
 }
 
