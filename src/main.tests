@@ -1,282 +1,6 @@
-import tasks
-import server/scenarios { close, run_command, wait, write_bytes }
-import ./scenes/generations { numbered }
-import ./scenes/steps { leave, receive, send, send_last, with_server }
-
-test "an event goes to the connected subscribers of its topic" with scenarios {
-  with_server(() => {
-    expect send("a", `subscribe orders {id: int32}`) == "ok\n"
-    expect send("b", `subscribe orders {id: int32}`) == "ok\n"
-    expect send("other", `subscribe refunds {id: int32}`) == "ok\n"
-    expect send("shop", `publish orders {id: int32}`) == "ok\n"
-    expect send("shop", `send {"id":1}`) == "ok 2\n"
-    expect receive("a") == `event {"id":1}` + "\n"
-    expect receive("b") == `event {"id":1}` + "\n"
-    expect receive("other") == ""
-
-    close("a")
-    wait(2h)
-    expect send("shop", `send {"id":2}`) == "ok 1\n"
-    expect receive("b") == `event {"id":2}` + "\n"
-  })
-}
-
-test "each subscriber gets its own version of older and newer publishers' events" with scenarios {
-  with_server(() => {
-    first = `{id: int32, client: text, to: {city: text}}`
-    second = `{id: int32, buyer was client: text, to: {city: text, floor: uint8}}`
-    third = `{id: int64, buyer was client: text, to: {city: text, floor: int16 = -1}}`
-    expect send("old-reader", "subscribe orders {first}") == "ok\n"
-    expect send("old-writer", "publish orders {first}") == "ok\n"
-    expect send("new-writer", "publish orders {second}") == "ok\n"
-    expect send("new-reader", "subscribe orders {third}") == "ok\n"
-
-    expect send("old-writer", `send {"id":1,"client":"Ann","to":{"city":"Oslo"}}`) == "ok 2\n"
-    expect send("new-writer", `send {"id":2,"buyer":"Bo","to":{"city":"Rome","floor":3}}`)
-      == "ok 2\n"
-    expect receive("old-reader").lines() == [
-      `event {"id":1,"client":"Ann","to":{"city":"Oslo"}}`,
-      `event {"id":2,"client":"Bo","to":{"city":"Rome"}}`,
-    ]
-    expect receive("new-reader").lines() == [
-      `event {"id":1,"buyer":"Ann","to":{"city":"Oslo","floor":-1}}`,
-      `event {"id":2,"buyer":"Bo","to":{"city":"Rome","floor":3}}`,
-    ]
-  })
-}
-
-test "a publisher that would break a subscriber is refused until that one leaves" with scenarios {
-  with_server(() => {
-    expect send("a", `subscribe orders {id: int32, note: text}`) == "ok\n"
-
-    // It doesn't wait for the answer, but its event is never read.
-    expect send_last("shop", `publish orders {id: int64}` + "\n" + `send {"id":1}`).lines() == [
-      "field id: the publisher's int64 would be narrowed to int32",
-      "field note: the subscriber requires it, and the publisher doesn't have it",
-      `refused incompatible a connected subscriber reads {id: int32, note: text}`,
-    ]
-    expect receive("a") == ""
-    expect send("elsewhere", `publish refunds {id: int64}`) == "ok\n"
-
-    leave("a")
-    expect send("shop", `publish orders {id: int64}`) == "ok\n"
-    expect send("shop", `send {"id":1}`) == "ok 0\n"
-  })
-}
-
-test "a subscriber that can't read a publisher is refused until that one leaves" with scenarios {
-  with_server(() => {
-    expect send("shop", `publish orders {id: int64}`) == "ok\n"
-    expect send_last("a", `subscribe orders {id: int32}`).lines() == [
-      "field id: the publisher's int64 would be narrowed to int32",
-      `refused incompatible a connected publisher sends {id: int64}`,
-    ]
-    expect send("shop", `send {"id":1}`) == "ok 0\n"
-
-    leave("shop")
-    expect send("a", `subscribe orders {id: int32}`) == "ok\n"
-  })
-}
-
-test "of two incompatible clients that arrive at once, just one gets in" with scenarios {
-  with_server(() => {
-    lines = [`publish orders {id: int64}`, `subscribe orders {id: int32}`]
-    replies = simulate(only: [], () => tasks.map_index(2, i => send("client-{i}", lines[i])))
-    expect replies.count(reply => reply == "ok\n") == 1
-    expect replies.count(reply => reply.contains("refused incompatible")) == 1
-  })
-}
-
-test "any two versions can be compared before joining a topic" with scenarios {
-  with_server(() => {
-    expect send("a", `compare {n: int32} {total was n: int64}`) == "ok\n"
-    expect send("a", `compare {total was n: int64} {n: int32}`).lines() == [
-      "field n (the publisher's total): the publisher's int64 would be narrowed to int32",
-      "refused incompatible the second version can't read the first",
-    ]
-    expect send("a", `publish orders {n: int32}`) == "ok\n"
-    expect send_last("b", `compare {n: int32}`).starts_with("refused bad-version column 11: ")
-  })
-}
-
-test "a bad event reaches nobody, and its publisher carries on" with scenarios {
-  with_server(() => {
-    expect send("a", `subscribe orders {id: int64}`) == "ok\n"
-    expect send("shop", `publish orders {id: int8}`) == "ok\n"
-    expect send("shop", `send {"id":128}`) == "refused bad-event id: doesn't fit int8\n"
-    expect send("shop", "send").starts_with("refused bad-event bad JSON: ")
-    expect send("shop", `send {"id":127}`) == "ok 1\n"
-    expect receive("a") == `event {"id":127}` + "\n"
-  })
-}
-
-test "a line that isn't a command closes the connection" with scenarios {
-  with_server(() => {
-    expect send_last("a", "send 1")
-      == "refused bad-command expected publish, subscribe, resume, forget or compare\n"
-    expect send_last("a", "publish a/b").starts_with("refused bad-topic ")
-    expect send_last("a", `publish orders {id: int8, id: text}`)
-      == "refused bad-version column 14: id is used twice in one record\n"
-    expect send_last("a", "subscribe").starts_with("refused bad-topic ")
-    expect send("a", `publish orders {id: int32}`) == "ok\n"
-    expect send_last("a", `subscribe orders {id: int32}`) == "refused bad-command expected send\n"
-    expect send("a", `subscribe orders {id: int32}`) == "ok\n"
-    expect send_last("a", "send 1") == "refused bad-command a subscriber only listens\n"
-    expect write_bytes("a", [0xff, '\n'], 1s).bytes()
-      == "refused bad-command the line isn't UTF-8\n"
-  })
-}
-
-test "subscribers agree on the order of events that are sent at once" with scenarios {
-  with_server(() => {
-    for name in ["a", "b"] { expect send(name, `subscribe orders {id: int32}`) == "ok\n" }
-    for i in 0..3 {
-      expect send("shop-{i}", `publish orders {id: int32}`) == "ok\n"
-    }
-
-    replies =
-      simulate(only: [], () => tasks.map_index(3, i => send("shop-{i}", "send \{\"id\":{i}}")))
-    expect replies == ["ok 2\n", "ok 2\n", "ok 2\n"]
-
-    events = receive("a")
-    expect events.lines().sorted() == [`event {"id":0}`, `event {"id":1}`, `event {"id":2}`]
-    expect receive("b") == events
-  })
-}
-
-test "a subscriber that joins amid events and departures misses none after its first"
-    with scenarios {
-  with_server(() => {
-    expect send("shop", `publish orders {n: int16}`) == "ok\n"
-    for name in ["early", "leaver"] { expect send(name, `subscribe orders {n: int16}`) == "ok\n" }
-    (_, _, greeting) = simulate(
-      only: [],
-      () => tasks.all(
-        () => for n in 0..3 {
-          expect send("shop", "send {numbered(:first, n)}").starts_with("ok ")
-        },
-        () => close("leaver"),
-        () => send("late", `subscribe orders {n: int16}`),
-      ),
-    )
-    expect send("shop", "send {numbered(:first, 3)}") == "ok 2\n"
-
-    all = List.filled_by(4, n => "event {numbered(:first, n)}\n")
-    expect receive("early") == all.join("")
-    heard = greeting + receive("late")
-    expect heard.count("event ") >= 1
-    expect heard == "ok\n" + all.last_items(heard.count("event ")).join("")
-  })
-}
-
-test "a client's version stops counting however its connection ends" with scenarios {
-  (wide, narrow) = (`publish orders {n: int64}`, `subscribe orders {n: int8}`)
-  (first, second) = each((wide, narrow), (narrow, wide))
-  (last_bytes, pause) = each(("nonsense\n", 1s), ("half a li", 61s))
-  with_server(() => {
-    expect send("first", first) == "ok\n"
-    _ = write_bytes("first", last_bytes, 1s)
-    wait(pause)
-    expect send("second", second) == "ok\n"
-  })
-}
-
-test "a topic's name has 1 to 128 plain characters, and case matters" with scenarios {
-  with_server(() => {
-    longest = "aZ9_-." + "t".repeat(122)
-    expect send("a", "subscribe {longest} \{}") == "ok\n"
-    expect send("shop", "publish {longest.lower_ascii()} \{}") == "ok\n"
-    expect send("shop", `send {}`) == "ok 0\n"
-    for name in [longest + "t", "é"] {
-      expect send_last("b", "subscribe {name} \{}").starts_with("refused bad-topic ")
-    }
-  })
-}
-
-test "a refusal names the oldest version that's in the way, and all of its faults" with scenarios {
-  with_server(() => {
-    expect send("a", `subscribe orders {}`) == "ok\n"
-    expect send("b", `subscribe orders {x: bool, y: bool}`) == "ok\n"
-    expect send("c", `subscribe orders {z: bool}`) == "ok\n"
-    expect send_last("shop", `publish orders {}`).lines().map(line => copy line.cut(':').0)
-      == ["field x", "field y", `refused incompatible a connected subscriber reads {x`]
-
-    leave("b")
-    expect send("b", `subscribe orders {x: bool, y: bool}`) == "ok\n"
-    expect send_last("shop", `publish orders {}`).ends_with(` reads {z: bool}` + "\n")
-  })
-}
-
-const fills_another = "one of the publisher's fields would fill this and another"
-
-test "a publisher whose one field would fill two of a subscriber's is refused" with scenarios {
-  with_server(() => {
-    expect send("a", `subscribe m {total: int64, net: int64}`) == "ok\n"
-    expect send_last("b", `publish m {net was total: int64}`).lines() == [
-      "field total (the publisher's net): {fills_another}",
-      "field net: {fills_another}",
-      `refused incompatible a connected subscriber reads {total: int64, net: int64}`,
-    ]
-    expect send("c", `publish m {total: int64, net: int64}`) == "ok\n"
-    expect send("c", `send {"total":150,"net":120}`) == "ok 1\n"
-    expect receive("a") == `event {"total":150,"net":120}` + "\n"
-  })
-}
-
-test "a subscriber can't keep a large event from the others by repeating a field" with scenarios {
-  with_server(() => {
-    expect send("d", `publish t {c was b was a: text}`) == "ok\n"
-    expect send("e", `subscribe t {c: text}`) == "ok\n"
-    expect send_last("f", `subscribe t {a: text, b: text, c: text}`).lines() == [
-      "field a (the publisher's c): {fills_another}",
-      "field b (the publisher's c): {fills_another}",
-      "field c: {fills_another}",
-      `refused incompatible a connected publisher sends {c was b was a: text}`,
-    ]
-    expect send("g", `subscribe t {a: text}`) == "ok\n"
-
-    long = "x".repeat(1_000_000)
-    expect send("d", "send \{\"c\":\"{long}\"}") == "ok 2\n"
-    for (connection, name) in [("e", "c"), ("g", "a")] {
-      is_whole = receive(connection) == "event \{\"{name}\":\"{long}\"}\n"
-      expect is_whole
-    }
-  })
-}
-
-test "a subscriber can't have a small event copied under each of 999 names" with scenarios {
-  names = List.filled_by(999, i => "n{i}")
-  writer = "\{{names.join(" was ")}: text}"
-  reader = "\{{names.map(name => "{name}: text").join(", ")}}"
-  with_server(() => {
-    expect send("k", "publish f {writer}") == "ok\n"
-    expect send_last("l", "subscribe f {reader}")
-      == "field n0: {fills_another}\n"
-        + names[1..].map(name => "field {name} (the publisher's n0): {fills_another}\n").join("")
-        + "refused incompatible a connected publisher sends {writer}\n"
-  })
-}
-
-test "fields that share a former name get in if each has its own match" with scenarios {
-  with_server(() => {
-    expect send("h", `subscribe k {b: text, c was a: text}`) == "ok\n"
-    expect send("j", `publish k {b was a: text, c: text}`) == "ok\n"
-    expect send("j", `send {"b":"one","c":"two"}`) == "ok 1\n"
-    expect receive("h") == `event {"b":"one","c":"two"}` + "\n"
-  })
-}
-
-test "compare calls a pair incompatible if one field would fill two" with scenarios {
-  with_server(() => {
-    expect send("a", `compare {to was dest: {city: text}} {to: {city: text}, dest: {zip: text}}`)
-        .lines()
-      == [
-        "field to: {fills_another}",
-        "field dest (the publisher's to): {fills_another}",
-        "refused incompatible the second version can't read the first",
-      ]
-  })
-}
+// Starting the broker. The tests of what it does then are in scenes/.
+import server/scenarios { run_command }
+import ./scenes/steps { send }
 
 test "a backlog's size has to be a whole number in its range" with scenarios {
   scenarios.run(main, autostart: false, () => {

@@ -8,6 +8,8 @@ import ./steps {
 }
 
 type SmallBacklog = Int where 4096 <= it <= 8192
+type OneOfTwo = Int where 0 <= it < 2
+type EventCount = Int where 0 <= it <= 1
 
 // One step in the model that adds up a backlog.
 type SumStep = publish(LetterCount) | read_and_ack(u8)
@@ -15,8 +17,6 @@ type SumSteps = List<SumStep> where it.size <= 16
 
 // An event or an ack, in the race between two publishers and two subscriptions.
 type Arrival = event(publisher: OneOfTwo) | ack(subscription: OneOfTwo, left_waiting: EventCount)
-type OneOfTwo = Int where 0 <= it < 2
-type EventCount = Int where 0 <= it <= 1
 type Arrivals = List<Arrival> where it.size <= 10
 type Rounds = List<Arrivals> where it.size <= 3
 
