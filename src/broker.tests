@@ -1,6 +1,4 @@
-import ./declaration
-
-fn version_of(text: Str) -> Frozen<Type> { Frozen.of(declaration.parse(text)) }
+import ./declaration { version_of }
 
 test "nothing is kept of a client that was refused or has left" {
   var state = Broker { max_backlog: 16 << 20 }

@@ -1,10 +1,10 @@
-import ./declaration
+import ./declaration { version_of }
 import ./event
 import ./model
 import ./samples { Sketch }
 
 fn conversion_of(writer: Str, reader: Str) -> Conversion {
-  between(Frozen.of(declaration.parse(writer)), Frozen.of(declaration.parse(reader)))
+  between(version_of(writer), version_of(reader))
 }
 
 // Returns a line for each field that's at fault.

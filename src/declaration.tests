@@ -1,5 +1,7 @@
 import ./samples
 
+pub fn version_of(text: Str) -> Frozen<Type> { Frozen.of(parse(text)) }
+
 fn read_back(text: Str) -> Text {
   written(parse(text) catch e { return e.message })
 }

@@ -1,7 +1,5 @@
-import ./declaration
+import ./declaration { version_of }
 import ./event
-
-fn version_of(text: Str) -> Frozen<Type> { Frozen.of(declaration.parse(text)) }
 
 fn kept_of(line_size: Size, source_size: Size = 0) -> Kept {
   origin = Origin { tag: ClientId(1), version: version_of(`{}`) }

@@ -1,8 +1,6 @@
-import ./declaration
+import ./declaration { version_of }
 import ./model
 import ./samples { Sketch }
-
-fn version_of(text: Str) -> Frozen<Type> { Frozen.of(declaration.parse(text)) }
 
 const plenty = 1 << 30
 
