@@ -1,6 +1,6 @@
 // Starting the broker. The tests of what it does then are in scenes/.
 import server/scenarios { run_command }
-import ./scenes/steps { send }
+import ./scenes/steps { send, with_server }
 
 test "a backlog's size has to be a whole number in its range" with scenarios {
   scenarios.run(main, autostart: false, () => {
@@ -21,6 +21,14 @@ test "a backlog's size has to be a whole number in its range" with scenarios {
 
 test "the largest backlog may be chosen, before the address" with scenarios {
   scenarios.run(main, settings: ["--backlog", "268435456", "--listen", "127.0.0.1:8090"], () => {
+    expect send("a", `compare {} {}`) == "ok\n"
+  })
+}
+
+test "a second broker at the same address fails, and leaves the first alone" with scenarios {
+  with_server(() => {
+    second = run_command("--listen 127.0.0.1:8090")
+    expect second.exit_code == 1 and second.stderr != "" and second.stdout == ""
     expect send("a", `compare {} {}`) == "ok\n"
   })
 }

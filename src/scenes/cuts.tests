@@ -2,7 +2,7 @@
 import server/scenarios { wait, write_bytes_until }
 import ./steps {
   LetterCount, bad_ack, in_use, leave, letters, receive, resume_a, send, send_last, send_letters,
-  send_without_waiting, too_slow, visit, with_backlog, with_server,
+  send_without_waiting, subscribe_t, too_slow, visit, with_backlog, with_server,
 }
 
 // One step in the model of what each connection hears.
@@ -90,6 +90,32 @@ test "a subscription that was cut off is told so until it's forgotten" with scen
     expect send("e", "forget big slow\n{resume}") == "ok 0\nok new\n"
     expect send("f", `send {"s":""}`) == "ok 1\n"
     expect receive("e").lines() == [`event 1 {"s":""}`]
+  })
+}
+
+test "a subscription that has ended keeps publishers out until it's forgotten" with scenarios {
+  with_backlog(4096, () => {
+    expect send("a", resume_a) == "ok new\n"
+    expect send_letters([1000, 1000]) == ["ok 1", "ok 0"]
+    expect receive("a") == "event 1 {letters(1000)}\n" + too_slow
+    expect send_last("a", "ack 1") == ""
+    expect send_last("x", `publish t {}`).lines() == [
+      "field s: the subscriber requires it, and the publisher doesn't have it",
+      `refused incompatible the absent subscription a reads {s: text}`,
+    ]
+    expect visit("forget t a") == "ok 0\n"
+    expect visit(`publish t {}`) == "ok\n"
+  })
+}
+
+test "a stuck subscriber that's cut off keeps publishers out until its connection ends"
+    with scenarios {
+  with_backlog(500_000, () => {
+    expect send("s", subscribe_t) == "ok\n"
+    expect send_letters([200_000, 300_000, 300_000]) == ["ok 1", "ok 1", "ok 0"]
+    expect send_last("x", `publish t {}`).contains("refused incompatible a connected subscriber ")
+    wait(65s)
+    expect visit(`publish t {}`) == "ok\n"
   })
 }
 

@@ -2,7 +2,7 @@
 import tasks
 import server/scenarios { close, wait }
 import ./generations { numbered }
-import ./steps { receive, send, with_server }
+import ./steps { letters, publish_t, receive, resume_a, send, subscribe_t, with_server }
 
 test "an event goes to the connected subscribers of its topic" with scenarios {
   with_server(() => {
@@ -54,6 +54,24 @@ test "a bad event reaches nobody, and its publisher carries on" with scenarios {
     expect send("shop", "send").starts_with("refused bad-event bad JSON: ")
     expect send("shop", `send {"id":127}`) == "ok 1\n"
     expect receive("a") == `event {"id":127}` + "\n"
+  })
+}
+
+// These lie on each side of the longest line that needs no allowance, and of one write's size.
+test "events of very different sizes that come together arrive whole and in order" with scenarios {
+  set_time_limit(120s)
+  counts: List<Size> = [16_370, 16_371, 16_372, 16_373, 0, 65_526, 65_527, 65_528, 1_000_000, 0, 1]
+  events = counts.map(count => letters(count))
+  with_server(() => {
+    expect send("s", subscribe_t) == "ok\n"
+    expect send("a", resume_a) == "ok new\n"
+    expect send("p", publish_t) == "ok\n"
+    expect send("p", events.map(json => "send {json}").join("\n")) == "ok 2\n".repeat(11)
+    is_whole = [
+      receive("s") == events.map(json => "event {json}\n").join(""),
+      receive("a") == List.filled_by(11, i => "event {i + 1} {events[i]}\n").join(""),
+    ]
+    expect is_whole == [true, true]
   })
 }
 

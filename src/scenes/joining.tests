@@ -1,7 +1,9 @@
 // A connection's first commands, and who is refused a place on a topic.
 import tasks
 import server/scenarios { wait, write_bytes }
-import ./steps { leave, receive, send, send_last, with_server }
+import ./steps {
+  leave, letters, publish_t, receive, send, send_last, subscribe_t, unknown, with_server,
+}
 
 const fills_another = "one of the publisher's fields would fill this and another"
 
@@ -19,6 +21,20 @@ test "a line that isn't a command closes the connection" with scenarios {
     expect send_last("a", "send 1") == "refused bad-command a subscriber only listens\n"
     expect write_bytes("a", [0xff, '\n'], 1s).bytes()
       == "refused bad-command the line isn't UTF-8\n"
+  })
+}
+
+test "commands that come together are answered in order, and may end in CR LF" with scenarios {
+  with_server(() => {
+    expect send("p", "{publish_t}\r") == "ok\n"
+    commands = [`compare {} {n: int8}`, "forget t a", subscribe_t]
+    expect send("s", commands.join("\r\n") + "\r")
+      == "field n: the subscriber requires it, and the publisher doesn't have it\n"
+        + "refused incompatible the second version can't read the first\n"
+        + unknown
+        + "ok\n"
+    expect send("p", "send {letters(1)}\r") == "ok 1\n"
+    expect receive("s") == `event {"s":"x"}` + "\n"
   })
 }
 

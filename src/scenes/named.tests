@@ -141,6 +141,22 @@ test "a subscription's name is spelled like a topic's" with scenarios {
   })
 }
 
+test "a resume is refused for the first of its faults, and then creates nothing" with scenarios {
+  with_server(() => {
+    expect send("p", publish_t) == "ok\n"
+    expect send("a", resume_a) == "ok new\n"
+    expect send_last("x", `resume a/b c/d {`).starts_with("refused bad-topic ")
+    expect send_last("x", `resume t c/d {`).starts_with("refused bad-name ")
+    expect send_last("x", `resume t a {`).starts_with("refused bad-version ")
+    expect send_last("x", `resume t a {s: bool}`) == in_use
+    expect send_last("x", `resume t b {s: bool}`).lines() == [
+      "field s: the publisher sends text, and the subscriber reads bool",
+      `refused incompatible a connected publisher sends {s: text}`,
+    ]
+    expect visit("forget t b") == unknown
+  })
+}
+
 test "a refusal names the first absent subscription, unless a reader is connected" with scenarios {
   refusal = `refused incompatible the absent subscription Z reads {x: bool}` + "\n"
   with_server(() => {
