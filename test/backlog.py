@@ -1,102 +1,58 @@
 #!/usr/bin/env python3
-"""Runs the built broker with backlogs of several sizes, up to the largest.
+"""Runs the built broker with backlogs of several sizes, up to the largest."""
+from clients import LARGE, PUBLISH, RESUME, SUBSCRIBE, Broker, letters, timed
 
-PROGRAM is the broker's path, and PORT is a free port.
-"""
-import os
-import socket
-import subprocess
-import time
-from contextlib import ExitStack
-
-PORT = int(os.environ["PORT"])
 SMALLEST, LARGEST = 4096, 256 << 20
-LARGE = '{"s":"' + "x" * 1_000_000 + '"}'
-RESUME, SUBSCRIBE = "resume t a {s: text}", "subscribe t {s: text}"
 
 
-class Client:
-    def __init__(self, stack, command, expected="ok", receive_buffer=None):
-        self.socket = stack.enter_context(socket.socket())
-        self.socket.settimeout(120)
-        if receive_buffer:
-            self.socket.setsockopt(socket.SOL_SOCKET, socket.SO_RCVBUF, receive_buffer)
-        self.socket.connect(("127.0.0.1", PORT))
-        self.input = stack.enter_context(self.socket.makefile("r", encoding="utf-8"))
-        assert (reply := self.ask(command)) == expected, reply
-
-    def line(self):
-        return self.input.readline().removesuffix("\n")
-
-    def ask(self, line):
-        self.socket.sendall(line.encode() + b"\n")
-        return self.line()
-
-    def publish(self, count, event=LARGE):
-        return [self.ask(f"send {event}") for _ in range(count)]
-
-    def leave(self):
-        self.socket.shutdown(socket.SHUT_WR)
-        assert self.input.read() == ""
-
-
-def start_broker(stack, backlog, megabytes):
-    command = [os.environ["PROGRAM"], "--listen", f"127.0.0.1:{PORT}"]
-    command += ["--backlog", str(backlog)] if backlog else []
-    settings = os.environ | {"STET_MEMORY": str(megabytes << 20)}
-    broker = stack.enter_context(subprocess.Popen(command, stdout=subprocess.PIPE, env=settings))
-    stack.callback(broker.kill)
-    assert broker.stdout.readline().startswith(b"listening on ")
-
-
-def an_absent_subscription_keeps(stack, shop, count):
-    Client(stack, RESUME, "ok new").leave()
-    assert shop.publish(count + 1) == ["ok 1"] * count + ["ok 0"]
-    reader = Client(stack, RESUME, f"ok {count}")
+def an_absent_subscription_keeps(broker, shop, count):
+    assert broker.join(RESUME, "ok new").leave() == b""
+    assert shop.publish_in_turn(LARGE, count + 1) == ["ok 1"] * count + ["ok 0"]
+    reader = broker.join(RESUME, f"ok {count}")
     assert all(reader.line() == f"event {n + 1} {LARGE}" for n in range(count))
     assert reader.line().startswith("refused too-slow ") and reader.ask(f"ack {count}") == ""
 
 
-def a_paused_subscriber_keeps(stack, shop, count):
-    reader = Client(stack, SUBSCRIBE, receive_buffer=64 << 10)
-    assert shop.publish(count) == ["ok 1"] * count
+def a_paused_subscriber_keeps(broker, shop, count):
+    reader = broker.join(SUBSCRIBE, receive_buffer=64 << 10)
+    assert shop.publish_in_turn(LARGE, count) == ["ok 1"] * count
     assert all(reader.line() == f"event {LARGE}" for _ in range(count))
-    assert shop.publish(1, '{"s":""}') == ["ok 1"] and reader.line() == 'event {"s":""}'
+    assert shop.publish(letters(0)) == ["ok 1"] and reader.line() == f"event {letters(0)}"
 
 
-def a_paused_subscriber_is_cut_off(stack, shop, least, count):
-    reader = Client(stack, SUBSCRIBE, receive_buffer=64 << 10)
-    replies = shop.publish(count)
+def a_paused_subscriber_is_cut_off(broker, shop, least, count):
+    reader = broker.join(SUBSCRIBE, receive_buffer=64 << 10)
+    replies = shop.publish_in_turn(LARGE, count)
     taken = replies.count("ok 1")
     assert least <= taken < count and replies == ["ok 1"] * taken + ["ok 0"] * (count - taken)
     assert all(reader.line() == f"event {LARGE}" for _ in range(taken))
-    assert reader.line().startswith("refused too-slow ") and reader.input.read() == ""
+    assert reader.line().startswith("refused too-slow ") and reader.input.read() == b""
 
 
-def memory_runs_out_first(stack, shop):
-    Client(stack, RESUME, "ok new").leave()
+def memory_runs_out_first(broker, shop):
+    assert broker.join(RESUME, "ok new").leave() == b""
     count = 0
     while (reply := shop.ask(f"send {LARGE}")) == "ok 1":
         count += 1
     assert count > 8 and reply.startswith("refused full "), (count, reply)
-    reader = Client(stack, RESUME, f"ok {count}")
+    reader = broker.join(RESUME, f"ok {count}")
     assert all(reader.line() == f"event {n + 1} {LARGE}" for n in range(count))
-    reader.socket.sendall(b"ack %d\n" % count)
-    reader.leave()
-    assert shop.publish(1) == ["ok 1"]
+    reader.send(f"ack {count}")
+    assert reader.leave() == b""
+    assert shop.publish(LARGE) == ["ok 1"]
 
 
-def a_large_event_reaches_every_version(stack, shop):
-    readers = [Client(stack, f"subscribe t {{s: text, v: int8 = {v}}}") for v in range(32)]
-    assert shop.publish(1) == ["ok 32"]
+def a_large_event_reaches_every_version(broker, shop):
+    readers = [broker.join(f"subscribe t {{s: text, v: int8 = {v}}}") for v in range(32)]
+    assert shop.publish(LARGE) == ["ok 32"]
     for v, reader in enumerate(readers):
         assert reader.line() == f'event {LARGE[:-1]},"v":{v}}}'
 
 
-def a_burst_reaches_a_subscriber(stack, shop):
-    reader = Client(stack, SUBSCRIBE)
+def a_burst_reaches_a_subscriber(broker, shop):
+    reader = broker.join(SUBSCRIBE)
     events = [f'{{"s":"{n:0170}"}}' for n in range(100)]  # few enough for any socket to hold
-    shop.socket.sendall("".join(f"send {event}\n" for event in events).encode())
+    shop.send("\n".join(f"send {event}" for event in events))
     assert all(shop.line() == "ok 1" and reader.line() == f"event {event}" for event in events)
 
 
@@ -115,11 +71,8 @@ def main():
         (SMALLEST, 400, a_large_event_reaches_every_version),
         (SMALLEST, 400, a_burst_reaches_a_subscriber),
     ]:
-        start = time.monotonic()
-        with ExitStack() as stack:
-            start_broker(stack, backlog, megabytes)
-            check(stack, Client(stack, "publish t {s: text}"), *arguments)
-        print(f"{check.__name__} with {backlog}: {time.monotonic() - start:.2f} s")
+        with timed(f"{check.__name__} with {backlog}"), Broker(megabytes, backlog) as broker:
+            check(broker, broker.join(PUBLISH), *arguments)
 
 
 main()

@@ -7,7 +7,7 @@ import resource
 import socket
 import subprocess
 import time
-from contextlib import ExitStack
+from contextlib import ExitStack, contextmanager
 
 PORT = int(os.environ["PORT"])
 PUBLISH, SUBSCRIBE, RESUME = "publish t {s: text}", "subscribe t {s: text}", "resume t a {s: text}"
@@ -21,15 +21,18 @@ def letters(count):
     return '{"s":"' + "x" * count + '"}'
 
 
+LARGE = letters(1_000_000)
+
+
 class Client:
-    def __init__(self, stack, port, receive_buffer=None):
-        self.socket = stack.enter_context(socket.socket())
-        self.socket.settimeout(120)
+    def __init__(self, port, timeout, receive_buffer):
+        self.socket = socket.socket()
+        self.socket.settimeout(timeout)
         self.socket.setsockopt(socket.IPPROTO_TCP, socket.TCP_NODELAY, 1)
         if receive_buffer:
             self.socket.setsockopt(socket.SOL_SOCKET, socket.SO_RCVBUF, receive_buffer)
         self.socket.connect(("127.0.0.1", port))
-        self.input = stack.enter_context(self.socket.makefile("rb"))
+        self.input = self.socket.makefile("rb")
 
     def send(self, line):
         self.socket.sendall(line.encode() + b"\n")
@@ -46,6 +49,10 @@ class Client:
         self.socket.sendall(f"send {event}\n".encode() * count)
         return [self.line() for _ in range(count)]
 
+    def publish_in_turn(self, event, count):
+        """Waits for each reply before it sends the event again, and returns the replies."""
+        return [self.ask(f"send {event}") for _ in range(count)]
+
     def gets(self, expected):
         return self.input.read(len(expected)) == expected
 
@@ -61,21 +68,40 @@ class Client:
 
 
 class Broker(ExitStack):
-    """A context that ends by closing the clients and killing the broker."""
+    """A context that ends by closing the clients and killing the broker.
 
-    def __init__(self, megabytes=None, backlog=None, port=PORT):
+    `timeout` and `receive_buffer` are for its clients. With `is_nice`, it has a low priority.
+    """
+
+    def __init__(
+        self, megabytes=None, backlog=None, port=PORT, timeout=120, receive_buffer=None, is_nice=False
+    ):
         super().__init__()
-        self.port = port
-        command = [os.environ["PROGRAM"], "--listen", f"127.0.0.1:{port}"]
+        self.port, self.timeout, self.receive_buffer = port, timeout, receive_buffer
+        self.clients = []
+        command = ["nice"] if is_nice else []
+        command += [os.environ["PROGRAM"], "--listen", f"127.0.0.1:{port}"]
         command += ["--backlog", str(backlog)] if backlog else []
         settings = os.environ | ({"STET_MEMORY": str(megabytes << 20)} if megabytes else {})
         self.process = subprocess.Popen(command, stdout=subprocess.PIPE, env=settings)
         self.enter_context(self.process)
         self.callback(self.process.kill)
+        self.enter_context(self.closing_clients())
         assert self.process.stdout.readline().startswith(b"listening on ")
 
+    @contextmanager
+    def closing_clients(self):
+        """A context that ends by closing the clients that connected during it."""
+        count = len(self.clients)
+        try:
+            yield
+        finally:
+            while len(self.clients) > count:
+                self.clients.pop().close()
+
     def connect(self, receive_buffer=None):
-        return Client(self, self.port, receive_buffer)
+        self.clients.append(Client(self.port, self.timeout, receive_buffer or self.receive_buffer))
+        return self.clients[-1]
 
     def join(self, command, expected="ok", receive_buffer=None):
         client = self.connect(receive_buffer)
@@ -93,7 +119,13 @@ class Broker(ExitStack):
         return client
 
 
-def run(check, *arguments):
+@contextmanager
+def timed(label):
     start = time.monotonic()
-    check(*arguments)
-    print(f"{check.__name__}{arguments}: {time.monotonic() - start:.2f} s", flush=True)
+    yield
+    print(f"{label}: {time.monotonic() - start:.2f} s", flush=True)
+
+
+def run(check, *arguments):
+    with timed(f"{check.__name__}{arguments}"):
+        check(*arguments)

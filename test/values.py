@@ -1,19 +1,14 @@
 #!/usr/bin/env python3
 """Checks the values that the built broker takes and delivers against Python's exact arithmetic and
 its JSON reader. No proof covers the rule for floats, or shows that others can read what's written.
-
-PROGRAM is the broker's path, and PORT is a free port.
 """
 import json
-import os
 import random
-import socket
-import subprocess
-from contextlib import ExitStack
 from decimal import Decimal
 from fractions import Fraction
 
-PORT = int(os.environ["PORT"])
+from clients import Broker
+
 TWO = Fraction(2)
 
 # Bits of precision, and the powers of two of the smallest float and of the first that overflows.
@@ -52,33 +47,16 @@ def sample_number(kind, rng):
     ])
 
 
-def joined(stack, command):
-    connection = stack.enter_context(socket.create_connection(("127.0.0.1", PORT), 60))
-    client = stack.enter_context(connection.makefile("rwb"))
-    assert ask(client, command) == "ok"
-    return client
-
-
-def ask(client, line):
-    client.write(line.encode() + b"\n")
-    client.flush()
-    return next_line(client)
-
-
-def next_line(client):
-    return client.readline().decode().removesuffix("\n")
-
-
-def a_float_arrives_as_written_or_is_refused(stack, kind, rng):
-    reader = joined(stack, f"subscribe {kind} {{x: float64}}")
-    shop = joined(stack, f"publish {kind} {{x: {kind}}}")
+def a_float_arrives_as_written_or_is_refused(broker, kind, rng):
+    reader = broker.join(f"subscribe {kind} {{x: float64}}")
+    shop = broker.join(f"publish {kind} {{x: {kind}}}")
     taken = 0
     for _ in range(10_000):
         number = sample_number(kind, rng)
-        reply = ask(shop, f'send {{"x":{number}}}')
+        reply = shop.ask(f'send {{"x":{number}}}')
         if has_room(kind, number):
             assert reply == "ok 1", (kind, number, reply)
-            assert next_line(reader) == f'event {{"x":{number}}}'
+            assert reader.line() == f'event {{"x":{number}}}'
             assert has_room("float64", number), number
             taken += 1
         else:
@@ -86,26 +64,23 @@ def a_float_arrives_as_written_or_is_refused(stack, kind, rng):
     assert 1000 < taken < 9000, taken
 
 
-def any_text_arrives_as_one_line_of_json(stack, rng):
-    reader = joined(stack, "subscribe texts {to: {b was a: text}}")
-    shop = joined(stack, "publish texts {to: {a: text}}")
+def any_text_arrives_as_one_line_of_json(broker, rng):
+    reader = broker.join("subscribe texts {to: {b was a: text}}")
+    shop = broker.join("publish texts {to: {a: text}}")
     characters = [chr(c) for c in range(128)] + list("\x85é\u2028\ufeff\ufffd\U0001f600")
     for _ in range(2000):
         text = "".join(rng.choices(characters, k=rng.randint(0, 40)))
         event = json.dumps({"to": {"a": text}}, ensure_ascii=rng.random() < 0.5)
-        assert ask(shop, f"send {event}") == "ok 1", event
-        assert json.loads(next_line(reader).removeprefix("event ")) == {"to": {"b": text}}
+        assert shop.ask(f"send {event}") == "ok 1", event
+        assert json.loads(reader.line().removeprefix("event ")) == {"to": {"b": text}}
 
 
 def main():
-    command = [os.environ["PROGRAM"], "--listen", f"127.0.0.1:{PORT}"]
     rng = random.Random(1)
-    with subprocess.Popen(command, stdout=subprocess.PIPE) as broker, ExitStack() as stack:
-        stack.callback(broker.kill)
-        assert broker.stdout.readline().startswith(b"listening on ")
+    with Broker(timeout=60) as broker:
         for kind in FLOATS:
-            a_float_arrives_as_written_or_is_refused(stack, kind, rng)
-        any_text_arrives_as_one_line_of_json(stack, rng)
+            a_float_arrives_as_written_or_is_refused(broker, kind, rng)
+        any_text_arrives_as_one_line_of_json(broker, rng)
 
 
 main()
