@@ -2,6 +2,7 @@
 
 PROGRAM is the broker's path, and PORT is a free port.
 """
+import json
 import os
 import resource
 import socket
@@ -52,6 +53,21 @@ class Client:
     def publish_in_turn(self, event, count):
         """Waits for each reply before it sends the event again, and returns the replies."""
         return [self.ask(f"send {event}") for _ in range(count)]
+
+    def publish_all(self, events):
+        """Sends the events a thousand to a write, and returns their replies."""
+        replies = []
+        for start in range(0, len(events), 1000):
+            batch = events[start:start + 1000]
+            self.send("\n".join(f"send {event}" for event in batch))
+            replies += [self.line() for _ in batch]
+        return replies
+
+    def event(self):
+        """Reads a plain subscriber's next line, and returns its value."""
+        word, text = self.line().split(" ", 1)
+        assert word == "event", text
+        return json.loads(text)
 
     def gets(self, expected):
         return self.input.read(len(expected)) == expected

@@ -1,59 +1,26 @@
 #!/usr/bin/env python3
-"""Runs the built broker on real sockets, with many clients and the largest inputs that it allows.
-
-PROGRAM is the broker's path, and PORT is a free port.
-"""
+"""Runs the built broker with many clients, and with the largest inputs that it allows."""
 import itertools
 import json
-import os
-import socket
-import subprocess
 import time
 from concurrent.futures import ThreadPoolExecutor
-from contextlib import ExitStack
 
-PORT = int(os.environ["PORT"])
+from clients import Broker, timed
+
 MAX_LINE = 1 << 20
 MAX_VERSION = 64 << 10
 FILLS_ANOTHER = "one of the publisher's fields would fill this and another"
-
-
-class Client:
-    def __init__(self, stack):
-        self.socket = stack.enter_context(socket.create_connection(("127.0.0.1", PORT), 120))
-        self.input = stack.enter_context(self.socket.makefile("r", encoding="utf-8"))
-
-    def send(self, line):
-        self.socket.sendall(line.encode() + b"\n")
-
-    def line(self):
-        return self.input.readline().removesuffix("\n")
-
-    def ask(self, line):
-        self.send(line)
-        return self.line()
-
-    def event(self):
-        word, text = self.line().split(" ", 1)
-        assert word == "event", text
-        return json.loads(text)
-
-
-def joined(stack, command):
-    client = Client(stack)
-    assert client.ask(command) == "ok"
-    return client
 
 
 def record(fields):
     return "{" + ", ".join(fields) + "}"
 
 
-def bursts_arrive_whole_and_in_one_order(stack):
+def bursts_arrive_whole_and_in_one_order(broker):
     count = 20_000
-    old = joined(stack, "subscribe burst {shop: uint8, n: int32}")
-    new = joined(stack, "subscribe burst {shop: int64, serial was n: float64, tip: int8 = 5}")
-    shops = [joined(stack, "publish burst {shop: uint8, n: int32}") for _ in range(3)]
+    old = broker.join("subscribe burst {shop: uint8, n: int32}")
+    new = broker.join("subscribe burst {shop: int64, serial was n: float64, tip: int8 = 5}")
+    shops = [broker.join("publish burst {shop: uint8, n: int32}") for _ in range(3)]
     with ThreadPoolExecutor(8) as pool:
         for i, shop in enumerate(shops):
             pool.submit(shop.send, "\n".join(f'send {{"shop":{i},"n":{n}}}' for n in range(count)))
@@ -65,16 +32,16 @@ def bursts_arrive_whole_and_in_one_order(stack):
     assert seen_new == [{"shop": e["shop"], "serial": e["n"], "tip": 5} for e in seen]
 
 
-def many_subscribers_share_a_few_versions(stack):
-    readers = [joined(stack, f"subscribe wide {{n: int64, v: int8 = {i % 32}}}") for i in range(500)]
-    shop = joined(stack, "publish wide {n: int32}")
+def many_subscribers_share_a_few_versions(broker):
+    readers = [broker.join(f"subscribe wide {{n: int64, v: int8 = {i % 32}}}") for i in range(500)]
+    shop = broker.join("publish wide {n: int32}")
     for n in range(100):
         assert shop.ask(f'send {{"n":{n}}}') == "ok 500"
     for i, reader in enumerate(readers):
         assert [reader.event() for _ in range(100)] == [{"n": n, "v": i % 32} for n in range(100)]
 
 
-def a_full_topic_of_the_largest_versions(stack):
+def a_full_topic_of_the_largest_versions(broker):
     # The names are long and alike, and each field is found by its former name, which is slowest.
     def name(prefix, i):
         return f"{'n' * 50}{prefix}{i:03}"
@@ -83,11 +50,11 @@ def a_full_topic_of_the_largest_versions(stack):
         fields = [f"{name(prefix, i)} was {name('x', i)}: int8" for i in range(499)]
         return record(fields + ["body: text", f"v: int8 = {number}"])
 
-    shops = [joined(stack, f"publish full {version('w', v)}") for v in range(32)]
-    readers = [joined(stack, f"subscribe full {version('r', v)}") for v in range(32)]
-    assert Client(stack).ask("subscribe full {}").startswith("refused too-many-versions ")
+    shops = [broker.join(f"publish full {version('w', v)}") for v in range(32)]
+    readers = [broker.join(f"subscribe full {version('r', v)}") for v in range(32)]
+    assert broker.connect().ask("subscribe full {}").startswith("refused too-many-versions ")
     one_more = f"publish full {version('w', 32)}"
-    assert Client(stack).ask(one_more).startswith("refused too-many-versions ")
+    assert broker.connect().ask(one_more).startswith("refused too-many-versions ")
 
     event = {name("w", i): i % 100 for i in range(499)} | {"body": ""}
     event["body"] = "x" * (MAX_LINE - len(f"send {json.dumps(event)}"))
@@ -98,13 +65,13 @@ def a_full_topic_of_the_largest_versions(stack):
     assert shops[7].ask(f"send  {json.dumps(event)}").startswith("refused too-long ")
 
 
-def time_to_join(stack, topic, writer_fields, reader_fields, reply="ok"):
+def time_to_join(broker, topic, writer_fields, reader_fields, reply="ok"):
     """The broker serves nobody else for this long. It's the best of five, to leave out noise."""
     for v in range(32):
-        joined(stack, f"publish {topic} " + record(writer_fields + [f"v: int8 = {v}"]))
+        broker.join(f"publish {topic} " + record(writer_fields + [f"v: int8 = {v}"]))
     times = []
     for v in range(5):
-        reader = joined(stack, "compare {} {}")
+        reader = broker.join("compare {} {}")
         command = f"subscribe {topic} " + record(reader_fields + [f"v: int8 = {v}"])
         start = time.monotonic()
         assert reader.ask(command) == reply
@@ -112,11 +79,11 @@ def time_to_join(stack, topic, writer_fields, reader_fields, reply="ok"):
     return min(times)
 
 
-def no_shape_of_version_is_slow_to_plan(stack):
+def no_shape_of_version_is_slow_to_plan(broker):
     def leaves(count):
         return [f"{'n' * 50}{i}: bool" for i in range(count)]
 
-    flat = time_to_join(stack, "flat", leaves(999), leaves(999))
+    flat = time_to_join(broker, "flat", leaves(999), leaves(999))
 
     # At each level, from the inside out, the publisher's record has this many names. The reader has
     # a field for just one of them, or is refused for having a field for each.
@@ -129,29 +96,29 @@ def no_shape_of_version_is_slow_to_plan(stack):
             reader = [f"{name}: {record(reader)}" for name in (names if has_each else names[-1:])]
         reply = f"field f0: {FILLS_ANOTHER}" if has_each and shape[-1] > 1 else "ok"
         topic = "-".join(map(str, shape + [has_each]))
-        with ExitStack() as clients:
-            taken = time_to_join(clients, topic, writer, reader, reply)
+        with broker.closing_clients():
+            taken = time_to_join(broker, topic, writer, reader, reply)
         assert taken < 10 * flat, f"{topic} takes {taken / flat:.0f} times as long as a flat version"
 
 
-def the_longest_explanation(stack):
+def the_longest_explanation(broker):
     def version(leaf):
         text = record(f"f{i}: {leaf}" for i in range(985))
         for _ in range(15):
             text = record([f"{'n' * 64}: {text}"])
         return text
 
-    client = Client(stack)
+    client = broker.connect()
     client.send(f"compare {version('int64')} {version('int32')}")
     for i in range(985):
         assert client.line().endswith(f".f{i}: the publisher's int64 would be narrowed to int32")
     assert client.line().startswith("refused incompatible ")
 
 
-def the_longest_numbers(stack):
+def the_longest_numbers(broker):
     version = record(f"f{i}: float64" for i in range(1000))
-    reader = joined(stack, f"subscribe floats {version}")
-    shop = joined(stack, f"publish floats {version}")
+    reader = broker.join(f"subscribe floats {version}")
+    shop = broker.join(f"publish floats {version}")
     smallest = f"{5 ** 1074}e-1074"  # exactly, in 751 digits
     event = "{" + ",".join(f'"f{i}":{smallest}' for i in range(1000)) + "}"
     assert shop.ask(f"send {event}") == "ok 1"
@@ -160,21 +127,21 @@ def the_longest_numbers(stack):
         assert shop.ask(f'send {{"f0":{number}}}') == "refused bad-event f0: doesn't fit float64"
 
 
-def a_field_with_many_names_fills_only_one(stack):
+def a_field_with_many_names_fills_only_one(broker):
     names = [f"f{i}" for i in range(999)]
     version = record([" was ".join(names) + ": text"])
-    shop = joined(stack, f"publish fan {version}")
-    greedy = Client(stack)
+    shop = broker.join(f"publish fan {version}")
+    greedy = broker.connect()
     greedy.send("subscribe fan " + record(f"{name}: text" for name in names))
     assert all(greedy.line().endswith(f": {FILLS_ANOTHER}") for _ in names)
     assert greedy.line() == f"refused incompatible a connected publisher sends {version}"
 
-    reader = joined(stack, "subscribe fan {f998: text}")
+    reader = broker.join("subscribe fan {f998: text}")
     assert shop.ask(f'send {{"f0":"{"x" * 1_000_000}"}}') == "ok 1"
     assert reader.event() == {"f998": "x" * 1_000_000}
 
 
-def the_longest_event_line(stack):
+def the_longest_event_line(broker):
     def filled(start, end, size):
         """Pads a text with the character that's longest to write."""
         escapes, letters = divmod(size - len(start + end), 6)
@@ -182,94 +149,83 @@ def the_longest_event_line(stack):
 
     theirs = filled('{a:text,b:text="', '"}', MAX_VERSION)
     ours = filled('{a:text,b:text,c:text="', '"}', MAX_VERSION)
-    reader = joined(stack, f"subscribe longest {ours}")
-    shop = joined(stack, f"publish longest {theirs}")
+    reader = broker.join(f"subscribe longest {ours}")
+    shop = broker.join(f"publish longest {theirs}")
     assert shop.ask(filled('send {"a":"', '"}', MAX_LINE)) == "ok 1"
     most = MAX_LINE + 2 * MAX_VERSION
     assert most - 64 < len(reader.line()) < most
 
 
-def a_subscriber_that_closes_its_sending_side_has_left(stack):
-    reader = joined(stack, "subscribe half {n: int8}")
-    reader.socket.shutdown(socket.SHUT_WR)
-    assert reader.line() == ""
-    joined(stack, "publish half {n: int64}")
+def a_subscriber_that_closes_its_sending_side_has_left(broker):
+    reader = broker.join("subscribe half {n: int8}")
+    assert reader.leave() == b""
+    broker.join("publish half {n: int64}")
 
 
-def a_long_backlog_of_small_events_delays_nobody(stack):
-    reader = joined(stack, "subscribe deep {n: int32}")
-    shop = joined(stack, "publish deep {n: int32}")
+def a_long_backlog_of_small_events_delays_nobody(broker):
+    reader = broker.join("subscribe deep {n: int32}")
+    shop = broker.join("publish deep {n: int32}")
 
     # This takes a few seconds, or many minutes if each event costs as much as the backlog is long.
     deadline = time.monotonic() + 90
     replies = []
     while "ok 0" not in replies[-1:]:
         assert time.monotonic() < deadline
-        shop.send("\n".join(f'send {{"n":{len(replies) + i}}}' for i in range(1000)))
-        replies += [shop.line() for _ in range(1000)]
+        replies += shop.publish_all([f'{{"n":{len(replies) + i}}}' for i in range(1000)])
     taken = replies.index("ok 0")
     assert taken > 190_000 and replies == ["ok 1"] * taken + ["ok 0"] * (len(replies) - taken)
     assert all(reader.line() == f'event {{"n":{n}}}' for n in range(taken))
     assert reader.line().startswith("refused too-slow ")
 
 
-def stuck_subscribers_fill_memory_until_they_leave(stack):
-    shop = joined(stack, "publish heavy {body: text}")
+def stuck_subscribers_fill_memory_until_they_leave(broker):
+    shop = broker.join("publish heavy {body: text}")
     line = f'send {{"body":"{"x" * 1_000_000}"}}'
-    with ExitStack() as stuck:
+    with broker.closing_clients():
         for v in range(32):
-            joined(stuck, f"subscribe heavy {{body: text, v: int8 = {v}}}")
+            broker.join(f"subscribe heavy {{body: text, v: int8 = {v}}}")
         for filler in [line, f'send {{"body":"{"x" * 30_000}"}}']:  # Small ones fit for longer.
             while (reply := shop.ask(filler)) == "ok 32":
                 pass
             assert reply.startswith("refused full "), reply
-        assert Client(stack).ask("subscribe other {}").startswith("refused full ")
+        assert broker.connect().ask("subscribe other {}").startswith("refused full ")
     deadline = time.monotonic() + 30
     while shop.ask(line) != "ok 0":
         assert time.monotonic() < deadline
 
 
-def a_shutdown_delivers_the_backlog(stack, broker):
-    reader = joined(stack, "subscribe last {body: text}")
-    shop = joined(stack, "publish last {body: text}")
+def a_shutdown_delivers_the_backlog(broker):
+    reader = broker.join("subscribe last {body: text}")
+    shop = broker.join("publish last {body: text}")
     event = {"body": "x" * 100_000}
     for _ in range(100):
         assert shop.ask(f"send {json.dumps(event)}") == "ok 1"
-    broker.terminate()
+    broker.process.terminate()
     time.sleep(0.5)  # so that the shutdown has begun before the backlog is read
     assert all(reader.event() == event for _ in range(100))
     assert reader.line() == "" and shop.line() == ""
 
 
 def main():
-    command = [os.environ["PROGRAM"], "--listen", f"127.0.0.1:{PORT}"]
-    settings = os.environ | {"STET_MEMORY": str(400 << 20)}
-    with subprocess.Popen(command, stdout=subprocess.PIPE, env=settings) as broker:
-        try:
-            assert broker.stdout.readline().startswith(b"listening on ")
-            for check in [
-                # This is first because the listener lets clients in slowly after an overload.
-                many_subscribers_share_a_few_versions,
-                bursts_arrive_whole_and_in_one_order,
-                a_full_topic_of_the_largest_versions,
-                no_shape_of_version_is_slow_to_plan,
-                the_longest_explanation,
-                the_longest_numbers,
-                a_field_with_many_names_fills_only_one,
-                the_longest_event_line,
-                a_subscriber_that_closes_its_sending_side_has_left,
-                a_long_backlog_of_small_events_delays_nobody,
-                stuck_subscribers_fill_memory_until_they_leave,
-            ]:
-                start = time.monotonic()
-                with ExitStack() as stack:
-                    check(stack)
-                print(f"{check.__name__}: {time.monotonic() - start:.2f} s")
-            with ExitStack() as stack:
-                a_shutdown_delivers_the_backlog(stack, broker)
-            assert broker.wait(10) == 0
-        finally:
-            broker.kill()
+    with Broker(megabytes=400) as broker:
+        for check in [
+            # This is first because the listener lets clients in slowly after an overload.
+            many_subscribers_share_a_few_versions,
+            bursts_arrive_whole_and_in_one_order,
+            a_full_topic_of_the_largest_versions,
+            no_shape_of_version_is_slow_to_plan,
+            the_longest_explanation,
+            the_longest_numbers,
+            a_field_with_many_names_fills_only_one,
+            the_longest_event_line,
+            a_subscriber_that_closes_its_sending_side_has_left,
+            a_long_backlog_of_small_events_delays_nobody,
+            stuck_subscribers_fill_memory_until_they_leave,
+            a_shutdown_delivers_the_backlog,
+        ]:
+            with timed(check.__name__), broker.closing_clients():
+                check(broker)
+        assert broker.process.wait(10) == 0
 
 
 main()

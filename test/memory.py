@@ -1,39 +1,13 @@
 #!/usr/bin/env python3
 """Fills the built broker's memory with events for subscribers that don't read. Its publisher has to
 be told `full`, and nobody may lose their connection.
-
-PROGRAM is the broker's path, and PORT is a free port.
 """
 import itertools
 import json
-import os
-import socket
-import subprocess
-from contextlib import ExitStack
 
-PORT = int(os.environ["PORT"])
+from clients import Broker
+
 VERSIONS = 32
-
-
-def start_broker(stack, megabytes):
-    command = [os.environ["PROGRAM"], "--listen", f"127.0.0.1:{PORT}"]
-    settings = os.environ | {"STET_MEMORY": str(megabytes << 20)}
-    broker = stack.enter_context(subprocess.Popen(command, stdout=subprocess.PIPE, env=settings))
-    stack.callback(broker.kill)
-    assert broker.stdout.readline().startswith(b"listening on ")
-
-
-def joined(stack, command):
-    connection = stack.enter_context(socket.create_connection(("127.0.0.1", PORT), 120))
-    client = stack.enter_context(connection.makefile("rwb"))
-    assert ask(client, command) == "ok"
-    return client
-
-
-def ask(client, line):
-    client.write(line.encode() + b"\n")
-    client.flush()
-    return client.readline().decode().removesuffix("\n")
 
 
 def fill(megabytes, event, padding):
@@ -41,22 +15,21 @@ def fill(megabytes, event, padding):
     subscribers each have a field whose default is `padding`."""
     fields = ", ".join(f"{name}: text" for name in event)
     theirs, ours = (f'{name}: text = "{padding}"' for name in ["theirs", "ours"])
-    with ExitStack() as stack:
-        start_broker(stack, megabytes)
+    with Broker(megabytes) as broker:
         readers = [
-            joined(stack, f"subscribe t {{{fields}, theirs: text, {ours}, v: int8 = {v}}}")
+            broker.join(f"subscribe t {{{fields}, theirs: text, {ours}, v: int8 = {v}}}")
             for v in range(VERSIONS)
         ]
-        shop = joined(stack, f"publish t {{{fields}, {theirs}}}")
+        shop = broker.join(f"publish t {{{fields}, {theirs}}}")
         taken = 0
-        while (reply := ask(shop, f"send {json.dumps(event)}")) == f"ok {VERSIONS}":
+        while (reply := shop.ask(f"send {json.dumps(event)}")) == f"ok {VERSIONS}":
             taken += 1
         assert reply.startswith("refused full "), reply
 
         expected = event | {"theirs": padding, "ours": padding, "v": 0}
         for _ in range(taken):
-            assert json.loads(readers[0].readline().removeprefix(b"event ")) == expected
-        assert ask(shop, "send {}").startswith("refused ")  # It's still connected.
+            assert readers[0].event() == expected
+        assert shop.ask("send {}").startswith("refused ")  # It's still connected.
         return taken, VERSIONS * len(json.dumps(expected))
 
 

@@ -1,86 +1,28 @@
 #!/usr/bin/env python3
-"""Runs named subscriptions on the built broker, for what depends on real sockets, time or memory.
-
-PROGRAM is the broker's path, and PORT is a free port.
-"""
-import os
+"""Runs named subscriptions on the built broker, for what depends on real sockets or real time."""
 import signal
 import socket
-import subprocess
 import time
 from concurrent.futures import ThreadPoolExecutor
-from contextlib import ExitStack
 
-PORT = int(os.environ["PORT"])
-LARGE = '{"s":"' + "x" * 1_000_000 + '"}'
+from clients import LARGE, Broker, timed
 
-
-class Client:
-    def __init__(self, stack):
-        self.socket = stack.enter_context(socket.socket())
-        self.socket.settimeout(50)  # less than the broker's, so that a deadlock shows
-        self.socket.setsockopt(socket.SOL_SOCKET, socket.SO_RCVBUF, 128 << 10)
-        self.socket.setsockopt(socket.IPPROTO_TCP, socket.TCP_NODELAY, 1)
-        self.socket.connect(("127.0.0.1", PORT))
-        self.input = stack.enter_context(self.socket.makefile("r", encoding="utf-8"))
-
-    def send(self, line):
-        self.socket.sendall(line.encode() + b"\n")
-
-    def line(self):
-        return self.input.readline().removesuffix("\n")
-
-    def ask(self, line):
-        self.send(line)
-        return self.line()
-
-    def publish(self, events):
-        replies = []
-        for start in range(0, len(events), 1000):
-            batch = events[start:start + 1000]
-            self.send("\n".join(f"send {event}" for event in batch))
-            replies += [self.line() for _ in batch]
-        return replies
-
-    def leave(self):
-        self.socket.shutdown(socket.SHUT_WR)
-        rest = self.input.read()
-        self.close()
-        return rest
-
-    def close(self):
-        self.input.close()
-        self.socket.close()
-
-
-class Broker:
-    def __init__(self, stack, megabytes):
-        command = [os.environ["PROGRAM"], "--listen", f"127.0.0.1:{PORT}"]
-        settings = os.environ | {"STET_MEMORY": str(megabytes << 20)}
-        self.stack = stack
-        self.process = subprocess.Popen(command, stdout=subprocess.PIPE, env=settings)
-        stack.enter_context(self.process)
-        stack.callback(self.process.kill)
-        assert self.process.stdout.readline().startswith(b"listening on ")
-
-    def join(self, command, expected="ok"):
-        client = Client(self.stack)
-        assert (reply := client.ask(command)) == expected, reply
-        return client
+TIMEOUT = 50  # less than the broker's, so that a deadlock shows
+RECEIVE_BUFFER = 128 << 10  # so that a write gets stuck
 
 
 def keep_large_events(broker):
     """Fills a backlog with more than the sockets hold, and returns its publisher."""
     broker.join("resume big slow {s: text}", "ok new").leave()
     shop = broker.join("publish big {s: text}")
-    assert shop.publish([LARGE] * 8) == ["ok 1"] * 8
+    assert shop.publish_all([LARGE] * 8) == ["ok 1"] * 8
     return shop
 
 
 def an_upgrade_acknowledges_each_of_many_events(broker):
     broker.join("resume ticks log {n: int32}", "ok new").leave()
     shop = broker.join("publish ticks {n: int32}")
-    assert set(shop.publish([f'{{"n":{n}}}' for n in range(1, 100_001)])) == {"ok 1"}
+    assert set(shop.publish_all([f'{{"n":{n}}}' for n in range(1, 100_001)])) == {"ok 1"}
     note = "x" * 500
     upgraded = f'resume ticks log {{n: int64, note: text = "{note}"}}'
     reader = broker.join(upgraded, "ok 100000")
@@ -89,7 +31,7 @@ def an_upgrade_acknowledges_each_of_many_events(broker):
     for n in range(1, 100_002):
         assert reader.line() == f'event {n} {{"n":{n},"note":"{note}"}}'
         reader.send(f"ack {n}")
-    assert reader.leave() == ""
+    assert reader.leave() == b""
     broker.join(upgraded, "ok 0")
 
 
@@ -102,11 +44,11 @@ def acks_count_while_a_write_is_stuck(broker):
     padding = ["ack " + "0" * 100_000] * 400
     reader.send("\n".join(padding + ["ack 1"] + padding))
     assert shop.ask(f"send {LARGE}") == "ok 1"
-    rest = reader.leave()
+    rest = reader.leave().decode()
     assert rest == "".join(f"event {n + 2} {LARGE}\n" for n in range(rest.count("\n")))
     reader = broker.join("resume big slow {s: text}", "ok 8")
     reader.socket.sendall(b"0" * (2 << 20))
-    assert reader.leave().splitlines()[-1].startswith("refused too-long ")
+    assert reader.leave().splitlines()[-1].startswith(b"refused too-long ")
 
 
 def an_ack_counts_though_a_reset_follows_it(broker):
@@ -117,7 +59,7 @@ def an_ack_counts_though_a_reset_follows_it(broker):
     reader.send("ack 1")
     reader.close()
     broker.process.send_signal(signal.SIGCONT)
-    other, deadline = Client(broker.stack), time.monotonic() + 30
+    other, deadline = broker.connect(), time.monotonic() + 30
     while (reply := other.ask("forget big slow")).startswith("refused in-use "):
         assert time.monotonic() < deadline
     assert reply == "ok 7", reply
@@ -128,7 +70,7 @@ def the_longest_backlog_is_converted_while_others_are_served(broker):
     fields = ", ".join(f"f{i}: int8 = 1" for i in range(300))
     count = (16 << 20) // (len("event {}\n") + 64 + len("{}"))
     shop = broker.join(f"publish deep {{{fields}}}")
-    assert shop.publish(["{}"] * (count + 1)) == ["ok 1"] * count + ["ok 0"]
+    assert shop.publish_all(["{}"] * (count + 1)) == ["ok 1"] * count + ["ok 0"]
 
     def upgrade():
         reader = broker.join("resume deep log {f0: int8}", f"ok {count}")
@@ -161,7 +103,7 @@ def a_shutdown_delivers_to_a_client_that_acknowledges(broker):
 def many_stuck_subscribers_share_large_events(broker):
     readers = [broker.join(f"resume t s{i} {{s: text}}", "ok new") for i in range(150)]
     shop = broker.join("publish t {s: text}")
-    assert shop.publish([LARGE] * 6) == ["ok 150"] * 6
+    assert shop.publish_all([LARGE] * 6) == ["ok 150"] * 6
     for reader in readers:
         assert all(reader.line() == f"event {n + 1} {LARGE}" for n in range(6))
 
@@ -178,7 +120,7 @@ def a_full_broker_can_be_emptied(broker):
             count += 1
         assert reply.startswith("refused full "), reply
     for command in ["resume other s0 {}", "resume t s0 {}"]:
-        assert Client(broker.stack).ask(command).startswith("refused full ")
+        assert broker.connect().ask(command).startswith("refused full ")
 
     reader = broker.join(resume(0), f"ok {count}")
     assert all(reader.line().startswith(f"event {n + 1} ") for n in range(count))
@@ -203,13 +145,13 @@ def many_backlogs_of_small_events_fill_memory(broker):
         broker.join(f"resume t s{i} {{}}", "ok new").leave()
     shop, replies = broker.join("publish t {}"), []
     while not replies or replies[-1] == f"ok {subscriptions}":
-        replies += shop.publish(["{}"] * 1000)
+        replies += shop.publish_all(["{}"] * 1000)
     assert replies[-1].startswith("refused full "), replies[-1]
     count = replies.count(f"ok {subscriptions}")
     reader = broker.join("resume t s0 {}", f"ok {count}")
     assert all(reader.line() == f"event {n + 1} {{}}" for n in range(count))
     reader.send(f"ack {count}")
-    assert reader.leave() == ""
+    assert reader.leave() == b""
     broker.join("forget t s0", "ok 0")
     broker.join("forget t s1", f"ok {count}")
 
@@ -225,10 +167,9 @@ def main():
         (many_backlogs_of_small_events_fill_memory, 300),
         (a_shutdown_delivers_to_a_client_that_acknowledges, 400),
     ]:
-        start = time.monotonic()
-        with ExitStack() as stack:
-            check(Broker(stack, megabytes))
-        print(f"{check.__name__}: {time.monotonic() - start:.2f} s")
+        with Broker(megabytes, timeout=TIMEOUT, receive_buffer=RECEIVE_BUFFER) as broker:
+            with timed(check.__name__):
+                check(broker)
 
 
 main()
