@@ -185,12 +185,12 @@ and one connection may have it at a time.
   subscriber is woken for new lines.
 - A named subscriber's connection: putting the numbers into its lines, converting a line again after a
   stuck write, reading its acks, and writing `too-slow`. Restarts, upgrades and cuts are compared with
-  plain models. Acks during a stuck write or before a reset, the longest backlog and nearly full memory
+  plain models. Acks during a stuck write or before a reset, and the longest backlog,
   are run on the built program (test/named.py).
 - That an `ack` counts before a later event, in drawn orders and on the built program (test/acks.py).
 - That a slow subscriber keeps its connection, with drawn pauses and on real sockets (slow/patience.py).
 - That a lack of memory resets nobody and loses nothing, with drawn crowds of subscribers and publishers
-  (test/shortage.py and slow/large_shortage.py). The room that's kept for them rests on measurements.
+  (test/memory_crowds.py and slow/large_memory_crowds.py). The room that's kept for them rests on measurements.
 - Which absent subscription a refusal names, and which versions count among a topic's 32.
 - That events reach the sockets, compared with a plain list of clients, and with clients racing,
   stalling or being shut down. The same goes for the timeouts.
@@ -199,7 +199,7 @@ and one connection may have it at a time.
   plain sum, and sizes from the smallest to the largest are run on the built program (test/backlog.py).
 - How long a join or a replay holds up other clients.
 - The limits on names, versions and lines. The largest inputs, 500 subscribers, a full backlog and
-  running short of memory are run on the built program (test/load.py and test/memory.py).
+  running short of memory are run on the built program (test/load.py and test/memory_refusals.py).
 - That a burst of events doesn't cut off a subscriber that keeps up (test/burst.py), or a plain one
   with the smallest backlog (test/backlog.py).
 

@@ -29,19 +29,6 @@ def a_paused_subscriber_is_cut_off(broker, shop, least, count):
     assert reader.line().startswith("refused too-slow ") and reader.input.read() == b""
 
 
-def memory_runs_out_first(broker, shop):
-    assert broker.join(RESUME, "ok new").leave() == b""
-    count = 0
-    while (reply := shop.ask(f"send {LARGE}")) == "ok 1":
-        count += 1
-    assert count > 8 and reply.startswith("refused full "), (count, reply)
-    reader = broker.join(RESUME, f"ok {count}")
-    assert all(reader.line() == f"event {n + 1} {LARGE}" for n in range(count))
-    reader.send(f"ack {count}")
-    assert reader.leave() == b""
-    assert shop.publish(LARGE) == ["ok 1"]
-
-
 def a_large_event_reaches_every_version(broker, shop):
     readers = [broker.join(f"subscribe t {{s: text, v: int8 = {v}}}") for v in range(32)]
     assert shop.publish(LARGE) == ["ok 32"]
@@ -67,7 +54,6 @@ def main():
         (SMALLEST, 400, a_paused_subscriber_is_cut_off, 1, 16),
         (2 << 20, 400, a_paused_subscriber_is_cut_off, 2, 16),
         (LARGEST, 800, a_paused_subscriber_is_cut_off, 268, 284),
-        (LARGEST, 100, memory_runs_out_first),
         (SMALLEST, 400, a_large_event_reaches_every_version),
         (SMALLEST, 400, a_burst_reaches_a_subscriber),
     ]:

@@ -13,6 +13,10 @@ from contextlib import ExitStack, contextmanager
 PORT = int(os.environ["PORT"])
 PUBLISH, SUBSCRIBE, RESUME = "publish t {s: text}", "subscribe t {s: text}", "resume t a {s: text}"
 
+# Settings for a Broker whose clients send acks. The small buffer lets a write get stuck, and the
+# timeout is less than the broker's, so that a deadlock shows.
+EASILY_STUCK = {"receive_buffer": 128 << 10, "timeout": 50}
+
 # Some checks open more sockets than the usual soft limit of 1,024.
 _, most_files = resource.getrlimit(resource.RLIMIT_NOFILE)
 resource.setrlimit(resource.RLIMIT_NOFILE, (min(most_files, 20_000), most_files))
@@ -20,6 +24,11 @@ resource.setrlimit(resource.RLIMIT_NOFILE, (min(most_files, 20_000), most_files)
 
 def letters(count):
     return '{"s":"' + "x" * count + '"}'
+
+
+def numbered(events):
+    """What a new subscription is sent for these events."""
+    return "".join(f"event {n + 1} {event}\n" for n, event in enumerate(events)).encode()
 
 
 LARGE = letters(1_000_000)

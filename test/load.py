@@ -178,22 +178,6 @@ def a_long_backlog_of_small_events_delays_nobody(broker):
     assert reader.line().startswith("refused too-slow ")
 
 
-def stuck_subscribers_fill_memory_until_they_leave(broker):
-    shop = broker.join("publish heavy {body: text}")
-    line = f'send {{"body":"{"x" * 1_000_000}"}}'
-    with broker.closing_clients():
-        for v in range(32):
-            broker.join(f"subscribe heavy {{body: text, v: int8 = {v}}}")
-        for filler in [line, f'send {{"body":"{"x" * 30_000}"}}']:  # Small ones fit for longer.
-            while (reply := shop.ask(filler)) == "ok 32":
-                pass
-            assert reply.startswith("refused full "), reply
-        assert broker.connect().ask("subscribe other {}").startswith("refused full ")
-    deadline = time.monotonic() + 30
-    while shop.ask(line) != "ok 0":
-        assert time.monotonic() < deadline
-
-
 def a_shutdown_delivers_the_backlog(broker):
     reader = broker.join("subscribe last {body: text}")
     shop = broker.join("publish last {body: text}")
@@ -220,7 +204,6 @@ def main():
             the_longest_event_line,
             a_subscriber_that_closes_its_sending_side_has_left,
             a_long_backlog_of_small_events_delays_nobody,
-            stuck_subscribers_fill_memory_until_they_leave,
             a_shutdown_delivers_the_backlog,
         ]:
             with timed(check.__name__), broker.closing_clients():

@@ -5,10 +5,7 @@ import socket
 import time
 from concurrent.futures import ThreadPoolExecutor
 
-from clients import LARGE, Broker, timed
-
-TIMEOUT = 50  # less than the broker's, so that a deadlock shows
-RECEIVE_BUFFER = 128 << 10  # so that a write gets stuck
+from clients import EASILY_STUCK, LARGE, Broker, timed
 
 
 def keep_large_events(broker):
@@ -100,76 +97,12 @@ def a_shutdown_delivers_to_a_client_that_acknowledges(broker):
     assert reader.line() == "" and broker.process.wait(10) == 0
 
 
-def many_stuck_subscribers_share_large_events(broker):
-    readers = [broker.join(f"resume t s{i} {{s: text}}", "ok new") for i in range(150)]
-    shop = broker.join("publish t {s: text}")
-    assert shop.publish_all([LARGE] * 6) == ["ok 150"] * 6
-    for reader in readers:
-        assert all(reader.line() == f"event {n + 1} {LARGE}" for n in range(6))
-
-
-def a_full_broker_can_be_emptied(broker):
-    def resume(v):
-        return f"resume t s{v} {{s: text, v: int8 = {v}}}"
-
-    for v in range(32):
-        broker.join(resume(v), "ok new").leave()
-    shop, count = broker.join("publish t {s: text}"), 0
-    for event in [LARGE, f'{{"s":"{"x" * 30_000}"}}']:  # Small ones fit for longer.
-        while (reply := shop.ask(f"send {event}")) == "ok 32":
-            count += 1
-        assert reply.startswith("refused full "), reply
-    for command in ["resume other s0 {}", "resume t s0 {}"]:
-        assert broker.connect().ask(command).startswith("refused full ")
-
-    reader = broker.join(resume(0), f"ok {count}")
-    assert all(reader.line().startswith(f"event {n + 1} ") for n in range(count))
-    reader.leave()
-    broker.join("forget t s1", f"ok {count}")
-    assert shop.ask(f"send {event}") == "ok 31"
-    count += 1
-    while (reply := shop.ask(f"send {event}")) == "ok 31":
-        count += 1
-    assert reply.startswith("refused full "), reply
-
-    reader = broker.join(resume(0), f"ok {count}")
-    assert all(reader.line().startswith(f"event {n + 1} ") for n in range(count))
-    reader.send(f"ack {count}")
-    reader.leave()
-    assert shop.ask(f"send {event}") == "ok 31"
-
-
-def many_backlogs_of_small_events_fill_memory(broker):
-    subscriptions = 200
-    for i in range(subscriptions):
-        broker.join(f"resume t s{i} {{}}", "ok new").leave()
-    shop, replies = broker.join("publish t {}"), []
-    while not replies or replies[-1] == f"ok {subscriptions}":
-        replies += shop.publish_all(["{}"] * 1000)
-    assert replies[-1].startswith("refused full "), replies[-1]
-    count = replies.count(f"ok {subscriptions}")
-    reader = broker.join("resume t s0 {}", f"ok {count}")
-    assert all(reader.line() == f"event {n + 1} {{}}" for n in range(count))
-    reader.send(f"ack {count}")
-    assert reader.leave() == b""
-    broker.join("forget t s0", "ok 0")
-    broker.join("forget t s1", f"ok {count}")
-
-
-def main():
-    for check, megabytes in [
-        (an_upgrade_acknowledges_each_of_many_events, 400),
-        (acks_count_while_a_write_is_stuck, 400),
-        (an_ack_counts_though_a_reset_follows_it, 400),
-        (the_longest_backlog_is_converted_while_others_are_served, 400),
-        (many_stuck_subscribers_share_large_events, 100),
-        (a_full_broker_can_be_emptied, 200),
-        (many_backlogs_of_small_events_fill_memory, 300),
-        (a_shutdown_delivers_to_a_client_that_acknowledges, 400),
-    ]:
-        with Broker(megabytes, timeout=TIMEOUT, receive_buffer=RECEIVE_BUFFER) as broker:
-            with timed(check.__name__):
-                check(broker)
-
-
-main()
+for check in [
+    an_upgrade_acknowledges_each_of_many_events,
+    acks_count_while_a_write_is_stuck,
+    an_ack_counts_though_a_reset_follows_it,
+    the_longest_backlog_is_converted_while_others_are_served,
+    a_shutdown_delivers_to_a_client_that_acknowledges,
+]:
+    with timed(check.__name__), Broker(megabytes=400, **EASILY_STUCK) as broker:
+        check(broker)

@@ -1,15 +1,15 @@
 #!/usr/bin/env python3
-"""Runs the built broker short of memory. A client may be told `full`, but nobody may be reset or
-lose an accepted event, and everything has to work again once memory is free.
+"""Runs the built broker short of memory, with crowds of clients. One may be told `full`, but nobody
+may be reset or lose an accepted event, and everything has to work again once memory is free.
 
-slow/large_shortage.py runs these checks at larger sizes.
+memory_refusals.py checks when `full` comes. slow/large_memory_crowds.py runs larger crowds.
 """
 import itertools
 import random
 import threading
 from concurrent.futures import ThreadPoolExecutor
 
-from clients import PUBLISH, SUBSCRIBE, Broker, letters, run
+from clients import EASILY_STUCK, LARGE, PUBLISH, SUBSCRIBE, Broker, letters, numbered, run
 
 
 def publish_until_full(shop, events, subscribers):
@@ -22,7 +22,7 @@ def publish_until_full(shop, events, subscribers):
     return events
 
 
-LARGE_THEN_SMALL = [letters(1_000_000)] * 4 + [letters(162)] * 40_000
+LARGE_THEN_SMALL = [LARGE] * 4 + [letters(162)] * 40_000
 
 
 def stuck_subscribers_get_their_events(megabytes, count):
@@ -79,10 +79,6 @@ def fill(shop, subscribers, size):
     return accepted
 
 
-def numbered(events):
-    return "".join(f"event {n + 1} {event}\n" for n, event in enumerate(events)).encode()
-
-
 def a_full_broker_harms_nobody(megabytes, ballast, plain, absent, size):
     """Another topic first takes `ballast` MB, and then t's subscribers wait for the rest."""
     with Broker(megabytes, backlog=256 << 20) as broker:
@@ -93,7 +89,7 @@ def a_full_broker_harms_nobody(megabytes, ballast, plain, absent, size):
         assert other.publish("{}", 2) == ["ok 1"] * 2 and bystander.gets(numbered(["{}"] * 2))
         broker.join("resume ballast a {}", "ok new").leave()
         shop, loader = broker.join(PUBLISH), broker.join("publish ballast {s: text}")
-        publish_until_full(loader, [letters(1_000_000)] * min(ballast, 256), 1)
+        publish_until_full(loader, [LARGE] * min(ballast, 256), 1)
         accepted = fill(shop, plain + absent, size)
 
         bystander.send("ack 1")
@@ -108,7 +104,7 @@ def a_full_broker_harms_nobody(megabytes, ballast, plain, absent, size):
         janitor = broker.connect()
         assert janitor.ask("forget ballast a").startswith("ok ")
         assert all(janitor.ask(f"forget t s{i}") == f"ok {len(accepted)}" for i in range(absent))
-        assert shop.publish(letters(1_000_000)) == [f"ok {plain}"]
+        assert shop.publish(LARGE) == [f"ok {plain}"]
         broker.join("subscribe new {}")
 
 
@@ -122,8 +118,16 @@ def draw_full_brokers(megabytes, rounds):
         run(a_full_broker_harms_nobody, megabytes, ballast, plain, crowd - plain, size)
 
 
+def stuck_subscriptions_share_large_events(megabytes, count):
+    with Broker(megabytes, **EASILY_STUCK) as broker:
+        readers = [broker.join(f"resume t s{i} {{s: text}}", "ok new") for i in range(count)]
+        assert broker.join(PUBLISH).publish(LARGE, 6) == [f"ok {count}"] * 6
+        due = numbered([LARGE] * 6)
+        assert all(reader.gets(due) for reader in readers)
+
+
 def upgraded_subscriptions_return_together(megabytes, count):
-    event, upgraded = letters(1_000_000), "{s: text, v: int8 = 0}"
+    event, upgraded = LARGE, "{s: text, v: int8 = 0}"
     with Broker(megabytes) as broker:
         for i in range(count):
             broker.join(f"resume t s{i} {{s: text}}", "ok new").leave()
@@ -199,7 +203,7 @@ def a_crowd_catches_up_at_once(megabytes, count):
 
 
 def a_crowd_of_publishers_is_answered(megabytes, backlog, count):
-    line = f"send {letters(1_000_000)}\n".encode()
+    line = f"send {LARGE}\n".encode()
 
     def publish(shop):
         shop.socket.sendall(line)
@@ -220,7 +224,7 @@ def fill_with_topics(broker):
             reader.ask(f"resume {topic} a {{}}") == "ok new"
             and reader.leave() == b""
             and shop.ask(f"publish {topic} {{s: text}}") == "ok"
-            and shop.publish(letters(1_000_000)) == ["ok 1"]
+            and shop.publish(LARGE) == ["ok 1"]
         )
         shop.close()
         if not is_kept:
@@ -265,6 +269,7 @@ def draw_publishers(megabytes):
 if __name__ == "__main__":
     run(stuck_subscribers_get_their_events, 400, 200)
     run(subscriptions_leave_and_acknowledge, 400, 160)
+    run(stuck_subscriptions_share_large_events, 100, 150)
     run(upgraded_subscriptions_return_together, 100, 70)
     draw_stuck_crowds(100, sizes=[500, 60_000, 1_000_000])
     run(a_crowd_catches_up_at_once, 400, 1590)
