@@ -8,7 +8,7 @@ import itertools
 import json
 import time
 
-from clients import EASILY_STUCK, LARGE, PUBLISH, RESUME, Broker, letters, numbered, run
+from clients import EASILY_STUCK, LARGE, PUBLISH, RESUME, SUBSCRIBE, Broker, letters, numbered, run
 
 VERSIONS = 32
 MEDIUM = letters(30_000)  # These fit for longer than large ones.
@@ -21,6 +21,37 @@ def send_until_full(shop, event, subscribers):
         count += 1
     assert reply.startswith("refused full "), reply
     return count
+
+
+def the_broker_needs_48_mib():
+    with Broker(megabytes=44) as broker:
+        for command in [SUBSCRIBE, PUBLISH, RESUME]:
+            assert broker.connect().ask(command).startswith("refused full ")
+        broker.join("compare {} {}")
+        assert broker.connect().ask("forget t a").startswith("refused unknown ")
+
+    with Broker(megabytes=48) as broker:
+        reader, shop = broker.join(SUBSCRIBE), broker.join(PUBLISH)
+        assert shop.publish(letters(162)) == ["ok 1"] and reader.line() == f"event {letters(162)}"
+
+
+def the_smallest_broker_reads_four_long_lines_at_once():
+    line = f"send {letters(20_000)}"
+    with Broker(megabytes=48) as broker:
+        shop, *others = [broker.join(PUBLISH) for _ in range(5)]
+        for other in others:
+            other.socket.sendall(line[:-2].encode())
+        time.sleep(0.5)
+
+        start = time.monotonic()
+        assert shop.ask(line).startswith("refused full ")
+        assert 0.9 < time.monotonic() - start < 5  # It waits a second for one of them to finish.
+        assert shop.ask("x" * 20_000).startswith("refused full ")
+        assert shop.publish(letters(16_371)) == ["ok 0"]  # That line has exactly 16 KB.
+        assert shop.ask(f"send {letters(16_372)}").startswith("refused full ")
+
+        assert all(other.ask(line[-2:]) == "ok 0" for other in others)
+        assert shop.ask(line) == "ok 0"
 
 
 def events_are_not_refused_early(megabytes, field_count, character, length, default_length):
@@ -72,7 +103,7 @@ def stuck_subscribers_fill_memory_until_they_leave():
             assert time.monotonic() < deadline
 
         # A newcomer gets in again, and a shutdown still delivers its events.
-        reader, event = broker.join("subscribe t {s: text}"), letters(100_000)
+        reader, event = broker.join(SUBSCRIBE), letters(100_000)
         assert shop.publish_in_turn(event, 100) == ["ok 1"] * 100
         broker.process.terminate()
         assert reader.input.read() == f"event {event}\n".encode() * 100
@@ -131,6 +162,8 @@ SHAPES = [
     (12, "\x01", 14_500, 0),
     (997, "\x01", 170, 0),
 ]
+run(the_broker_needs_48_mib)
+run(the_smallest_broker_reads_four_long_lines_at_once)
 for megabytes, shape in itertools.product([64, 100, 150, 250, 400], SHAPES):
     run(events_are_not_refused_early, megabytes, *shape)
 run(memory_runs_out_before_a_backlog_does)

@@ -5,7 +5,7 @@ import socket
 import time
 from concurrent.futures import ThreadPoolExecutor
 
-from clients import EASILY_STUCK, LARGE, Broker, timed
+from clients import EASILY_STUCK, LARGE, PUBLISH, SUBSCRIBE, Broker, numbered, timed
 
 
 def keep_large_events(broker):
@@ -62,6 +62,26 @@ def an_ack_counts_though_a_reset_follows_it(broker):
     assert reply == "ok 7", reply
 
 
+def leaving_during_a_stuck_write_ends_only_a_subscription_at_once(broker):
+    plain = broker.join(SUBSCRIBE, "ok", 64 << 10)
+    named = broker.join("resume t a {s: text, v: int8 = 0}", "ok new", 64 << 10)
+    assert broker.join(PUBLISH).publish_in_turn(LARGE, 8) == ["ok 2"] * 8
+    for reader in [plain, named]:
+        reader.socket.shutdown(socket.SHUT_WR)
+    time.sleep(2)
+
+    broker.join("forget t a", "ok 8").close()
+    refused = broker.connect()
+    assert refused.ask("publish t {}").startswith("field s: ")
+    assert refused.line() == "refused incompatible a connected subscriber reads {s: text}"
+
+    rest = plain.input.read()
+    assert rest and rest == f"event {LARGE}\n".encode() * rest.count(b"\n")
+    rest = named.input.read()
+    assert rest and rest == numbered([LARGE[:-1] + ',"v":0}'] * rest.count(b"\n"))
+    broker.join("publish t {}")
+
+
 def the_longest_backlog_is_converted_while_others_are_served(broker):
     broker.join("resume deep log {}", "ok new").leave()
     fields = ", ".join(f"f{i}: int8 = 1" for i in range(300))
@@ -101,6 +121,7 @@ for check in [
     an_upgrade_acknowledges_each_of_many_events,
     acks_count_while_a_write_is_stuck,
     an_ack_counts_though_a_reset_follows_it,
+    leaving_during_a_stuck_write_ends_only_a_subscription_at_once,
     the_longest_backlog_is_converted_while_others_are_served,
     a_shutdown_delivers_to_a_client_that_acknowledges,
 ]:
