@@ -7,25 +7,21 @@ import tasks
 import ./conversion { Conversion }
 import ./declaration
 import ./event { Misfit }
-import ./outbox {
-  BacklogSize, Batch, Line, Outbox, is_after_offer, is_after_take, max_batch, max_weight, weight,
+import ./outbox { Batch, Line, Outbox, is_after_offer, is_after_take, weight }
+import ./sizes {
+  BacklogSize, growth_per_client, growth_per_subscriber, growth_per_waiting_event, max_burst,
+  max_weight,
 }
 import ./subscription {
   Kept, NotDelivered, Run, Sent, Subscription, Unreadable, has_same_place, shows,
 }
 import ./topic {
   ClientId, Delivery, Membership, NoRoom, Origin, Refusal, Role, Topic, carries, has_no_repeats,
-  longest_line, would_clash,
+  would_clash,
 }
 import ./version { Type }
 
 const output_added = tasks.Notify.new()
-
-// The most memory that one change was measured to take, apart from the event or the version that it
-// adds, rounded up.
-const growth_per_client = 1 << 10      // when a join doubles the tables of clients
-const growth_per_subscriber = 2 << 10  // for an event's drafts of its row, and a new page
-const growth_per_waiting_event = 8     // when an event doubles its table of pages
 
 pub shared port Shared = SharedState<Broker>
 
@@ -531,7 +527,7 @@ pub fn Broker.growth_from_event(self, publisher: ClientId) -> Int {
 // Whether a subscriber may have been given as much as it sends in one write, or so much that one
 // more line could overflow its backlog.
 pub fn Broker.is_burst_full(self) -> Bool {
-  @burst >= max_batch or @burst + max_weight > @max_backlog
+  @burst >= max_burst or @burst + max_weight > @max_backlog
 }
 
 pub fn Broker.end_burst(edit self) {

@@ -42,7 +42,7 @@ pub fn Broker.unheard(
   if @links.is_empty() { return [] }
   @topics.at(@topic_names.at(publisher)).subscriber_ids().filter(id => {
     link = @links.get(id) else return false
-    line_size = longest_line(source.size, version_size + link.version_size)
-    link.answered < call and @subscriptions.at(id).may_need_acks(line_size, source.size)
+    line_weight = sizes.max_weight_of(source.size, version_size + link.version_size)
+    link.answered < call and @subscriptions.at(id).may_need_acks(line_weight, source.size)
   })
 }

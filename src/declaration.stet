@@ -4,10 +4,10 @@
 import scan { ParseError, Scanner }
 import ./event
 import ./number { NumberType }
+import ./sizes { max_version_size }
 import ./version { Field, Type, Value, fits, has_distinct_names, is_well_formed, max_levels }
 
-// These bound the time that it takes to compare two versions, and the size of a converted event.
-const max_size = 64 << 10
+// With a version's size, these bound the time that it takes to compare two versions.
 const max_names = 1000  // in the whole version, counting former names
 const max_name_size = 64
 
@@ -37,8 +37,8 @@ fn parse_version(edit input: Scanner) -> Type fails ParseError {
   var name_count = 0
   input.expect_token("\{")
   declared = parse_record(edit input, edit name_count, 1)
-  if input.offset() - start > max_size {
-    fail input.error("a version has at most {max_size} bytes")
+  if input.offset() - start > max_version_size {
+    fail input.error("a version has at most {max_version_size} bytes")
   }
 
   declared

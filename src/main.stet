@@ -9,7 +9,7 @@ import semaphore
 import tasks
 import server/listener
 import ./broker { Shared }
-import ./outbox { BacklogSize, default_backlog }
+import ./sizes { BacklogSize, default_backlog }
 import ./talk
 
 data Options {

@@ -2,17 +2,7 @@
 // one that falls too far behind is cut off. It gets all that came before then, and nothing after.
 import shared_state { Queue, Visitor }
 import ./pages { Pages }
-
-pub const default_backlog = 16 << 20
-pub const max_batch = 64 << 10
-const max_batch_lines = 1 << 10   // A stuck write holds a list of them.
-pub const overhead_per_line = 64  // roughly what it takes to keep one
-
-// An event's line is no longer than a client's line and two versions.
-pub const max_weight = (1 << 20) + (128 << 10) + overhead_per_line
-
-// How many bytes may wait for one subscriber, unless they're all of one event.
-pub type BacklogSize = Int where 4096 <= it <= 268_435_456
+import ./sizes { BacklogSize, max_batch_lines, max_write_size, overhead_per_line }
 
 // Subscribers with the same version share each line.
 pub type Line = Frozen<Text>
@@ -131,7 +121,7 @@ pub fn Outbox.take_batch(edit self) -> Batch {
   var batch = List<Line>(), size = 0
   while batch.size < max_batch_lines and @first() is some(line) {
     size += line.value.size
-    if size > max_batch and not batch.is_empty() { break }
+    if size > max_write_size and not batch.is_empty() { break }
     @drop_first(line)
     batch.push(line)
   }

@@ -2,8 +2,7 @@
 // a topic's subscribers may reach that point with one event. With a row for each item, that could
 // take more memory than the broker has left.
 import shared_state { Table, Visitor }
-
-const page_size = 8  // Each change copies the pages that it edits.
+import ./sizes { page_size }
 
 pub type Pages<T: Copy + Owned> { rows: Table<Int, List<T?>> }
   claim every key: Int {

@@ -5,17 +5,11 @@ import ./compatibility { can_read }
 import ./conversion { Conversion }
 import ./event
 import ./mismatch { Mismatch }
-import ./outbox { BacklogSize, Line, max_batch, overhead_per_line }
+import ./outbox { Line }
 import ./pages { Pages }
+import ./sizes { BacklogSize, max_run_lines, max_work_per_run, max_write_size, work_per_conversion }
 import ./topic { ClientId, Origin, carries, line_for }
 import ./version { Type }
-
-// What converting an event again adds to a run's work, beyond its bytes. Even `{}` may have 1,000
-// defaults to fill in.
-const work_per_conversion = 1 << 10
-
-// Longer runs would leave a connection holding more memory than talk_memory.stet keeps for it.
-const max_run_lines = 256
 
 // An event as its publisher sent it. All of a topic's subscriptions share it.
 pub data Sent { origin: Origin, source: Text }
@@ -255,10 +249,10 @@ pub fn Subscription.add(edit self, kept: Kept) -> Bool {
 }
 
 // Whether an event of these sizes would cut it off, and an ack could still make room.
-pub fn Subscription.may_need_acks(self, line_size: Int, source_size: Size) -> Bool {
+pub fn Subscription.may_need_acks(self, line_weight: Int, source_size: Size) -> Bool {
   not @is_cut_off
     and @acknowledged < @delivered
-    and @backlog + line_size + overhead_per_line + source_size > @max_backlog
+    and @backlog + line_weight + source_size > @max_backlog
 }
 
 pub data NotDelivered {}
@@ -367,7 +361,7 @@ pub fn Subscription.take_run(edit self) -> Run {
   first = @position + 1
   var lines = List<Line>(), outdated = List<Outdated>(), size = 0, work = 0
   last = min(@newest, @position + max_run_lines)
-  while first + lines.size <= last and size < max_batch and work < max_batch {
+  while first + lines.size <= last and size < max_write_size and work < max_work_per_run {
     number = first + lines.size
     line = @line_at(number)
     size += line.value.size

@@ -14,19 +14,21 @@ import ./conversion
 import ./declaration
 import ./event { Misfit }
 import ./mismatch { Mismatch }
+import ./sizes {
+  long_lines_in_working_memory, max_line_size, max_short_line, max_versions, max_work_per_turn,
+  memory_per_busy_client, memory_per_long_line, mib, room_for_any_event, working_memory,
+}
 import ./subscription { Run, Unreadable }
-import ./topic { ClientId, NoRoom, Role, max_versions }
+import ./topic { ClientId, NoRoom, Role }
 import ./transfer { Transfer }
 import ./version { Type, is_well_formed, max_levels }
 
-const mib = 1 << 20
-const max_line_size = mib
 const line_timeout = 60s   // for a client that stops in the middle of a line
 const max_name_size = 128  // of a topic or a subscription
 
 pub const options: listener.Options = listener.Options {
   files_per_connection: 0,
-  memory_per_connection: 128 << 10,  // a version, and a batch of events
+  memory_per_connection: sizes.memory_per_slot,
   read_timeout: line_timeout,
   shutdown_timeout: 8s,
   queues_new_callers: false,  // In a burst, each ack would wait in that line behind the publishers.

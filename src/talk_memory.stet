@@ -1,17 +1,7 @@
-// Decides when memory is short. Events and newcomers are refused early enough that everything else
-// can always go ahead. Lasting data may fill 70% of memory, and soon after that shared_state panics
-// even at an ack, and the runtime starts to stop tasks.
+// Decides when memory is short, by the budget in sizes.stet. Events and newcomers are refused early
+// enough that everything else can always go ahead. Lasting data may fill 70% of memory, and soon
+// after that shared_state panics even at an ack, and the runtime starts to stop tasks.
 part of talk
-
-const working_memory = 32 * mib  // for reading an event, and making the longest of its lines
-
-// Its stack and input, and pages that it has freed, which the runtime is slow to take back.
-const memory_per_busy_connection = 64 << 10
-
-// A publisher needs an Allowance to read a line that's longer than this.
-const max_short_line = 16 << 10
-const memory_per_long_line = 3 * mib  // for the input buffer, and the line that's copied from it
-const lines_in_working_memory = 4
 
 const allowance_released = tasks.Notify.new()
 
@@ -33,7 +23,7 @@ unique type Allowance { publisher: ClientId } cleanup Allowances.remove(publishe
 // Waits for room to read a long line, and leave enough to publish it. Returns none if those who
 // have the room are slow to finish with it.
 fn wait_for_allowance(publisher: ClientId) -> Allowance? {
-  while Allowances.count() >= lines_in_working_memory
+  while Allowances.count() >= long_lines_in_working_memory
       and room_to_publish(publisher) < 2 * memory_per_long_line {
     if allowance_released.wait(1s) is not :woke { return none }
   }
@@ -53,19 +43,19 @@ fn room_to_publish(publisher: ClientId) -> Size {
 // Returns how many more bytes the shared state may keep, in whole MiB, if its tables also take
 // `growth`. It stops counting at what any event's lines would fit in.
 fn spare_memory(growth: Int) -> Size {
-  for_long_lines = max(Allowances.count() - lines_in_working_memory, 0) * memory_per_long_line
+  for_long_lines = max(Allowances.count() - long_lines_in_working_memory, 0) * memory_per_long_line
   kept_free = max(working_memory, growth + memory_for_connections()) + for_long_lines
-  most = max_versions * 2 * max_line_size  // Two versions add far less than a line to an event.
-  if config.has_memory_for_growth(kept_free + most) { return most }
-  mib * (most / mib).partition_point(n => config.has_memory_for_growth(kept_free + (n + 1) * mib))
+  if config.has_memory_for_growth(kept_free + room_for_any_event) { return room_for_any_event }
+  steps = room_for_any_event / mib
+  mib * steps.partition_point(n => config.has_memory_for_growth(kept_free + (n + 1) * mib))
 }
 
 // This counts absent subscriptions too, since they may return however short memory is.
 fn memory_for_connections() -> Int {
   clients = shared_state.read(Shared, state => state.client_count())
-  if clients * memory_per_busy_connection <= working_memory {
-    return clients * memory_per_busy_connection  // This saves a slow call for each event.
+  if clients * memory_per_busy_client <= working_memory {
+    return clients * memory_per_busy_client  // This saves a slow call for each event.
   }
 
-  min(clients, options.effective_max_connections()) * memory_per_busy_connection
+  min(clients, options.effective_max_connections()) * memory_per_busy_client
 }

@@ -1,10 +1,6 @@
 // The commands for named subscriptions: resume, ack and forget.
 part of talk
 
-// How much converting a subscription may do before other clients are served. It isn't a time, which
-// a busy machine could use up in one write.
-const work_per_turn = mib
-
 // The most that Linux lets wait in a socket by default. Once that much has been read, so has all
 // that had arrived before, even if the client never stops sending.
 const max_unread = 32 * mib
@@ -129,7 +125,7 @@ fn write_for_a_turn(socket: net.ConnId, edit output: Transfer, id: ClientId) -> 
   var work = 0
   while output.write_some(socket) {
     if not output.is_done() or not has_output(id) { return true }
-    if work >= work_per_turn { return tasks.sleep(0s) is :woke }
+    if work >= max_work_per_turn { return tasks.sleep(0s) is :woke }
     run = take_events(id)
     work += run.work
     output = transfer_of(run)

@@ -5,10 +5,8 @@ import ./event { Misfit }
 import ./meaning { json_of }
 import ./mismatch { Mismatch }
 import ./outbox { Line }
+import ./sizes { max_versions }
 import ./version { Type, Value, fits }
-
-// On each side of a topic. Every pair of versions has a plan, so the work grows as the square.
-pub const max_versions = 32
 
 pub type ClientId = distinct Int
 pub type Role = publisher | subscriber
@@ -318,12 +316,6 @@ pub fn line_for(planned: Conversion, sent: Value) -> Line {
   value = planned.convert(sent)
   line = Frozen.of("event {event.written(value, planned.reader.value)}\n")
   line
-}
-
-// No line is longer than this, if the two versions' declarations come to `declared` bytes. Their
-// names and defaults are all that it adds to what was sent, and they're counted twice to be safe.
-pub fn longest_line(source_size: Size, declared: Int) -> Int {
-  "event \n".size + source_size + 2 * declared
 }
 
 spec fn total_size(deliveries: [Delivery]) -> Int {

@@ -5,16 +5,14 @@
 // lines that others share, and joins them again when the socket has room.
 import net
 import server/config
-import ./outbox { Line, max_batch }
+import ./outbox { Line }
+import ./sizes { ample_memory, max_write_size }
 import ./subscription { Outdated, Run }
 
 const timeout = 60s
 
 // One that ends after a long pause may be just about to read, as a client that leaves does.
 const last_chance = 2s
-
-// With this much to spare, keeping a converted line can't get any event refused.
-const ample_memory = 128 << 20
 
 // The client has closed its connection.
 data Gone {}
@@ -130,7 +128,7 @@ fn Progress.write_numbered(edit self, socket: net.ConnId, first: Int, lines: [Li
   for i, line in lines {
     joined.add("event {first + i} ")
     json = line.value["event ".size..]
-    if json.size < max_batch {
+    if json.size < max_write_size {
       joined.add(json)
     } else if @write(socket, joined, offset) and @write(socket, json, offset + joined.size) {
       offset += joined.size + json.size
