@@ -536,15 +536,19 @@ pub fn Broker.end_burst(edit self) {
   @burst = 0
 }
 
+// This and `has_output` are for either kind of subscriber.
 pub fn Broker.is_cut_off(self, subscriber: ClientId) -> Bool {
   @subscriptions.get(subscriber)?.is_cut_off else @outboxes.at(subscriber).is_cut_off
 }
 
 pub fn Broker.has_output(self, subscriber: ClientId) -> Bool {
-  claim @outboxes.get(subscriber) is some(outbox)
-    and result == (outbox.is_cut_off or outbox.waiting != [])
+  claim match @subscriptions.get(subscriber) {
+    some(its) => result or (its.position == its.newest and its.is_told == its.is_cut_off)
+    none => @outboxes.get(subscriber) is some(outbox)
+      and result == (outbox.is_cut_off or outbox.waiting != [])
+  }
 
-  @outboxes.at(subscriber).has_output()
+  @subscriptions.get(subscriber)?.has_output() else @outboxes.at(subscriber).has_output()
 }
 
 pub fn Broker.take_output(edit self, subscriber: ClientId) -> Batch {

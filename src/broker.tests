@@ -31,13 +31,15 @@ test "an event is queued once for each subscriber of its topic, in that one's ve
 
 test "a named subscription keeps events while it's absent, and nothing once it's forgotten" {
   var state = Broker { max_backlog: 16 << 20 }, tx = Tx.for_test()
-  id = state.resume("orders", "billing", version_of(`{id: int32}`), room: 1 << 20).id
-  expect state.resume("orders", "billing", version_of(`{}`), room: 0) fails InUse {}
+  id = state.resume("orders", "billing", version_of(`{id: int32}`), has_room: true).id
+  expect state.resume("orders", "billing", version_of(`{}`), has_room: false) fails InUse {}
   expect state.forget("orders", "billing") fails InUse {}
+  expect not state.has_output(id)
   state.disconnect(id)
   expect state.admit(:publisher, "orders", version_of(`{id: int64}`)) fails :conflict(_, _)
   shop = state.admit(:publisher, "orders", version_of(`{id: int32}`))
   expect state.publish(edit tx, shop, `{"id":7}`, room: 100) == 1
+  expect state.has_output(id) and not state.is_cut_off(id)
   state.remove_client(shop)
 
   expect state.forget("refunds", "billing") fails Unknown {}
@@ -49,9 +51,9 @@ test "a named subscription keeps events while it's absent, and nothing once it's
 test "with no room, a subscription can only return in the version that it left with" {
   var state = Broker { max_backlog: 16 << 20 }
   (first, second) = (version_of(`{id: int32}`), version_of(`{id: int64}`))
-  expect state.resume("orders", "billing", first, room: 0) fails NoRoom {}
-  id = state.resume("orders", "billing", first, room: 1 << 20).id
+  expect state.resume("orders", "billing", first, has_room: false) fails NoRoomToJoin {}
+  id = state.resume("orders", "billing", first, has_room: true).id
   state.disconnect(id)
-  expect state.resume("orders", "billing", second, room: 0) fails NoRoom {}
-  expect state.resume("orders", "billing", first, room: 0) == Resumed { id, waiting: 0 }
+  expect state.resume("orders", "billing", second, has_room: false) fails NoRoomToJoin {}
+  expect state.resume("orders", "billing", first, has_room: false) == Resumed { id, waiting: 0 }
 }

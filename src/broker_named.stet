@@ -5,6 +5,9 @@ part of broker
 pub data InUse {}
 pub data Unknown {}
 
+// Memory is too short for a new subscription, or for a change of version.
+pub data NoRoomToJoin {}
+
 // `waiting` is none for a subscription that was just created.
 pub data Resumed { id: ClientId, waiting: Int? }
 
@@ -48,17 +51,17 @@ pub fn Broker.resume(
   topic_name: Str,
   name: Str,
   version: Frozen<Type>,
-  room: Size,
-) -> Resumed fails InUse | NoRoom | Refusal | Unreadable {
+  has_room: Bool,
+) -> Resumed fails InUse | NoRoomToJoin | Refusal | Unreadable {
   spec found = (old self).find(topic_name, name)
 
-  // The version that it left with is never refused, however little room there is.
+  // The version that it left with is never refused, even with no room.
   claim if found is some(before) and not before.is_connected and before.version == version {
     succeeds
   }
 
   claim (fails InUse) == (found is some(before) and before.is_connected)
-  claim if fails NoRoom(_) { room == 0 }
+  claim if fails NoRoomToJoin(_) { not has_room }
   claim if fails Refusal.conflict(_, _) { (old self).would_break(topic_name, version) }
   claim if fails Unreadable(oldest) {
     found is some(before) and before.is_oldest_unreadable(version, oldest)
@@ -87,7 +90,7 @@ pub fn Broker.resume(
   }
 
   id = @id_of(topic_name, name) else {
-    if room == 0 { fail NoRoom {} }
+    if not has_room { fail NoRoomToJoin {} }
     created = @create(topic_name, name, version)
     @link(created, version)
     return Resumed { id: created, waiting: none }
@@ -95,7 +98,7 @@ pub fn Broker.resume(
 
   if @subscriptions.at(id).is_connected { fail InUse {} }
   if @subscriptions.at(id).version != version {
-    if room == 0 { fail NoRoom {} }
+    if not has_room { fail NoRoomToJoin {} }
     @change_version(id, version)
   }
 

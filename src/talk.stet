@@ -9,7 +9,7 @@ import shared_state
 import tasks
 import server/config
 import server/listener
-import ./broker { Broker, InUse, Shared, Unknown }
+import ./broker { Broker, InUse, NoRoomToJoin, Shared, Unknown }
 import ./conversion
 import ./declaration
 import ./event { Misfit }
@@ -42,6 +42,14 @@ unique type Member { id: ClientId, version_size: Size } cleanup leave(id)
 
 fn leave(id: ClientId) {
   shared_state.change(Shared, (state, _) => state.remove_client(id))
+}
+
+fn has_output(subscriber: ClientId) -> Bool {
+  shared_state.read(Shared, state => state.has_output(subscriber))
+}
+
+fn is_cut_off(subscriber: ClientId) -> Bool {
+  shared_state.read(Shared, state => state.is_cut_off(subscriber))
 }
 
 // Failing with this tells the client why, and closes the connection.
@@ -135,7 +143,7 @@ fn join(role: Role, request: Str) -> Member fails Refused {
   (topic_name, declared) = split_word(request)
   check_topic_name(topic_name)
   version = parse_version(declared)
-  if room_to_join() == 0 { fail full() }
+  if not has_room_to_join() { fail full() }
   id = shared_state.change(
     Shared,
     (state, _) => state.admit(role, topic_name, version),
@@ -312,7 +320,7 @@ fn send_events(edit connection: listener.Connection, member: Member) {
     _ = connection.read_line_or(
       max_line_size,
       broker.output_notice(member.id),
-      () => shared_state.read(Shared, state => state.has_output(member.id)),
+      () => has_output(member.id),
     ) else continue
     fail Refused { code: "bad-command", explanation: "a subscriber only listens" }
   }
@@ -362,9 +370,7 @@ fn send_output(connection: listener.Connection, member: Member, take output: Tra
 
     // Any input means that it's leaving, since a plain subscriber only listens.
     has_left = connection.buffered_size() > 0 or Net.peek(connection.socket) is not :quiet
-    if has_left or shared_state.read(Shared, state => state.is_cut_off(member.id)) {
-      output.limit()
-    }
+    if has_left or is_cut_off(member.id) { output.limit() }
   }
 }
 

@@ -32,8 +32,8 @@ fn wait_for_allowance(publisher: ClientId) -> Allowance? {
   Allowance { publisher }
 }
 
-fn room_to_join() -> Size {
-  spare_memory(shared_state.read(Shared, state => state.growth_from_join()))
+fn has_room_to_join() -> Bool {
+  spare_memory(shared_state.read(Shared, state => state.growth_from_join())) > 0
 }
 
 fn room_to_publish(publisher: ClientId) -> Size {

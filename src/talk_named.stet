@@ -32,14 +32,14 @@ fn resume(request: Str) -> Presence fails Refused {
   (name, declared) = split_word(rest)
   check_names(topic_name, name)
   version = parse_version(declared)
-  room = room_to_join()
+  has_room = has_room_to_join()
   resumed = shared_state.change(
     Shared,
-    (state, _) => state.resume(topic_name, name, version, room),
+    (state, _) => state.resume(topic_name, name, version, has_room),
   ) catch failure {
     fail match failure {
       InUse(_) => in_use()
-      NoRoom(_) => full()
+      NoRoomToJoin(_) => full()
       topic.Refusal(refusal) => explained(:subscriber, topic_name, refusal)
       Unreadable(oldest) => unreadable(oldest)
     }
@@ -101,7 +101,7 @@ fn write_last(socket: net.ConnId, take output: Transfer) {
 fn exchange(edit connection: listener.Connection, edit output: Transfer, id: ClientId) {
   var heard_at = Clock.monotonic()
   loop {
-    if shared_state.read(Shared, state => state.is_cut_off(id)) { output.limit() }
+    if is_cut_off(id) { output.limit() }
     is_open = write_for_a_turn(connection.socket, edit output, id)
     if take_acks(edit connection, id) { heard_at = Clock.monotonic() }
     if not is_open { fail listener.EndReason.aborted }
@@ -198,10 +198,6 @@ data Ended {}
 
 fn check_not_ended(id: ClientId) fails Ended {
   if shared_state.read(Shared, state => state.subscription(id).has_ended()) { fail Ended {} }
-}
-
-fn has_output(id: ClientId) -> Bool {
-  shared_state.read(Shared, state => state.subscription(id).has_output())
 }
 
 // Waits until there's something to send or a roll call to answer, or an ack has been taken.
