@@ -32,7 +32,7 @@ pub type Broker {
   outboxes: Table<ClientId, Outbox> = Table(),             // for plain subscribers
   subscriptions: Table<ClientId, Subscription> = Table(),  // for named ones
   named: Table<(Text, Text), ClientId> = Table(),          // by topic and name
-  links: Table<ClientId, Link> = Table(),                  // for those that are connected
+  links: Table<ClientId, Link> = Table(),                  // A row is what makes one connected.
   roll_calls_held: Int = 0,
   clients_admitted: Int = 0,
   declared: ProofOnly<List<Frozen<Type>>> = proof_only([]),  // what each of them joined with
@@ -99,6 +99,11 @@ pub type Broker {
     }
   }
 
+  // Only a subscription that exists can be connected.
+  claim every id: ClientId {
+    if @links.has(id) { @subscriptions.has(id) }
+  }
+
   // A tag never stands for two versions.
   claim @declared.size == @clients_admitted
   claim every name: Text {
@@ -126,9 +131,15 @@ pub spec fn Broker.has(self, topic_name: Str, member: Membership) -> Bool {
   is_on(@topics, topic_name, member)
 }
 
+// Whether this client has the same events waiting, and has neither connected nor disconnected.
 spec fn has_same_events(after: Broker, before: Broker, id: ClientId) -> Bool {
   identical(after.outboxes.get(id), before.outboxes.get(id))
     and identical(after.subscriptions.get(id), before.subscriptions.get(id))
+    and after.links.has(id) == before.links.has(id)
+}
+
+spec fn has_same_connections(after: Broker, before: Broker) -> Bool {
+  every id: ClientId { after.links.has(id) == before.links.has(id) }
 }
 
 spec fn has_same_events_except(after: Broker, before: Broker, client: ClientId) -> Bool {
@@ -143,7 +154,7 @@ spec fn has_same_members(after: Broker, before: Broker) -> Bool {
 
 fn Broker.visit_tables(edit self, edit visitor: Visitor) {
   // A commit changes nothing that a client could notice.
-  claim has_same_members(self, old self)
+  claim has_same_members(self, old self) and has_same_connections(self, old self)
   claim every id: ClientId {
     if (old @outboxes).get(id) is some(before) {
       @outboxes.get(id) is some(after)
@@ -159,7 +170,6 @@ fn Broker.visit_tables(edit self, edit visitor: Visitor) {
         and after.version == before.version
         and after.position == before.position
         and after.is_told == before.is_told
-        and after.is_connected == before.is_connected
     }
   }
 
@@ -207,6 +217,7 @@ pub fn Broker.admit(edit self, role: Role, topic_name: Str, version: Frozen<Type
   }
 
   claim identical(@subscriptions, old @subscriptions) and identical(@named, old @named)
+  claim identical(@links, old @links)
 
   // It joins that topic with a new id, and nobody else comes, goes or changes on any topic.
   claim if succeeds { not (old @topic_names).has(result) }
@@ -266,6 +277,7 @@ pub fn Broker.remove_client(edit self, client: ClientId) {
   @outboxes.remove(client)
   if @subscriptions.get(client) is some(removed) { @named.remove((topic_name, removed.name)) }
   @subscriptions.remove(client)
+  @links.remove(client)
   edit left = @topics.at_to_edit(topic_name)
   left.remove(client)
   if left.is_empty() { @topics.remove(topic_name) }
@@ -310,7 +322,7 @@ pub fn Broker.publish(edit self, edit tx: Tx, publisher: ClientId, source: Str, 
   // It counts the subscribers that haven't been cut off, which are those that took the line.
   claim if succeeds { result == topic.subscribers().count(id => is_open(self, id)) }
 
-  claim has_same_members(self, old self)
+  claim has_same_members(self, old self) and has_same_connections(self, old self)
 
   // The only conversions are those of `deliveries`, which makes one for each reader version.
   claim Topic.deliveries.calls.size <= 1
@@ -387,7 +399,7 @@ fn Broker.offer_each(
   }
 
   claim result == all.count(id => is_open(self, id))
-  claim identical(@topics, old @topics)
+  claim identical(@topics, old @topics) and identical(@links, old @links)
 
   var count = 0
   for done, delivery in deliveries {
@@ -401,7 +413,7 @@ fn Broker.offer_each(
       }
     }
 
-    invariant identical(@topics, old @topics)
+    invariant identical(@topics, old @topics) and identical(@links, old @links)
     invariant count == served.count(id => is_open(self, id))
 
     prove every id in delivery.subscribers { not served.has(id) }

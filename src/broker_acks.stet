@@ -6,10 +6,8 @@ part of broker
 // A subscription's connection. `answered` is the number of the last roll call that it answered.
 data Link { version_size: Size, answered: Int = 0 }
 
-fn Broker.link(edit self, id: ClientId, version: Frozen<Type>) {
-  claim identical(self, Broker { ..old self, links: @links })
-
-  @links.put(id, Link { version_size: declaration.written(version.value).size })
+fn Link.new(version: Frozen<Type>) -> Link {
+  Link { version_size: declaration.written(version.value).size }
 }
 
 pub fn Broker.roll_calls(self) -> Int { @roll_calls_held }
@@ -26,6 +24,7 @@ pub fn Broker.has_answered(self, id: ClientId, call: Int) -> Bool { @links.at(id
 
 pub fn Broker.answer(edit self, id: ClientId, call: Int) {
   claim identical(self, Broker { ..old self, links: @links })
+  claim has_same_connections(self, old self)
 
   @links.at_to_edit(id).answered = call
 }

@@ -15,6 +15,10 @@ spec fn Broker.find(self, topic_name: Str, name: Str) -> Subscription? {
   @subscriptions.get(try @named.get((topic_name, name)))
 }
 
+spec fn Broker.is_in_use(self, topic_name: Str, name: Str) -> Bool {
+  @named.get((topic_name, name)) is some(id) and @links.has(id)
+}
+
 spec fn is_unchanged(after: Broker, before: Broker) -> Bool {
   has_same_members(after, before) and every id: ClientId { has_same_events(after, before, id) }
 }
@@ -54,13 +58,12 @@ pub fn Broker.resume(
   has_room: Bool,
 ) -> Resumed fails InUse | NoRoomToJoin | Refusal | Unreadable {
   spec found = (old self).find(topic_name, name)
+  spec was_in_use = (old self).is_in_use(topic_name, name)
 
   // The version that it left with is never refused, even with no room.
-  claim if found is some(before) and not before.is_connected and before.version == version {
-    succeeds
-  }
+  claim if found is some(before) and not was_in_use and before.version == version { succeeds }
 
-  claim (fails InUse) == (found is some(before) and before.is_connected)
+  claim (fails InUse) == was_in_use
   claim if fails NoRoomToJoin(_) { not has_room }
   claim if fails Refusal.conflict(_, _) { (old self).would_break(topic_name, version) }
   claim if fails Unreadable(oldest) {
@@ -77,7 +80,7 @@ pub fn Broker.resume(
   claim if succeeds {
     @named.get((topic_name, name)) == some(result.id)
       and @subscriptions.get(result.id) is some(after)
-      and after.is_connected
+      and @links.has(result.id)
       and after.version == version
       and after.position == after.acknowledged
       and not after.is_told
@@ -92,22 +95,28 @@ pub fn Broker.resume(
   id = @id_of(topic_name, name) else {
     if not has_room { fail NoRoomToJoin {} }
     created = @create(topic_name, name, version)
-    @link(created, version)
+    @connect(created)
     return Resumed { id: created, waiting: none }
   }
 
-  if @subscriptions.at(id).is_connected { fail InUse {} }
+  if @is_connected(id) { fail InUse {} }
   if @subscriptions.at(id).version != version {
     if not has_room { fail NoRoomToJoin {} }
     @change_version(id, version)
   }
 
-  @subscriptions.at_to_edit(id).connect()
-  @link(id, version)
+  @connect(id)
   Resumed { id, waiting: @subscriptions.at(id).waiting_count() }
 }
 
 fn Broker.id_of(self, topic_name: Str, name: Str) -> ClientId? { @named.get((topic_name, name)) }
+
+fn Broker.is_connected(self, id: ClientId) -> Bool { @links.has(id) }
+
+fn Broker.connect(edit self, id: ClientId) {
+  @subscriptions.at_to_edit(id).rewind()
+  @links.put(id, Link(@subscriptions.at(id).version))
+}
 
 fn Broker.create(edit self, topic_name: Str, name: Str, version: Frozen<Type>) -> ClientId
     fails Refusal {
@@ -118,7 +127,6 @@ fn Broker.create(edit self, topic_name: Str, name: Str, version: Frozen<Type>) -
   claim if succeeds {
     @named.get((topic_name, name)) == some(result)
       and @subscriptions.get(result) is some(its)
-      and its.is_connected
       and its.version == version
       and its.history == []
       and not its.is_told
@@ -126,10 +134,8 @@ fn Broker.create(edit self, topic_name: Str, name: Str, version: Frozen<Type>) -
   }
 
   id = @admit(:subscriber, topic_name, version)
-  var created = Subscription(name, version, @max_backlog)
-  created.connect()
   @outboxes.remove(id)
-  @subscriptions.put(id, created)
+  @subscriptions.put(id, Subscription(name, version, @max_backlog))
   @named.put((topic_name, name), id)
   id
 }
@@ -143,7 +149,7 @@ fn Broker.change_version(edit self, id: ClientId, version: Frozen<Type>)
   claim if fails Refusal.conflict(_, _) { (old self).would_break(its_topic, version) }
   claim if fails Unreadable(oldest) { before.is_oldest_unreadable(version, oldest) }
   claim if fails { is_unchanged(self, old self) }
-  claim identical(@named, old @named)
+  claim identical(@named, old @named) and identical(@links, old @links)
   claim if succeeds { has_only_placed(self, old self, its_topic, id, version) }
   claim if succeeds {
     @subscriptions.get(id) is some(after)
@@ -172,13 +178,9 @@ fn Broker.change_version(edit self, id: ClientId, version: Frozen<Type>)
 // This is safe to repeat, as a cleanup has to be. It removes a row, so it's allowed however short
 // memory is.
 pub fn Broker.disconnect(edit self, id: ClientId) {
-  claim (old @subscriptions).get(id) is some(before)
-    and @subscriptions.get(id) is some(after)
-    and has_same_place(after, before)
-    and not after.is_connected
+  claim not @links.has(id) and identical(@subscriptions, old @subscriptions)
   claim has_same_members(self, old self) and has_same_events_except(self, old self, id)
 
-  @subscriptions.at_to_edit(id).disconnect()
   @links.remove(id)
 }
 
@@ -186,7 +188,7 @@ pub fn Broker.disconnect(edit self, id: ClientId) {
 pub fn Broker.forget(edit self, topic_name: Str, name: Str) -> Int fails InUse | Unknown {
   spec found = (old self).find(topic_name, name)
   claim (fails Unknown) == (found is none)
-  claim (fails InUse) == (found is some(its) and its.is_connected)
+  claim (fails InUse) == (old self).is_in_use(topic_name, name)
   claim if fails { is_unchanged(self, old self) }
 
   // Just that subscription is gone.
@@ -205,7 +207,7 @@ pub fn Broker.forget(edit self, topic_name: Str, name: Str) -> Int fails InUse |
   }
 
   id = @id_of(topic_name, name) else fail Unknown {}
-  if @subscriptions.at(id).is_connected { fail InUse {} }
+  if @is_connected(id) { fail InUse {} }
   count = @subscriptions.at(id).waiting_count()
   @remove_client(id)
   count
@@ -218,6 +220,7 @@ pub fn Broker.take_run(edit self, id: ClientId) -> Run {
     and @subscriptions.get(id) is some(after)
     and subscription.is_after_take(after, before, result)
   claim has_same_members(self, old self) and has_same_events_except(self, old self, id)
+  claim has_same_connections(self, old self)
 
   @subscriptions.at_to_edit(id).take_run()
 }
@@ -233,6 +236,7 @@ pub fn Broker.acknowledge(edit self, id: ClientId, number: Int) fails NotDeliver
     }
 
   claim has_same_members(self, old self) and has_same_events_except(self, old self, id)
+  claim has_same_connections(self, old self)
 
   @subscriptions.at_to_edit(id).acknowledge(number)
 }
@@ -256,7 +260,7 @@ pub fn Broker.absent_reader(self, topic_name: Str, version: Frozen<Type>) -> Tex
   var names = List<Text>()
   for id in (try @topics.get(topic_name)).subscribers_of(version) {
     reader = try @subscriptions.get(id)
-    if reader.is_connected { return none }
+    if @is_connected(id) { return none }
     names.push(reader.name)
   }
 

@@ -38,7 +38,6 @@ pub type Subscription {
   pub readonly name: Text,
   pub readonly version: Frozen<Type>,
   pub readonly max_backlog: BacklogSize,
-  pub readonly is_connected: Bool = false,
   pub readonly is_cut_off: Bool = false,
   pub readonly is_told: Bool = false,  // of the cut, on this connection
   waiting: Pages<Kept> = Pages(),      // by number
@@ -135,13 +134,10 @@ fn Subscription.kept_at(self, number: Int) -> Kept {
 }
 
 // Each connection starts again from the oldest event that's waiting.
-pub fn Subscription.connect(edit self) {
-  @is_connected = true
+pub fn Subscription.rewind(edit self) {
   @position = @acknowledged
   @is_told = false
 }
-
-pub fn Subscription.disconnect(edit self) { @is_connected = false }
 
 // The oldest waiting event that a version can't read.
 pub data Unreadable { number: Int, sent_as: Frozen<Type>, mismatches: List<Mismatch> }
@@ -216,7 +212,6 @@ pub spec fn is_after_offer(after: Subscription, before: Subscription, kept: Kept
   overflows = waiting != [] and total_weight(waiting + [kept]) > before.max_backlog
   after.name == before.name
     and after.version == before.version
-    and after.is_connected == before.is_connected
     and after.is_told == before.is_told
     and after.acknowledged == before.acknowledged
     and after.position == before.position
@@ -264,7 +259,6 @@ pub spec fn is_after_ack(after: Subscription, before: Subscription, number: Int)
     and after.history == before.history
     and after.name == before.name
     and after.version == before.version
-    and after.is_connected == before.is_connected
     and after.is_told == before.is_told
     and after.is_cut_off == before.is_cut_off
 }

@@ -25,7 +25,7 @@ test "each connection gets the events that weren't acknowledged, with the same n
   expect take_sizes(edit named) == [(3, 30)]
   expect not named.has_output()
   for number in [1, 1, 0] { named.acknowledge(number) }
-  named.connect()
+  named.rewind()
   expect named.waiting_count() == 2
   expect take_sizes(edit named) == [(2, 100_000)]
 }
@@ -34,7 +34,7 @@ test "an ack may cover what an earlier connection was given, and no more" {
   var named = with_lines([100_000, 100_000, 30])
   expect named.acknowledge(1) fails NotDelivered {}
   for _ in 0..2 { _ = named.take_run() }
-  named.connect()
+  named.rewind()
   expect named.acknowledge(3) fails NotDelivered {}
   named.acknowledge(2)
   expect take_sizes(edit named) == [(3, 30)]
@@ -78,7 +78,7 @@ fn add_event(edit named: Subscription, tag: Int, declared: Str, source: Str) {
 }
 
 fn replayed(edit named: Subscription) -> List<Text> {
-  named.connect()
+  named.rewind()
   named.take_run().lines.map(line => copy line.value.trim_prefix("event ").trim_end())
 }
 
