@@ -200,8 +200,22 @@ pub fn new(max_backlog: BacklogSize) -> SharedState<Broker> {
 // What a subscriber's task waits on.
 pub fn output_notice(subscriber: ClientId) -> tasks.Notify { output_added.derive(Int(subscriber)) }
 
-pub fn Broker.admit(edit self, role: Role, topic_name: Str, version: Frozen<Type>) -> ClientId
-    fails Refusal {
+// A plain subscriber's events wait in an outbox, and a named one's in a subscription.
+pub type Newcomer = publisher | plain | named(Text)
+
+pub fn Newcomer.role(self) -> Role {
+  if self is :publisher { :publisher } else { :subscriber }
+}
+
+pub fn Broker.admit(
+  edit self,
+  newcomer: Newcomer,
+  topic_name: Str,
+  version: Frozen<Type>,
+) -> ClientId fails Refusal {
+  proved require if newcomer is :named(name) { not @named.has((topic_name, name)) }
+  spec role = newcomer.role()
+
   // It's called incompatible exactly when it would clash with a client of the same topic.
   claim (fails :conflict(_, _)) == any other: Membership {
     (old self).has(topic_name, other) and would_clash(role, version.value, other)
@@ -216,7 +230,10 @@ pub fn Broker.admit(edit self, role: Role, topic_name: Str, version: Frozen<Type
     has_same_members(self, old self) and identical(@outboxes, old @outboxes)
   }
 
-  claim identical(@subscriptions, old @subscriptions) and identical(@named, old @named)
+  claim if fails or newcomer is not :named(_) {
+    identical(@subscriptions, old @subscriptions) and identical(@named, old @named)
+  }
+
   claim identical(@links, old @links)
 
   // It joins that topic with a new id, and nobody else comes, goes or changes on any topic.
@@ -232,20 +249,34 @@ pub fn Broker.admit(edit self, role: Role, topic_name: Str, version: Frozen<Type
   }
 
   claim if succeeds { has_same_events_except(self, old self, result) }
-  claim if succeeds and role == :subscriber {
+  claim if succeeds and newcomer is :plain {
     @outboxes.get(result) is some(outbox) and outbox.waiting == [] and not outbox.is_cut_off
   }
 
+  claim if succeeds and newcomer is :named(name) {
+    @named.get((topic_name, name)) == some(result)
+      and @subscriptions.get(result) is some(its)
+      and its.version == version
+      and its.history == []
+      and not its.is_told
+      and not its.is_cut_off
+  }
+
   id = ClientId(@clients_admitted + 1)
-  match role {
+  match newcomer {
     :publisher => {
       held = @held_versions(topic_name)
       prove every origin in held { has_true_tag(origin, @declared) }
       @topics.get_or_insert(topic_name, Topic()).add_publisher(id, version, held)
     }
-    :subscriber => {
+    :plain => {
       @topics.get_or_insert(topic_name, Topic()).add_subscriber(id, version)
       @outboxes.put(id, Outbox(@max_backlog))
+    }
+    :named(name) => {
+      @topics.get_or_insert(topic_name, Topic()).add_subscriber(id, version)
+      @subscriptions.put(id, Subscription(name, version, @max_backlog))
+      @named.put((topic_name, name), id)
     }
   }
 

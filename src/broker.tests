@@ -3,8 +3,8 @@ import ./declaration { version_of }
 test "nothing is kept of a client that was refused or has left" {
   var state = Broker { max_backlog: 16 << 20 }
   shop = state.admit(:publisher, "orders", version_of(`{id: int64}`))
-  reader = state.admit(:subscriber, "orders", version_of(`{}`))
-  expect state.admit(:subscriber, "orders", version_of(`{id: int8}`)) fails :conflict(_, _)
+  reader = state.admit(:plain, "orders", version_of(`{}`))
+  expect state.admit(:plain, "orders", version_of(`{id: int8}`)) fails :conflict(_, _)
   for client in [shop, reader, shop] { state.remove_client(client) }
   expect state.topics.is_empty() and state.topic_names.is_empty() and state.outboxes.is_empty()
 }
@@ -16,10 +16,10 @@ fn taken(edit state: Broker, subscriber: ClientId) -> Text {
 
 test "an event is queued once for each subscriber of its topic, in that one's version" {
   var state = Broker { max_backlog: 16 << 20 }, tx = Tx.for_test()
-  first = state.admit(:subscriber, "orders", version_of(`{id: int64}`))
-  renamed = state.admit(:subscriber, "orders", version_of(`{key was id: int32}`))
-  second = state.admit(:subscriber, "orders", version_of(`{id: int64}`))
-  elsewhere = state.admit(:subscriber, "Orders", version_of(`{id: int64}`))
+  first = state.admit(:plain, "orders", version_of(`{id: int64}`))
+  renamed = state.admit(:plain, "orders", version_of(`{key was id: int32}`))
+  second = state.admit(:plain, "orders", version_of(`{id: int64}`))
+  elsewhere = state.admit(:plain, "Orders", version_of(`{id: int64}`))
   shop = state.admit(:publisher, "orders", version_of(`{id: int32}`))
   expect state.publish(edit tx, shop, `{"id":7}`, room: 100) == 3
   expect state.publish(edit tx, shop, `{}`, room: 100) fails Misfit { path: "id", .. }

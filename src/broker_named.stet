@@ -94,7 +94,7 @@ pub fn Broker.resume(
 
   id = @id_of(topic_name, name) else {
     if not has_room { fail NoRoomToJoin {} }
-    created = @create(topic_name, name, version)
+    created = @admit(:named(name), topic_name, version)
     @connect(created)
     return Resumed { id: created, waiting: none }
   }
@@ -116,28 +116,6 @@ fn Broker.is_connected(self, id: ClientId) -> Bool { @links.has(id) }
 fn Broker.connect(edit self, id: ClientId) {
   @subscriptions.at_to_edit(id).rewind()
   @links.put(id, Link(@subscriptions.at(id).version))
-}
-
-fn Broker.create(edit self, topic_name: Str, name: Str, version: Frozen<Type>) -> ClientId
-    fails Refusal {
-  proved require not @named.has((topic_name, name))
-  claim if fails :conflict(_, _) { (old self).would_break(topic_name, version) }
-  claim if fails { is_unchanged(self, old self) }
-  claim if succeeds { has_only_placed(self, old self, topic_name, result, version) }
-  claim if succeeds {
-    @named.get((topic_name, name)) == some(result)
-      and @subscriptions.get(result) is some(its)
-      and its.version == version
-      and its.history == []
-      and not its.is_told
-      and not its.is_cut_off
-  }
-
-  id = @admit(:subscriber, topic_name, version)
-  @outboxes.remove(id)
-  @subscriptions.put(id, Subscription(name, version, @max_backlog))
-  @named.put((topic_name, name), id)
-  id
 }
 
 fn Broker.change_version(edit self, id: ClientId, version: Frozen<Type>)

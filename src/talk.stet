@@ -9,7 +9,7 @@ import shared_state
 import tasks
 import server/config
 import server/listener
-import ./broker { Broker, InUse, NoRoomToJoin, Shared, Unknown }
+import ./broker { Broker, InUse, Newcomer, NoRoomToJoin, Shared, Unknown }
 import ./conversion
 import ./declaration
 import ./event { Misfit }
@@ -71,7 +71,7 @@ pub fn handle_connection(edit connection: listener.Connection) {
   // A connection acts only as the client that it was admitted as, so one that's refused sends no
   // events and gets none.
   claim before Broker.publish(_, _, id, _, _) { Broker.admit(_, :publisher, _, _) returned id }
-  claim before Broker.take_output(_, id) { Broker.admit(_, :subscriber, _, _) returned id }
+  claim before Broker.take_output(_, id) { Broker.admit(_, :plain, _, _) returned id }
   claim before Broker.take_run(_, id) { last Broker.resume returned resumed and resumed.id == id }
   claim before Broker.acknowledge(_, id, _) {
     last Broker.resume returned resumed and resumed.id == id
@@ -96,7 +96,7 @@ fn serve_client(edit connection: listener.Connection) {
     if command is "subscribe" | "resume" { connection.flush() }
     match command {
       "publish" => return serve_publisher(edit connection, join(:publisher, rest))
-      "subscribe" => return serve_subscriber(edit connection, join(:subscriber, rest))
+      "subscribe" => return serve_subscriber(edit connection, join(:plain, rest))
       "resume" => return serve_named(edit connection, resume(rest))
       "forget" => connection.send(forget(rest))
       "compare" => connection.send(compare(rest))
@@ -139,16 +139,18 @@ fn split_word(text: Str) -> (Str, Str) {
 }
 
 // `request` is a topic's name and a version.
-fn join(role: Role, request: Str) -> Member fails Refused {
+fn join(newcomer: Newcomer, request: Str) -> Member fails Refused {
+  proved require newcomer is not :named(_)
+
   (topic_name, declared) = split_word(request)
   check_topic_name(topic_name)
   version = parse_version(declared)
   if not has_room_to_join() { fail full() }
   id = shared_state.change(
     Shared,
-    (state, _) => state.admit(role, topic_name, version),
+    (state, _) => state.admit(newcomer, topic_name, version),
   ) catch refusal {
-    fail explained(role, topic_name, refusal)
+    fail explained(newcomer.role(), topic_name, refusal)
   }
 
   Member { id, version_size: declaration.written(version.value).size }
