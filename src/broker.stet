@@ -594,7 +594,8 @@ pub fn Broker.has_output(self, subscriber: ClientId) -> Bool {
   @subscriptions.get(subscriber)?.has_output() else @outboxes.at(subscriber).has_output()
 }
 
-pub fn Broker.take_output(edit self, subscriber: ClientId) -> Batch {
+// This is for a plain subscriber, and `take_run` is for a named one.
+pub fn Broker.take_lines(edit self, subscriber: ClientId) -> Batch<List<Line>> {
   claim (old @outboxes).get(subscriber) is some(before)
     and @outboxes.get(subscriber) is some(after)
     and is_after_take(after, before, result)

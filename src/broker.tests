@@ -10,7 +10,7 @@ test "nothing is kept of a client that was refused or has left" {
 }
 
 fn taken(edit state: Broker, subscriber: ClientId) -> Text {
-  :lines(lines) = state.take_output(subscriber) else return "cut off"
+  :events(lines) = state.take_lines(subscriber) else return "cut off"
   lines.map(line => line.value).join("")
 }
 

@@ -193,7 +193,7 @@ pub fn Broker.forget(edit self, topic_name: Str, name: Str) -> Int fails InUse |
 
 pub fn Broker.subscription(self, id: ClientId) -> read Subscription { @subscriptions.at(id) }
 
-pub fn Broker.take_run(edit self, id: ClientId) -> Run {
+pub fn Broker.take_run(edit self, id: ClientId) -> Batch<Run> {
   claim (old @subscriptions).get(id) is some(before)
     and @subscriptions.get(id) is some(after)
     and subscription.is_after_take(after, before, result)

@@ -38,7 +38,8 @@ spec fn agrees_at(queue: Queue<Line>, list: [Line], i: Int) -> Bool {
 // The claims spell out the overhead, so that a slip in a constant can't change both.
 spec fn total_weight(lines: [Line]) -> Int { lines.sum(line => line.value.size + 64) }
 
-pub type Batch = lines(List<Line>) | cut_off
+// What a subscriber of either kind is handed next. A cut comes after the last of its events.
+pub type Batch<T> = events(T) | cut_off
 
 pub fn Outbox.new(max_backlog: BacklogSize) -> Outbox {
   claim result.max_backlog == max_backlog and result.waiting == [] and not result.is_cut_off
@@ -105,16 +106,16 @@ pub fn Outbox.has_output(self) -> Bool {
 
 // Whether taking `batch` may turn `before` into `after`. Lines are handed out once and in order, at
 // least one if any is waiting, and a cut is only reported after the last of them.
-pub spec fn is_after_take(after: Outbox, before: Outbox, batch: Batch) -> Bool {
+pub spec fn is_after_take(after: Outbox, before: Outbox, batch: Batch<List<Line>>) -> Bool {
   after.is_cut_off == before.is_cut_off and match batch {
-    :lines(lines) => lines + after.waiting == before.waiting
+    :events(lines) => lines + after.waiting == before.waiting
       and lines.is_empty() == (before.waiting == [] and not before.is_cut_off)
     :cut_off => before.is_cut_off and before.waiting == [] and after.waiting == []
   }
 }
 
 // Takes the oldest line, and as many more as fit in one write.
-pub fn Outbox.take_batch(edit self) -> Batch {
+pub fn Outbox.take_batch(edit self) -> Batch<List<Line>> {
   claim is_after_take(self, old self, result)
 
   if @is_cut_off and @waiting_count() == 0 { return :cut_off }
@@ -126,7 +127,7 @@ pub fn Outbox.take_batch(edit self) -> Batch {
     batch.push(line)
   }
 
-  :lines(batch)
+  :events(batch)
 }
 
 fn Outbox.first(self) -> Line? {

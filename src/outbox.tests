@@ -1,6 +1,6 @@
 // Each line taken is shown by its size.
 fn take_sizes(edit outbox: Outbox) -> List<Int>? {
-  :lines(lines) = outbox.take_batch() else return none
+  :events(lines) = outbox.take_batch() else return none
   lines.map(line => Int(line.value.size))
 }
 
@@ -23,7 +23,7 @@ test "lines keep their order however far the outbox falls behind" (steps: List<u
       added += 1
     }
 
-    if step is none and outbox.take_batch() is :lines(lines) {
+    if step is none and outbox.take_batch() is :events(lines) {
       expect lines.map(line => copy line.value)
         == List.filled_by(min(added - taken, 1024), i => "{taken + i}")
       taken += lines.size

@@ -5,7 +5,7 @@ import ./compatibility { can_read }
 import ./conversion { Conversion }
 import ./event
 import ./mismatch { Mismatch }
-import ./outbox { Line }
+import ./outbox { Batch, Line }
 import ./pages { Pages }
 import ./sizes { BacklogSize, max_run_lines, max_work_per_run, max_write_size, work_per_conversion }
 import ./topic { ClientId, Origin, carries, line_for }
@@ -318,59 +318,69 @@ pub fn Outdated.line(self) -> Line {
   line_for(planned, value)
 }
 
-// The lines of consecutive events, and the number of the first. The first of them were made from
-// `outdated`, and `work` is roughly how many bytes had to be handled for that. A notice of the cut
-// has no lines.
-pub data Run { first: Int, lines: List<Line>, outdated: List<Outdated>, work: Int, is_notice: Bool }
+pub data Converted { event: Outdated, line: Line }
 
-// Whether taking `run` may turn `before` into `after`. A connection is handed events once and in
+// Consecutive events, numbered from `first`. Those from before a change of version are the oldest.
+// `work` is roughly how many bytes had to be handled to convert them.
+pub data Run { first: Int, converted: List<Converted>, current: List<Line>, work: Int }
+
+fn Run.size(self) -> Int { @converted.size + @current.size }
+
+spec fn Run.line(self, i: Int) -> Line {
+  if i < @converted.size { @converted[i].line } else { @current[i - @converted.size] }
+}
+
+// Whether taking `batch` may turn `before` into `after`. A connection is handed events once and in
 // order, at least one if any is due, each in the present version. Taking one doesn't drop it.
 // A cut is reported once, straight after the last event, whatever has been acknowledged.
-pub spec fn is_after_take(after: Subscription, before: Subscription, run: Run) -> Bool {
-  run.first == before.position + 1
-    and run.lines.is_empty() == (before.position == before.newest)
-    and run.is_notice == (before.is_cut_off and run.lines.is_empty() and not before.is_told)
-    and after.position == before.position + run.lines.size
-    and after.delivered == max(before.delivered, after.position)
+pub spec fn is_after_take(after: Subscription, before: Subscription, batch: Batch<Run>) -> Bool {
+  is_due = before.is_cut_off and before.position == before.newest and not before.is_told
+  :events(run) =
+    batch else return is_due and identical(after, Subscription { ..before, is_told: true })
+  count = run.converted.size + run.current.size
+  not is_due
+    and run.first == before.position + 1
+    and (count == 0) == (before.position == before.newest)
     and identical(after, Subscription {
       ..before,
-      position: after.position,
-      delivered: after.delivered,
-      is_told: before.is_told or run.is_notice,
+      position: before.position + count,
+      delivered: max(before.delivered, before.position + count),
     })
-    and every i in 0..run.lines.size {
-      shows(run.lines[i], before.history[before.position + i].sent.value, before.version)
+    and every i in 0..count {
+      shows(run.line(i), before.history[before.position + i].sent.value, before.version)
     }
 }
 
 // Takes the next events for this connection, until there are enough for one write, or it's time
 // to let other clients be served.
-pub fn Subscription.take_run(edit self) -> Run {
+pub fn Subscription.take_run(edit self) -> Batch<Run> {
   claim is_after_take(self, old self, result)
 
   // Nothing that was acknowledged comes again.
-  claim result.first > @acknowledged
+  claim if result is :events(run) { run.first > @acknowledged }
 
-  is_notice = @is_due_notice()
-  first = @position + 1
-  var lines = List<Line>(), outdated = List<Outdated>(), size = 0, work = 0
+  if @is_due_notice() {
+    @is_told = true
+    return :cut_off
+  }
+
+  var run = Run { first: @position + 1, converted: [], current: [], work: 0 }, size = 0
   last = min(@newest, @position + max_run_lines)
-  while first + lines.size <= last and size < max_write_size and work < max_work_per_run {
-    number = first + lines.size
+  while run.first + run.size() <= last and size < max_write_size and run.work < max_work_per_run {
+    number = run.first + run.size()
     line = @line_at(number)
     size += line.value.size
     if number <= @last_outdated {
-      outdated.push(@outdated_at(number))
-      work += @kept_at(number).sent.source.size + line.value.size + work_per_conversion
+      run.work += @kept_at(number).sent.source.size + line.value.size + work_per_conversion
+      run.converted.push(Converted { event: @outdated_at(number), line })
+    } else {
+      run.current.push(line)
     }
-
-    lines.push(line)
   }
 
-  @position += lines.size
+  @position += run.size()
   @delivered = max(@delivered, @position)
-  if is_notice { @is_told = true }
-  Run { first, lines, outdated, work, is_notice }
+  :events(run)
 }
 
 fn Subscription.line_at(self, number: Int) -> Line {

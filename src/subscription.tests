@@ -13,10 +13,15 @@ fn with_lines(sizes: [Size]) -> Subscription {
   named
 }
 
-// Each event taken is shown by its number and its line's size.
+// Returns each event's number and line.
+fn take_lines(edit named: Subscription) -> List<(Int, Line)> {
+  :events(run) = named.take_run() else panic("it was cut off")
+  lines = run.converted.map(each => each.line) + run.current
+  List.filled_by(lines.size, i => (run.first + i, lines[i]))
+}
+
 fn take_sizes(edit named: Subscription) -> List<(Int, Int)> {
-  run = named.take_run()
-  List.filled_by(run.lines.size, i => (run.first + i, Int(run.lines[i].value.size)))
+  take_lines(edit named).map(((number, line)) => (number, Int(line.value.size)))
 }
 
 test "each connection gets the events that weren't acknowledged, with the same numbers" {
@@ -79,7 +84,7 @@ fn add_event(edit named: Subscription, tag: Int, declared: Str, source: Str) {
 
 fn replayed(edit named: Subscription) -> List<Text> {
   named.rewind()
-  named.take_run().lines.map(line => copy line.value.trim_prefix("event ").trim_end())
+  take_lines(edit named).map(((_, line)) => copy line.value.trim_prefix("event ").trim_end())
 }
 
 test "a new version gets each event from what was sent, whatever the versions in between" {

@@ -14,6 +14,7 @@ import ./conversion
 import ./declaration
 import ./event { Misfit }
 import ./mismatch { Mismatch }
+import ./outbox { Batch }
 import ./sizes {
   long_lines_in_working_memory, max_line_size, max_short_line, max_versions, max_work_per_turn,
   memory_per_busy_client, memory_per_long_line, mib, room_for_any_event, working_memory,
@@ -71,14 +72,14 @@ pub fn handle_connection(edit connection: listener.Connection) {
   // A connection acts only as the client that it was admitted as, so one that's refused sends no
   // events and gets none.
   claim before Broker.publish(_, _, id, _, _) { Broker.admit(_, :publisher, _, _) returned id }
-  claim before Broker.take_output(_, id) { Broker.admit(_, :plain, _, _) returned id }
+  claim before Broker.take_lines(_, id) { Broker.admit(_, :plain, _, _) returned id }
   claim before Broker.take_run(_, id) { last Broker.resume returned resumed and resumed.id == id }
   claim before Broker.acknowledge(_, id, _) {
     last Broker.resume returned resumed and resumed.id == id
   }
 
   // Nothing is taken from an outbox except to be sent.
-  claim never uses Broker.take_output except [send_batch]
+  claim never uses Broker.take_lines except [send_batch]
 
   // The claims on reading an event cover every version that's admitted.
   claim before Broker.admit(_, _, _, declared) { is_well_formed(declared.value, max_levels) }
@@ -333,26 +334,26 @@ fn send_batch(edit connection: listener.Connection, member: Member) -> Bool {
   // The lines that it takes from the outbox are sent once, as they are.
   claim shared_state.change.calls.size <= 1
   claim before send_output(to, _, output) {
-    last Broker.take_output(_, id) returned batch
+    last Broker.take_lines(_, id) returned batch
       and id == member.id
-      and batch is :lines(lines)
+      and batch is :events(lines)
       and to.socket == (old connection).socket
       and output.is_plain()
       and output.unsent() == lines.flat_map(line => line.value.bytes)
   }
 
   claim if succeeds {
-    last Broker.take_output returned batch
-      and batch is :lines(lines)
+    last Broker.take_lines returned batch
+      and batch is :events(lines)
       and result == not lines.is_empty()
       and send_output.calls.size == Int(result)
   }
 
   claim never uses network.io except [send_output]
 
-  match shared_state.change(Shared, (state, _) => state.take_output(member.id)) {
-    :lines([]) => return false
-    :lines(lines) => send_output(connection, member, Transfer.of_lines(lines))
+  match shared_state.change(Shared, (state, _) => state.take_lines(member.id)) {
+    :events([]) => return false
+    :events(lines) => send_output(connection, member, Transfer.of_lines(lines))
     :cut_off => fail too_slow()
   }
 

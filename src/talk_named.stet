@@ -126,9 +126,9 @@ fn write_for_a_turn(socket: net.ConnId, edit output: Transfer, id: ClientId) -> 
   while output.write_some(socket) {
     if not output.is_done() or not has_output(id) { return true }
     if work >= max_work_per_turn { return tasks.sleep(0s) is :woke }
-    run = take_events(id)
-    work += run.work
-    output = transfer_of(run)
+    batch = take_events(id)
+    if batch is :events(run) { work += run.work }
+    output = transfer_of(batch)
   }
 
   false
@@ -182,13 +182,16 @@ fn wait_for_answers(unheard: [ClientId]) fails tasks.CancelReason {
   if tasks.cancel_reason() is some(reason) { fail reason }
 }
 
-fn take_events(id: ClientId) -> Run fails Ended {
+fn take_events(id: ClientId) -> Batch<Run> fails Ended {
   check_not_ended(id)
   shared_state.change(Shared, (state, _) => state.take_run(id))
 }
 
-fn transfer_of(take run: Run) -> Transfer {
-  if run.is_notice { notice() } else { Transfer.of_run(run) }
+fn transfer_of(take batch: Batch<Run>) -> Transfer {
+  match take batch {
+    :events(run) => Transfer.of_run(run)
+    :cut_off => notice()
+  }
 }
 
 fn notice() -> Transfer { Transfer.of_text(too_slow().lines()) }

@@ -68,10 +68,13 @@ pub fn Transfer.of_lines(take lines: List<Line>) -> Transfer {
 pub fn Transfer.of_text(take text: Text) -> Transfer { Transfer.of_lines([Frozen.of(text)]) }
 
 pub fn Transfer.of_run(take run: Run) -> Transfer {
-  Run { first, lines, outdated, .. } = take run
-  var converted = lines
-  shared = converted.split_off(outdated.size)
-  Transfer { lines: shared, first, outdated, converted, progress: Progress() }
+  Transfer {
+    first: run.first,
+    outdated: run.converted.map(each => each.event),
+    converted: run.converted.map(each => each.line),
+    lines: take run.current,
+    progress: Progress(),
+  }
 }
 
 pub fn Transfer.is_done(self) -> Bool { @lines.is_empty() and @outdated.is_empty() }
