@@ -324,7 +324,7 @@ pub data Converted { event: Outdated, line: Line }
 // `work` is roughly how many bytes had to be handled to convert them.
 pub data Run { first: Int, converted: List<Converted>, current: List<Line>, work: Int }
 
-fn Run.size(self) -> Int { @converted.size + @current.size }
+pub fn Run.size(self) -> Int { @converted.size + @current.size }
 
 spec fn Run.line(self, i: Int) -> Line {
   if i < @converted.size { @converted[i].line } else { @current[i - @converted.size] }

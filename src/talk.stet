@@ -21,7 +21,7 @@ import ./sizes {
 }
 import ./subscription { Run, Unreadable }
 import ./topic { ClientId, NoRoom, Role }
-import ./transfer { Transfer }
+import ./transfer { NamedTransfer, PlainTransfer }
 import ./version { Type, is_well_formed, max_levels }
 
 const line_timeout = 60s   // for a client that stops in the middle of a line
@@ -309,7 +309,7 @@ fn publish(member: Member, source: Str) -> Text {
 
 fn serve_subscriber(edit connection: listener.Connection, member: Member) {
   connection.idle_timeout = forever
-  send_output(connection, member, Transfer.of_text("ok\n"))
+  send_output(connection, member, PlainTransfer([Frozen.of("ok\n")]))
   send_events(edit connection, member) catch listener.EndReason.draining {
     // The broker is shutting down, but publishers were told that these were accepted.
     while send_batch(edit connection, member) {}
@@ -338,7 +338,6 @@ fn send_batch(edit connection: listener.Connection, member: Member) -> Bool {
       and id == member.id
       and batch is :events(lines)
       and to.socket == (old connection).socket
-      and output.is_plain()
       and output.unsent() == lines.flat_map(line => line.value.bytes)
   }
 
@@ -353,37 +352,34 @@ fn send_batch(edit connection: listener.Connection, member: Member) -> Bool {
 
   match shared_state.change(Shared, (state, _) => state.take_lines(member.id)) {
     :events([]) => return false
-    :events(lines) => send_output(connection, member, Transfer.of_lines(lines))
+    :events(lines) => send_output(connection, member, PlainTransfer(lines))
     :cut_off => fail too_slow()
   }
 
   true
 }
 
-fn send_output(connection: listener.Connection, member: Member, take output: Transfer) {
-  proved require output.is_plain()
-
+fn send_output(connection: listener.Connection, member: Member, take output: PlainTransfer) {
   // The socket takes all of it, once and in order, however many writes that needs.
   claim before Net.write_some(socket, _) { socket == connection.socket }
   claim if succeeds { transfer.sent() == (old output).unsent() }
 
-  while write_or_wait(connection.socket, edit output) {
-    invariant output.is_plain()
+  loop {
     invariant transfer.sent() + output.unsent() == (old output).unsent()
+
+    if not output.write_some(connection.socket) { fail listener.EndReason.aborted }
+    if output.is_done() { return }
+    wait_to_write(connection.socket)
 
     // Any input means that it's leaving, since a plain subscriber only listens.
     has_left = connection.buffered_size() > 0 or Net.peek(connection.socket) is not :quiet
-    if has_left or is_cut_off(member.id) { output.limit() }
+    if has_left or is_cut_off(member.id) { output.allow_timeout() }
   }
 }
 
-// Returns false once all of the output has been written.
-fn write_or_wait(socket: net.ConnId, edit output: Transfer) -> Bool fails listener.EndReason {
-  if not output.write_some(socket) { fail :aborted }
-  if output.is_done() { return false }
+fn wait_to_write(socket: net.ConnId) fails listener.EndReason {
   wait_for_sockets(to_read: [], to_write: [socket])
   if tasks.is_canceled() { fail :aborted }
-  true
 }
 
 // A socket only says that it's ready once it has a lot of room, so this gives up after a second, to

@@ -72,7 +72,7 @@ fn forget(request: Str) -> Text fails Refused {
 
 fn serve_named(edit connection: listener.Connection, take presence: Presence) {
   connection.idle_timeout = forever
-  var output = Transfer.of_text(presence.greeting)
+  var output = NamedTransfer.of_message(presence.greeting)
   {
     exchange(edit connection, edit output, presence.id) catch ending {
       if ending is not listener.EndReason.aborted { finish(connection.socket, output, presence) }
@@ -83,7 +83,7 @@ fn serve_named(edit connection: listener.Connection, take presence: Presence) {
 
 // The subscription becomes absent at once, but its last line mustn't be left half written, and a
 // cut mustn't go untold.
-fn finish(socket: net.ConnId, take output: Transfer, take presence: Presence) {
+fn finish(socket: net.ConnId, take output: NamedTransfer, take presence: Presence) {
   is_due_notice =
     shared_state.read(Shared, state => state.subscription(presence.id).is_due_notice())
   _ = take presence
@@ -91,17 +91,21 @@ fn finish(socket: net.ConnId, take output: Transfer, take presence: Presence) {
   if is_due_notice { write_last(socket, notice()) }
 }
 
-fn write_last(socket: net.ConnId, take output: Transfer) {
-  output.limit()
-  while write_or_wait(socket, edit output) {}
+fn write_last(socket: net.ConnId, take output: NamedTransfer) {
+  output.allow_timeout()
+  loop {
+    if not output.write_some(socket) { fail listener.EndReason.aborted }
+    if output.is_done() { return }
+    wait_to_write(socket)
+  }
 }
 
 // This takes acks even while a write is stuck. Otherwise each side could wait for the other to
 // read, or a subscription could be cut off for events that it had acknowledged.
-fn exchange(edit connection: listener.Connection, edit output: Transfer, id: ClientId) {
+fn exchange(edit connection: listener.Connection, edit output: NamedTransfer, id: ClientId) {
   var heard_at = Clock.monotonic()
   loop {
-    if is_cut_off(id) { output.limit() }
+    if is_cut_off(id) { output.allow_timeout() }
     is_open = write_for_a_turn(connection.socket, edit output, id)
     if take_acks(edit connection, id) { heard_at = Clock.monotonic() }
     if not is_open { fail listener.EndReason.aborted }
@@ -121,7 +125,7 @@ fn exchange(edit connection: listener.Connection, edit output: Transfer, id: Cli
 
 // Publishers may add any amount while acks are read, so to keep up, this writes all the ready-made
 // lines that the socket will take. Returns false if the connection has to end.
-fn write_for_a_turn(socket: net.ConnId, edit output: Transfer, id: ClientId) -> Bool {
+fn write_for_a_turn(socket: net.ConnId, edit output: NamedTransfer, id: ClientId) -> Bool {
   var work = 0
   while output.write_some(socket) {
     if not output.is_done() or not has_output(id) { return true }
@@ -187,14 +191,14 @@ fn take_events(id: ClientId) -> Batch<Run> fails Ended {
   shared_state.change(Shared, (state, _) => state.take_run(id))
 }
 
-fn transfer_of(take batch: Batch<Run>) -> Transfer {
+fn transfer_of(take batch: Batch<Run>) -> NamedTransfer {
   match take batch {
-    :events(run) => Transfer.of_run(run)
+    :events(run) => NamedTransfer.of_run(run)
     :cut_off => notice()
   }
 }
 
-fn notice() -> Transfer { Transfer.of_text(too_slow().lines()) }
+fn notice() -> NamedTransfer { NamedTransfer.of_message(too_slow().lines()) }
 
 // The subscription was cut off, and none of its events is left waiting.
 data Ended {}
