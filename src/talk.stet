@@ -3,7 +3,6 @@
 part talk_memory, talk_named
 
 import net
-import scan
 import semaphore
 import shared_state
 import tasks
@@ -13,19 +12,20 @@ import ./broker { Broker, InUse, Newcomer, NoRoomToJoin, Shared, Unknown }
 import ./conversion
 import ./declaration
 import ./event { Misfit }
-import ./mismatch { Mismatch }
 import ./outbox { Batch }
+import ./refusals { Refused }
 import ./sizes {
-  long_lines_in_working_memory, max_line_size, max_short_line, max_versions, max_work_per_turn,
+  long_lines_in_working_memory, max_line_size, max_short_line, max_work_per_turn,
   memory_per_busy_client, memory_per_long_line, mib, room_for_any_event, working_memory,
 }
 import ./subscription { Run, Unreadable }
-import ./topic { ClientId, NoRoom, Role }
+import ./topic { ClientId, NoRoom }
 import ./transfer { NamedTransfer, PlainTransfer }
 import ./version { Type, is_well_formed, max_levels }
 
 const line_timeout = 60s   // for a client that stops in the middle of a line
 const max_name_size = 128  // of a topic or a subscription
+const spelling: Text = "1 to {max_name_size} letters, digits, '_', '-' or '.'"
 
 pub const options: listener.Options = listener.Options {
   files_per_connection: 0,
@@ -51,21 +51,6 @@ fn has_output(subscriber: ClientId) -> Bool {
 
 fn is_cut_off(subscriber: ClientId) -> Bool {
   shared_state.read(Shared, state => state.is_cut_off(subscriber))
-}
-
-// Failing with this tells the client why, and closes the connection.
-data Refused { code: Text, explanation: Text, mismatches: List<Mismatch> = [] }
-
-fn Refused.lines(self) -> Text {
-  @mismatches.map(mismatch => "field {mismatch}\n").join("") + "refused {@code} {@explanation}\n"
-}
-
-fn full() -> Refused {
-  Refused { code: "full", explanation: "the broker has no room, so try again later" }
-}
-
-fn too_slow() -> Refused {
-  Refused { code: "too-slow", explanation: "you fell too far behind, and missed later events" }
 }
 
 pub fn handle_connection(edit connection: listener.Connection) {
@@ -101,10 +86,7 @@ fn serve_client(edit connection: listener.Connection) {
       "resume" => return serve_named(edit connection, resume(rest))
       "forget" => connection.send(forget(rest))
       "compare" => connection.send(compare(rest))
-      else => fail Refused {
-        code: "bad-command",
-        explanation: "expected publish, subscribe, resume, forget or compare",
-      }
+      else => fail refusals.bad_command("expected publish, subscribe, resume, forget or compare")
     }
   }
 }
@@ -112,14 +94,9 @@ fn serve_client(edit connection: listener.Connection) {
 // Returns the reply. `request` is a publisher's version and a subscriber's, and no topic is
 // involved.
 fn compare(request: Str) -> Text fails Refused {
-  (writer, reader) = declaration.parse_pair(request) catch e { fail bad_version(e) }
+  (writer, reader) = declaration.parse_pair(request) catch e { fail refusals.bad_version(e) }
   _ = conversion.between(Frozen.of(writer), Frozen.of(reader)) catch incompatible {
-    explanation = "the second version can't read the first"
-    return Refused {
-      code: "incompatible",
-      explanation,
-      mismatches: incompatible.mismatches,
-    }.lines()
+    return refusals.incompatible_pair(incompatible.mismatches).lines()
   }
 
   "ok\n"
@@ -130,7 +107,7 @@ fn read_command(edit connection: listener.Connection) -> Text {
 }
 
 fn as_command(take line: List<u8>) -> Text fails Refused {
-  line.into_text() else fail Refused { code: "bad-command", explanation: "the line isn't UTF-8" }
+  line.into_text() else fail refusals.bad_command("the line isn't UTF-8")
 }
 
 // Returns the first word, and all that follows it.
@@ -146,58 +123,28 @@ fn join(newcomer: Newcomer, request: Str) -> Member fails Refused {
   (topic_name, declared) = split_word(request)
   check_topic_name(topic_name)
   version = parse_version(declared)
-  if not has_room_to_join() { fail full() }
+  if not has_room_to_join() { fail refusals.full() }
   id = shared_state.change(
     Shared,
     (state, _) => state.admit(newcomer, topic_name, version),
   ) catch refusal {
-    fail explained(newcomer.role(), topic_name, refusal)
+    fail refusals.kept_out(newcomer.role(), topic_name, refusal)
   }
 
   Member { id, version_size: declaration.written(version.value).size }
 }
 
 fn parse_version(declared: Str) -> Frozen<Type> fails Refused {
-  Frozen.of(declaration.parse(declared) catch e { fail bad_version(e) })
+  Frozen.of(declaration.parse(declared) catch e { fail refusals.bad_version(e) })
 }
 
-fn check_topic_name(name: Str) fails Refused { check_name(name, "topic", code: "bad-topic") }
-
-fn check_name(name: Str, owner: Str, code: Str) fails Refused {
-  is_plain = name.bytes.all(byte => byte.is_letter() or byte.is_digit() or byte is '_' | '-' | '.')
-  if is_plain and 1 <= name.size <= max_name_size { return }
-  fail Refused {
-    code,
-    explanation: "a {owner}'s name is 1 to {max_name_size} letters, digits, '_', '-' or '.'",
-  }
+fn check_topic_name(name: Str) fails Refused {
+  if not is_name(name) { fail refusals.bad_topic(spelling) }
 }
 
-fn bad_version(error: scan.ParseError) -> Refused {
-  Refused { code: "bad-version", explanation: "column {error.column}: {error.message}" }
-}
-
-fn explained(role: Role, topic_name: Str, refusal: topic.Refusal) -> Refused {
-  match refusal {
-    :conflict(version, mismatches) => {
-      other: Text = match role {
-        :publisher => "{reader_of(topic_name, version)} reads"
-        :subscriber => "a connected publisher sends"
-      }
-
-      explanation = "{other} {declaration.written(version.value)}"
-      Refused { code: "incompatible", explanation, mismatches }
-    }
-    :too_many_versions => Refused {
-      code: "too-many-versions",
-      explanation: "the topic's {role.name}s already use {max_versions} versions",
-    }
-  }
-}
-
-fn reader_of(topic_name: Str, version: Frozen<Type>) -> Text {
-  name = shared_state.read(Shared, state => state.absent_reader(topic_name, version))
-    else return "a connected subscriber"
-  "the absent subscription {name}"
+fn is_name(name: Str) -> Bool {
+  1 <= name.size <= max_name_size
+    and name.bytes.all(byte => byte.is_letter() or byte.is_digit() or byte is '_' | '-' | '.')
 }
 
 fn serve_publisher(edit connection: listener.Connection, member: Member) {
@@ -208,12 +155,11 @@ fn serve_publisher(edit connection: listener.Connection, member: Member) {
     connection.mark_idle()
     if connection.buffered_size() == 0 { allowance = none }  // The buffer stays large until then.
     line = read_event(edit connection, member, edit allowance) else {
-      connection.send(full().lines())
+      connection.send(refusals.full().lines())
       continue
     }
 
-    ("send", source) = split_word(line)
-      else fail Refused { code: "bad-command", explanation: "expected send" }
+    ("send", source) = split_word(line) else fail refusals.bad_command("expected send")
     wait_for_turn(edit connection, member, source) catch tasks.CancelReason(_) { return }
 
     // A shutdown lets each subscriber go once it has caught up, so a later event would miss it.
@@ -293,14 +239,14 @@ fn publish(member: Member, source: Str) -> Text {
     or config.has_memory_for_growth returned false
 
   room = room_to_publish(member.id)
-  if room == 0 { return full().lines() }
+  if room == 0 { return refusals.full().lines() }
   count = shared_state.change(
     Shared,
     (state, tx) => state.publish(edit tx, member.id, source, room),
   ) catch failure {
     return match failure {
-      Misfit(misfit) => Refused { code: "bad-event", explanation: "{misfit}" }.lines()
-      NoRoom(_) => full().lines()
+      Misfit(misfit) => refusals.bad_event(misfit).lines()
+      NoRoom(_) => refusals.full().lines()
     }
   }
 
@@ -325,7 +271,7 @@ fn send_events(edit connection: listener.Connection, member: Member) {
       broker.output_notice(member.id),
       () => has_output(member.id),
     ) else continue
-    fail Refused { code: "bad-command", explanation: "a subscriber only listens" }
+    fail refusals.bad_command("a subscriber only listens")
   }
 }
 
@@ -353,7 +299,7 @@ fn send_batch(edit connection: listener.Connection, member: Member) -> Bool {
   match shared_state.change(Shared, (state, _) => state.take_lines(member.id)) {
     :events([]) => return false
     :events(lines) => send_output(connection, member, PlainTransfer(lines))
-    :cut_off => fail too_slow()
+    :cut_off => fail refusals.too_slow()
   }
 
   true
@@ -391,11 +337,8 @@ fn wait_for_sockets(to_read: [net.ConnId], to_write: [net.ConnId]) {
 // The listener calls this whenever a connection ends, unless handle_connection returned normally.
 pub fn send_goodbye(socket: net.Conn, reason: listener.EndReason) {
   refused = match reason {
-    :full => full()
-    :too_long => Refused {
-      code: "too-long",
-      explanation: "a line has at most {max_line_size} bytes",
-    }
+    :full => refusals.full()
+    :too_long => refusals.too_long()
     :draining | :idle | :stopped(_) | :closed | :aborted => return
   }
 

@@ -19,11 +19,7 @@ fn disconnect(id: ClientId) {
 
 fn check_names(topic_name: Str, name: Str) fails Refused {
   check_topic_name(topic_name)
-  check_name(name, "subscription", code: "bad-name")
-}
-
-fn in_use() -> Refused {
-  Refused { code: "in-use", explanation: "that subscription is connected" }
+  if not is_name(name) { fail refusals.bad_name(spelling) }
 }
 
 // `request` is a topic's name, a subscription's and a version.
@@ -38,21 +34,15 @@ fn resume(request: Str) -> Presence fails Refused {
     (state, _) => state.resume(topic_name, name, version, has_room),
   ) catch failure {
     fail match failure {
-      InUse(_) => in_use()
-      NoRoomToJoin(_) => full()
-      topic.Refusal(refusal) => explained(:subscriber, topic_name, refusal)
-      Unreadable(oldest) => unreadable(oldest)
+      InUse(_) => refusals.in_use()
+      NoRoomToJoin(_) => refusals.full()
+      topic.Refusal(refusal) => refusals.kept_out(:subscriber, topic_name, refusal)
+      Unreadable(oldest) => refusals.unreadable(oldest)
     }
   }
 
   greeting: Text = if resumed.waiting is some(count) { "ok {count}\n" } else { "ok new\n" }
   Presence { id: resumed.id, greeting }
-}
-
-fn unreadable(oldest: Unreadable) -> Refused {
-  sent_as = declaration.written(oldest.sent_as.value)
-  explanation = "waiting event {oldest.number} was sent as {sent_as}"
-  Refused { code: "incompatible", explanation, mismatches: oldest.mismatches }
 }
 
 // Returns the reply. `request` is a topic's name and a subscription's.
@@ -62,8 +52,8 @@ fn forget(request: Str) -> Text fails Refused {
   check_names(topic_name, name)
   count = shared_state.change(Shared, (state, _) => state.forget(topic_name, name)) catch failure {
     return match failure {
-      InUse(_) => in_use().lines()
-      Unknown(_) => Refused { code: "unknown", explanation: "there's no such subscription" }.lines()
+      InUse(_) => refusals.in_use().lines()
+      Unknown(_) => refusals.unknown().lines()
     }
   }
 
@@ -198,7 +188,7 @@ fn transfer_of(take batch: Batch<Run>) -> NamedTransfer {
   }
 }
 
-fn notice() -> NamedTransfer { NamedTransfer.of_message(too_slow().lines()) }
+fn notice() -> NamedTransfer { NamedTransfer.of_message(refusals.too_slow().lines()) }
 
 // The subscription was cut off, and none of its events is left waiting.
 data Ended {}
@@ -224,17 +214,12 @@ fn wait_for_work(edit connection: listener.Connection, id: ClientId) {
 }
 
 fn acknowledge(id: ClientId, line: Str) fails Refused | Ended {
-  ("ack", digits) = split_word(line)
-    else fail Refused { code: "bad-command", explanation: "expected ack" }
-  number = Int.of(digits.to_u64() else fail bad_ack()) else fail bad_ack()
+  ("ack", digits) = split_word(line) else fail refusals.bad_command("expected ack")
+  number = Int.of(digits.to_u64() else fail refusals.bad_ack()) else fail refusals.bad_ack()
   if number <= shared_state.read(Shared, state => state.subscription(id).acknowledged) { return }
   shared_state.change(Shared, (state, _) => state.acknowledge(id, number)) catch _ {
-    fail bad_ack()
+    fail refusals.bad_ack()
   }
 
   check_not_ended(id)
-}
-
-fn bad_ack() -> Refused {
-  Refused { code: "bad-ack", explanation: "expected the number of an event that was delivered" }
 }
