@@ -1,6 +1,6 @@
 // The state that all connections share: who is on each topic, and what each subscriber has yet to
 // be sent. A change runs on a draft, so if it fails or panics, the state stays as it was.
-part broker_acks, broker_named
+part broker_named, broker_roll_call
 
 import shared_state { SharedState, Table, Tx, Visitor }
 import tasks

@@ -188,34 +188,20 @@ fn read_event(
   as_command(short)
 }
 
-// Lets subscribers write, and take the acks that came before this event.
+// Lets subscribers write, and take the acks that came before this event. Other publishers run while
+// this one waits for an answer, so their burst may be full again.
 fn wait_for_turn(edit connection: listener.Connection, member: Member, source: Str) {
-  var call: Int? = none
-  loop {
-    if shared_state.read(Shared, state => state.is_burst_full()) {
-      connection.flush()
-      give_way_to_subscribers()
-    }
-
-    unheard = shared_state.read(
-      Shared,
-      state => state.unheard(
-        member.id,
-        member.version_size,
-        source,
-        call else state.roll_calls() + 1,
-      ),
-    )
-    if unheard.is_empty() { return }
-    call = call else shared_state.change(Shared, (state, _) => state.start_roll_call())
-    wait_for_answers(unheard)
-  }
+  var roll_call = broker.RollCall(member.id, member.version_size, source)
+  give_way_after_a_burst(edit connection)
+  while roll_call.wait_for_an_answer() { give_way_after_a_burst(edit connection) }
 }
 
 // Every connection runs on one core, so busy publishers could fill the backlog of a subscriber that
 // has had no chance to write. They resume one at a time, each after the other tasks have run. This
 // doesn't wait for a subscriber's socket, so a slow one holds nobody up.
-fn give_way_to_subscribers() fails tasks.CancelReason {
+fn give_way_after_a_burst(edit connection: listener.Connection) {
+  if not shared_state.read(Shared, state => state.is_burst_full()) { return }
+  connection.flush()
   semaphore.with_permit(Turn, () => {
     _ = tasks.sleep(0s)
     shared_state.change(Shared, (state, _) => state.end_burst())

@@ -1,20 +1,12 @@
 // The commands for named subscriptions: resume, ack and forget.
 part of talk
 
-// The most that Linux lets wait in a socket by default. Once that much has been read, so has all
-// that had arrived before, even if the client never stops sending.
-const max_unread = 32 * mib
-
-// A connection whose write is stuck wakes for a roll call, but not for each event.
-const roll_called = tasks.Notify.new()
-const roll_answered = tasks.Notify.new()
-
 // However the connection ends, its subscription becomes absent.
 unique type Presence { id: ClientId, greeting: Text } cleanup disconnect(id)
 
 fn disconnect(id: ClientId) {
   shared_state.change(Shared, (state, _) => state.disconnect(id))
-  roll_answered.wake_all()
+  broker.recheck_roll_calls()
 }
 
 fn check_names(topic_name: Str, name: Str) fails Refused {
@@ -107,7 +99,7 @@ fn exchange(edit connection: listener.Connection, edit output: NamedTransfer, id
       fail listener.EndReason.idle  // The listener only times a line while it's waiting for one.
     } else {
       sockets = [connection.socket]
-      tasks.cancel_on_wake(roll_called.derive(Int(id)), () => wait_for_sockets(sockets, sockets))
+      broker.wait_unless_called(id, () => wait_for_sockets(sockets, sockets))
       if tasks.is_canceled() { fail listener.EndReason.aborted }
     }
   }
@@ -130,50 +122,26 @@ fn write_for_a_turn(socket: net.ConnId, edit output: NamedTransfer, id: ClientId
 
 // Takes the lines that have arrived, without waiting for more. Returns whether anything new had.
 fn take_acks(edit connection: listener.Connection, id: ClientId) -> Bool {
-  var has_heard = false, call = latest_roll_call(), size_since_call = 0
-  loop {
-    while connection.buffered().has('\n') or connection.buffered_size() > max_line_size + 1 {
-      acknowledge(id, read_command(edit connection))
-    }
-
-    if Net.peek(connection.socket) is :quiet {
-      answer(id, latest_roll_call())
-      return has_heard
-    }
-
-    if size_since_call >= max_unread {
-      answer(id, call)
-      (call, size_since_call) = (latest_roll_call(), 0)
-    }
-
+  var has_heard = false, respondent = broker.Respondent(id)
+  take_buffered_acks(edit connection, id)
+  while Net.peek(connection.socket) is not :quiet {
     size_before = connection.buffered_size()
     connection.fill_buffer()  // This lets others run, so a flood of acks holds nobody up.
-    size_since_call += connection.buffered_size() - size_before
+    size_read = connection.buffered_size() - size_before
+    take_buffered_acks(edit connection, id)
+    respondent.took_some(size_read)
     has_heard = true
   }
+
+  respondent.took_all()
+  has_heard
 }
 
-fn latest_roll_call() -> Int { shared_state.read(Shared, state => state.roll_calls()) }
-
-fn has_answered(id: ClientId, call: Int) -> Bool {
-  shared_state.read(Shared, state => state.has_answered(id, call))
-}
-
-fn answer(id: ClientId, call: Int) {
-  if has_answered(id, call) { return }
-  shared_state.change(Shared, (state, _) => state.answer(id, call))
-  roll_answered.wake_all()
-}
-
-// Returns once some connection has answered a roll call, or has ended.
-fn wait_for_answers(unheard: [ClientId]) fails tasks.CancelReason {
-  for id in unheard {
-    broker.output_notice(id).wake_all()
-    roll_called.derive(Int(id)).wake_all()
+// A line that's too long is read even without its end, which refuses it.
+fn take_buffered_acks(edit connection: listener.Connection, id: ClientId) {
+  while connection.buffered().has('\n') or connection.buffered_size() > max_line_size + 1 {
+    acknowledge(id, read_command(edit connection))
   }
-
-  _ = roll_answered.wait()
-  if tasks.cancel_reason() is some(reason) { fail reason }
 }
 
 fn take_events(id: ClientId) -> Batch<Run> fails Ended {
@@ -203,7 +171,7 @@ fn wait_for_work(edit connection: listener.Connection, id: ClientId) {
   line = connection.read_line_or(
     max_line_size,
     broker.output_notice(id),
-    () => has_output(id) or not has_answered(id, latest_roll_call()),
+    () => has_output(id) or broker.has_call_to_answer(id),
   ) catch listener.EndReason.draining {
     // The broker is shutting down, but publishers were told that these were accepted.
     if has_output(id) { return }
