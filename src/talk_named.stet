@@ -1,56 +1,5 @@
-// The commands for named subscriptions: resume, ack and forget.
+// A named subscriber's connection, which writes its events and takes its acks.
 part of talk
-
-// However the connection ends, its subscription becomes absent.
-unique type Presence { id: ClientId, greeting: Text } cleanup disconnect(id)
-
-fn disconnect(id: ClientId) {
-  shared_state.change(Shared, (state, _) => state.disconnect(id))
-  broker.recheck_roll_calls()
-}
-
-fn check_names(topic_name: Str, name: Str) fails Refused {
-  check_topic_name(topic_name)
-  if not is_name(name) { fail refusals.bad_name(spelling) }
-}
-
-// `request` is a topic's name, a subscription's and a version.
-fn resume(request: Str) -> Presence fails Refused {
-  (topic_name, rest) = split_word(request)
-  (name, declared) = split_word(rest)
-  check_names(topic_name, name)
-  version = parse_version(declared)
-  has_room = has_room_to_join()
-  resumed = shared_state.change(
-    Shared,
-    (state, _) => state.resume(topic_name, name, version, has_room),
-  ) catch failure {
-    fail match failure {
-      InUse(_) => refusals.in_use()
-      NoRoomToJoin(_) => refusals.full()
-      topic.Refusal(refusal) => refusals.kept_out(:subscriber, topic_name, refusal)
-      Unreadable(oldest) => refusals.unreadable(oldest)
-    }
-  }
-
-  greeting: Text = if resumed.waiting is some(count) { "ok {count}\n" } else { "ok new\n" }
-  Presence { id: resumed.id, greeting }
-}
-
-// Returns the reply. `request` is a topic's name and a subscription's.
-fn forget(request: Str) -> Text fails Refused {
-  (topic_name, rest) = split_word(request)
-  name = rest.trim()
-  check_names(topic_name, name)
-  count = shared_state.change(Shared, (state, _) => state.forget(topic_name, name)) catch failure {
-    return match failure {
-      InUse(_) => refusals.in_use().lines()
-      Unknown(_) => refusals.unknown().lines()
-    }
-  }
-
-  "ok {count}\n"
-}
 
 fn serve_named(edit connection: listener.Connection, take presence: Presence) {
   connection.idle_timeout = forever
@@ -78,7 +27,7 @@ fn write_last(socket: net.ConnId, take output: NamedTransfer) {
   loop {
     if not output.write_some(socket) { fail listener.EndReason.aborted }
     if output.is_done() { return }
-    wait_to_write(socket)
+    transfer.wait_for_room(socket)
   }
 }
 
@@ -98,8 +47,7 @@ fn exchange(edit connection: listener.Connection, edit output: NamedTransfer, id
     } else if connection.buffered_size() > 0 and Clock.monotonic() - heard_at >= line_timeout {
       fail listener.EndReason.idle  // The listener only times a line while it's waiting for one.
     } else {
-      sockets = [connection.socket]
-      broker.wait_unless_called(id, () => wait_for_sockets(sockets, sockets))
+      broker.wait_unless_called(id, () => transfer.wait_for_room_or_input(connection.socket))
       if tasks.is_canceled() { fail listener.EndReason.aborted }
     }
   }

@@ -7,7 +7,9 @@
 part transfer_named, transfer_plain
 
 import net
+import tasks
 import server/config
+import server/listener
 import ./outbox { Line }
 import ./sizes { ample_memory, max_write_size }
 import ./subscription { Outdated, Run }
@@ -27,6 +29,22 @@ pub spec fn sent() -> [u8] {
   } else {
     []
   })
+}
+
+pub fn wait_for_room(socket: net.ConnId) fails listener.EndReason {
+  wait_for_sockets(to_read: [], to_write: [socket])
+  if tasks.is_canceled() { fail :aborted }
+}
+
+// This returns early if it's canceled.
+pub fn wait_for_room_or_input(socket: net.ConnId) {
+  wait_for_sockets(to_read: [socket], to_write: [socket])
+}
+
+// A socket only says that it's ready once it has a lot of room, so this gives up after a second, to
+// let the caller see whether a slow client has made any.
+fn wait_for_sockets(to_read: [net.ConnId], to_write: [net.ConnId]) {
+  _ = tasks.limit_waits(1s, () => Net.wait_for_any(to_read, to_write))
 }
 
 // How far a transfer has got.
