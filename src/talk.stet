@@ -1,6 +1,6 @@
 // Handles one connection. It declares itself as a publisher or a subscriber of one topic, and keeps
 // that role until it closes. This file hands it to the part for its command or its role.
-part talk_commands, talk_memory, talk_named, talk_plain, talk_publisher
+part talk_acks, talk_commands, talk_memory, talk_named, talk_plain, talk_publisher
 
 import net
 import semaphore
