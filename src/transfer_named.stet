@@ -2,6 +2,7 @@
 part of transfer
 
 pub type NamedTransfer { content: Content, progress: Progress }
+  claim if @content is :message(text) { @progress.is_within(text.bytes) }
 
 type Content = message(Text) | events(Numbered) | done
 
@@ -12,7 +13,13 @@ type Numbered {
   current: List<Line>,    // the events after those
 }
 
+spec fn NamedTransfer.unsent_message(self) -> [u8] {
+  if @content is :message(text) { text.bytes[@progress.written..] } else { [] }
+}
+
 pub fn NamedTransfer.of_message(take text: Text) -> NamedTransfer {
+  claim result.content is :message(_) and result.unsent_message() == text.bytes
+
   NamedTransfer { content: :message(text), progress: Progress() }
 }
 
@@ -37,6 +44,11 @@ pub fn NamedTransfer.allow_timeout(edit self) { @progress.allow_timeout() }
 
 // Writes what fits without waiting. Returns false if the client has gone or has timed out.
 pub fn NamedTransfer.write_some(edit self, socket: net.ConnId) -> Bool {
+  // A message is written once and in order. Putting numbers into events is only tested.
+  claim if old @content is :message(_) {
+    @content is not :events(_) and sent() + @unsent_message() == (old self).unsent_message()
+  }
+
   is_written = (@progress.write_stuck_byte(socket) and @write_rest(socket)) catch Gone(_) {
     return false
   }
