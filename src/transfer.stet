@@ -12,7 +12,7 @@ import server/config
 import server/listener
 import ./outbox { Line }
 import ./sizes { ample_memory, max_write_size }
-import ./subscription { Outdated, Run }
+import ./subscription { Converted, Outdated, Run }
 
 const timeout = 60s
 

@@ -8,9 +8,9 @@ type Content = message(Text) | events(Numbered) | done
 
 type Numbered {
   first: Int,
-  outdated: List<Outdated>,
-  converted: List<Line>,  // their lines, unless those have been dropped to save memory
-  current: List<Line>,    // the events after those
+  outdated: List<Outdated> = [],
+  converted: List<Line> = [],  // their lines, unless those have been dropped to save memory
+  current: List<Line>,         // the events after those
 }
 
 spec fn NamedTransfer.unsent_message(self) -> [u8] {
@@ -25,11 +25,13 @@ pub fn NamedTransfer.of_message(take text: Text) -> NamedTransfer {
 
 pub fn NamedTransfer.of_run(take run: Run) -> NamedTransfer {
   if run.size() == 0 { return finished() }
-  events = Numbered {
-    first: run.first,
-    outdated: run.converted.map(each => each.event),
-    converted: run.converted.map(each => each.line),
-    current: take run.current,
+  var events = Numbered { first: run.first, current: take run.current }
+  events.outdated.reserve(run.converted.size)
+  events.converted.reserve(run.converted.size)
+  for each in take run.converted {
+    Converted { event, line } = take each
+    events.outdated.push(event)
+    events.converted.push(line)
   }
 
   NamedTransfer { content: :events(events), progress: Progress() }
