@@ -7,6 +7,30 @@ import ./steps {
   with_server,
 }
 
+test "the example in README.md runs as shown" with scenarios {
+  reader = `{id: int64, buyer was client: text, to: {city: text, floor: int8 = 0}}`
+  with_server(() => {
+    expect send("first", "subscribe orders {reader}") == "ok\n"
+    expect send("second", `publish orders {id: int32, client: text, to: {city: text}}`) == "ok\n"
+    expect send("second", `send {"id": 7, "client": "Ann", "to": {"city": "Oslo"}}`) == "ok 1\n"
+    expect receive("first").lines()
+      == [`event {"id":7,"buyer":"Ann","to":{"city":"Oslo","floor":0}}`]
+    expect send_last("third", `publish orders {id: uint64, buyer: text, to: {floor: int8}}`).lines()
+      == [
+        "field id: the publisher's uint64 would be narrowed to int64",
+        "field to.city: the subscriber requires it, and the publisher doesn't have it",
+        "refused incompatible a connected subscriber reads {reader}",
+      ]
+
+    expect visit(`resume orders billing {id: int32, client: text}`) == "ok new\n"
+    expect send("second", `send {"id": 8, "client": "Bo", "to": {"city": "Rome"}}`) == "ok 2\n"
+    newer = `{id: int64, buyer was client: text, paid: bool = false}`
+    expect send("third", "resume orders billing {newer}").lines()
+      == ["ok 1", `event 1 {"id":8,"buyer":"Bo","paid":false}`]
+    expect send("third", "ack 1") == ""
+  })
+}
+
 test "a named subscription keeps its place through restarts and upgrades" with scenarios {
   with_server(() => {
     expect send("a", `resume orders billing {id: int32, client: text}`) == "ok new\n"
