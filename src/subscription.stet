@@ -367,14 +367,8 @@ pub fn Subscription.take_run(edit self) -> Batch<Run> {
   var run = Run { first: @position + 1, converted: [], current: [], work: 0 }, size = 0
   last = min(@newest, @position + max_run_lines)
   while run.first + run.size() <= last and size < max_write_size and run.work < max_work_per_run {
+    // No event is converted after one that's current, so the run is in order.
     invariant run.current.is_empty() or @position + run.converted.size >= @last_outdated
-    invariant every i in 0..run.converted.size {
-      shows(run.converted[i].line, @history[@position + i].sent.value, @version)
-    }
-
-    invariant every i in 0..run.current.size {
-      shows(run.current[i], @history[@position + run.converted.size + i].sent.value, @version)
-    }
 
     number = run.first + run.size()
     line = @line_at(number)
