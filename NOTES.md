@@ -22,8 +22,8 @@
    - I'm cut off by an event that would take my backlog, less what I've acknowledged, past the size that
      was chosen. I first get every event that was kept for me, and then I'm told, whatever I've
      acknowledged. No single event can overflow an empty backlog, even one that's over its size.
-   - Once I've left, been cut off or stopped in the middle of a line, my connection may time out. If I'm
-     a plain subscriber, I then lose what was queued.
+   - My connection is closed if a line of mine is refused, and may time out once I've left, been cut off or
+     stopped in the middle of a line. If I'm a plain subscriber, I then lose what was queued.
    - If the broker stops, I lose what I haven't read by then.
 8. My `ack` counts before any event that's sent after it has arrived, even while a write to me is stuck.
    But one that's sent along with `resume` only counts once that has been answered, and an event may get

@@ -148,31 +148,34 @@ and one connection may have it at a time.
 ## What's proved and what's only tested
 `stet prove` checks these for every input. The proofs rely on Stet's own libraries, such as its JSON parser.
 
-- **Values.** A converted event fits the subscriber's version. Each value in it is the publisher's for that
-  field, unchanged, or the subscriber's default for a field that the publisher lacks. No value fills two
-  fields. Publishing converts an event at most once for each version that subscribers read.
+- **Reading.** An event is valid exactly when it's well-formed JSON that matches its publisher's version.
+  Each field gets the value that was written for it, or else the publisher's default.
+- **Converting.** A converted event fits the subscriber's version. Each value in it is the publisher's for
+  that field, unchanged, or the subscriber's default for a field that the publisher lacks. No value fills
+  two fields. Publishing converts an event at most once for each version that subscribers read.
 - **Joining.** Every subscriber on a topic, connected or absent, can read every publisher on it. A
   `publish` or `subscribe` is called incompatible exactly when it would break that. A client that's
   refused sends nothing, and changes nothing for the others.
-- **Publishing.** An event is refused only if it doesn't fit its publisher's version or memory is short,
-  and then it reaches nobody. Otherwise it's queued once for each of the topic's subscribers that isn't
-  cut off, and for nobody else.
+- **Publishing.** An event is refused only if it's invalid or memory is short, and then it reaches nobody.
+  Otherwise it's queued once for each of the topic's subscribers that isn't cut off, and for nobody else.
 - **Backlogs.** A subscriber is cut off exactly when it has events waiting and one more would overflow its
-  backlog. Nothing is kept for it after that. A plain subscriber's lines are written once and in order,
-  and it's told of a cut only after the last.
+  backlog. Nothing is kept for it after that. While a plain subscriber's connection lasts, its lines are
+  written once and in order, and it's told of a cut only after the last.
 - **Named subscriptions.** Leaving, returning and changing version drop no event and change no number.
   After a return, the unacknowledged events are picked for sending once, in order and in the present
   version, and then any notice of a cut. An absent subscription is never refused the version it left with.
 
-The rest is only tested, on a simulated network (src/scenes/) and on the built program (test/):
+The rest is only tested, mostly on a simulated network (src/scenes/) or on the built program (test/):
 
 - Commands and versions are parsed correctly, and a refusal has the right code and names the right fields.
-- The ranges of the number types are right, a float fits its type, and other programs can read the JSON.
+- The ranges of the number types are right, a float is taken only if its type has room for it, and other
+  programs can read the JSON that's written.
 - Subscribers are woken for new events, and a named subscriber's events and notice really reach its socket
   with the right numbers, even after a stuck write.
-- An `ack` is read before a later event can cut its subscription off.
+- Every `send` is answered until a shutdown begins, and an `ack` is read before a later event can cut its
+  subscription off.
 - A connection stays open while it's slow or memory is short, and its client is removed or becomes absent
-  when it ends. The memory that's kept free for this rests on measurements.
+  when it ends. When memory counts as short rests on measurements.
 - The options, limits, timeouts and shutdown work as this page says. A burst doesn't cut off a subscriber
   that keeps up, and a join or a replay doesn't hold the others up for long.
 
